@@ -1,0 +1,59 @@
+// What the manufacturer supplies: the patterns to look for, and how long to wait.
+
+pub module
+
+must not panic
+
+import ./band { Channel, Slot }
+
+// A train of pulses is at most half of the detector's ring, which leaves the rest for noise. For a
+// radar with a longer burst, give this many: any part of its burst will match.
+pub const max_burst = 32
+
+pub type PulseCount = Int where 0 <= it <= max_burst
+
+// One kind of radar. It sends a burst of pulses at a steady interval, and we call the times at
+// which they're due its beats.
+pub data Pattern {
+  min_width_ns: u32,
+  max_width_ns: u32,
+  min_interval_us: u32,
+  max_interval_us: u32,
+  tolerance_us: u32,  // How far a pulse may be from its beat. Allow twice the timestamps' jitter.
+  burst: PulseCount,  // How many beats a burst has.
+  needed: PulseCount,  // How many of them have to be heard.
+  max_lost: PulseCount,  // How many between those may be silent while we aren't transmitting.
+}
+  where min_width_ns <= max_width_ns, "the widths are in the wrong order",
+    min_interval_us <= max_interval_us, "the intervals are in the wrong order",
+    4 * Int(tolerance_us) < min_interval_us, "one pulse could match two beats",
+    3 <= needed <= burst, "a regular interval takes three pulses, all in one burst"
+
+pub type Wait = Duration where it >= 0s
+
+// Allows every slot of a channel. A listening period of 0s says that it isn't shared with radar.
+pub data Allowance { channel: Channel, listening: Wait }
+
+pub data Rules {
+  allowed: List<Allowance>,
+  patterns: List<Pattern>,
+  move_time: Wait,         // From the radar's last pulse until the radio has to be gone.
+  lockout: Wait,           // How long the channel stays closed after that.
+  announcements: u8,       // How many times a move is announced, if there's time.
+  announcement_gap: Wait,  // The time after each, which must be enough to send one and to retune.
+}
+
+// Returns a slot's listening period, or none if it isn't allowed. If it has several, the longest
+// one holds.
+pub fn Rules.listening(self, slot: Slot) -> Duration? {
+  claim (result is not none) == @allowed.any(allowance => allowance.channel.has(slot))
+  claim if result is some(period) {
+    period >= 0s
+      and @allowed.all(
+        allowance => not allowance.channel.has(slot) or allowance.listening <= period
+      )
+  }
+
+  longest = try @allowed.filter(it => it.channel.has(slot)).max_by(it => it.listening)
+  longest.listening
+}
