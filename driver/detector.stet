@@ -1,0 +1,141 @@
+// Looks for one pattern among the pulses that one receiver hears.
+//
+// The newest pulse completes a train if an earlier one is a whole number of the pattern's intervals
+// before it, and enough of the beats between those two have a pulse. Measuring from end to end
+// keeps the timestamps' jitter from adding up.
+
+must not panic
+
+import ../band
+import ../evidence { Detection, Pulse }
+import ../rules { Pattern, PulseCount, max_burst }
+
+const ring_size = 2 * max_burst
+
+type Place = u8 where it < ring_size
+type Count = Int where 0 <= it <= ring_size
+
+// How long before the newest pulse another one came, in microseconds, and no longer than a burst.
+type Age = Int where 0 <= it < 1 << 38
+
+// `ended_train` marks a pulse that completed a detection, so that a train is only reported once.
+type Entry { pulse: Pulse, ended_train: Bool = false }
+
+const unused = Pulse { at: 0s, width_ns: 0, span: band.slot_span(0) }
+
+// Each pattern has a ring of its own, so noise of another width can't push a radar out of it.
+pub type Detector {
+  number: Int,
+  pattern: Pattern,
+  ring: [Entry; ring_size] = [Entry { pulse: unused }; ring_size],
+  next: Place = 0,
+  size: Count = 0,
+}
+
+// The earlier pulses that could share a burst with the newest, youngest first.
+type Candidates {
+  ages: [Age; ring_size] = [0; ring_size],
+  places: [Place; ring_size] = [0; ring_size],
+  size: Count = 0,
+}
+
+// A train to try. It starts at the candidate `oldest`, `intervals` beats before the newest pulse.
+type Guess { oldest: Count, intervals: PulseCount }
+  where oldest < ring_size, 0 < intervals < max_burst
+
+// The first `size` members are the candidates that are in the train. The newest pulse isn't one.
+type Train { guess: Guess, members: [Place; max_burst], size: PulseCount } where size < max_burst
+
+pub fn Detector.new(number: Int, pattern: Pattern) -> Detector { Detector { number, pattern } }
+
+// Takes the next pulse, which can't be earlier than the last, and returns the train that it
+// completes.
+pub fn Detector.hear(edit self, pulse: Pulse) -> Detection? {
+  if not (@pattern.min_width_ns <= pulse.width_ns <= @pattern.max_width_ns) { return none }
+
+  var candidates = Candidates {}
+  @gather(pulse, edit candidates)
+  detection = find_train(@pattern, candidates).map(train => @evidence(pulse, candidates, train))
+
+  @ring[@next] = Entry { pulse, ended_train: detection is not none }
+  @size = max(@size, Int(@next) + 1)
+  @next = (@next + 1) % ring_size
+  detection
+}
+
+fn Detector.gather(self, newest: Pulse, edit candidates: Candidates) {
+  oldest_age = (@pattern.burst - 1) * Int(@pattern.max_interval_us) + @pattern.tolerance_us
+  var size = 0
+  for back in 0..@size {
+    place = (Int(@next) + ring_size - 1 - back) % ring_size
+    entry = @ring[place]
+    age = (newest.at - entry.pulse.at).micros()
+    if not (0 <= age <= oldest_age) { break }
+    if not entry.pulse.span.overlaps(newest.span) { continue }
+    if entry.ended_train { break }
+
+    candidates.ages[size] = age
+    candidates.places[size] = Place(place)
+    size += 1
+  }
+
+  candidates.size = size
+}
+
+fn find_train(pattern: Pattern, candidates: Candidates) -> Train? {
+  for oldest in pattern.needed - 2..candidates.size {
+    age = candidates.ages[oldest]
+    fewest = max(pattern.needed - 1, (age - pattern.tolerance_us).ceil_div(pattern.max_interval_us))
+    most = min(pattern.burst - 1, (age + pattern.tolerance_us) / pattern.min_interval_us)
+    for intervals in fewest..=most {
+      if follow(pattern, candidates, Guess { oldest, intervals }) is some(train) { return train }
+    }
+  }
+
+  none
+}
+
+// Walks back through the beats and the candidates together, and gives up as soon as too few of
+// either are left. Times are multiplied by the number of intervals, so that nothing is divided.
+fn follow(pattern: Pattern, candidates: Candidates, guess: Guess) -> Train? {
+  whole = candidates.ages[guess.oldest]
+  slack = Int(pattern.tolerance_us) * guess.intervals
+  max_silent = min(pattern.max_lost, guess.intervals + 1 - pattern.needed)
+  max_unused = guess.oldest + 2 - pattern.needed
+
+  var members = [Place(0); max_burst], size = 0, at = 0
+  for beat in 1..guess.intervals {
+    due = whole * beat
+    while at < guess.oldest and candidates.ages[at] * guess.intervals < due - slack { at += 1 }
+
+    if at < guess.oldest and candidates.ages[at] * guess.intervals <= due + slack {
+      members[size] = Place(at)
+      size += 1
+      at += 1
+    }
+
+    if beat - size > max_silent or at - size > max_unused { return none }
+  }
+
+  members[size] = Place(guess.oldest)
+  Train { guess, members, size: size + 1 }
+}
+
+fn Detector.evidence(self, newest: Pulse, candidates: Candidates, train: Train) -> Detection {
+  var storage = [newest; max_burst], span = newest.span
+  for at, member in train.members[..train.size] {
+    pulse = @ring[candidates.places[member]].pulse
+    storage[at + 1] = pulse
+    span = span.joined(pulse.span)
+  }
+
+  Detection {
+    pattern: @number,
+    at: newest.at,
+    span,
+    interval_us: candidates.ages[train.guess.oldest] / train.guess.intervals,
+    missed: train.guess.intervals - train.size,
+    heard: train.size + 1,
+    storage,
+  }
+}

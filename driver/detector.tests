@@ -1,0 +1,136 @@
+import random
+import ../band { Span }
+import ../samples { storm_radar }
+
+const here = Span { low_mhz: 5255, high_mhz: 5265 }
+const elsewhere = Span { low_mhz: 5295, high_mhz: 5305 }
+
+fn pulse_at(us: Int, width_ns: u32 = 1000, span: Span = here) -> Pulse {
+  Pulse { at: 1s + us * 1us, width_ns, span }
+}
+
+fn on_beats(beats: [Int], interval_us: Int = 1000) -> List<Pulse> {
+  beats.map(beat => pulse_at(beat * interval_us))
+}
+
+fn detections(pattern: Pattern, pulses: [Pulse]) -> List<Detection> {
+  var detector = Detector.new(0, pattern)
+  pulses.sorted_by(pulse => pulse.at).filter_map(pulse => detector.hear(pulse))
+}
+
+fn is_storm(beats: [Int], interval_us: Int) -> Bool {
+  not detections(storm_radar, on_beats(beats, interval_us)).is_empty()
+}
+
+test is_storm {
+  [0, 1, 2, 3, 4, 5, 6, 7], 900        => true
+  [0, 1, 2, 3, 4, 5, 6, 7], 1600       => true
+  [0, 1, 2, 3, 4, 5, 6, 7], 899        => false
+  [0, 1, 2, 3, 4, 5, 6, 7], 1601       => false
+  [0, 1, 2, 3, 4, 5, 6], 1000          => false
+  [0, 2, 3, 4, 6, 7, 8, 10], 1000      => true
+  [0, 2, 3, 4, 6, 7, 9, 11], 1000      => false
+  [0, 2, 4, 6, 8, 10, 12, 14], 1000    => false
+  [0, 0, 1, 1, 2, 2, 3, 3, 4, 4], 1000 => false
+}
+
+test "the evidence has the radar's pulses and none of the noise" {
+  radar = on_beats([0, 1, 2, 4, 5, 6, 7, 8])
+  found = detections(storm_radar, radar + [pulse_at(350), pulse_at(3005), pulse_at(7990)])
+
+  expect found.size == 1
+  expect found[0].pulses() == radar.reversed()
+  expect "{found[0]}" == "pattern 0 at 5255-5265 MHz: 8 pulses 1000 us apart, 1 missed"
+}
+
+test "a pulse of the wrong width or frequency doesn't count" {
+  last = each(pulse_at(7000, 499), pulse_at(7000, 2001), pulse_at(7000, span: elsewhere))
+  expect detections(storm_radar, on_beats([0, 1, 2, 3, 4, 5, 6]) + [last]).is_empty()
+}
+
+test "a detection covers the frequencies of all its pulses" {
+  wide = pulse_at(3000, span: Span { low_mhz: 5260, high_mhz: 5275 })
+  found = detections(storm_radar, on_beats([0, 1, 2, 4, 5, 6, 7]) + [wide])
+  expect found.map(detection => "{detection.span}") == ["5255-5275 MHz"]
+}
+
+test "a train is reported once, and doesn't hide one on another frequency" {
+  first = List.filled_by(12, beat => pulse_at(beat * 1000))
+  second = List.filled_by(12, beat => pulse_at(beat * 1300 + 50, span: elsewhere))
+  expect detections(storm_radar, first + second).map(found => found.span) == [here, elsewhere]
+}
+
+test "a storm of pulses of another width can't hide a radar" {
+  noise = List.filled_by(2000, n => pulse_at(n * 4, 3000))
+  expect detections(storm_radar, noise + on_beats([0, 1, 2, 3, 4, 5, 6, 7])).size == 1
+}
+
+test "every sample radar is found through jitter and noise" (seed: u64) {
+  var rng = random.new(seed)
+  for pattern in samples.manufacturer.patterns {
+    interval = rng.between(pattern.min_interval_us, pattern.max_interval_us)
+    radar = List.filled_by(pattern.needed, beat => beat * interval + rng.between(-2, 2))
+    noise = List.filled_by(40, _ => rng.below(pattern.needed * interval))
+    pulses = (radar + noise).map(us => pulse_at(us, pattern.min_width_ns))
+    expect not detections(pattern, pulses).is_empty()
+  }
+}
+
+// The plain version tries every first pulse and every number of beats, and looks at each beat.
+fn completes_train(pattern: Pattern, earlier: [Pulse], newest: Pulse) -> Bool {
+  tolerance = Int(pattern.tolerance_us)
+  ages = earlier.map(pulse => (newest.at - pulse.at).micros())
+  for whole in ages {
+    for intervals in 1..pattern.burst {
+      if whole < intervals * pattern.min_interval_us - tolerance { continue }
+      if whole > intervals * pattern.max_interval_us + tolerance { continue }
+
+      var heard = 0, lost = 0
+      for beat in 0..=intervals {
+        is_heard = beat == 0
+          or ages.any(age => (age * intervals - whole * beat).abs() <= tolerance * intervals)
+        if is_heard { heard += 1 } else { lost += 1 }
+      }
+
+      if heard >= pattern.needed and lost <= pattern.max_lost { return true }
+    }
+  }
+
+  false
+}
+
+// Short intervals and few needed pulses make trains and near misses common.
+fn small_pattern(edit rng: random.Rng) -> Pattern {
+  tolerance_us = u32(rng.below(3))
+  min_interval_us = 4 * tolerance_us + u32(rng.between(1, 60))
+  needed = rng.between(3, 7)
+  Pattern {
+    ..storm_radar,
+    min_interval_us,
+    max_interval_us: min_interval_us + u32(rng.below(20)),
+    tolerance_us,
+    needed,
+    burst: rng.between(needed, max_burst),
+    max_lost: rng.below(6),
+  }
+}
+
+test "the detector agrees with the plain version" (seed: u64) {
+  var rng = random.new(seed)
+  pattern = small_pattern(edit rng)
+  longest_gap = rng.between(2, 100)
+  var detector = Detector.new(0, pattern), earlier = List<Pulse>(), us = 0
+  for _ in 0..100 {
+    us += rng.below(longest_gap)
+    pulse = pulse_at(us)
+    found = detector.hear(pulse)
+    expect (found is not none) == completes_train(pattern, earlier.last_items(64), pulse)
+
+    earlier.push(pulse)
+    if found is some(detection) {
+      expect detection.heard >= pattern.needed
+      expect detection.pulses().all(member => earlier.has(member))
+      earlier.clear()
+    }
+  }
+}
