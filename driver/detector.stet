@@ -6,6 +6,7 @@
 
 must not panic
 
+import ./deafness { Deafness }
 import ../band
 import ../evidence { Detection, Pulse }
 import ../rules { Pattern, PulseCount, max_burst }
@@ -44,18 +45,21 @@ type Guess { oldest: Count, intervals: PulseCount }
   where oldest < ring_size, 0 < intervals < max_burst
 
 // The first `size` members are the candidates that are in the train. The newest pulse isn't one.
-type Train { guess: Guess, members: [Place; max_burst], size: PulseCount } where size < max_burst
+// `silent` has a bit for each beat that has no pulse, counting back from the newest.
+type Train { guess: Guess, members: [Place; max_burst], size: PulseCount, silent: u32 }
+  where size < max_burst
 
 pub fn Detector.new(number: Int, pattern: Pattern) -> Detector { Detector { number, pattern } }
 
 // Takes the next pulse, which can't be earlier than the last, and returns the train that it
 // completes.
-pub fn Detector.hear(edit self, pulse: Pulse) -> Detection? {
+pub fn Detector.hear(edit self, pulse: Pulse, deafness: Deafness) -> Detection? {
   if not (@pattern.min_width_ns <= pulse.width_ns <= @pattern.max_width_ns) { return none }
 
   var candidates = Candidates {}
   @gather(pulse, edit candidates)
-  detection = find_train(@pattern, candidates).map(train => @evidence(pulse, candidates, train))
+  train = find_train(@pattern, candidates, pulse.at, deafness)
+  detection = train.map(found => @evidence(pulse, candidates, found))
 
   @ring[@next] = Entry { pulse, ended_train: detection is not none }
   @size = max(@size, Int(@next) + 1)
@@ -82,13 +86,19 @@ fn Detector.gather(self, newest: Pulse, edit candidates: Candidates) {
   candidates.size = size
 }
 
-fn find_train(pattern: Pattern, candidates: Candidates) -> Train? {
+fn find_train(
+  pattern: Pattern,
+  candidates: Candidates,
+  end: Duration,
+  deafness: Deafness,
+) -> Train? {
   for oldest in pattern.needed - 2..candidates.size {
     age = candidates.ages[oldest]
     fewest = max(pattern.needed - 1, (age - pattern.tolerance_us).ceil_div(pattern.max_interval_us))
     most = min(pattern.burst - 1, (age + pattern.tolerance_us) / pattern.min_interval_us)
     for intervals in fewest..=most {
-      if follow(pattern, candidates, Guess { oldest, intervals }) is some(train) { return train }
+      train = follow(pattern, candidates, Guess { oldest, intervals }) else continue
+      if is_silence_explained(pattern, train, age, end, deafness) { return train }
     }
   }
 
@@ -100,10 +110,10 @@ fn find_train(pattern: Pattern, candidates: Candidates) -> Train? {
 fn follow(pattern: Pattern, candidates: Candidates, guess: Guess) -> Train? {
   whole = candidates.ages[guess.oldest]
   slack = Int(pattern.tolerance_us) * guess.intervals
-  max_silent = min(pattern.max_lost, guess.intervals + 1 - pattern.needed)
+  max_silent = guess.intervals + 1 - pattern.needed
   max_unused = guess.oldest + 2 - pattern.needed
 
-  var members = [Place(0); max_burst], size = 0, at = 0
+  var members = [Place(0); max_burst], size = 0, silent: u32 = 0, at = 0
   for beat in 1..guess.intervals {
     due = whole * beat
     while at < guess.oldest and candidates.ages[at] * guess.intervals < due - slack { at += 1 }
@@ -112,13 +122,39 @@ fn follow(pattern: Pattern, candidates: Candidates, guess: Guess) -> Train? {
       members[size] = Place(at)
       size += 1
       at += 1
+    } else {
+      silent |= u32(1) << beat
     }
 
     if beat - size > max_silent or at - size > max_unused { return none }
   }
 
   members[size] = Place(guess.oldest)
-  Train { guess, members, size: size + 1 }
+  Train { guess, members, size: size + 1, silent }
+}
+
+// A silent beat only counts against a train if we'd have heard a pulse there. So a busy radio still
+// finds radar, and a quiet one isn't fooled by a slower rhythm that lands on every other beat.
+fn is_silence_explained(
+  pattern: Pattern,
+  train: Train,
+  whole: Age,
+  end: Duration,
+  deafness: Deafness,
+) -> Bool {
+  // The extra microsecond is for the rounding of `due`.
+  tolerance = (Int(pattern.tolerance_us) + 1) * 1us
+  width = Int(pattern.max_width_ns).ceil_div(1000) * 1us
+
+  var lost = 0
+  for beat in 1..train.guess.intervals {
+    if ((train.silent >> beat) & 1) == 0 { continue }
+    due = end - whole * beat / train.guess.intervals * 1us
+    if not deafness.touches(due - tolerance - width, due + tolerance) { lost += 1 }
+    if lost > pattern.max_lost { return false }
+  }
+
+  true
 }
 
 fn Detector.evidence(self, newest: Pulse, candidates: Candidates, train: Train) -> Detection {

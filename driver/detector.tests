@@ -13,9 +13,13 @@ fn on_beats(beats: [Int], interval_us: Int = 1000) -> List<Pulse> {
   beats.map(beat => pulse_at(beat * interval_us))
 }
 
-fn detections(pattern: Pattern, pulses: [Pulse]) -> List<Detection> {
+fn detections(
+  pattern: Pattern,
+  pulses: [Pulse],
+  deafness: Deafness = Deafness.new(),
+) -> List<Detection> {
   var detector = Detector.new(0, pattern)
-  pulses.sorted_by(pulse => pulse.at).filter_map(pulse => detector.hear(pulse))
+  pulses.sorted_by(pulse => pulse.at).filter_map(pulse => detector.hear(pulse, deafness))
 }
 
 fn is_storm(beats: [Int], interval_us: Int) -> Bool {
@@ -65,6 +69,47 @@ test "a storm of pulses of another width can't hide a radar" {
   expect detections(storm_radar, noise + on_beats([0, 1, 2, 3, 4, 5, 6, 7])).size == 1
 }
 
+fn transmitting(from_us: Int, to_us: Int) -> Deafness {
+  var deafness = Deafness.new()
+  deafness.add(pulse_at(from_us).at, pulse_at(to_us).at)
+  deafness
+}
+
+test "a long gap is allowed only where we were transmitting" {
+  radar = on_beats([0, 1, 2, 3, 20, 21, 22, 23])
+  expect detections(storm_radar, radar).is_empty()
+  expect detections(storm_radar, radar, transmitting(3500, 15_500)).is_empty()
+  expect detections(storm_radar, radar, transmitting(3500, 16_500)).map(it => it.missed) == [16]
+}
+
+test "a gap can't make a train longer than a burst" {
+  radar = on_beats([0, 1, 2, 3, 21, 22, 23, 24])
+  expect detections(storm_radar, radar, transmitting(3500, 20_500)).is_empty()
+}
+
+test "radar is found if enough of a burst falls between our frames" (seed: u64) {
+  var rng = random.new(seed)
+  for pattern in samples.manufacturer.patterns {
+    interval = rng.between(pattern.min_interval_us, pattern.max_interval_us)
+    var beats = List.filled_by(pattern.burst, beat => beat)
+    rng.shuffle(edit beats)
+
+    // Each hidden pulse has only its first microsecond under a frame.
+    var deafness = Deafness.new(), pulses = List<Pulse>()
+    for beat in 0..pattern.burst {
+      pulse = pulse_at(beat * interval + rng.between(-2, 2), pattern.max_width_ns)
+      start = pulse.at - Int(pulse.width_ns / 1000) * 1us
+      if beats[..pattern.needed].has(beat) {
+        pulses.push(pulse)
+      } else {
+        deafness.add(start - 100us, start + 1us)
+      }
+    }
+
+    expect detections(pattern, pulses, deafness).size == 1
+  }
+}
+
 test "every sample radar is found through jitter and noise" (seed: u64) {
   var rng = random.new(seed)
   for pattern in samples.manufacturer.patterns {
@@ -77,7 +122,13 @@ test "every sample radar is found through jitter and noise" (seed: u64) {
 }
 
 // The plain version tries every first pulse and every number of beats, and looks at each beat.
-fn completes_train(pattern: Pattern, earlier: [Pulse], newest: Pulse) -> Bool {
+// It's only given patterns whose widest pulse is 2 us.
+fn completes_train(
+  pattern: Pattern,
+  earlier: [Pulse],
+  newest: Pulse,
+  frames: [(Duration, Duration)],
+) -> Bool {
   tolerance = Int(pattern.tolerance_us)
   ages = earlier.map(pulse => (newest.at - pulse.at).micros())
   for whole in ages {
@@ -89,7 +140,10 @@ fn completes_train(pattern: Pattern, earlier: [Pulse], newest: Pulse) -> Bool {
       for beat in 0..=intervals {
         is_heard = beat == 0
           or ages.any(age => (age * intervals - whole * beat).abs() <= tolerance * intervals)
-        if is_heard { heard += 1 } else { lost += 1 }
+        due = newest.at - (whole * beat / intervals) * 1us
+        margin = (tolerance + 1) * 1us
+        was_deaf = frames.any(((start, end)) => start - margin <= due <= end + margin + 2us)
+        if is_heard { heard += 1 } else if not was_deaf { lost += 1 }
       }
 
       if heard >= pattern.needed and lost <= pattern.max_lost { return true }
@@ -120,11 +174,19 @@ test "the detector agrees with the plain version" (seed: u64) {
   pattern = small_pattern(edit rng)
   longest_gap = rng.between(2, 100)
   var detector = Detector.new(0, pattern), earlier = List<Pulse>(), us = 0
+  var deafness = Deafness.new(), frames = List<(Duration, Duration)>()
   for _ in 0..100 {
+    if frames.size < 64 and rng.chance(0.2) {
+      start = pulse_at(us).at
+      us += rng.below(150)
+      deafness.add(start, pulse_at(us).at)
+      frames.push((start, pulse_at(us).at))
+    }
+
     us += rng.below(longest_gap)
     pulse = pulse_at(us)
-    found = detector.hear(pulse)
-    expect (found is not none) == completes_train(pattern, earlier.last_items(64), pulse)
+    found = detector.hear(pulse, deafness)
+    expect (found is not none) == completes_train(pattern, earlier.last_items(64), pulse, frames)
 
     earlier.push(pulse)
     if found is some(detection) {

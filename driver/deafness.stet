@@ -1,0 +1,45 @@
+// Remembers when the radio was transmitting, since it can't hear a pulse then.
+
+must not panic
+
+const capacity = 64
+
+type Window { start: Duration = 0s, end: Duration = 0s }
+
+// The newest windows, in order of time. An older one is forgotten, and the radio is then taken to
+// have been deaf all the way up to its end, which errs on the side of finding radar.
+pub type Deafness {
+  windows: [Window; capacity] = [Window {}; capacity],
+  oldest: Size = 0,
+  size: Size = 0,
+  forgotten_until: Duration? = none,
+} where oldest < capacity, size <= capacity
+
+pub fn Deafness.new() -> Deafness { Deafness {} }
+
+// Adds a transmission, which can't start before the last one ended.
+pub fn Deafness.add(edit self, start: Duration, end: Duration) {
+  if @size == capacity {
+    @forgotten_until = @windows[@oldest].end
+    @oldest = (@oldest + 1) % capacity
+    @size -= 1
+  }
+
+  @windows[(@oldest + @size) % capacity] = Window { start, end }
+  @size += 1
+}
+
+// Says whether the radio transmitted at any time from `start` to `end`, both included.
+pub fn Deafness.touches(self, start: Duration, end: Duration) -> Bool {
+  if @forgotten_until is some(until) and start <= until { return true }
+
+  // Count the windows that ended before `start`, by halves. Only the next one can matter.
+  var passed = 0
+  for step in [32, 16, 8, 4, 2, 1] {
+    if passed + step <= @size and @window(passed + step - 1).end < start { passed += step }
+  }
+
+  passed < @size and @window(passed).end >= start and @window(passed).start <= end
+}
+
+fn Deafness.window(self, at: Size) -> Window { @windows[(@oldest + at) % capacity] }
