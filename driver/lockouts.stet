@@ -1,0 +1,65 @@
+// When each slot's lockout ends, and the record of it that outlives a reset.
+//
+// The router has no clock that survives a reset, so a cell only says whether its slot is locked
+// out, and a reset starts that lockout again. Anything but `erased` means that it is. A cell that's
+// known to be locked is never rewritten until its lockout is over, so a power cut can't free it
+// early, and a radar that keeps coming back doesn't wear it out.
+
+must not panic
+
+import ../band { Slot, Span, slot_count, slot_span }
+import ../hardware { Logbook, Nvram, erased }
+
+const locked_byte: u8 = 0
+
+// What we know a cell to hold. After a failed read or write, we don't.
+type Cell = free | locked | unknown
+
+pub type Lockouts { pub readonly ends: [Duration; slot_count], cells: [Cell; slot_count] }
+
+// Reads the cells after a reset. Each slot that isn't certainly free is locked out until `end`.
+pub fn Lockouts.load(end: Duration) -> Lockouts {
+  var lockouts = Lockouts { ends: [0s; slot_count], cells: [Cell.free; slot_count] }
+  for slot in 0..slot_count {
+    byte = Nvram.read(slot)
+    if byte == erased { continue }
+    lockouts.ends[slot] = end
+    lockouts.cells[slot] = if byte is none { :unknown } else { :locked }
+  }
+
+  lockouts
+}
+
+// Locks out every slot that overlaps `span` until at least `end`, and saves that.
+pub fn Lockouts.block(edit self, span: Span, end: Duration) {
+  claim every slot in 0..slot_count {
+    @ends[slot]
+      == if slot_span(slot).overlaps(span) { max(old @ends[slot], end) } else { old @ends[slot] }
+  }
+
+  for slot in 0..slot_count {
+    if not slot_span(slot).overlaps(span) { continue }
+    @ends[slot] = max(@ends[slot], end)
+    store(slot, edit @cells[slot], is_locked: true)
+  }
+}
+
+// Erases the cells whose lockouts are over, and tries again any write that failed.
+pub fn Lockouts.save(edit self, now: Duration) {
+  claim @ends == old @ends
+  claim before Nvram.write(slot, byte) { byte != erased or old @ends[slot] <= now }
+
+  for slot in 0..slot_count { store(slot, edit @cells[slot], is_locked: now < @ends[slot]) }
+}
+
+fn store(slot: Slot, edit cell: Cell, is_locked: Bool) {
+  (wanted, byte) = if is_locked { (Cell.locked, locked_byte) } else { (Cell.free, erased) }
+  if cell == wanted { return }
+
+  if Nvram.write(slot, byte) {
+    cell = wanted
+  } else {
+    cell = :unknown
+    Logbook.write_failed(slot)
+  }
+}

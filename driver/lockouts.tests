@@ -1,0 +1,71 @@
+import ../simulator { Memory }
+
+with Nvram = Memory {}
+
+// This straddles the edge between slots 4 and 5.
+const radar = Span { low_mhz: 5269, high_mhz: 5271 }
+
+fn Lockouts.locked_at(self, now: Duration) -> List<Int> {
+  List.filled_by(slot_count, slot => slot).filter(slot => now < @ends[slot])
+}
+
+fn locked_after_reset() -> List<Int> { Lockouts.load(10s).locked_at(0s) }
+
+test "a new router has no lockouts" { expect locked_after_reset() == [] }
+
+test "a detection blocks each slot that it overlaps, even after a reset" {
+  var lockouts = Lockouts.load(10s)
+  lockouts.block(radar, 30s)
+  expect lockouts.locked_at(30s - 1us) == [4, 5]
+  expect lockouts.locked_at(30s) == []
+  expect locked_after_reset() == [4, 5]
+}
+
+test "a cell is written once for a lockout, and erased only when that's over" {
+  var lockouts = Lockouts.load(10s)
+  for end in [20s, 30s, 25s] { lockouts.block(radar, end) }
+  lockouts.save(30s - 1us)
+  expect Nvram.writes == 2
+  expect locked_after_reset() == [4, 5]
+
+  lockouts.save(30s)
+  expect locked_after_reset() == []
+}
+
+test "a cell that a power cut has torn is a lockout" {
+  Nvram.cells[9] = u8(each(0..255))
+  expect locked_after_reset() == [9]
+}
+
+test "cells that can't be read are lockouts, and are then written" {
+  Nvram.can_read = false
+  var lockouts = Lockouts.load(10s)
+  expect lockouts.locked_at(0s).size == slot_count
+
+  Nvram.can_read = true
+  lockouts.save(1s)
+  expect locked_after_reset().size == slot_count
+}
+
+test "a failed write is reported, and tried again" {
+  var lockouts = Lockouts.load(10s)
+  Nvram.can_write = false
+  lockouts.block(radar, 30s)
+  expect lockouts.locked_at(1s) == [4, 5]
+  expect Logbook.write_failed.calls.map(call => Int(call.args.cell)) == [4, 5]
+
+  Nvram.can_write = true
+  lockouts.save(1s)
+  expect locked_after_reset() == [4, 5]
+}
+
+test "an erase that was said to fail doesn't lose the next lockout" {
+  var lockouts = Lockouts.load(10s)
+  lockouts.block(radar, 30s)
+  Nvram.can_write = false
+  lockouts.save(30s)
+
+  Nvram.can_write = true
+  lockouts.block(radar, 60s)
+  expect locked_after_reset() == [4, 5]
+}
