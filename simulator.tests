@@ -1,0 +1,60 @@
+with Chip = Board.new(1)
+
+const low = Channel { first: 4, width: :mhz40 }
+const high = Channel { first: 8, width: :mhz40 }
+const ticks = Rhythm { span: low.span(), width_ns: 1000, interval: 1ms, pulses: 3 }
+
+fn reports() -> List<Report> {
+  var all = List<Report>()
+  loop {
+    report = Chip.next_report()
+    if report == :empty { return all }
+    all.push(report)
+  }
+}
+
+fn heard() -> List<Text> {
+  reports().map(report => if report is :pulse(pulse) { "{pulse.receiver} {pulse.at}" } else { "?" })
+}
+
+test "a receiver hears only its own channel, and tuning leaves the queue alone" {
+  Chip.tune(:main, low)
+  Chip.tune(:spare, high)
+  Chip.add(:rhythm(Rhythm { ..ticks, pulses: 2, pause: 5ms }), 1ms)
+  Chip.pass(7500us)
+  Chip.tune(:main, high)
+  expect heard() == ["main 5ms", "main 6ms", "main 11ms"]
+}
+
+test "transmitting deafens only the main receiver" {
+  Chip.tune(:main, low)
+  Chip.tune(:spare, low)
+  Chip.add(:rhythm(ticks), 1ms)
+  Chip.transmit([u8(0); 2000])
+  Chip.pass(1s)
+  expect heard() == ["spare 5ms", "spare 6ms", "main 7ms", "spare 7ms"]
+}
+
+test "a report ends a sleep" {
+  Chip.tune(:main, low)
+  Chip.sleep_until(1s)
+  Chip.add(:rhythm(ticks), 1ms)
+  Chip.sleep_until(2s)
+  expect Chip.now() == 1001ms
+}
+
+test "a full queue says that it overflowed" {
+  Chip.tune(:main, low)
+  Chip.add(:crackle(Crackle { span: low.span(), min_width_ns: 1, max_width_ns: 9, mean_gap: 1ms }))
+  Chip.pass(1s)
+  expect reports().find(:overflow) == queue_capacity
+}
+
+test "a reset restarts the chip's clock, and forgets its tuning" {
+  Chip.tune(:main, low)
+  Chip.reset()
+  Chip.add(:rhythm(ticks))
+  Chip.pass(1s)
+  expect Chip.now() == 1s and Chip.time == 1002ms
+  expect heard().is_empty()
+}
