@@ -24,6 +24,10 @@ pub data Detection {
 // Returns the pulses, newest first.
 pub fn Detection.pulses(self) -> [Pulse] { @storage[..@heard] }
 
+pub spec fn Detection.is_all_after(self, time: Duration) -> Bool {
+  every at in 0..@heard { @storage[at].at > time }
+}
+
 pub Detection is Shown {
   fn text(self) -> Text {
     "pattern {@pattern} at {@span}: {@heard} pulses {@interval_us} us apart, {@missed} missed"

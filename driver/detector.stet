@@ -31,7 +31,9 @@ pub type Detector {
   ring: [Entry; ring_size] = [Entry { pulse: unused }; ring_size],
   next: Place = 0,
   size: Count = 0,
-}
+  pub readonly since: Duration,  // When the ring was last emptied.
+} where size == ring_size or Int(next) == size
+  claim every place in 0..@size { @ring[place].pulse.at > @since }
 
 // The earlier pulses that could share a burst with the newest, youngest first.
 type Candidates {
@@ -49,11 +51,19 @@ type Guess { oldest: Count, intervals: PulseCount }
 type Train { guess: Guess, members: [Place; max_burst], size: PulseCount, silent: u32 }
   where size < max_burst
 
-pub fn Detector.new(number: Int, pattern: Pattern) -> Detector { Detector { number, pattern } }
+pub fn Detector.new(number: Int, pattern: Pattern, since: Duration) -> Detector {
+  Detector { number, pattern, since }
+}
+
+pub fn Detector.forget(edit self, now: Duration) { self = Detector.new(@number, @pattern, now) }
 
 // Takes the next pulse, which can't be earlier than the last, and returns the train that it
 // completes.
 pub fn Detector.hear(edit self, pulse: Pulse, deafness: Deafness) -> Detection? {
+  proved require pulse.at > @since
+  claim @since == old @since
+  claim if result is some(detection) { detection.is_all_after(@since) and detection.at == pulse.at }
+
   if not (@pattern.min_width_ns <= pulse.width_ns <= @pattern.max_width_ns) { return none }
 
   var candidates = Candidates {}
@@ -62,15 +72,26 @@ pub fn Detector.hear(edit self, pulse: Pulse, deafness: Deafness) -> Detection? 
   detection = train.map(found => @evidence(pulse, candidates, found))
 
   @ring[@next] = Entry { pulse, ended_train: detection is not none }
-  @size = max(@size, Int(@next) + 1)
-  @next = (@next + 1) % ring_size
+  (@next, @size) = ((@next + 1) % ring_size, min(@size + 1, ring_size))
   detection
 }
 
+spec fn Detector.holds(self, candidates: Candidates) -> Bool {
+  every at in 0..candidates.size { candidates.places[at] < @size }
+}
+
+spec fn Train.is_among(self, count: Int) -> Bool {
+  every at in 0..@size { @members[at] < count }
+}
+
 fn Detector.gather(self, newest: Pulse, edit candidates: Candidates) {
+  claim @holds(candidates)
+
   oldest_age = (@pattern.burst - 1) * Int(@pattern.max_interval_us) + @pattern.tolerance_us
   var size = 0
   for back in 0..@size {
+    invariant every at in 0..size { candidates.places[at] < @size }
+
     place = (Int(@next) + ring_size - 1 - back) % ring_size
     entry = @ring[place]
     age = (newest.at - entry.pulse.at).micros()
@@ -92,6 +113,8 @@ fn find_train(
   end: Duration,
   deafness: Deafness,
 ) -> Train? {
+  claim if result is some(train) { train.is_among(candidates.size) }
+
   for oldest in pattern.needed - 2..candidates.size {
     age = candidates.ages[oldest]
     fewest = max(pattern.needed - 1, (age - pattern.tolerance_us).ceil_div(pattern.max_interval_us))
@@ -108,6 +131,8 @@ fn find_train(
 // Walks back through the beats and the candidates together, and gives up as soon as too few of
 // either are left. Times are multiplied by the number of intervals, so that nothing is divided.
 fn follow(pattern: Pattern, candidates: Candidates, guess: Guess) -> Train? {
+  claim if result is some(train) { train.is_among(guess.oldest + 1) }
+
   whole = candidates.ages[guess.oldest]
   slack = Int(pattern.tolerance_us) * guess.intervals
   max_silent = guess.intervals + 1 - pattern.needed
@@ -115,6 +140,8 @@ fn follow(pattern: Pattern, candidates: Candidates, guess: Guess) -> Train? {
 
   var members = [Place(0); max_burst], size = 0, silent: u32 = 0, at = 0
   for beat in 1..guess.intervals {
+    invariant every member in 0..size { members[member] < guess.oldest }
+
     due = whole * beat
     while at < guess.oldest and candidates.ages[at] * guess.intervals < due - slack { at += 1 }
 
@@ -158,6 +185,11 @@ fn is_silence_explained(
 }
 
 fn Detector.evidence(self, newest: Pulse, candidates: Candidates, train: Train) -> Detection {
+  claim result.at == newest.at
+  claim if newest.at > @since and @holds(candidates) and train.is_among(candidates.size) {
+    result.is_all_after(@since)
+  }
+
   var storage = [newest; max_burst], span = newest.span
   for at, member in train.members[..train.size] {
     pulse = @ring[candidates.places[member]].pulse

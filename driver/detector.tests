@@ -18,7 +18,7 @@ fn detections(
   pulses: [Pulse],
   deafness: Deafness = Deafness.new(),
 ) -> List<Detection> {
-  var detector = Detector.new(0, pattern)
+  var detector = Detector.new(0, pattern, 0s)
   pulses.sorted_by(pulse => pulse.at).filter_map(pulse => detector.hear(pulse, deafness))
 }
 
@@ -173,7 +173,7 @@ test "the detector agrees with the plain version" (seed: u64) {
   var rng = random.new(seed)
   pattern = small_pattern(edit rng)
   longest_gap = rng.between(2, 100)
-  var detector = Detector.new(0, pattern), earlier = List<Pulse>(), us = 0
+  var detector = Detector.new(0, pattern, 0s), earlier = List<Pulse>(), us = 0
   var deafness = Deafness.new(), frames = List<(Duration, Duration)>()
   for _ in 0..100 {
     if frames.size < 64 and rng.chance(0.2) {

@@ -1,0 +1,73 @@
+// One of the chip's receivers: where it's tuned, and what it has heard there.
+
+must not panic
+
+import ./deafness { Deafness }
+import ./detector { Detector }
+import ../band { Channel }
+import ../evidence { Detection, Pulse }
+import ../hardware { Chip, PulseReport, Receiver }
+import ../rules { Pattern }
+
+pub type Listener {
+  pub readonly receiver: Receiver,
+  pub readonly channel: Channel,
+  pub readonly tuned_at: Duration,
+  last_pulse_at: Duration,
+  detectors: List<Detector>,
+  deafness: Deafness = Deafness.new(),
+}
+  claim every detector in @detectors { detector.since == @tuned_at }
+
+pub fn Listener.start(receiver: Receiver, channel: Channel, patterns: [Pattern]) -> Listener {
+  Chip.tune(receiver, channel)
+  now = Chip.now()
+  detectors = List.filled_by(patterns.size, number => Detector.new(number, patterns[number], now))
+  Listener { receiver, channel, tuned_at: now, last_pulse_at: now, detectors }
+}
+
+// The clock is read afterward, so that what was heard while the chip settled is left out too.
+pub fn Listener.retune(edit self, channel: Channel) {
+  claim Chip.tune(receiver: @receiver, channel: channel) called
+  claim @channel == channel and @receiver == old @receiver
+  claim before Chip.now() { Chip.tune called }
+  claim last Chip.now returned now and @tuned_at == now
+
+  Chip.tune(@receiver, channel)
+  now = Chip.now()
+  @channel = channel
+  @tuned_at = now
+  @last_pulse_at = now
+  for edit detector in @detectors { detector.forget(now) }
+}
+
+// A `stale` report was still in the chip's queue when we retuned. An `impossible` one is out of
+// order or from the future, so the chip may have mangled a radar's pulse.
+pub type Reading = fresh(Pulse) | stale | impossible
+
+pub fn Listener.read(edit self, report: PulseReport, now: Duration) -> Reading {
+  if report.at <= @tuned_at { return :stale }
+  if not (@last_pulse_at <= report.at <= now) { return :impossible }
+  @last_pulse_at = report.at
+
+  // The pulse was somewhere on this channel, whatever the chip says.
+  whole = @channel.span()
+  span = if report.span is some(given) and given.overlaps(whole) { given } else { whole }
+  :fresh(Pulse { at: report.at, width_ns: report.width_ns, span })
+}
+
+pub fn Listener.pattern_count(self) -> Size { @detectors.size }
+
+// Shows a pulse to one pattern's detector.
+pub fn Listener.hear(edit self, pattern: Size, pulse: Pulse) -> Detection? {
+  require pattern < @pattern_count()
+  proved require pulse.at > @tuned_at
+
+  // Pulses heard before a retune never count toward a detection afterward.
+  claim if result is some(detection) { detection.is_all_after(@tuned_at) }
+  claim @tuned_at == old @tuned_at and @channel == old @channel
+
+  @detectors[pattern].hear(pulse, @deafness)
+}
+
+pub fn Listener.was_deaf(edit self, start: Duration, end: Duration) { @deafness.add(start, end) }
