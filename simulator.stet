@@ -6,6 +6,7 @@ import random
 import ./band { Channel, Slot, Span, slot_count }
 import ./evidence { Detection }
 import ./hardware { Chip, Logbook, Notice, Nvram, PulseReport, Receiver, Report, Uptime, erased }
+import ./rules { Wait }
 
 // An EEPROM. While it can't write, each attempt leaves `rubbish` in the cell.
 pub data Memory {
@@ -45,6 +46,22 @@ pub data Crackle { span: Span, min_width_ns: u32, max_width_ns: u32, mean_gap: G
 
 pub type Source = rhythm(Rhythm) | crackle(Crackle)
 
+// What a test or a demo can do to the simulated router, from inside the `with` that provides it.
+pub port World {
+  // Adds a source, whose first pulse comes after `delay`.
+  add(source: Source, delay: Gap)
+  remove_sources()
+
+  // Resets the chip and its clock. The EEPROM keeps what it holds.
+  reset()
+
+  // Sleeps until the chip's clock says `wake`, or until there's a report, as if for an interrupt.
+  sleep_until(wake: Duration)
+
+  // Lets time go by, however many reports pile up.
+  pass(duration: Wait)
+}
+
 type Emitter { source: Source, next_at: Duration, count: Int = 0 }
 
 // Frames that have no other event between them are one `sent`, which holds when the last one ended.
@@ -70,8 +87,7 @@ pub fn airtime(bytes: Size) -> Duration { 50us + bytes * 1us }
 
 type Tuning { channel: Channel? = none, deaf_until: Duration = 0s }
 
-// A chip, its EEPROM and the air around them. Time passes only in `sleep_until` and in the ports'
-// calls.
+// A chip, its EEPROM and the air around them. Time passes only in the calls of its ports.
 pub type Board {
   pub memory: Memory = Memory {},
   pub can_locate_pulses: Bool = true,
@@ -86,33 +102,31 @@ pub type Board {
 
 pub fn Board.new(seed: u64) -> Board { Board { rng: random.new(seed) } }
 
-// Adds a source, whose first pulse comes after `delay`.
-pub fn Board.add(edit self, source: Source, delay: Gap = 1us) {
-  @emitters.push(Emitter { source, next_at: @time + delay })
-}
-
-pub fn Board.remove_sources(edit self) { @emitters.clear() }
-
-// Resets the chip and its clock. The EEPROM keeps what it holds.
-pub fn Board.reset(edit self) {
-  @uptime = 0s
-  @tunings = [Tuning {}; 2]
-  @queue.clear()
-  @note(:reset)
-}
-
-// Sleeps until the chip's clock says `wake`, or until there's a report, as if for an interrupt.
-pub fn Board.sleep_until(edit self, wake: Duration) {
-  while @queue.is_empty() and @uptime < wake {
-    next = @emitters.min_by(emitter => emitter.next_at)?.next_at
-    @pass(min(wake - @uptime, next.map(at => at - @time) else wake))
+pub Board is World {
+  fn add(edit self, source: Source, delay: Gap) {
+    @emitters.push(Emitter { source, next_at: @time + delay })
   }
+
+  fn remove_sources(edit self) { @emitters.clear() }
+
+  fn reset(edit self) {
+    @uptime = 0s
+    @tunings = [Tuning {}; 2]
+    @queue.clear()
+    @note(:reset)
+  }
+
+  fn sleep_until(edit self, wake: Duration) {
+    while @queue.is_empty() and @uptime < wake {
+      next = @emitters.min_by(emitter => emitter.next_at)?.next_at
+      @advance(min(wake - @uptime, next.map(at => at - @time) else wake))
+    }
+  }
+
+  fn pass(edit self, duration: Wait) { @advance(duration) }
 }
 
-// Lets time go by, however many reports pile up.
-pub fn Board.pass(edit self, duration: Duration) {
-  require duration >= 0s
-
+fn Board.advance(edit self, duration: Duration) {
   end = @time + duration
   while @emitters.find_min_by(emitter => emitter.next_at) is some(at)
       and @emitters[at].next_at <= end {
@@ -167,7 +181,7 @@ fn Board.receive(edit self, width_ns: u32, span: Span) {
 
 fn Board.deafen(edit self, receiver: Receiver, duration: Duration) {
   @tunings[Int(receiver)].deaf_until = @time + duration
-  @pass(duration)
+  @advance(duration)
 }
 
 fn Board.note(edit self, happening: Happening) { @events.push(Event { at: @time, happening }) }
@@ -182,7 +196,7 @@ pub Board is Chip {
   }
 
   fn next_report(edit self) -> Report {
-    @pass(1us)
+    @advance(1us)
     @queue.pop_front() else :empty
   }
 
@@ -209,7 +223,7 @@ pub Board is Nvram {
   }
 
   fn write(edit self, cell: Slot, byte: u8) -> Bool {
-    @pass(write_time)
+    @advance(write_time)
     with Nvram = edit @memory { Nvram.write(cell, byte) }
   }
 }

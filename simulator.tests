@@ -1,4 +1,4 @@
-with Chip = Board.new(1)
+with Chip, World = Board.new(1)
 
 const low = Channel { first: 4, width: :mhz40 }
 const high = Channel { first: 8, width: :mhz40 }
@@ -20,8 +20,8 @@ fn heard() -> List<Text> {
 test "a receiver hears only its own channel, and tuning leaves the queue alone" {
   Chip.tune(:main, low)
   Chip.tune(:spare, high)
-  Chip.add(:rhythm(Rhythm { ..ticks, pulses: 2, pause: 5ms }), 1ms)
-  Chip.pass(7500us)
+  World.add(:rhythm(Rhythm { ..ticks, pulses: 2, pause: 5ms }), 1ms)
+  World.pass(7500us)
   Chip.tune(:main, high)
   expect heard() == ["main 5ms", "main 6ms", "main 11ms"]
 }
@@ -29,32 +29,35 @@ test "a receiver hears only its own channel, and tuning leaves the queue alone" 
 test "transmitting deafens only the main receiver" {
   Chip.tune(:main, low)
   Chip.tune(:spare, low)
-  Chip.add(:rhythm(ticks), 1ms)
+  World.add(:rhythm(ticks), 1ms)
   Chip.transmit([u8(0); 2000])
-  Chip.pass(1s)
+  World.pass(1s)
   expect heard() == ["spare 5ms", "spare 6ms", "main 7ms", "spare 7ms"]
 }
 
 test "a report ends a sleep" {
   Chip.tune(:main, low)
-  Chip.sleep_until(1s)
-  Chip.add(:rhythm(ticks), 1ms)
-  Chip.sleep_until(2s)
+  World.sleep_until(1s)
+  World.add(:rhythm(ticks), 1ms)
+  World.sleep_until(2s)
   expect Chip.now() == 1001ms
 }
 
 test "a full queue says that it overflowed" {
   Chip.tune(:main, low)
-  Chip.add(:crackle(Crackle { span: low.span(), min_width_ns: 1, max_width_ns: 9, mean_gap: 1ms }))
-  Chip.pass(1s)
+  World.add(
+    :crackle(Crackle { span: low.span(), min_width_ns: 1, max_width_ns: 9, mean_gap: 1ms }),
+    1us,
+  )
+  World.pass(1s)
   expect reports().find(:overflow) == queue_capacity
 }
 
 test "a reset restarts the chip's clock, and forgets its tuning" {
   Chip.tune(:main, low)
-  Chip.reset()
-  Chip.add(:rhythm(ticks))
-  Chip.pass(1s)
+  World.reset()
+  World.add(:rhythm(ticks), 1us)
+  World.pass(1s)
   expect Chip.now() == 1s and Chip.time == 1002ms
   expect heard().is_empty()
 }

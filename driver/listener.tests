@@ -1,8 +1,8 @@
 import ../band { Span }
 import ../samples
-import ../simulator { Board }
+import ../simulator { Board, World }
 
-with Chip = Board.new(1)
+with Chip, World = Board.new(1)
 
 const channel = Channel { first: 4, width: :mhz40 }
 
@@ -29,7 +29,7 @@ test "pulses from before a retune don't count, whether they were read or still q
   expect listener.detections(3, read_until) == 0
 
   // This ends at 10 ms. It's the same channel, so only the retune can explain the difference.
-  Chip.pass(6ms)
+  World.pass(6ms)
   listener.retune(channel)
   expect listener.detections(read_until, 18) == 0
   expect listener.detections(18, 19) == 1

@@ -1,0 +1,145 @@
+import ../band { slot_span }
+import ../samples
+import ../simulator { Board, Rhythm, World }
+
+with Chip, hardware.Nvram, Logbook, World = Board.new(1)
+
+const home = Channel { first: 4, width: :mhz80 }
+const lower_half = Channel { first: 4, width: :mhz40 }
+const other = Channel { first: 8, width: :mhz80 }
+
+fn started(channel: Channel = home) -> Radio { Radio.start(samples.manufacturer, channel) }
+
+fn on_air() -> Radio {
+  var radio = started()
+  radio.retune(:spare, other)
+  World.pass(45s)
+  expect radio.send("hello")
+  radio
+}
+
+// Eight pulses in the next 8 ms are just enough for a storm radar.
+fn radar_passes(slot: Slot) {
+  World.add(
+    :rhythm(Rhythm { span: slot_span(slot), width_ns: 1000, interval: 1ms, pulses: 8 }),
+    1ms,
+  )
+  World.pass(8ms)
+}
+
+// These fit no pattern.
+fn noise_passes(pulses: Int) {
+  World.add(:rhythm(Rhythm { span: home.span(), width_ns: 100, interval: 2us, pulses }), 2us)
+  World.pass(pulses * 2us)
+}
+
+// Expects the radio to be silent until a time, and to send from then on.
+fn Radio.expect_silent_until(edit self, time: Duration) {
+  World.pass(time - Chip.now() - 1ms)
+  expect not @send("early")
+  World.pass(1ms)
+  expect @send("on time")
+}
+
+test "nothing is sent until the longest listening period of the channel is complete" {
+  (channel, period) = each((home, 45s), (Channel { first: 8, width: :mhz160 }, 8m))
+  var radio = started(channel)
+  radio.announce(Notice { to: other, at: 1s })
+  radio.expect_silent_until(2ms + period)
+  expect Chip.announce never called
+}
+
+test "a channel with a slot that isn't allowed is never used" {
+  var radio = started(Channel { first: 0, width: :mhz40 })
+  World.pass(24h)
+  expect not radio.send("hello")
+}
+
+test "a channel that isn't shared is used at once, and pulses there are ignored" {
+  var radio = started(Channel { first: 0, width: :mhz20 })
+  radar_passes(0)
+  expect radio.send("hello")
+}
+
+test "radar that's still in the queue when the listening period ends is found first" {
+  var radio = started()
+  World.pass(44s)
+  noise_passes(each(1, 100))
+  radar_passes(5)
+  heard_at = Chip.now()
+  World.pass(2s)
+  for _ in 0..5 { expect not radio.send("hello") }
+  radio.expect_silent_until(heard_at + 2s + 20m + 45s)
+}
+
+test "radar stops data at once, and announcements before the move time is up" {
+  var radio = on_air()
+  radar_passes(5)
+  expect not radio.send("hello")
+  World.pass(1850ms)
+  for _ in 0..2 {
+    radio.announce(Notice { to: other, at: 50s })
+    World.pass(100ms)
+  }
+
+  expect Chip.announce.calls.size == 1
+}
+
+test "a second detection doesn't put off the deadline" {
+  var radio = on_air()
+  radar_passes(5)
+  deadline = Chip.now() + 2s
+  World.pass(1s)
+  radar_passes(6)
+  expect radio.catch_up() and radio.permit == :closing(deadline)
+}
+
+test "the spare's listening counts, as does a wider channel's" {
+  var radio = on_air()
+  radar_passes(7)
+  radio.retune(:main, each(other, lower_half))
+  expect radio.send("hello")
+}
+
+test "a narrower channel's listening doesn't count" {
+  var radio = on_air()
+  radio.retune(:main, lower_half)
+  radio.retune(:main, home)
+  radio.expect_silent_until(Chip.now() + 45s)
+}
+
+test "radar on the spare blocks that, and leaves the main channel open" {
+  var radio = on_air()
+  radar_passes(9)
+  expect radio.send("hello")
+  radio.retune(:main, other)
+  expect not radio.send("hello")
+}
+
+test "no listening carries over a retune that leaves reports unread" {
+  var radio = on_air()
+  noise_passes(100)
+  radar_passes(4)
+  radio.retune(:main, lower_half)
+  tuned_at = Chip.now()
+  _ = radio.catch_up()
+  radio.expect_silent_until(tuned_at + 45s)
+}
+
+test "listening starts again after the chip has dropped reports" {
+  var radio = on_air()
+  noise_passes(300)
+  while not radio.catch_up() {}
+  expect Logbook.reports_lost called
+  radio.expect_silent_until(Chip.now() + 45s)
+}
+
+test "a reset starts a lockout again" {
+  var radio = on_air()
+  radar_passes(5)
+  _ = radio.catch_up()
+  World.pass(19m)
+  World.reset()
+  radio = started(lower_half)
+  radio.expect_silent_until(2s + 20m + 45s)
+}
