@@ -57,3 +57,11 @@ pub fn Rules.listening(self, slot: Slot) -> Duration? {
   longest = try @allowed.filter(it => it.channel.has(slot)).max_by(it => it.listening)
   longest.listening
 }
+
+pub fn Rules.allows(self, channel: Channel) -> Bool {
+  for slot in channel.first..=channel.last() {
+    if @listening(slot) is none { return false }
+  }
+
+  true
+}

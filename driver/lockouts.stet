@@ -7,7 +7,7 @@
 
 must not panic
 
-import ../band { Slot, Span, slot_count, slot_span }
+import ../band { Channel, Slot, Span, slot_count, slot_span }
 import ../hardware { Logbook, Nvram, erased }
 
 const locked_byte: u8 = 0
@@ -28,6 +28,12 @@ pub fn Lockouts.load(end: Duration) -> Lockouts {
   }
 
   lockouts
+}
+
+pub fn Lockouts.end_of(self, channel: Channel) -> Duration {
+  var end = 0s
+  for slot in channel.first..=channel.last() { end = max(end, @ends[slot]) }
+  end
 }
 
 // Locks out every slot that overlaps `span` until at least `end`, and saves that.

@@ -11,7 +11,9 @@ import ../hardware { Chip, Logbook, Notice, PulseReport, Receiver }
 import ../rules { Rules }
 
 // How many reports are read in one go, so that a flood of them can't keep us from moving.
-pub const batch_size = 64
+const batch_size = 64
+
+const end_of_time: Duration = Duration.from_seconds(Int.max_value())
 
 // `closing` follows radar on the open channel. It allows only announcements, and holds the time by
 // which we have to be gone.
@@ -55,7 +57,7 @@ pub fn Radio.channel(self) -> Channel { @main.listener.channel }
 
 // Returns when a channel that's been listened to from `since` may be used, or none if it never may.
 // Listening during a lockout doesn't count.
-pub fn Radio.ready_at(self, channel: Channel, since: Duration) -> Duration? {
+fn Radio.ready_at(self, channel: Channel, since: Duration) -> Duration? {
   var ready = since
   for slot in channel.first..channel.last() + 1 {
     ready = max(ready, max(since, @lockouts.ends[slot]) + try @periods[slot])
@@ -64,12 +66,20 @@ pub fn Radio.ready_at(self, channel: Channel, since: Duration) -> Duration? {
   ready
 }
 
+// Returns when the radio can first transmit, if it stays where it is.
+pub fn Radio.ready(self) -> Duration { @ready_at(@channel(), @main.since) else end_of_time }
+
+// Returns when the radio could first transmit on a channel, if it moved there now.
+pub fn Radio.ready_if_moved(self, channel: Channel, now: Duration) -> Duration {
+  max(now, @ready_at(channel, @heard_since(channel) else now) else end_of_time)
+}
+
 pub fn Radio.is_shared(self, channel: Channel) -> Bool {
   @periods[channel.first..=channel.last()].any(period => period != 0s)
 }
 
 // Returns the time since which one of the receivers has been listening to all of a channel.
-pub fn Radio.heard_since(self, channel: Channel) -> Duration? {
+fn Radio.heard_since(self, channel: Channel) -> Duration? {
   match (@main.listener.channel.covers(channel), @spare.listener.channel.covers(channel)) {
     (true, true) => min(@main.since, @spare.since)
     (true, false) => @main.since

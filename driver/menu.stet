@@ -1,0 +1,40 @@
+// Picks channels. A poor choice costs time or speed, but can't make the radio transmit when it
+// mustn't, since the radio checks that for itself.
+
+must not panic
+
+import ./radio { Radio }
+import ../band
+import ../band { Channel }
+import ../rules { Rules }
+
+// The channel that the owner asked for, and every allowed one that's no wider.
+pub type Menu { home: Channel, channels: List<Channel> }
+
+// Returns none if the home channel isn't allowed.
+pub fn Menu.of(home: Channel, rules: Rules) -> Menu? {
+  channels = band.channels.filter(channel => {
+    channel.width.slots <= home.width.slots and rules.allows(channel)
+  })
+
+  if channels.has(home) { Menu { home, channels } } else { none }
+}
+
+// Less is better. The home channel comes first, and then the wider ones.
+fn Menu.rank(self, channel: Channel) -> Int {
+  if channel == @home { 0 } else { 1 + @home.width.slots - channel.width.slots }
+}
+
+// Returns the channel that's ready soonest, and the best of those. Narrowing wins a tie.
+pub fn Menu.best(self, radio: Radio, now: Duration) -> Channel {
+  best = @channels.min_by(channel => {
+    (radio.ready_if_moved(channel, now), @rank(channel), not radio.channel().covers(channel))
+  })
+
+  best else @home
+}
+
+// Says whether the radio would be on the air sooner there, or as soon and on a better channel.
+pub fn Menu.is_worth_moving(self, radio: Radio, to: Channel, now: Duration) -> Bool {
+  (radio.ready_if_moved(to, now), @rank(to)) < (max(now, radio.ready()), @rank(radio.channel()))
+}

@@ -1,0 +1,151 @@
+import ./band { Span, Width }
+import ./hardware { Logbook, Nvram }
+import ./rules { Allowance }
+import ./samples
+import ./simulator { Board, Event, Rhythm, World }
+
+with Chip, Nvram, Logbook, World = Board.new(1)
+
+fn channel(number: Int, width: Width) -> Channel {
+  Channel.numbered(number, width) else panic("no such channel")
+}
+
+const home: Channel = channel(52, :mhz80)
+
+// Rules that allow only these channels, each with 45 s of listening.
+fn only(channels: [Channel]) -> Rules {
+  Rules {
+    ..samples.manufacturer,
+    allowed: channels.map(it => Allowance { channel: it, listening: 45s }),
+  }
+}
+
+fn Driver.run(edit self, duration: Duration) {
+  end = Chip.now() + duration
+  while Chip.now() < end {
+    World.sleep_until(min(end, @next_poll()))
+    @poll()
+  }
+}
+
+fn at_home(rules: Rules) -> Driver {
+  var driver = Driver.start(rules, home)
+  driver.run(100s)
+  expect driver.is_on(home)
+  driver
+}
+
+fn Driver.is_on(edit self, expected: Channel) -> Bool {
+  @channel() == expected and @state() == :on_air and @send("hello")
+}
+
+// The eighth pulse comes 8 ms from now.
+fn add_radar(low_mhz: u16, high_mhz: u16) {
+  span = Span { low_mhz, high_mhz }
+  World.add(:rhythm(Rhythm { span, width_ns: 1000, interval: 1ms, pulses: 8 }), 1ms)
+}
+
+fn destinations() -> List<Text> { Chip.announce.calls.map(call => "{call.args.notice.to}") }
+
+fn last_main_tuning(events: [Event]) -> Duration? {
+  events.last_where(event => event.happening is :tuned(:main, _))?.at
+}
+
+test "a home channel that isn't allowed is refused before the chip is touched" {
+  expect Driver.start(samples.manufacturer, channel(36, :mhz40)) fails :not_allowed(_)
+  expect Chip.tune never called
+}
+
+test "the radio goes on the air as its listening period ends" {
+  var driver = Driver.start(only([home]), home)
+  driver.run(44s)
+  expect driver.state() == :waiting(45s + simulator.tune_time)
+  expect not driver.send("hello")
+
+  driver.run(1s)
+  expect driver.is_on(home)
+}
+
+test "radar at one end of the channel is recorded, and the radio announces and narrows" {
+  var driver = at_home(only([home]))
+  heard_at = Chip.now() + 8ms
+  add_radar(5315, 5325)
+  driver.run(100ms)
+  expect driver.state() is :moving(_) and not driver.send("hello")
+
+  driver.run(300ms)
+  expect driver.is_on(channel(52, :mhz40))
+  expect destinations() == ["52/40", "52/40", "52/40"]
+
+  // The spare has nowhere else to listen, so both receivers hear it.
+  expect Logbook.radar.calls.map(call => (call.args.receiver, call.args.detection.at))
+    == [(:main, heard_at), (:spare, heard_at)]
+  expect driver.lockout_end(channel(64, :mhz20)) == heard_at + 2s + 20m
+  expect driver.lockout_end(channel(60, :mhz20)) == 0s
+}
+
+test "radar that the chip can't place costs the whole channel" {
+  Chip.can_locate_pulses = false
+  var driver = at_home(only([home, channel(100, :mhz20)]))
+  add_radar(5315, 5325)
+  driver.run(46s)
+  expect driver.is_on(channel(100, :mhz20))
+}
+
+test "with nowhere to go, the radio is silent for the lockout and then listens again" {
+  var driver = at_home(only([home]))
+  add_radar(5250, 5330)
+  driver.run(2s + 20m + 45s)
+  expect not driver.send("hello")
+
+  driver.run(10ms)
+  expect driver.is_on(home)
+  expect Nvram.memory.cells.all(cell => cell == hardware.erased)
+}
+
+test "radar on the destination changes it" {
+  var driver = at_home(only([home]))
+  add_radar(5315, 5325)
+  driver.run(50ms)
+  add_radar(5255, 5265)
+  driver.run(1s)
+  expect destinations() == ["52/40", "56/20", "56/20", "56/20"]
+  expect driver.is_on(channel(56, :mhz20))
+}
+
+test "announcements that don't fit in the move time are left out" {
+  var driver = at_home(Rules { ..only([home]), announcements: 255 })
+  deadline = Chip.time + 8ms + 2s
+  add_radar(5315, 5325)
+  driver.run(3s)
+  expect destinations().size == 19
+  expect last_main_tuning(Chip.events) is some(at) and deadline - 100ms < at <= deadline
+}
+
+test "a driver that's polled too late leaves without a word" {
+  var driver = at_home(only([home]))
+  add_radar(5315, 5325)
+  World.pass(3s)
+  expect not driver.send("hello")
+  expect driver.channel() == channel(52, :mhz40)
+  expect Chip.announce never called
+}
+
+test "radar during the listening period isn't announced" {
+  var driver = Driver.start(only([home]), home)
+  driver.run(30s)
+  add_radar(5315, 5325)
+  driver.run(15s)
+  expect driver.is_on(channel(52, :mhz40))
+  expect Chip.announce never called
+}
+
+test "after a reset, the radio keeps off the blocked slots" {
+  var driver = at_home(only([home]))
+  add_radar(5315, 5325)
+  driver.run(20ms)
+  World.reset()
+  driver = Driver.start(only([home]), home)
+  driver.run(20m)
+  expect driver.is_on(channel(52, :mhz40))
+}
