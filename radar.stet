@@ -1,5 +1,6 @@
 // A wireless router's driver for the channels that it shares with weather radar. It listens before
-// it transmits, and when it finds radar it announces a move and narrows or retunes the radio.
+// it transmits, and when it finds radar it announces a move and narrows or retunes the radio. A
+// second receiver checks a spare channel in advance, so that most moves cost no wait.
 
 pub module
 
@@ -70,6 +71,9 @@ pub fn Driver.send(edit self, frame: [u8]) -> Bool
 
 pub fn Driver.channel(self) -> Channel { @radio.channel() }
 
+// The channel that the second receiver is listening to.
+pub fn Driver.spare(self) -> Channel { @radio.spare.listener.channel }
+
 pub fn Driver.state(self) -> State {
   if @move is some(move) { return :moving(move.notice) }
   if @radio.permit == :open { :on_air } else { :waiting(@radio.ready()) }
@@ -128,6 +132,10 @@ fn Driver.carry_out(edit self, move: Move, now: Duration) {
 
 // This can be slow, so it's never done during a move.
 fn Driver.tidy_up(edit self, now: Duration) {
+  if @menu.best_spare(@radio, now) is some(best) and best != @spare() {
+    @radio.retune(:spare, best)
+  }
+
   @radio.save_lockouts(now)
   @review_at = now + review_interval
   if @radio.permit != :open { @review_at = min(@review_at, @radio.ready()) }

@@ -149,3 +149,72 @@ test "after a reset, the radio keeps off the blocked slots" {
   driver.run(20m)
   expect driver.is_on(channel(52, :mhz40))
 }
+
+const other: Channel = channel(100, :mhz80)
+
+test "a spare that was checked in advance takes over without a wait" {
+  var driver = at_home(only([home, other]))
+  expect driver.spare() == other
+  add_radar(5315, 5325)
+  driver.run(400ms)
+  expect destinations() == ["100/80", "100/80", "100/80"]
+  expect driver.is_on(other)
+  expect driver.spare() == channel(52, :mhz40)
+}
+
+test "radar on the spare moves only the spare, and the next one needs its own listening period" {
+  var driver = at_home(only([home, other, channel(132, :mhz80)]))
+  add_radar(5495, 5505)
+  driver.run(44s)
+  expect driver.is_on(home) and driver.spare() == channel(132, :mhz80)
+  expect Chip.announce never called
+
+  add_radar(5315, 5325)
+  driver.run(400ms)
+  expect driver.is_on(channel(52, :mhz40))
+  driver.run(2s)
+  expect driver.is_on(channel(132, :mhz80))
+}
+
+test "the radio starts on an unshared channel, and goes home without a break in its data" {
+  var driver = Driver.start(samples.manufacturer, home)
+  driver.run(10ms)
+  expect driver.is_on(channel(36, :mhz20)) and driver.spare() == home
+
+  driver.run(44s)
+  while driver.channel() != home {
+    expect driver.send("hello")
+    driver.run(10ms)
+  }
+
+  expect driver.is_on(home) and 45s < Chip.now() < 47s
+  expect destinations() == ["52/80", "52/80", "52/80"]
+}
+
+test "the radio goes home once the lockout is over and the spare has checked it" {
+  var driver = at_home(only([home, other]))
+  add_radar(5315, 5325)
+  driver.run(2s + 20m + 44s)
+  expect driver.is_on(other) and driver.spare() == home
+  driver.run(4s)
+  expect driver.is_on(home) and driver.spare() == other
+}
+
+test "a move that was only planned is called off by radar on its destination" {
+  var driver = Driver.start(only([home, other]), home)
+  add_radar(5250, 5330)
+  driver.run(20m)
+  while driver.state() == :on_air { driver.run(10ms) }
+  add_radar(5250, 5330)
+  driver.run(1s)
+  expect destinations() == ["52/80", "100/80", "100/80", "100/80"]
+  expect driver.is_on(other)
+}
+
+test "a quiet hour changes nothing" {
+  var driver = at_home(samples.manufacturer)
+  tunings = Chip.tune.calls.size
+  driver.run(1h)
+  expect driver.is_on(home) and Chip.tune.calls.size == tunings
+  expect Nvram.write never called
+}

@@ -38,3 +38,26 @@ pub fn Menu.best(self, radio: Radio, now: Duration) -> Channel {
 pub fn Menu.is_worth_moving(self, radio: Radio, to: Channel, now: Duration) -> Bool {
   (radio.ready_if_moved(to, now), @rank(to)) < (max(now, radio.ready()), @rank(radio.channel()))
 }
+
+// Returns the channel to check in advance, or none if there's nothing to gain. It's either better
+// than the main one, or clear of any radar that turns up there. The spare stays put in a tie, so
+// that its listening isn't thrown away.
+pub fn Menu.best_spare(self, radio: Radio, now: Duration) -> Channel? {
+  best = try @channels.min_by(channel => {
+    (
+      not @is_useful_spare(radio, channel),
+      max(now, radio.lockouts.end_of(channel)),
+      @rank(channel),
+      radio.ready_if_moved(channel, now),
+      channel != radio.spare.listener.channel,
+    )
+  })
+
+  if @is_useful_spare(radio, best) { best } else { none }
+}
+
+fn Menu.is_useful_spare(self, radio: Radio, channel: Channel) -> Bool {
+  main = radio.channel()
+  radio.is_shared(channel)
+    and (@rank(channel) < @rank(main) or not channel.span().overlaps(main.span()))
+}
