@@ -12,6 +12,10 @@ import ./driver/radio { Radio }
 import ./hardware { Chip, Notice }
 import ./rules { Rules }
 
+// These are the only ways to the air, and each has to prove that it's allowed.
+claim never uses Chip.transmit except [Radio.transmit]
+claim never uses Chip.announce except [Radio.transmit_notice]
+
 // How often we look for a better channel and for lockouts that are over, if nothing else happens.
 const review_interval = 1s
 
@@ -51,7 +55,7 @@ pub fn Driver.poll(edit self) uses hardware.Chip, hardware.Logbook, hardware.Nvr
   if not is_caught_up and not (@last_call() is some(time) and now >= time) {
     @review_at = now
   } else if @radio.has_news or now >= @review_at {
-    @radio.has_news = false
+    @radio.clear_news()
     @review(now)
   }
 }
@@ -72,7 +76,7 @@ pub fn Driver.send(edit self, frame: [u8]) -> Bool
 pub fn Driver.channel(self) -> Channel { @radio.channel() }
 
 // The channel that the second receiver is listening to.
-pub fn Driver.spare(self) -> Channel { @radio.spare.listener.channel }
+pub fn Driver.spare(self) -> Channel { @radio.spare_channel() }
 
 pub fn Driver.state(self) -> State {
   if @move is some(move) { return :moving(move.notice) }

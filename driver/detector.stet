@@ -61,6 +61,7 @@ pub fn Detector.forget(edit self, now: Duration) { self = Detector.new(@number, 
 // completes.
 pub fn Detector.hear(edit self, pulse: Pulse, deafness: Deafness) -> Detection? {
   proved require pulse.at > @since
+  claim never allocates
   claim @since == old @since
   claim if result is some(detection) { detection.is_all_after(@since) and detection.at == pulse.at }
 

@@ -19,6 +19,10 @@ pub type Lockouts { pub readonly ends: [Duration; slot_count], cells: [Cell; slo
 
 // Reads the cells after a reset. Each slot that isn't certainly free is locked out until `end`.
 pub fn Lockouts.load(end: Duration) -> Lockouts {
+  claim every slot in 0..slot_count {
+    result.ends[slot] == end or Nvram.read(slot) returned some(erased)
+  }
+
   var lockouts = Lockouts { ends: [0s; slot_count], cells: [Cell.free; slot_count] }
   for slot in 0..slot_count {
     byte = Nvram.read(slot)
@@ -43,6 +47,14 @@ pub fn Lockouts.block(edit self, span: Span, end: Duration) {
       == if slot_span(slot).overlaps(span) { max(old @ends[slot], end) } else { old @ends[slot] }
   }
 
+  claim every slot in 0..slot_count {
+    if slot_span(slot).overlaps(span) {
+      old @cells[slot] == :locked or Nvram.write(slot, locked_byte) called
+    }
+  }
+
+  claim before Nvram.write(_, byte) { byte != erased }
+
   for slot in 0..slot_count {
     if not slot_span(slot).overlaps(span) { continue }
     @ends[slot] = max(@ends[slot], end)
@@ -59,6 +71,10 @@ pub fn Lockouts.save(edit self, now: Duration) {
 }
 
 fn store(slot: Slot, edit cell: Cell, is_locked: Bool) {
+  claim if cell == :locked {
+    old cell == :locked or Nvram.write(slot, locked_byte) returned true
+  }
+
   (wanted, byte) = if is_locked { (Cell.locked, locked_byte) } else { (Cell.free, erased) }
   if cell == wanted { return }
 

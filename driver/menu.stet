@@ -49,7 +49,7 @@ pub fn Menu.best_spare(self, radio: Radio, now: Duration) -> Channel? {
       max(now, radio.lockouts.end_of(channel)),
       @rank(channel),
       radio.ready_if_moved(channel, now),
-      channel != radio.spare.listener.channel,
+      channel != radio.spare_channel(),
     )
   })
 

@@ -5,10 +5,10 @@ must not panic
 
 import ./listener { Listener }
 import ./lockouts { Lockouts }
-import ../band { Channel, Slot, slot_count }
+import ../band { Channel, Slot, slot_count, slot_span }
 import ../evidence { Detection }
 import ../hardware { Chip, Logbook, Notice, PulseReport, Receiver }
-import ../rules { Rules }
+import ../rules { Rules, Wait }
 
 // How many reports are read in one go, so that a flood of them can't keep us from moving.
 const batch_size = 64
@@ -20,23 +20,58 @@ const end_of_time: Duration = Duration.from_seconds(Int.max_value())
 pub type Permit = silent | open | closing(Duration)
 
 // Each slot's listening period, or none if it isn't allowed.
-type Periods = [Duration?; slot_count]
+type Periods = [Wait?; slot_count]
 
 // A receiver, and the time since which its channel has been listened to without a break.
-pub data Watch { listener: Listener, since: Duration }
+type Watch { listener: Listener, since: Duration }
 
 pub type Radio {
   pub readonly rules: Rules,
   periods: Periods,
   pub readonly lockouts: Lockouts,
-  pub readonly main: Watch,
-  pub readonly spare: Watch,
+  main: Watch,
+  spare: Watch,
   pub readonly permit: Permit = :silent,
-  checked_at: Duration,       // Every pulse up to this time has been dealt with.
-  pub has_news: Bool = true,  // Something happened that may change which channels are best.
+  checked_at: Duration,  // Every pulse up to this time has been dealt with.
+  // Something happened that may change which channels are best.
+  pub readonly has_news: Bool = true,
+}
+  claim every slot in 0..slot_count { @periods[slot] == @rules.listening(slot) }
+
+  // Nothing may be sent before the listening period is complete.
+  claim if @permit != :silent {
+    @has_listened(@main.listener.channel, @main.since, @checked_at)
+  }
+
+  // Data may only be sent once every lockout is over, and the channel was listened to after that.
+  claim if @permit == :open { @is_past_lockouts(@main.listener.channel, @checked_at) }
+
+  // No lockout is ever shortened.
+  claim every method except [watch] {
+    every slot in 0..slot_count { @lockouts.ends[slot] >= old @lockouts.ends[slot] }
+  }
+
+spec fn Radio.has_listened(self, channel: Channel, since: Duration, now: Duration) -> Bool {
+  every slot in 0..slot_count {
+    if channel.has(slot) { @periods[slot] is some(period) and since + period <= now }
+  }
+}
+
+spec fn Radio.is_past_lockouts(self, channel: Channel, now: Duration) -> Bool {
+  every slot in 0..slot_count {
+    if channel.has(slot) {
+      @lockouts.ends[slot] <= now
+        and @periods[slot] is some(period)
+        and @lockouts.ends[slot] + period <= now
+    }
+  }
 }
 
 pub fn Radio.start(take rules: Rules, channel: Channel) -> Radio {
+  claim result.permit == :silent
+  claim result.main.since == result.main.listener.tuned_at
+  claim result.spare.since == result.spare.listener.tuned_at
+
   var periods: Periods = [none; slot_count]
   for slot in 0..slot_count { periods[slot] = rules.listening(slot) }
 
@@ -55,9 +90,17 @@ fn start_watch(receiver: Receiver, channel: Channel, rules: Rules) -> Watch {
 
 pub fn Radio.channel(self) -> Channel { @main.listener.channel }
 
+pub fn Radio.spare_channel(self) -> Channel { @spare.listener.channel }
+
+pub fn Radio.clear_news(edit self) { @has_news = false }
+
 // Returns when a channel that's been listened to from `since` may be used, or none if it never may.
 // Listening during a lockout doesn't count.
 fn Radio.ready_at(self, channel: Channel, since: Duration) -> Duration? {
+  claim if result is some(ready) {
+    @has_listened(channel, since, ready) and @is_past_lockouts(channel, ready)
+  }
+
   var ready = since
   for slot in channel.first..channel.last() + 1 {
     ready = max(ready, max(since, @lockouts.ends[slot]) + try @periods[slot])
@@ -91,6 +134,9 @@ fn Radio.heard_since(self, channel: Channel) -> Duration? {
 // Reads a batch of reports, and returns true if that was all of them. Only then can the listening
 // period be complete, since a radar's pulses might be among the rest.
 pub fn Radio.catch_up(edit self) -> Bool {
+  claim if result { last Chip.next_report returned :empty }
+  claim @checked_at == old @checked_at or any Chip.now() returned now { now == @checked_at }
+
   for _ in 0..batch_size {
     now = Chip.now()
     match Chip.next_report() {
@@ -141,6 +187,21 @@ fn Radio.hear(edit self, report: PulseReport) {
 }
 
 fn Radio.give_way(edit self, receiver: Receiver, detection: Detection) {
+  proved require detection.is_all_after(@watch(receiver).listener.tuned_at)
+  spec move_by = detection.at + (old @rules).move_time
+
+  claim every slot in 0..slot_count {
+    if slot_span(slot).overlaps(detection.span) { @lockouts.ends[slot] >= move_by + @rules.lockout }
+  }
+
+  // Any announcements are over before that lockout begins, and no deadline is put off.
+  claim if @channel().span().overlaps(detection.span) {
+    @permit == :silent or (@permit is :closing(time) and time <= move_by)
+  }
+
+  claim if old @permit is :closing(earlier) { @permit is :closing(time) and time <= earlier }
+  claim Logbook.radar(receiver, detection) called
+
   deadline = detection.at + @rules.move_time
   if @channel().span().overlaps(detection.span) {
     @permit = match @permit {
@@ -157,28 +218,61 @@ fn Radio.give_way(edit self, receiver: Receiver, detection: Detection) {
 
 // Sends a frame and returns true, unless the radio has to be silent or has reports left to read.
 pub fn Radio.send(edit self, frame: [u8]) -> Bool {
+  claim before Chip.transmit(_) { last Chip.next_report returned :empty }
+  claim result == Chip.transmit called
+
   if not @catch_up() or @permit != :open { return false }
+  @transmit(frame)
+  true
+}
+
+fn Radio.transmit(edit self, frame: [u8]) {
+  proved require @has_listened(@channel(), @main.since, @checked_at)
+  proved require @is_past_lockouts(@channel(), @checked_at)
 
   start = Chip.now()
   Chip.transmit(frame)
   @main.listener.was_deaf(start, Chip.now())
-  true
 }
 
 // Announces a move, if the radio may transmit and would still be gone in time.
 pub fn Radio.announce(edit self, notice: Notice) {
   if not @catch_up() or @permit == :silent { return }
 
-  start = Chip.now()
-  if @permit is :closing(deadline) and start + @rules.announcement_gap > deadline { return }
+  now = Chip.now()
+  if @permit is :closing(deadline) and now + @rules.announcement_gap > deadline { return }
+  @transmit_notice(notice, now)
+}
+
+fn Radio.transmit_notice(edit self, notice: Notice, now: Duration) {
+  proved require @has_listened(@channel(), @main.since, @checked_at)
+  proved require @is_past_lockouts(@channel(), @checked_at)
+    or (@permit is :closing(deadline) and now + @rules.announcement_gap <= deadline)
+
   Chip.announce(notice)
-  @main.listener.was_deaf(start, Chip.now())
+  @main.listener.was_deaf(now, Chip.now())
 }
 
 // Listening that either receiver has done on the new channel still counts, unless there are unread
 // reports. Those are about to become stale, and may have had a radar in them.
 pub fn Radio.retune(edit self, receiver: Receiver, channel: Channel) {
-  inherited = if @catch_up() { @heard_since(channel) } else { none }
+  claim before Radio.switch(_, _, _, keeps_listening) {
+    not keeps_listening or last Chip.next_report returned :empty
+  }
+
+  keeps_listening = @catch_up()
+  @switch(receiver, channel, keeps_listening)
+}
+
+fn Radio.switch(edit self, receiver: Receiver, channel: Channel, keeps_listening: Bool) {
+  // Listening is counted from the retune, unless a receiver was already on all of the new channel.
+  claim @watch(receiver).since == @watch(receiver).listener.tuned_at
+    or (keeps_listening and any other: Receiver {
+      (old self).watch(other).listener.channel.covers(channel)
+        and @watch(receiver).since == (old self).watch(other).since
+    })
+
+  inherited = if keeps_listening { @heard_since(channel) } else { none }
   if receiver == :main { @permit = :silent }
 
   edit watch = @watch(receiver)
