@@ -218,3 +218,14 @@ test "a quiet hour changes nothing" {
   expect driver.is_on(home) and Chip.tune.calls.size == tunings
   expect Nvram.write never called
 }
+
+test "a backlog of reports delays a move, but not past its deadline" {
+  var driver = at_home(only([home, other]))
+  add_radar(5315, 5325)
+  driver.run(50ms)
+  (delay, expected) = each((1s, home), (1900ms, other))
+  World.add(:rhythm(Rhythm { span: home.span(), width_ns: 100, interval: 1ms, pulses: 200 }), 1ms)
+  World.pass(delay)
+  driver.poll()
+  expect driver.channel() == expected and driver.next_poll() <= Chip.now()
+}

@@ -50,7 +50,6 @@ pub type Source = rhythm(Rhythm) | crackle(Crackle)
 pub port World {
   // Adds a source, whose first pulse comes after `delay`.
   add(source: Source, delay: Gap)
-  remove_sources()
 
   // Resets the chip and its clock. The EEPROM keeps what it holds.
   reset()
@@ -106,8 +105,6 @@ pub Board is World {
   fn add(edit self, source: Source, delay: Gap) {
     @emitters.push(Emitter { source, next_at: @time + delay })
   }
-
-  fn remove_sources(edit self) { @emitters.clear() }
 
   fn reset(edit self) {
     @uptime = 0s

@@ -143,3 +143,10 @@ test "a reset starts a lockout again" {
   radio = started(lower_half)
   radio.expect_silent_until(2s + 20m + 45s)
 }
+
+test "listening starts again after a report that makes no sense" {
+  var radio = on_air()
+  Chip.next_report.answer_next(:pulse(PulseReport { receiver: :spare, at: 1h, width_ns: 1000 }))
+  expect not radio.send("hello") and Logbook.reports_lost called
+  radio.expect_silent_until(Chip.now() + 45s)
+}

@@ -1,0 +1,212 @@
+// Runs the whole driver through random days in a noisy house, and has the referee judge them.
+
+import random
+import ./referee { first_foul }
+import ../band { Channel, Span }
+import ../hardware { Chip, Logbook, Nvram, Receiver }
+import ../radar { Driver }
+import ../rules { Allowance, Rules }
+import ../samples
+import ../simulator { Board, Crackle, Event, Happening, Rhythm, World }
+import ../evidence
+
+const home = Channel { first: 4, width: :mhz80 }
+
+// The waits are short, so that a few steps see lockouts begin and end.
+fn brisk_rules(edit rng: random.Rng) -> Rules {
+  var allowed = List<Allowance>()
+  for first in [0, 4, 8] {
+    if first == 4 or rng.chance(0.6) {
+      listening = if first == 0 { 0s } else { rng.between(1, 4) * 200ms }
+      allowed.push(Allowance { channel: Channel { first, width: :mhz80 }, listening })
+    }
+  }
+
+  Rules {
+    ..samples.manufacturer,
+    allowed,
+    move_time: 300ms,
+    lockout: 2s,
+    announcements: u8(rng.below(7)),
+    announcement_gap: 60ms,
+  }
+}
+
+fn burst_near(edit rng: random.Rng, span: Span) -> Rhythm {
+  pattern = samples.manufacturer.patterns[rng.below(3)]
+  middle = u16(rng.between(span.low_mhz, span.high_mhz))
+  Rhythm {
+    span: Span { low_mhz: middle - 3, high_mhz: middle + 3 },
+    width_ns: u32(rng.between(pattern.min_width_ns, pattern.max_width_ns)),
+    interval: rng.between(pattern.min_interval_us, pattern.max_interval_us) * 1us,
+    pulses: pattern.burst,
+  }
+}
+
+fn add_crackle(mean_gap: Duration) {
+  span = Span { low_mhz: 5170, high_mhz: 5570 }
+  World.add(:crackle(Crackle { span, min_width_ns: 100, max_width_ns: 40_000, mean_gap }), 1us)
+}
+
+// Offers a frame, and then rests for `pause`, until the time is up.
+fn run(edit driver: Driver, duration: Duration, bytes: Size = 100, pause: Duration = 20ms) {
+  frame = List.filled(bytes, u8(0))
+  end = Chip.now() + duration
+  while Chip.now() < end {
+    _ = driver.send(frame)
+    rested = Chip.now() + pause
+    while Chip.now() < rested {
+      World.sleep_until(min(rested, driver.next_poll()))
+      driver.poll()
+    }
+  }
+}
+
+type Step = radar_on_main | radar_on_spare | wait | hang | flood | reset
+
+fn expect_fair_day(seed: u64) {
+  var rng = random.new(seed), board = Board.new(seed)
+  rules = brisk_rules(edit rng)
+  wanted = if rules.allows(Channel { first: 0, width: :mhz160 }) and rng.chance(0.5) {
+    Channel { first: 0, width: :mhz160 }
+  } else {
+    home
+  }
+
+  board.can_locate_pulses = rng.chance(0.7)
+  with Chip, Nvram, Logbook, World = edit board {
+    var driver = Driver.start(rules, wanted)
+    add_crackle(20ms)
+    for _ in 0..25 {
+      match Step.all[rng.weighted([4.0, 2.0, 4.0, 1.0, 1.0, 1.0]) else panic("no weights")] {
+        :radar_on_main => World.add(:rhythm(burst_near(edit rng, driver.channel().span())), 1ms)
+        :radar_on_spare => World.add(:rhythm(burst_near(edit rng, driver.spare().span())), 1ms)
+        :wait => run(edit driver, rng.below(1500) * 1ms)
+        :hang => World.pass(rng.below(500) * 1ms)
+        :flood => {
+          World.add(
+            :rhythm(Rhythm {
+              span: wanted.span(),
+              width_ns: 100,
+              interval: 3us,
+              pulses: rng.between(1, 300),
+            }),
+            1us,
+          )
+          World.pass(1ms)
+        }
+        :reset => {
+          World.reset()
+          driver = Driver.start(rules, wanted)
+        }
+      }
+
+      run(edit driver, rng.below(3) * rng.below(40) * 1ms)
+    }
+
+    run(edit driver, 7s)
+    expect driver.channel() == wanted and driver.send("hello")
+  }
+
+  expect first_foul(rules, board.events) is none
+}
+
+test "no rule is broken, and the radio always gets home again" (seed: u64) {
+  set_time_limit(120s)
+  expect_fair_day(seed)
+}
+
+test "a radio that sat out a lockout without retuning may announce again" { expect_fair_day(68) }
+
+fn expect_timely_move(seed: u64) {
+  var rng = random.new(seed), board = Board.new(seed)
+  rules = brisk_rules(edit rng)
+  radar = burst_near(edit rng, home.span())
+  var start = 0s, finder = Receiver.main
+  with Chip, Nvram, Logbook, World = edit board {
+    var driver = Driver.start(rules, home)
+    run(edit driver, 3s)
+    expect driver.channel() == home
+
+    // A spare that has nowhere else to listen hears the radar first, since it isn't deafened.
+    if driver.spare() == home { finder = :spare }
+
+    // One long frame hides about half of the burst, and the rest falls between frames.
+    add_crackle(1ms)
+    start = Chip.now()
+    length = radar.interval * radar.pulses
+    World.add(:rhythm(radar), 10us)
+    World.pass(radar.interval * 5)
+    expect driver.send(List.filled(length.micros() / 2, u8(0)))
+    run(edit driver, 1s, pause: 100ms)
+    expect not driver.channel().span().overlaps(radar.span) or not driver.send("hello")
+  }
+
+  found = board.events.first_where(event => event.happening is :radar(_, _)) else panic("no radar")
+  :radar(receiver, detection) = found.happening else panic("not radar")
+  left = board.events.first_where(event => event.at > start and event.happening is :tuned(:main, _))
+  expect receiver == finder and detection.span.overlaps(radar.span)
+  expect if finder == :main { detection.missed > 5 } else { detection.missed == 0 }
+  expect left is some(event) and event.at <= detection.at + rules.move_time
+  expect first_foul(rules, board.events) is none
+}
+
+test "under traffic and noise, radar is found and the radio is gone in time" (seed: u64) {
+  set_time_limit(120s)
+  expect_timely_move(seed)
+}
+
+test "the spare can find the main channel's radar" { expect_timely_move(12811585100477471078) }
+
+test "household noise alone doesn't move a busy radio" {
+  set_time_limit(120s)
+  var board = Board.new(7)
+  with Chip, Nvram, Logbook, World = edit board {
+    var driver = Driver.start(samples.manufacturer, home)
+    run(edit driver, 47s)
+    add_crackle(200us)
+
+    // An oven follows the mains, and a phone has a frame every 10 ms.
+    World.add(
+      :rhythm(Rhythm { span: home.span(), width_ns: 20_000, interval: 20ms, pulses: 500 }),
+      1ms,
+    )
+    World.add(
+      :rhythm(Rhythm { span: home.span(), width_ns: 1000, interval: 10ms, pulses: 1000 }),
+      2ms,
+    )
+    run(edit driver, 10s, bytes: 950, pause: 1ms)
+    expect driver.channel() == home
+  }
+
+  expect not board.events.any(event => event.happening is :radar(_, _))
+}
+
+fn verdict(happenings: [(Duration, Happening)]) -> Text? {
+  events = happenings.map(((at, happening)) => Event { at, happening })
+  first_foul(samples.manufacturer, events)?.rule
+}
+
+test "the referee sees each kind of foul" {
+  pulse = evidence.Pulse { at: 50s, width_ns: 1000, span: home.span() }
+  found = Happening.radar(:main, evidence.Detection {
+    pattern: 0,
+    at: 50s,
+    span: home.span(),
+    interval_us: 1000,
+    missed: 0,
+    heard: 1,
+    storage: [pulse; rules.max_burst],
+  })
+
+  tuned = Happening.tuned(:main, home)
+  sent = Happening.sent(0s)
+  announced = Happening.announced(hardware.Notice { to: home, at: 0s })
+  expect verdict([(0s, tuned), (45s, sent), (50s, found), (51s, announced)]) is none
+  expect verdict([(0s, tuned), (44s, sent)])
+    == "transmitted before the listening period was complete"
+  expect verdict([(0s, tuned), (50s, found), (52s, announced)]) == "announced too late"
+  expect verdict([(0s, tuned), (50s, found), (51s, :reset), (52s, tuned), (20m, sent)])
+    == "transmitted during a lockout"
+  expect verdict([(50s, tuned), (51s, found)]) == "counted a pulse from before a retune"
+}
