@@ -7,6 +7,7 @@
 must not panic
 
 import ./deafness { Deafness }
+import ./sieve { Age, Sieve }
 import ../band
 import ../evidence { Detection, Pulse }
 import ../rules { Pattern, PulseCount, max_burst }
@@ -15,9 +16,6 @@ const ring_size = 2 * max_burst
 
 type Place = u8 where it < ring_size
 type Count = Int where 0 <= it <= ring_size
-
-// How long before the newest pulse another one came, in microseconds, and no longer than a burst.
-type Age = Int where 0 <= it < 1 << 38
 
 // `ended_train` marks a pulse that completed a detection, so that a train is only reported once.
 type Entry { pulse: Pulse, ended_train: Bool = false }
@@ -116,11 +114,15 @@ fn find_train(
 ) -> Train? {
   claim if result is some(train) { train.is_among(candidates.size) }
 
+  if candidates.size < pattern.needed - 1 { return none }
+
+  sieve = Sieve.of(candidates.ages[..candidates.size], pattern.tolerance_us)
   for oldest in pattern.needed - 2..candidates.size {
     age = candidates.ages[oldest]
     fewest = max(pattern.needed - 1, (age - pattern.tolerance_us).ceil_div(pattern.max_interval_us))
     most = min(pattern.burst - 1, (age + pattern.tolerance_us) / pattern.min_interval_us)
     for intervals in fewest..=most {
+      if sieve.most_heard(age, intervals) < pattern.needed { continue }
       train = follow(pattern, candidates, Guess { oldest, intervals }) else continue
       if is_silence_explained(pattern, train, age, end, deafness) { return train }
     }
