@@ -1,13 +1,13 @@
 // Times the driver's work for each pulse, on a chip that only replays reports.
 
+import radar { Driver }
 import random
-import ../band { Channel, Span }
-import ../evidence { Detection }
-import ../hardware { Chip, Logbook, Notice, Nvram, PulseReport, Receiver, Report, Uptime }
-import ../radar { Driver }
-import ../rules { Allowance, Pattern, Rules }
-import ../samples
-import ../simulator { Memory }
+import radar/band { Channel, Span }
+import radar/evidence { Detection }
+import radar/hardware { Chip, Logbook, Notice, Nvram, PulseReport, Receiver, Report, Uptime }
+import radar/rules { Allowance, Pattern, Rules }
+import radar/samples
+import radar/simulator { Memory }
 
 const home = Channel { first: 4, width: :mhz80 }
 

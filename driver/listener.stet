@@ -1,6 +1,6 @@
 // One of the chip's receivers: where it's tuned, and what it has heard there.
 
-must not panic
+must only panic explicitly
 
 import ./deafness { Deafness }
 import ./detector { Detector }

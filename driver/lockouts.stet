@@ -5,7 +5,7 @@
 // known to be locked is never rewritten until its lockout is over, so a power cut can't free it
 // early, and a radar that keeps coming back doesn't wear it out.
 
-must not panic
+must only panic explicitly
 
 import ../band { Channel, Slot, Span, slot_count, slot_span }
 import ../hardware { Logbook, Nvram, erased }

@@ -1,7 +1,7 @@
 // Picks channels. A poor choice costs time or speed, but can't make the radio transmit when it
 // mustn't, since the radio checks that for itself.
 
-must not panic
+must only panic explicitly
 
 import ./radio { Radio }
 import ../band

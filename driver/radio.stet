@@ -1,7 +1,7 @@
 // The only code that transmits. It reads the chip's reports, and keeps the radio silent whenever
 // the rules say so, whichever channels its caller picks.
 
-must not panic
+must only panic explicitly
 
 import ./listener { Listener }
 import ./lockouts { Lockouts }
@@ -134,6 +134,7 @@ fn Radio.heard_since(self, channel: Channel) -> Duration? {
 // Reads a batch of reports, and returns true if that was all of them. Only then can the listening
 // period be complete, since a radar's pulses might be among the rest.
 pub fn Radio.catch_up(edit self) -> Bool {
+  claim Chip.next_report.calls.size <= batch_size
   claim if result { last Chip.next_report returned :empty }
   claim @checked_at == old @checked_at or any Chip.now() returned now { now == @checked_at }
 
