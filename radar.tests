@@ -229,3 +229,12 @@ test "a backlog of reports delays a move, but not past its deadline" {
   driver.poll()
   expect driver.channel() == expected and driver.next_poll() <= Chip.now()
 }
+
+test "the spare checks a quick step up before a slow one" {
+  slow_home = channel(116, :mhz80)
+  var driver = Driver.start(samples.manufacturer, slow_home)
+  driver.run(47s)
+  expect driver.is_on(channel(52, :mhz80)) and driver.spare() == slow_home
+  driver.run(8m + 2s)
+  expect driver.is_on(slow_home)
+}

@@ -44,11 +44,15 @@ pub fn Menu.is_worth_moving(self, radio: Radio, to: Channel, now: Duration) -> B
 // that its listening isn't thrown away.
 pub fn Menu.best_spare(self, radio: Radio, now: Duration) -> Channel? {
   best = try @channels.min_by(channel => {
+    // Of the channels that would be a step up, the quickest to check comes first.
+    ready = radio.ready_if_moved(channel, now)
+    step_up = if @rank(channel) < @rank(radio.channel()) { (0, ready) } else { (1, now) }
     (
       not @is_useful_spare(radio, channel),
       max(now, radio.lockouts.end_of(channel)),
+      step_up,
       @rank(channel),
-      radio.ready_if_moved(channel, now),
+      ready,
       channel != radio.spare_channel(),
     )
   })
