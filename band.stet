@@ -19,6 +19,10 @@ pub fn Span.overlaps(self, other: Span) -> Bool {
   @low_mhz < other.high_mhz and other.low_mhz < @high_mhz
 }
 
+pub fn Span.covers(self, other: Span) -> Bool {
+  @low_mhz <= other.low_mhz and other.high_mhz <= @high_mhz
+}
+
 // Returns the smallest span that includes both.
 pub fn Span.joined(self, other: Span) -> Span {
   Span { low_mhz: min(@low_mhz, other.low_mhz), high_mhz: max(@high_mhz, other.high_mhz) }

@@ -18,7 +18,8 @@ const ring_size = 2 * max_burst
 type Place = u8 where it < ring_size
 type Count = Int where 0 <= it <= ring_size
 
-// `ended_train` marks a pulse that completed a detection, so that a train is only reported once.
+// `ended_train` marks a pulse that completed a detection, so that a train is only reported once. It
+// doesn't cut short a train that reaches other frequencies, which may not be blocked yet.
 type Entry { pulse: Pulse, ended_train: Bool = false }
 
 const unused = Pulse { at: 0s, width_ns: 0, span: band.slot_span(0) }
@@ -98,7 +99,7 @@ fn Detector.gather(self, newest: Pulse, edit candidates: Candidates) {
     age = (newest.at - entry.pulse.at).micros()
     if not (0 <= age <= oldest_age) { break }
     if not entry.pulse.span.overlaps(newest.span) { continue }
-    if entry.ended_train { break }
+    if entry.ended_train and entry.pulse.span.covers(newest.span) { break }
 
     candidates.ages[size] = age
     candidates.places[size] = Place(place)

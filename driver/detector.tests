@@ -64,6 +64,13 @@ test "a train is reported once, and doesn't hide one on another frequency" {
   expect detections(storm_radar, first + second).map(found => found.span) == [here, elsewhere]
 }
 
+test "one radar's detection doesn't hide another that partly overlaps it" {
+  wider = Span { low_mhz: 5260, high_mhz: 5275 }
+  second = List.filled_by(8, beat => pulse_at(beat * 1300 + 50, span: wider))
+  found = detections(storm_radar, on_beats([0, 1, 2, 3, 4, 5, 6, 7]) + second)
+  expect found.map(detection => detection.span) == [here, wider]
+}
+
 test "a storm of pulses of another width can't hide a radar" {
   noise = List.filled_by(2000, n => pulse_at(n * 4, 3000))
   expect detections(storm_radar, noise + on_beats([0, 1, 2, 3, 4, 5, 6, 7])).size == 1
