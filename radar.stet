@@ -19,12 +19,13 @@ claim never uses Chip.announce except [Radio.transmit_notice]
 // How often we look for a better channel and for lockouts that are over, if nothing else happens.
 const review_interval = 1s
 
-pub type StartError = not_allowed(Channel)
+pub type StartError = not_allowed(Channel) | no_patterns
 
 pub StartError is Shown {
   fn text(self) -> Text {
     match self {
       :not_allowed(channel) => "the rules don't allow channel {channel}"
+      :no_patterns => "the rules share a channel with radar, but have no pattern to look for"
     }
   }
 }
@@ -42,6 +43,12 @@ pub unique type Driver { radio: Radio, menu: Menu, move: Move? = none, review_at
 pub fn Driver.start(take rules: Rules, home: Channel) -> Driver fails StartError
     uses hardware.Chip, hardware.Nvram {
   menu = Menu.of(home, rules) else fail StartError.not_allowed(home)
+
+  // Every listening period would pass, and the radio would transmit over any radar.
+  if rules.patterns.is_empty() and rules.allowed.any(allowance => allowance.listening > 0s) {
+    fail StartError.no_patterns
+  }
+
   Driver { radio: Radio.start(rules, home), menu }
 }
 

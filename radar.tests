@@ -56,6 +56,13 @@ test "a home channel that isn't allowed is refused before the chip is touched" {
   expect Chip.tune never called
 }
 
+test "rules with no patterns are refused, unless no channel is shared" {
+  var rules = Rules { ..only([home]), patterns: [] }
+  expect Driver.start(rules, home) fails :no_patterns
+  rules.allowed[0].listening = 0s
+  expect Driver.start(rules, home) succeeds
+}
+
 test "the radio goes on the air as its listening period ends" {
   var driver = Driver.start(only([home]), home)
   driver.run(44s)
