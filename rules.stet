@@ -37,9 +37,9 @@ pub data Allowance { channel: Channel, listening: Wait }
 pub data Rules {
   allowed: List<Allowance>,
   patterns: List<Pattern>,
-  move_time: Wait,         // From the radar's last pulse until the radio has to be gone.
-  lockout: Wait,           // How long the channel stays closed after that.
-  announcements: u8,       // How many times a move is announced, if there's time.
+  move_time: Wait,  // From the pulse that completes a detection until the radio has to be gone.
+  lockout: Wait,  // How long the channel stays closed after that.
+  announcements: u8,  // How many times a move is announced, if there's time.
   announcement_gap: Wait,  // The time after each, which must be enough to send one and to retune.
 }
 

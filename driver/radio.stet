@@ -19,6 +19,14 @@ const end_of_time: Duration = Duration.from_seconds(Int.max_value())
 // which we have to be gone.
 pub type Permit = silent | open | closing(Duration)
 
+spec fn Permit.is_no_looser_than(self, before: Permit) -> Bool {
+  match before {
+    :silent => self == :silent
+    :open => true
+    :closing(earlier) => self == :silent or (self is :closing(later) and later <= earlier)
+  }
+}
+
 // Each slot's listening period, or none if it isn't allowed.
 type Periods = [Wait?; slot_count]
 
@@ -33,6 +41,7 @@ pub type Radio {
   spare: Watch,
   pub readonly permit: Permit = :silent,
   checked_at: Duration,  // Every pulse up to this time has been dealt with.
+
   // Something happened that may change which channels are best.
   pub readonly has_news: Bool = true,
 }
@@ -45,6 +54,11 @@ pub type Radio {
 
   // Data may only be sent once every lockout is over, and the channel was listened to after that.
   claim if @permit == :open { @is_past_lockouts(@main.listener.channel, @checked_at) }
+
+  // No deadline for leaving is ever put off.
+  claim every method except [watch] {
+    if old @permit is :closing(earlier) and @permit is :closing(later) { later <= earlier }
+  }
 
   // No lockout is ever shortened.
   claim every method except [watch] {
@@ -139,6 +153,8 @@ pub fn Radio.catch_up(edit self) -> Bool {
   claim @checked_at == old @checked_at or any Chip.now() returned now { now == @checked_at }
 
   for _ in 0..batch_size {
+    invariant @permit.is_no_looser_than(old @permit)
+
     now = Chip.now()
     match Chip.next_report() {
       :empty => {
@@ -162,6 +178,9 @@ fn Radio.open_if_ready(edit self, now: Duration) {
 
 // We may have missed a radar, so no listening so far counts.
 fn Radio.listen_again(edit self) {
+  claim @permit == :silent
+  claim last Chip.now returned now and @main.since == now and @spare.since == now
+
   now = Chip.now()
   @permit = :silent
   @main.since = now
@@ -175,6 +194,8 @@ fn Radio.watch(self, receiver: Receiver) -> edit Watch {
 }
 
 fn Radio.hear(edit self, report: PulseReport) {
+  claim @permit.is_no_looser_than(old @permit)
+
   if not @is_shared(@watch(report.receiver).listener.channel) { return }
 
   match @watch(report.receiver).listener.read(report, Chip.now()) {
@@ -195,12 +216,12 @@ fn Radio.give_way(edit self, receiver: Receiver, detection: Detection) {
     if slot_span(slot).overlaps(detection.span) { @lockouts.ends[slot] >= move_by + @rules.lockout }
   }
 
-  // Any announcements are over before that lockout begins, and no deadline is put off.
+  // Any announcements are over before that lockout begins.
   claim if @channel().span().overlaps(detection.span) {
     @permit == :silent or (@permit is :closing(time) and time <= move_by)
   }
 
-  claim if old @permit is :closing(earlier) { @permit is :closing(time) and time <= earlier }
+  claim @permit.is_no_looser_than(old @permit)
   claim Logbook.radar(receiver, detection) called
 
   deadline = detection.at + @rules.move_time
