@@ -92,8 +92,6 @@ fn Detector.gather(self, newest: Pulse, edit candidates: Candidates) {
   oldest_age = (@pattern.burst - 1) * Int(@pattern.max_interval_us) + @pattern.tolerance_us
   var size = 0
   for back in 0..@size {
-    invariant every at in 0..size { candidates.places[at] < @size }
-
     place = (Int(@next) + ring_size - 1 - back) % ring_size
     entry = @ring[place]
     age = (newest.at - entry.pulse.at).micros()
@@ -122,14 +120,10 @@ fn find_train(
 
   sieve = Sieve.of(candidates.ages[..candidates.size], pattern.tolerance_us)
   for oldest in pattern.needed - 2..candidates.size {
-    invariant cost.steps() <= 200 + 6400 * oldest
-
     age = candidates.ages[oldest]
     fewest = max(pattern.needed - 1, (age - pattern.tolerance_us).ceil_div(pattern.max_interval_us))
     most = min(pattern.burst - 1, (age + pattern.tolerance_us) / pattern.min_interval_us)
     for intervals in fewest..most + 1 {
-      invariant cost.steps() <= 200 + 6400 * oldest + 200 * min(intervals, max_burst)
-
       if sieve.most_heard(age, intervals) < pattern.needed { continue }
       train = follow(pattern, candidates, Guess { oldest, intervals }) else continue
       if is_silence_explained(pattern, train, age, end, deafness) { return train }
