@@ -55,6 +55,11 @@ pub fn Driver.start(take rules: Rules, home: Channel) -> Driver fails StartError
 // Reads the chip's reports, and does whatever is due. Call it when the chip has a report, and when
 // its clock reaches `next_poll`.
 pub fn Driver.poll(edit self) uses hardware.Chip, hardware.Logbook, hardware.Nvram {
+  // Lockouts are erased by the chip's clock, and never by a time that's still to come.
+  claim before Radio.save_lockouts(_, time) {
+    any Chip.now() returned now { time == now }
+  }
+
   is_caught_up = @radio.catch_up()
   now = Chip.now()
 

@@ -23,6 +23,12 @@ pub fn Lockouts.load(end: Duration) -> Lockouts {
     result.ends[slot] == end or Nvram.read(slot) returned some(erased)
   }
 
+  claim every slot in 0..slot_count {
+    if result.cells[slot] == :locked {
+      any Nvram.read(cell) returned byte { cell == slot and byte is some(held) and held != erased }
+    }
+  }
+
   var lockouts = Lockouts { ends: [0s; slot_count], cells: [Cell.free; slot_count] }
   for slot in 0..slot_count {
     byte = Nvram.read(slot)

@@ -194,6 +194,10 @@ fn Radio.watch(self, receiver: Receiver) -> edit Watch {
 }
 
 fn Radio.hear(edit self, report: PulseReport) {
+  claim after Listener.hear(_, _, _) returned some(found) {
+    Radio.give_way(detection: found) called
+  }
+
   claim @permit.is_no_looser_than(old @permit)
 
   if not @is_shared(@watch(report.receiver).listener.channel) { return }
@@ -259,6 +263,8 @@ fn Radio.transmit(edit self, frame: [u8]) {
 
 // Announces a move, if the radio may transmit and would still be gone in time.
 pub fn Radio.announce(edit self, notice: Notice) {
+  claim before Radio.transmit_notice(_, _, time) { last Chip.now returned now and time == now }
+
   if not @catch_up() or @permit == :silent { return }
 
   now = Chip.now()
