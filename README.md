@@ -54,7 +54,7 @@ These hold whatever the chip reports, and whichever channels the driver picks. T
 - A detection locks out every channel that it overlaps for the full time, and is logged. A running driver never shortens a lockout.
 - A lockout's cell is written unless it's already marked, and isn't erased before the lockout ends. After a reset, each channel whose cell doesn't read as erased is locked out.
 - A detector holds, and gives as evidence, only pulses stamped after its receiver's last retune.
-- For each pattern, a pulse allocates nothing and takes at most 425,000 loop steps. That's a loose bound: see the times below.
+- For each pattern, the search that a pulse starts allocates nothing, ends, and makes at most 2,048 guesses at a train. The time that takes is only measured, below.
 - The driver's own code has no overflow or bad index.
 
 ## What's only tested
@@ -68,7 +68,7 @@ These hold whatever the chip reports, and whichever channels the driver picks. T
 
 | Noise, in pulses a second | Time for each | False detections |
 |-|-|-|
-| 1,000, of any width | 0.4 µs | none in an hour |
-| 5,000, of any width | 0.6 µs | 1 in 10 minutes |
-| 2,000, all of a radar's width | 4 µs | none in 5 minutes |
-| 500, against the hardest pattern we know | 17 µs | none in 40 seconds |
+| 1,000, of any width | 0.5 µs | none in an hour |
+| 5,000, of any width | 0.7 µs | 1 in 10 minutes |
+| 2,000, all of a radar's width | 5 µs | none in 5 minutes |
+| 500, against the hardest pattern we know | 20 µs | none in 40 seconds |

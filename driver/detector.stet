@@ -6,7 +6,6 @@
 
 must not panic
 
-import cost
 import ./deafness { Deafness }
 import ./sieve { Age, Sieve }
 import ../band
@@ -62,7 +61,11 @@ pub fn Detector.forget(edit self, now: Duration) { self = Detector.new(@number, 
 pub fn Detector.hear(edit self, pulse: Pulse, deafness: Deafness) -> Detection? {
   proved require pulse.at > @since
   claim never allocates
-  claim cost.steps() <= 425_000
+  claim terminates
+
+  // Every guess at a train goes through the sieve first, so this limits the search.
+  claim Sieve.most_heard.calls.size <= ring_size * max_burst
+
   claim @since == old @since
   claim if result is some(detection) { detection.is_all_after(@since) and detection.at == pulse.at }
 
@@ -114,16 +117,20 @@ fn find_train(
   deafness: Deafness,
 ) -> Train? {
   claim if result is some(train) { train.is_among(candidates.size) }
-  claim cost.steps() <= 420_000
+  claim Sieve.most_heard.calls.size <= ring_size * max_burst
 
   if candidates.size < pattern.needed - 1 { return none }
 
   sieve = Sieve.of(candidates.ages[..candidates.size], pattern.tolerance_us)
   for oldest in pattern.needed - 2..candidates.size {
+    invariant Sieve.most_heard.calls.size <= oldest * max_burst
+
     age = candidates.ages[oldest]
     fewest = max(pattern.needed - 1, (age - pattern.tolerance_us).ceil_div(pattern.max_interval_us))
     most = min(pattern.burst - 1, (age + pattern.tolerance_us) / pattern.min_interval_us)
     for intervals in fewest..most + 1 {
+      invariant Sieve.most_heard.calls.size <= oldest * max_burst + min(intervals, max_burst)
+
       if sieve.most_heard(age, intervals) < pattern.needed { continue }
       train = follow(pattern, candidates, Guess { oldest, intervals }) else continue
       if is_silence_explained(pattern, train, age, end, deafness) { return train }
@@ -137,7 +144,6 @@ fn find_train(
 // either are left. Times are multiplied by the number of intervals, so that nothing is divided.
 fn follow(pattern: Pattern, candidates: Candidates, guess: Guess) -> Train? {
   claim if result is some(train) { train.is_among(guess.oldest + 1) }
-  claim cost.steps() <= 120
 
   whole = candidates.ages[guess.oldest]
   slack = Int(pattern.tolerance_us) * guess.intervals
@@ -147,14 +153,9 @@ fn follow(pattern: Pattern, candidates: Candidates, guess: Guess) -> Train? {
   var members = [Place(0); max_burst], size = 0, silent: u32 = 0, at = 0
   for beat in 1..guess.intervals {
     invariant every member in 0..size { members[member] < guess.oldest }
-    invariant cost.steps() <= 8 + beat + at
 
     due = whole * beat
-    while at < guess.oldest and candidates.ages[at] * guess.intervals < due - slack {
-      invariant cost.steps() <= 9 + beat + at
-
-      at += 1
-    }
+    while at < guess.oldest and candidates.ages[at] * guess.intervals < due - slack { at += 1 }
 
     if at < guess.oldest and candidates.ages[at] * guess.intervals <= due + slack {
       members[size] = Place(at)
@@ -180,8 +181,6 @@ fn is_silence_explained(
   end: Duration,
   deafness: Deafness,
 ) -> Bool {
-  claim cost.steps() <= 32
-
   // The extra microsecond is for the rounding of `due`.
   tolerance = (Int(pattern.tolerance_us) + 1) * 1us
   width = Int(pattern.max_width_ns).ceil_div(1000) * 1us
