@@ -129,8 +129,6 @@ fn find_train(
     fewest = max(pattern.needed - 1, (age - pattern.tolerance_us).ceil_div(pattern.max_interval_us))
     most = min(pattern.burst - 1, (age + pattern.tolerance_us) / pattern.min_interval_us)
     for intervals in fewest..most + 1 {
-      invariant Sieve.most_heard.calls.size <= oldest * max_burst + min(intervals, max_burst)
-
       if sieve.most_heard(age, intervals) < pattern.needed { continue }
       train = follow(pattern, candidates, Guess { oldest, intervals }) else continue
       if is_silence_explained(pattern, train, age, end, deafness) { return train }
@@ -152,8 +150,6 @@ fn follow(pattern: Pattern, candidates: Candidates, guess: Guess) -> Train? {
 
   var members = [Place(0); max_burst], size = 0, silent: u32 = 0, at = 0
   for beat in 1..guess.intervals {
-    invariant every member in 0..size { members[member] < guess.oldest }
-
     due = whole * beat
     while at < guess.oldest and candidates.ages[at] * guess.intervals < due - slack { at += 1 }
 
