@@ -4,7 +4,7 @@
 - **May the radio announce a move on the channel where it found radar?** SPEC.md asks for an announcement, and also forbids transmitting during a lockout. We decided that a detection blocks the channel and stops data at once, that only announcements may follow until the move time is up, and that the lockout runs in full from then. For strict silence, set `announcements` to 0.
 - **How does the driver know which part of a wide channel to give up?** SPEC.md names only widths and timestamps. We let a report also say which frequencies the pulse covered. If it doesn't, the whole channel is blocked, and the radio can't narrow.
 - **What checks the spare?** We gave the chip a second receiver, which only listens and isn't deafened by the transmitter. Retuning one receiver discards that receiver's pulses, and not the other's.
-- **What if a detection can't be saved?** It's saved before it's logged or announced, but a power cut during those few writes can lose all or part of it. So can a reset while the memory refuses writes, which the driver logs and retries each second. The channel then still needs a new listening period. The only cure is to lock out the channel in use after every reset, which we thought too harsh.
+- **What if a detection can't be saved?** It's saved before it's logged or announced, unless a retune is due, which then goes ahead of the remaining writes. A power cut during those few writes, or that retune, can lose all or part of it. So can a reset while the memory refuses writes, which the driver logs and retries each second. The channel then still needs a new listening period. The only cure is to lock out the channel in use after every reset, which we thought too harsh.
 
 ## Rules that must always hold
 1. The radio never transmits on a channel before its listening period is complete.

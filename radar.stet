@@ -60,15 +60,23 @@ pub fn Driver.poll(edit self) uses hardware.Chip, hardware.Logbook, hardware.Nvr
     any Chip.now() returned now { time == now }
   }
 
+  // Every detection has been written, or at least tried, by the time that the host has control.
+  claim @radio.lockouts.owes_nothing()
+
   is_caught_up = @radio.catch_up()
   now = Chip.now()
 
-  // Choices wait until all the reports are in, but leaving can't.
-  if not is_caught_up and not (@last_call() is some(time) and now >= time) {
+  // Choices wait until all the reports are in.
+  if not is_caught_up {
     @review_at = now
   } else if @radio.has_news or now >= @review_at {
-    @radio.clear_news()
     @review(now)
+  }
+
+  // Leaving can't wait. This comes last, since a review may find radar and spend time saving it.
+  if @radio.last_call() is some(time) {
+    later = Chip.now()
+    if later >= time { @review(later) }
   }
 }
 
@@ -98,18 +106,17 @@ pub fn Driver.state(self) -> State {
 // Returns when the last lockout of any part of a channel ends or ended, or 0s if it has had none.
 pub fn Driver.lockout_end(self, channel: Channel) -> Duration { @radio.lockouts.end_of(channel) }
 
-// After radar, this is the latest time to start retuning. It leaves one gap to do that in.
-fn Driver.last_call(self) -> Duration? {
-  :closing(deadline) = @radio.permit else return none
-  deadline - @radio.rules.announcement_gap
-}
-
 fn Driver.review(edit self, now: Duration) {
+  claim if (old @radio).last_call() is some(time) and now >= time { @radio.permit == :silent }
+
+  @radio.clear_news()
   @move = @planned_move(now)
   if @move is some(move) { @carry_out(move, now) } else { @tidy_up(now) }
 }
 
 fn Driver.planned_move(self, now: Duration) -> Move? {
+  claim if @radio.last_call() is some(time) { result is some(move) and move.notice.at <= time }
+
   best = @menu.best(@radio, now)
   announcing = @radio.rules.announcement_gap * Int(@radio.rules.announcements)
   var move = Move { notice: Notice { to: best, at: now + announcing }, next_announcement: now }
@@ -119,11 +126,11 @@ fn Driver.planned_move(self, now: Duration) -> Move? {
     if @radio.ready_if_moved(begun.notice.to, now) <= @radio.ready_if_moved(best, now) {
       move = begun
     }
-  } else if @last_call() is none and not @menu.is_worth_moving(@radio, best, now) {
+  } else if @radio.last_call() is none and not @menu.is_worth_moving(@radio, best, now) {
     return none
   }
 
-  if @last_call() is some(time) { move.notice.at = min(move.notice.at, time) }
+  if @radio.last_call() is some(time) { move.notice.at = min(move.notice.at, time) }
   if @radio.permit == :silent { move.notice.at = now }
   move
 }

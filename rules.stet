@@ -37,10 +37,13 @@ pub data Allowance { channel: Channel, listening: Wait }
 pub data Rules {
   allowed: List<Allowance>,
   patterns: List<Pattern>,
-  move_time: Wait,  // From the pulse that completes a detection until the radio has to be gone.
-  lockout: Wait,  // How long the channel stays closed after that.
+  move_time: Wait,    // From the pulse that completes a detection until the radio has to be gone.
+  lockout: Wait,      // How long the channel stays closed after that.
   announcements: u8,  // How many times a move is announced, if there's time.
-  announcement_gap: Wait,  // The time after each, which must be enough to send one and to retune.
+
+  // The time after each. It must be enough to send one or to write a cell of the memory, and then
+  // to retune.
+  announcement_gap: Wait,
 }
 
 // Returns a slot's listening period, or none if it isn't allowed. If it has several, the longest

@@ -90,6 +90,7 @@ type Tuning { channel: Channel? = none, deaf_until: Duration = 0s }
 pub type Board {
   pub memory: Memory = Memory {},
   pub can_locate_pulses: Bool = true,
+  pub write_time: Wait = write_time,
   pub readonly time: Duration = 0s,
   pub readonly events: List<Event> = [],
   uptime: Uptime = 0s,
@@ -220,7 +221,7 @@ pub Board is Nvram {
   }
 
   fn write(edit self, cell: Slot, byte: u8) -> Bool {
-    @advance(write_time)
+    @advance(@write_time)
     with Nvram = edit @memory { Nvram.write(cell, byte) }
   }
 }

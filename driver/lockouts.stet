@@ -8,14 +8,25 @@
 must only panic explicitly
 
 import ../band { Channel, Slot, Span, slot_count, slot_span }
-import ../hardware { Logbook, Nvram, erased }
+import ../hardware { Chip, Logbook, Nvram, erased }
 
 const locked_byte: u8 = 0
 
-// What we know a cell to hold. After a failed read or write, we don't.
-type Cell = free | locked | unknown
+// What we know a cell to hold. After a failed read or write, we don't. An `owed` cell has been
+// blocked, and is waiting to be written.
+type Cell = free | locked | unknown | owed
 
 pub type Lockouts { pub readonly ends: [Duration; slot_count], cells: [Cell; slot_count] }
+
+pub spec fn Lockouts.is_marked(self, slot: Slot) -> Bool { @cells[slot] == :locked }
+
+pub spec fn Lockouts.owes(self, slot: Slot) -> Bool { @cells[slot] == :owed }
+
+pub spec fn Lockouts.owes_nothing(self) -> Bool {
+  every slot in 0..slot_count { not @owes(slot) }
+}
+
+pub spec fn was_lock_written(slot: Slot) -> Bool { Nvram.write(slot, locked_byte) called }
 
 // Reads the cells after a reset. Each slot that isn't certainly free is locked out until `end`.
 pub fn Lockouts.load(end: Duration) -> Lockouts {
@@ -28,6 +39,8 @@ pub fn Lockouts.load(end: Duration) -> Lockouts {
       any Nvram.read(cell) returned byte { cell == slot and byte is some(held) and held != erased }
     }
   }
+
+  claim result.owes_nothing()
 
   var lockouts = Lockouts { ends: [0s; slot_count], cells: [Cell.free; slot_count] }
   for slot in 0..slot_count {
@@ -46,7 +59,7 @@ pub fn Lockouts.end_of(self, channel: Channel) -> Duration {
   end
 }
 
-// Locks out every slot that overlaps `span` until at least `end`, and saves that.
+// Locks out every slot that overlaps `span` until at least `end`. `write_owed` then saves that.
 pub fn Lockouts.block(edit self, span: Span, end: Duration) {
   claim every slot in 0..slot_count {
     @ends[slot]
@@ -54,23 +67,45 @@ pub fn Lockouts.block(edit self, span: Span, end: Duration) {
   }
 
   claim every slot in 0..slot_count {
-    if slot_span(slot).overlaps(span) {
-      old @cells[slot] == :locked or Nvram.write(slot, locked_byte) called
+    if slot_span(slot).overlaps(span) and not (old self).is_marked(slot) {
+      @owes(slot)
+    } else {
+      @cells[slot] == old @cells[slot]
     }
+  }
+
+  for slot in 0..slot_count {
+    if not slot_span(slot).overlaps(span) { continue }
+    @ends[slot] = max(@ends[slot], end)
+    if @cells[slot] != :locked { @cells[slot] = :owed }
+  }
+}
+
+// Writes the cells that have been blocked, and returns true, unless the chip's clock reaches
+// `until` first.
+pub fn Lockouts.write_owed(edit self, until: Duration? = none) -> Bool {
+  claim @ends == old @ends
+  claim result == @owes_nothing()
+  claim result or (until is some(limit) and last Chip.now returned now and now >= limit)
+  claim every slot in 0..slot_count {
+    if (old self).owes(slot) { @owes(slot) or was_lock_written(slot) }
   }
 
   claim before Nvram.write(_, byte) { byte != erased }
 
   for slot in 0..slot_count {
-    if not slot_span(slot).overlaps(span) { continue }
-    @ends[slot] = max(@ends[slot], end)
+    if @cells[slot] != :owed { continue }
+    if until is some(limit) and Chip.now() >= limit { return false }
     store(slot, edit @cells[slot], is_locked: true)
   }
+
+  true
 }
 
 // Erases the cells whose lockouts are over, and tries again any write that failed.
 pub fn Lockouts.save(edit self, now: Duration) {
   claim @ends == old @ends
+  claim @owes_nothing()
   claim before Nvram.write(slot, byte) { byte != erased or old @ends[slot] <= now }
 
   for slot in 0..slot_count { store(slot, edit @cells[slot], is_locked: now < @ends[slot]) }

@@ -9,13 +9,18 @@ fn Lockouts.locked_at(self, now: Duration) -> List<Int> {
   List.filled_by(slot_count, slot => slot).filter(slot => now < @ends[slot])
 }
 
+fn Lockouts.block_and_write(edit self, span: Span, end: Duration) {
+  @block(span, end)
+  expect @write_owed()
+}
+
 fn locked_after_reset() -> List<Int> { Lockouts.load(10s).locked_at(0s) }
 
 test "a new router has no lockouts" { expect locked_after_reset() == [] }
 
 test "a detection blocks each slot that it overlaps, even after a reset" {
   var lockouts = Lockouts.load(10s)
-  lockouts.block(radar, 30s)
+  lockouts.block_and_write(radar, 30s)
   expect lockouts.locked_at(30s - 1us) == [4, 5]
   expect lockouts.locked_at(30s) == []
   expect locked_after_reset() == [4, 5]
@@ -23,7 +28,7 @@ test "a detection blocks each slot that it overlaps, even after a reset" {
 
 test "a cell is written once for a lockout, and erased only when that's over" {
   var lockouts = Lockouts.load(10s)
-  for end in [20s, 30s, 25s] { lockouts.block(radar, end) }
+  for end in [20s, 30s, 25s] { lockouts.block_and_write(radar, end) }
   lockouts.save(30s - 1us)
   expect Nvram.writes == 2
   expect locked_after_reset() == [4, 5]
@@ -50,7 +55,7 @@ test "cells that can't be read are lockouts, and are then written" {
 test "a failed write is reported, and tried again" {
   var lockouts = Lockouts.load(10s)
   Nvram.can_write = false
-  lockouts.block(radar, 30s)
+  lockouts.block_and_write(radar, 30s)
   expect lockouts.locked_at(1s) == [4, 5]
   expect Logbook.write_failed.calls.map(call => Int(call.args.cell)) == [4, 5]
 
@@ -61,11 +66,22 @@ test "a failed write is reported, and tried again" {
 
 test "an erase that was said to fail doesn't lose the next lockout" {
   var lockouts = Lockouts.load(10s)
-  lockouts.block(radar, 30s)
+  lockouts.block_and_write(radar, 30s)
   Nvram.can_write = false
   lockouts.save(30s)
 
   Nvram.can_write = true
-  lockouts.block(radar, 60s)
+  lockouts.block_and_write(radar, 60s)
   expect locked_after_reset() == [4, 5]
+}
+
+test "writing stops when the time is up, and goes on from there" {
+  var lockouts = Lockouts.load(10s)
+  lockouts.block(radar, 30s)
+  for now in [999ms, 1s] { Chip.now.answer_next(now) }
+  expect not lockouts.write_owed(until: 1s)
+  expect lockouts.locked_at(1s) == [4, 5] and locked_after_reset() == [4]
+
+  expect lockouts.write_owed()
+  expect locked_after_reset() == [4, 5] and Nvram.writes == 2
 }

@@ -4,7 +4,7 @@
 must only panic explicitly
 
 import ./listener { Listener }
-import ./lockouts { Lockouts }
+import ./lockouts { Lockouts, was_lock_written }
 import ../band { Channel, Slot, slot_count, slot_span }
 import ../evidence { Detection }
 import ../hardware { Chip, Logbook, Notice, PulseReport, Receiver }
@@ -16,14 +16,15 @@ const batch_size = 64
 const end_of_time: Duration = Duration.from_seconds(Int.max_value())
 
 // `closing` follows radar on the open channel. It allows only announcements, and holds the time by
-// which we have to be gone.
-pub type Permit = silent | open | closing(Duration)
+// which we have to be gone. Once it's `closed`, nothing may come before the retune.
+pub type Permit = silent | open | closing(Duration) | closed
 
 spec fn Permit.is_no_looser_than(self, before: Permit) -> Bool {
   match before {
     :silent => self == :silent
     :open => true
-    :closing(earlier) => self == :silent or (self is :closing(later) and later <= earlier)
+    :closing(earlier) => self is :silent | :closed or (self is :closing(later) and later <= earlier)
+    :closed => self is :silent | :closed
   }
 }
 
@@ -48,12 +49,15 @@ pub type Radio {
   claim every slot in 0..slot_count { @periods[slot] == @rules.listening(slot) }
 
   // Nothing may be sent before the listening period is complete.
-  claim if @permit != :silent {
+  claim if @permit is :open | :closing(_) {
     @has_listened(@main.listener.channel, @main.since, @checked_at)
   }
 
   // Data may only be sent once every lockout is over, and the channel was listened to after that.
   claim if @permit == :open { @is_past_lockouts(@main.listener.channel, @checked_at) }
+
+  // Only a retune that's due can hold up the saving of a detection.
+  claim @lockouts.owes_nothing() or @permit == :closed
 
   // No deadline for leaving is ever put off.
   claim every method except [watch] {
@@ -107,6 +111,15 @@ pub fn Radio.channel(self) -> Channel { @main.listener.channel }
 pub fn Radio.spare_channel(self) -> Channel { @spare.listener.channel }
 
 pub fn Radio.clear_news(edit self) { @has_news = false }
+
+// After radar, this is the latest time to start retuning. It leaves one gap to do that in.
+pub fn Radio.last_call(self) -> Duration? {
+  match @permit {
+    :silent | :open => none
+    :closing(deadline) => deadline - @rules.announcement_gap
+    :closed => 0s
+  }
+}
 
 // Returns when a channel that's been listened to from `since` may be used, or none if it never may.
 // Listening during a lockout doesn't count.
@@ -178,11 +191,11 @@ fn Radio.open_if_ready(edit self, now: Duration) {
 
 // We may have missed a radar, so no listening so far counts.
 fn Radio.listen_again(edit self) {
-  claim @permit == :silent
+  claim @permit is :silent | :closed
   claim last Chip.now returned now and @main.since == now and @spare.since == now
 
   now = Chip.now()
-  @permit = :silent
+  if @permit != :closed { @permit = :silent }
   @main.since = now
   @spare.since = now
   @has_news = true
@@ -220,9 +233,16 @@ fn Radio.give_way(edit self, receiver: Receiver, detection: Detection) {
     if slot_span(slot).overlaps(detection.span) { @lockouts.ends[slot] >= move_by + @rules.lockout }
   }
 
+  // Its cells are written, or else the retune is due, and they're written after that.
+  claim every slot in 0..slot_count {
+    if slot_span(slot).overlaps(detection.span) {
+      (old @lockouts).is_marked(slot) or was_lock_written(slot) or @lockouts.owes(slot)
+    }
+  }
+
   // Any announcements are over before that lockout begins.
   claim if @channel().span().overlaps(detection.span) {
-    @permit == :silent or (@permit is :closing(time) and time <= move_by)
+    @permit is :silent | :closed or (@permit is :closing(time) and time <= move_by)
   }
 
   claim @permit.is_no_looser_than(old @permit)
@@ -231,13 +251,15 @@ fn Radio.give_way(edit self, receiver: Receiver, detection: Detection) {
   deadline = detection.at + @rules.move_time
   if @channel().span().overlaps(detection.span) {
     @permit = match @permit {
-      :silent => :silent
+      :silent | :closed => @permit
       :open => :closing(deadline)
       :closing(earlier) => :closing(min(earlier, deadline))
     }
   }
 
+  last_call = @last_call()
   @lockouts.block(detection.span, deadline + @rules.lockout)
+  if not @lockouts.write_owed(until: last_call) { @permit = :closed }
   @has_news = true
   Logbook.radar(receiver, detection)
 }
@@ -265,7 +287,7 @@ fn Radio.transmit(edit self, frame: [u8]) {
 pub fn Radio.announce(edit self, notice: Notice) {
   claim before Radio.transmit_notice(_, _, time) { last Chip.now returned now and time == now }
 
-  if not @catch_up() or @permit == :silent { return }
+  if not @catch_up() or @permit is :silent | :closed { return }
 
   now = Chip.now()
   if @permit is :closing(deadline) and now + @rules.announcement_gap > deadline { return }
@@ -288,6 +310,8 @@ pub fn Radio.retune(edit self, receiver: Receiver, channel: Channel) {
     not keeps_listening or last Chip.next_report returned :empty
   }
 
+  claim if receiver == :main { @permit == :silent and @channel() == channel }
+
   keeps_listening = @catch_up()
   @switch(receiver, channel, keeps_listening)
 }
@@ -300,12 +324,19 @@ fn Radio.switch(edit self, receiver: Receiver, channel: Channel, keeps_listening
         and @watch(receiver).since == (old self).watch(other).since
     })
 
-  inherited = if keeps_listening { @heard_since(channel) } else { none }
-  if receiver == :main { @permit = :silent }
+  claim every slot in 0..slot_count {
+    if (old @lockouts).owes(slot) { @lockouts.owes(slot) or was_lock_written(slot) }
+  }
 
+  inherited = if keeps_listening { @heard_since(channel) } else { none }
   edit watch = @watch(receiver)
   watch.listener.retune(channel)
   watch.since = inherited else watch.listener.tuned_at
+
+  if receiver == :main {
+    @permit = :silent
+    _ = @lockouts.write_owed()
+  }
 }
 
 pub fn Radio.save_lockouts(edit self, now: Duration) { @lockouts.save(now) }
