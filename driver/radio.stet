@@ -23,8 +23,8 @@ spec fn Permit.is_no_looser_than(self, before: Permit) -> Bool {
   match before {
     :silent => self == :silent
     :open => true
-    :closing(earlier) => self is :silent | :closed or (self is :closing(later) and later <= earlier)
-    :closed => self is :silent | :closed
+    :closing(earlier) => self == :closed or (self is :closing(later) and later <= earlier)
+    :closed => self == :closed
   }
 }
 
@@ -189,13 +189,14 @@ fn Radio.open_if_ready(edit self, now: Duration) {
   }
 }
 
-// We may have missed a radar, so no listening so far counts.
+// We may have missed a radar, so no listening so far counts. A radio that was leaving can't
+// announce any more, but still has to go.
 fn Radio.listen_again(edit self) {
-  claim @permit is :silent | :closed
+  claim @permit == if (old self).last_call() is none { :silent } else { :closed }
   claim last Chip.now returned now and @main.since == now and @spare.since == now
 
   now = Chip.now()
-  if @permit != :closed { @permit = :silent }
+  @permit = if @last_call() is none { :silent } else { :closed }
   @main.since = now
   @spare.since = now
   @has_news = true

@@ -85,3 +85,16 @@ test "a move time that's too short for the writes is still kept" {
   expect time_to_leave(Chip.events) <= move_time
   expect Nvram.memory.cells[..8].all(cell => cell != erased)
 }
+
+test "a flood of reports that never lets up doesn't cancel the deadline" {
+  var driver = on_air(hurried)
+  add_radar(home)
+
+  // These fit no pattern, and come faster than they can be read.
+  flood = Rhythm { span: spare.span(), width_ns: 100, interval: 1us, pulses: 320_000 }
+  delay = each(9ms, 100ms)
+  for _ in 0..2 { World.add(:rhythm(flood), delay) }
+  run(edit driver, 310ms)
+  expect Logbook.reports_lost called
+  expect time_to_leave(Chip.events) <= 300ms
+}
