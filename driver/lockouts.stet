@@ -102,13 +102,18 @@ pub fn Lockouts.write_owed(edit self, until: Duration? = none) -> Bool {
   true
 }
 
-// Erases the cells whose lockouts are over, and tries again any write that failed.
-pub fn Lockouts.save(edit self, now: Duration) {
-  claim @ends == old @ends
-  claim @owes_nothing()
-  claim before Nvram.write(slot, byte) { byte != erased or old @ends[slot] <= now }
+// Says whether a slot's cell is known to hold what it should.
+pub fn Lockouts.is_saved(self, slot: Slot, now: Duration) -> Bool {
+  @cells[slot] == if now < @ends[slot] { :locked } else { :free }
+}
 
-  for slot in 0..slot_count { store(slot, edit @cells[slot], is_locked: now < @ends[slot]) }
+// Erases a cell whose lockout is over, or tries again a write that failed.
+pub fn Lockouts.save(edit self, slot: Slot, now: Duration) {
+  claim @ends == old @ends
+  claim if (old self).owes_nothing() { @owes_nothing() }
+  claim before Nvram.write(cell, byte) { byte != erased or old @ends[cell] <= now }
+
+  store(slot, edit @cells[slot], is_locked: now < @ends[slot])
 }
 
 fn store(slot: Slot, edit cell: Cell, is_locked: Bool) {

@@ -14,6 +14,10 @@ fn Lockouts.block_and_write(edit self, span: Span, end: Duration) {
   expect @write_owed()
 }
 
+fn Lockouts.save_all(edit self, now: Duration) {
+  for slot in 0..slot_count { @save(slot, now) }
+}
+
 fn locked_after_reset() -> List<Int> { Lockouts.load(10s).locked_at(0s) }
 
 test "a new router has no lockouts" { expect locked_after_reset() == [] }
@@ -29,11 +33,11 @@ test "a detection blocks each slot that it overlaps, even after a reset" {
 test "a cell is written once for a lockout, and erased only when that's over" {
   var lockouts = Lockouts.load(10s)
   for end in [20s, 30s, 25s] { lockouts.block_and_write(radar, end) }
-  lockouts.save(30s - 1us)
+  lockouts.save_all(30s - 1us)
   expect Nvram.writes == 2
   expect locked_after_reset() == [4, 5]
 
-  lockouts.save(30s)
+  lockouts.save_all(30s)
   expect locked_after_reset() == []
 }
 
@@ -48,7 +52,7 @@ test "cells that can't be read are lockouts, and are then written" {
   expect lockouts.locked_at(0s).size == slot_count
 
   Nvram.can_read = true
-  lockouts.save(1s)
+  lockouts.save_all(1s)
   expect locked_after_reset().size == slot_count
 }
 
@@ -60,7 +64,7 @@ test "a failed write is reported, and tried again" {
   expect Logbook.write_failed.calls.map(call => Int(call.args.cell)) == [4, 5]
 
   Nvram.can_write = true
-  lockouts.save(1s)
+  lockouts.save_all(1s)
   expect locked_after_reset() == [4, 5]
 }
 
@@ -68,7 +72,7 @@ test "an erase that was said to fail doesn't lose the next lockout" {
   var lockouts = Lockouts.load(10s)
   lockouts.block_and_write(radar, 30s)
   Nvram.can_write = false
-  lockouts.save(30s)
+  lockouts.save_all(30s)
 
   Nvram.can_write = true
   lockouts.block_and_write(radar, 60s)

@@ -28,6 +28,10 @@ spec fn Permit.is_no_looser_than(self, before: Permit) -> Bool {
   }
 }
 
+spec fn Permit.keeps_deadline_of(self, before: Permit) -> Bool {
+  before is :silent | :open or @is_no_looser_than(before)
+}
+
 // Each slot's listening period, or none if it isn't allowed.
 type Periods = [Wait?; slot_count]
 
@@ -162,6 +166,7 @@ fn Radio.heard_since(self, channel: Channel) -> Duration? {
 // period be complete, since a radar's pulses might be among the rest.
 pub fn Radio.catch_up(edit self) -> Bool {
   claim Chip.next_report.calls.size <= batch_size
+  claim @permit.keeps_deadline_of(old @permit)
   claim if result { last Chip.next_report returned :empty }
   claim @checked_at == old @checked_at or any Chip.now() returned now { now == @checked_at }
 
@@ -314,6 +319,9 @@ pub fn Radio.retune(edit self, receiver: Receiver, channel: Channel) {
   claim if receiver == :main { @permit == :silent and @channel() == channel }
 
   keeps_listening = @catch_up()
+
+  // There may only be time for one retune, so the spare waits while the main receiver has to leave.
+  if receiver == :spare and @last_call() is not none { return }
   @switch(receiver, channel, keeps_listening)
 }
 
@@ -340,4 +348,17 @@ fn Radio.switch(edit self, receiver: Receiver, channel: Channel, keeps_listening
   }
 }
 
-pub fn Radio.save_lockouts(edit self, now: Duration) { @lockouts.save(now) }
+// Erases the cells whose lockouts are over, and tries again any write that failed. Writes are slow,
+// so it reads the reports before each one, and stops if it has to leave.
+pub fn Radio.save_lockouts(edit self, now: Duration) {
+  claim before Lockouts.save(_, _, time) { time == now }
+
+  for slot in 0..slot_count {
+    invariant @permit.keeps_deadline_of(old @permit)
+
+    if @lockouts.is_saved(slot, now) { continue }
+    _ = @catch_up()
+    if @last_call() is not none { return }
+    @lockouts.save(slot, now)
+  }
+}

@@ -150,3 +150,10 @@ test "listening starts again after a report that makes no sense" {
   expect not radio.send("hello") and Logbook.reports_lost called
   radio.expect_silent_until(Chip.now() + 45s)
 }
+
+test "the spare isn't retuned while the main receiver has to leave" {
+  var radio = on_air()
+  radar_passes(5)
+  radio.retune(:spare, lower_half)
+  expect radio.spare_channel() == other
+}

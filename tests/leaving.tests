@@ -98,3 +98,29 @@ test "a flood of reports that never lets up doesn't cancel the deadline" {
   expect Logbook.reports_lost called
   expect time_to_leave(Chip.events) <= 300ms
 }
+
+// The memory has been refusing to save a radar on the spare's channel, and is tried each second.
+test "a run of writes doesn't keep the radio from finding radar in time" {
+  var driver = on_air(Rules { ..hurried, move_time: 20ms })
+  Nvram.memory.can_write = false
+  add_radar(spare)
+  run(edit driver, 500ms)
+
+  start = driver.next_poll() - Chip.now()
+  add_radar(home, start + each(-10..50) * 1ms)
+  run(edit driver, 1s)
+  expect time_to_leave(Chip.events) <= 20ms
+}
+
+test "erasing old lockouts doesn't overflow the chip's queue in a noisy house" {
+  var driver = on_air(Rules { ..hurried, lockout: 1s })
+  add_radar(spare)
+  run(edit driver, 900ms)
+  World.add(
+    :rhythm(Rhythm { span: home.span(), width_ns: 100, interval: 100us, pulses: 15_000 }),
+    1ms,
+  )
+  run(edit driver, 1500ms)
+  expect Nvram.memory.cells.all(cell => cell == erased)
+  expect Logbook.reports_lost never called
+}
