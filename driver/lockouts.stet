@@ -12,13 +12,15 @@ import ../hardware { Chip, Logbook, Nvram, erased }
 
 const locked_byte: u8 = 0
 
-// What we know a cell to hold. After a failed read or write, we don't. An `owed` cell has been
-// blocked, and is waiting to be written.
-type Cell = free | locked | unknown | owed
+// What we know a cell to hold. We don't know after a failed read or erase, or once it has `refused`
+// a lockout. An `owed` cell has been blocked, and is waiting to be written.
+type Cell = free | locked | unknown | refused | owed
 
 pub type Lockouts { pub readonly ends: [Duration; slot_count], cells: [Cell; slot_count] }
 
 pub spec fn Lockouts.is_marked(self, slot: Slot) -> Bool { @cells[slot] == :locked }
+
+pub spec fn Lockouts.has_refused(self, slot: Slot) -> Bool { @cells[slot] == :refused }
 
 pub spec fn Lockouts.owes(self, slot: Slot) -> Bool { @cells[slot] == :owed }
 
@@ -60,14 +62,17 @@ pub fn Lockouts.end_of(self, channel: Channel) -> Duration {
 }
 
 // Locks out every slot that overlaps `span` until at least `end`. `write_owed` then saves that.
-pub fn Lockouts.block(edit self, span: Span, end: Duration) {
+// Unless `retries` is true, a cell that has refused its lockout is left for `save`.
+pub fn Lockouts.block(edit self, span: Span, end: Duration, retries: Bool = true) {
   claim every slot in 0..slot_count {
     @ends[slot]
       == if slot_span(slot).overlaps(span) { max(old @ends[slot], end) } else { old @ends[slot] }
   }
 
   claim every slot in 0..slot_count {
-    if slot_span(slot).overlaps(span) and not (old self).is_marked(slot) {
+    if slot_span(slot).overlaps(span)
+        and not (old self).is_marked(slot)
+        and (retries or not (old self).has_refused(slot)) {
       @owes(slot)
     } else {
       @cells[slot] == old @cells[slot]
@@ -77,7 +82,8 @@ pub fn Lockouts.block(edit self, span: Span, end: Duration) {
   for slot in 0..slot_count {
     if not slot_span(slot).overlaps(span) { continue }
     @ends[slot] = max(@ends[slot], end)
-    if @cells[slot] != :locked { @cells[slot] = :owed }
+    if @cells[slot] == :locked or (@cells[slot] == :refused and not retries) { continue }
+    @cells[slot] = :owed
   }
 }
 
@@ -127,7 +133,7 @@ fn store(slot: Slot, edit cell: Cell, is_locked: Bool) {
   if Nvram.write(slot, byte) {
     cell = wanted
   } else {
-    cell = :unknown
+    cell = if is_locked { :refused } else { :unknown }
     Logbook.write_failed(slot)
   }
 }

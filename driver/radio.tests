@@ -157,3 +157,16 @@ test "the spare isn't retuned while the main receiver has to leave" {
   radio.retune(:spare, lower_half)
   expect radio.spare_channel() == other
 }
+
+test "a second detection tries a failed write again, unless the radio is staying on the air" {
+  (slot, writes) = each((5, 2), (9, 1))
+  var radio = on_air()
+  Chip.memory.can_write = false
+  for _ in 0..2 { radar_passes(Slot(slot)) }
+  expect radio.catch_up() and Chip.memory.writes == writes
+
+  Chip.memory.can_write = true
+  radio.retune(:main, lower_half)
+  radio.save_lockouts(Chip.now())
+  expect Chip.memory.cells[slot] != hardware.erased
+}

@@ -124,3 +124,12 @@ test "erasing old lockouts doesn't overflow the chip's queue in a noisy house" {
   expect Nvram.memory.cells.all(cell => cell == erased)
   expect Logbook.reports_lost never called
 }
+
+test "a long radar on the spare and a failing memory don't make the radio late" {
+  var driver = on_air(hurried)
+  Nvram.memory.can_write = false
+  add_radar(spare, pulses: 200)
+  add_radar(home, each(0..20) * 10ms)
+  run(edit driver, 2s)
+  expect time_to_leave(Chip.events) <= 300ms
+}
