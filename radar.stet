@@ -63,6 +63,11 @@ pub fn Driver.poll(edit self) uses hardware.Chip, hardware.Logbook, hardware.Nvr
   // Every detection has been written, or at least tried, by the time that the host has control.
   claim @radio.lockouts.owes_nothing()
 
+  // If the radio still has to leave, there's time for that, and the host is asked back before then.
+  claim if @radio.last_call() is some(time) {
+    last Chip.now returned now and now < time and @next_poll() <= time
+  }
+
   is_caught_up = @radio.catch_up()
   now = Chip.now()
 
@@ -81,13 +86,15 @@ pub fn Driver.poll(edit self) uses hardware.Chip, hardware.Logbook, hardware.Nvr
 }
 
 pub fn Driver.next_poll(self) -> Duration {
-  if @radio.has_news { 0s } else { @review_at }
+  if @radio.has_news { 0s } else { min(@review_at, @radio.last_call() else @review_at) }
 }
 
 // Sends a frame and returns true, or returns false if the radio has to be silent for now. Either
 // way, it then polls.
 pub fn Driver.send(edit self, frame: [u8]) -> Bool
     uses hardware.Chip, hardware.Logbook, hardware.Nvram {
+  claim after Radio.send(_, _) returned _ { Driver.poll called }
+
   is_sent = @radio.send(frame)
   @poll()
   is_sent

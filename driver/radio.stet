@@ -7,7 +7,7 @@ import ./listener { Listener }
 import ./lockouts { Lockouts, was_lock_written }
 import ../band { Channel, Slot, slot_count, slot_span }
 import ../evidence { Detection }
-import ../hardware { Chip, Logbook, Notice, PulseReport, Receiver }
+import ../hardware { Chip, Logbook, Notice, Nvram, PulseReport, Receiver }
 import ../rules { Rules, Wait }
 
 // How many reports are read in one go, so that a flood of them can't keep us from moving.
@@ -52,6 +52,8 @@ pub type Radio {
 }
   claim every slot in 0..slot_count { @periods[slot] == @rules.listening(slot) }
 
+  claim @main.listener.receiver == :main and @spare.listener.receiver == :spare
+
   // Nothing may be sent before the listening period is complete.
   claim if @permit is :open | :closing(_) {
     @has_listened(@main.listener.channel, @main.since, @checked_at)
@@ -67,6 +69,9 @@ pub type Radio {
   claim every method except [watch] {
     if old @permit is :closing(earlier) and @permit is :closing(later) { later <= earlier }
   }
+
+  // Nor is it dropped, except by retuning the main receiver.
+  claim every method except [watch, retune, switch] { @permit.keeps_deadline_of(old @permit) }
 
   // No lockout is ever shortened.
   claim every method except [watch] {
@@ -166,7 +171,6 @@ fn Radio.heard_since(self, channel: Channel) -> Duration? {
 // period be complete, since a radar's pulses might be among the rest.
 pub fn Radio.catch_up(edit self) -> Bool {
   claim Chip.next_report.calls.size <= batch_size
-  claim @permit.keeps_deadline_of(old @permit)
   claim if result { last Chip.next_report returned :empty }
   claim @checked_at == old @checked_at or any Chip.now() returned now { now == @checked_at }
 
@@ -255,6 +259,20 @@ fn Radio.give_way(edit self, receiver: Receiver, detection: Detection) {
     @permit is :silent | :closed or (@permit is :closing(time) and time <= move_by)
   }
 
+  // A radio that was on the air has to leave, and no write may start after its last call to do so.
+  spec has_to_leave =
+    old @permit != :silent and (old self).channel().span().overlaps(detection.span)
+  spec leave_at = max(move_by - (old @rules).announcement_gap, 0s)
+
+  claim if has_to_leave { @last_call() is some(time) and time <= leave_at }
+  claim before Nvram.write(_, _) {
+    if has_to_leave { last Chip.now returned now and now < leave_at }
+  }
+
+  claim before Nvram.write(_, _) {
+    if (old self).last_call() is some(time) { last Chip.now returned now and now < max(time, 0s) }
+  }
+
   claim @permit.is_no_looser_than(old @permit)
   claim Logbook.radar(receiver, detection) called
 
@@ -323,7 +341,11 @@ pub fn Radio.retune(edit self, receiver: Receiver, channel: Channel) {
     not keeps_listening or last Chip.next_report returned :empty
   }
 
-  claim if receiver == :main { @permit == :silent and @channel() == channel }
+  claim if receiver == :main {
+    @permit == :silent and @channel() == channel and Chip.tune(:main, channel) called
+  } else {
+    @permit.keeps_deadline_of(old @permit)
+  }
 
   keeps_listening = @catch_up()
 
