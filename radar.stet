@@ -42,6 +42,10 @@ pub unique type Driver { radio: Radio, menu: Menu, move: Move? = none, review_at
 // channel.
 pub fn Driver.start(take rules: Rules, home: Channel) -> Driver fails StartError
     uses hardware.Chip, hardware.Nvram {
+  claim if succeeds {
+    result.radio.rules == old rules and result.radio.has_restarted_lockouts()
+  }
+
   menu = Menu.of(home, rules) else fail StartError.not_allowed(home)
 
   // Every listening period would pass, and the radio would transmit over any radar.

@@ -157,6 +157,22 @@ test "after a reset, the radio keeps off the blocked slots" {
   expect driver.is_on(channel(52, :mhz40))
 }
 
+test "a reset starts a lockout again in full, however long it is and however little was left" {
+  lockout = each(1s, 30m, 3h)
+  rules = Rules { ..only([home]), lockout }
+  var driver = at_home(rules)
+  add_radar(5250, 5330)
+  driver.run(each(20ms, 2s + lockout))
+  World.reset()
+  driver = Driver.start(rules, home)
+  expect driver.lockout_end(home) == 2s + lockout
+
+  driver.run(2s + lockout + 45s - 50ms)
+  expect not driver.send("hello")
+  driver.run(100ms)
+  expect driver.is_on(home)
+}
+
 const other: Channel = channel(100, :mhz80)
 
 test "a spare that was checked in advance takes over without a wait" {

@@ -7,7 +7,7 @@ import ./listener { Listener }
 import ./lockouts { Lockouts, was_lock_written }
 import ../band { Channel, Slot, slot_count, slot_span }
 import ../evidence { Detection }
-import ../hardware { Chip, Logbook, Notice, Nvram, PulseReport, Receiver }
+import ../hardware { Chip, Logbook, Notice, Nvram, PulseReport, Receiver, erased }
 import ../rules { Rules, Wait }
 
 // How many reports are read in one go, so that a flood of them can't keep us from moving.
@@ -73,6 +73,8 @@ pub type Radio {
   // Nor is it dropped, except by retuning the main receiver.
   claim every method except [watch, retune, switch] { @permit.keeps_deadline_of(old @permit) }
 
+  claim every method except [watch] { @rules == old @rules }
+
   // No lockout is ever shortened.
   claim every method except [watch] {
     every slot in 0..slot_count { @lockouts.ends[slot] >= old @lockouts.ends[slot] }
@@ -94,7 +96,19 @@ spec fn Radio.is_past_lockouts(self, channel: Channel, now: Duration) -> Bool {
   }
 }
 
+// Each slot whose cell didn't read as erased is locked out as if its radar had been heard just now.
+pub spec fn Radio.has_restarted_lockouts(self) -> Bool {
+  any Chip.now() returned now {
+    every slot in 0..slot_count {
+      Nvram.read(slot) returned some(erased)
+        or @lockouts.ends[slot] == now + @rules.move_time + @rules.lockout
+    }
+  }
+}
+
 pub fn Radio.start(take rules: Rules, channel: Channel) -> Radio {
+  claim result.rules == old rules
+  claim result.has_restarted_lockouts()
   claim result.permit == :silent
   claim result.main.since == result.main.listener.tuned_at
   claim result.spare.since == result.spare.listener.tuned_at
