@@ -72,6 +72,11 @@ pub fn Driver.poll(edit self) uses hardware.Chip, hardware.Logbook, hardware.Nvr
     last Chip.now returned now and now < time and @next_poll() <= time
   }
 
+  // A review that's due is only put off by unread reports.
+  claim Driver.review called
+    or Radio.catch_up returned false
+    or any Chip.now() returned now { now < (old self).review_at }
+
   is_caught_up = @radio.catch_up()
   now = Chip.now()
 
@@ -120,6 +125,9 @@ pub fn Driver.lockout_end(self, channel: Channel) -> Duration { @radio.lockouts.
 fn Driver.review(edit self, now: Duration) {
   claim if (old @radio).last_call() is some(time) and now >= time { @radio.permit == :silent }
 
+  // Failed writes are tried again whenever the radio isn't moving, whether it's on the air or not.
+  claim (old self).planned_move(now) is not none or Radio.save_lockouts(now: now) called
+
   @radio.clear_news()
   @move = @planned_move(now)
   if @move is some(move) { @carry_out(move, now) } else { @tidy_up(now) }
@@ -166,6 +174,8 @@ fn Driver.carry_out(edit self, move: Move, now: Duration) {
 
 // This can be slow, so it's never done during a move.
 fn Driver.tidy_up(edit self, now: Duration) {
+  claim @review_at <= now + 1s
+
   if @menu.best_spare(@radio, now) is some(best) and best != @spare() {
     @radio.retune(:spare, best)
   }

@@ -173,6 +173,22 @@ test "a reset starts a lockout again in full, however long it is and however lit
   expect driver.is_on(home)
 }
 
+test "a failed write is tried again within a second, whether the radio is on the air or waiting" {
+  (low_mhz, is_on_air, after_reset) = each((5315, true, 1), (5250, false, 4))
+  var driver = at_home(only([home]))
+  Nvram.memory.can_write = false
+  add_radar(u16(low_mhz), 5330)
+  driver.run(each(5s, 10m))
+  expect (driver.state() == :on_air) == is_on_air and Logbook.write_failed called
+
+  Nvram.memory.can_write = true
+  driver.run(1020ms)
+  World.reset()
+  driver = Driver.start(only([home]), home)
+  locked = [52, 56, 60, 64].count(number => driver.lockout_end(channel(number, :mhz20)) > 20m)
+  expect locked == after_reset
+}
+
 const other: Channel = channel(100, :mhz80)
 
 test "a spare that was checked in advance takes over without a wait" {

@@ -17,6 +17,16 @@ const locked_byte: u8 = 0
 type Cell = free | locked | unknown | refused | owed
 
 pub type Lockouts { pub readonly ends: [Duration; slot_count], cells: [Cell; slot_count] }
+  // A marked cell is never written again, so it only counts as one after a write that worked, and
+  // not after any attempt to erase it.
+  claim every method {
+    every slot in 0..slot_count {
+      if @is_marked(slot) {
+        ((old self).is_marked(slot) or Nvram.write(slot, locked_byte) returned true)
+          and Nvram.write(slot, erased) never called
+      }
+    }
+  }
 
 pub spec fn Lockouts.is_marked(self, slot: Slot) -> Bool { @cells[slot] == :locked }
 
@@ -29,6 +39,19 @@ pub spec fn Lockouts.owes_nothing(self) -> Bool {
 }
 
 pub spec fn was_lock_written(slot: Slot) -> Bool { Nvram.write(slot, locked_byte) called }
+
+pub spec fn Lockouts.is_marked_only_by_writes(self, before: Lockouts) -> Bool {
+  every slot in 0..slot_count {
+    if @is_marked(slot) { before.is_marked(slot) or was_lock_written(slot) }
+  }
+}
+
+// Each of the first `count` slots that's locked out at `now` was saved already, or has been tried.
+pub spec fn Lockouts.has_retried(self, count: Int, now: Duration) -> Bool {
+  every slot in 0..min(count, slot_count) {
+    if now < @ends[slot] { @is_marked(slot) or was_lock_written(slot) }
+  }
+}
 
 // Reads the cells after a reset. Each slot that isn't certainly free is locked out until `end`.
 pub fn Lockouts.load(end: Duration) -> Lockouts {
@@ -117,6 +140,7 @@ pub fn Lockouts.is_saved(self, slot: Slot, now: Duration) -> Bool {
 pub fn Lockouts.save(edit self, slot: Slot, now: Duration) {
   claim @ends == old @ends
   claim if (old self).owes_nothing() { @owes_nothing() }
+  claim if now < @ends[slot] { (old self).is_marked(slot) or was_lock_written(slot) }
   claim before Nvram.write(cell, byte) { byte != erased or old @ends[cell] <= now }
 
   store(slot, edit @cells[slot], is_locked: now < @ends[slot])

@@ -74,6 +74,7 @@ pub type Radio {
   claim every method except [watch, retune, switch] { @permit.keeps_deadline_of(old @permit) }
 
   claim every method except [watch] { @rules == old @rules }
+  claim every method except [watch] { @lockouts.is_marked_only_by_writes(old @lockouts) }
 
   // No lockout is ever shortened.
   claim every method except [watch] {
@@ -395,9 +396,13 @@ fn Radio.switch(edit self, receiver: Receiver, channel: Channel, keeps_listening
 // so it reads the reports before each one, and stops if it has to leave.
 pub fn Radio.save_lockouts(edit self, now: Duration) {
   claim before Lockouts.save(_, _, time) { time == now }
+  claim @last_call() is not none or (old @lockouts).has_retried(slot_count, now)
 
   for slot in 0..slot_count {
     invariant @permit.keeps_deadline_of(old @permit)
+    invariant (old @lockouts).has_retried(slot, now)
+    invariant @lockouts.is_marked_only_by_writes(old @lockouts)
+    invariant every each in 0..slot_count { @lockouts.ends[each] >= old @lockouts.ends[each] }
 
     if @lockouts.is_saved(slot, now) { continue }
     _ = @catch_up()
