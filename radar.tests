@@ -1,6 +1,6 @@
 import ./band { Span, Width }
-import ./hardware { Logbook, Nvram }
-import ./rules { Allowance }
+import ./hardware { Logbook, Nvram, Receiver }
+import ./rules { Allowance, Pattern }
 import ./samples
 import ./simulator { Board, Event, Rhythm, World }
 
@@ -89,6 +89,41 @@ test "radar at one end of the channel is recorded, and the radio announces and n
     == [(:main, heard_at), (:spare, heard_at)]
   expect driver.lockout_end(channel(64, :mhz20)) == heard_at + 2s + 20m
   expect driver.lockout_end(channel(60, :mhz20)) == 0s
+}
+
+test "each pattern is looked for on each receiver, however many patterns there are" {
+  patterns = List.filled_by(40, number => {
+    width_ns = u32(1000 + number)
+    Pattern { ..samples.storm_radar, min_width_ns: width_ns, max_width_ns: width_ns }
+  })
+
+  var driver = at_home(Rules { ..only([home, other]), patterns })
+  number = each(0, 3, 39)
+  (receiver, span) = each((Receiver.main, home.span()), (Receiver.spare, other.span()))
+  World.add(:rhythm(Rhythm { span, width_ns: u32(1000 + number), interval: 1ms, pulses: 8 }), 1ms)
+  driver.run(10ms)
+  expect Logbook.radar.calls.map(call => (call.args.receiver, call.args.detection.pattern))
+    == [(receiver, number)]
+}
+
+test "a pulse that completes one pattern's train still counts toward the next pattern's" {
+  patterns: List<Pattern> = [
+    samples.storm_radar,
+    Pattern { ..samples.storm_radar, needed: each(8, 12), max_lost: 0 },
+  ]
+  var driver = at_home(Rules { ..only([home, other]), patterns })
+  World.add(
+    :rhythm(Rhythm {
+      span: other.span(),
+      width_ns: 1000,
+      interval: 1ms,
+      pulses: patterns[1].needed,
+    }),
+    1ms,
+  )
+  World.pass(20ms)
+  driver.poll()
+  expect Logbook.radar.calls.map(call => call.args.detection.pattern) == [0, 1]
 }
 
 test "radar that the chip can't place costs the whole channel" {

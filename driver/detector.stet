@@ -25,8 +25,8 @@ const unused = Pulse { at: 0s, width_ns: 0, span: band.slot_span(0) }
 
 // Each pattern has a ring of its own, so noise of another width can't push a radar out of it.
 pub type Detector {
-  number: Int,
-  pattern: Pattern,
+  pub readonly number: Int,
+  pub readonly pattern: Pattern,
   ring: [Entry; ring_size] = [Entry { pulse: unused }; ring_size],
   next: Place = 0,
   size: Count = 0,
@@ -66,7 +66,17 @@ pub fn Detector.hear(edit self, pulse: Pulse, deafness: Deafness) -> Detection? 
   // Every guess at a train goes through the sieve first, so this limits the search.
   claim Sieve.most_heard.calls.size <= ring_size * max_burst
 
-  claim @since == old @since
+  claim @since == old @since and @number == old @number and @pattern == old @pattern
+
+  // Each pulse of the right width starts a search, and is kept for later ones.
+  claim if @pattern.min_width_ns <= pulse.width_ns <= @pattern.max_width_ns {
+    last find_train returned train
+      and (train is none) == (result is none)
+      and @ring[old @next].pulse == pulse
+  } else {
+    result is none and self == old self
+  }
+
   claim if result is some(detection) { detection.is_all_after(@since) and detection.at == pulse.at }
 
   if not (@pattern.min_width_ns <= pulse.width_ns <= @pattern.max_width_ns) { return none }

@@ -19,7 +19,24 @@ pub type Listener {
 }
   claim every detector in @detectors { detector.since == @tuned_at }
 
+  claim every method {
+    @detectors.size == old @detectors.size and every at in 0..@detectors.size {
+      @detectors[at].number == (old @detectors)[at].number
+        and @detectors[at].pattern == (old @detectors)[at].pattern
+    }
+  }
+
+// It has one detector for each of these patterns, in their order.
+pub spec fn Listener.looks_for(self, patterns: [Pattern]) -> Bool {
+  @detectors.size == patterns.size and every at in 0..patterns.size {
+    @detectors[at].number == at and @detectors[at].pattern == patterns[at]
+  }
+}
+
 pub fn Listener.start(receiver: Receiver, channel: Channel, patterns: [Pattern]) -> Listener {
+  claim result.looks_for(patterns) and result.receiver == receiver and result.channel == channel
+  claim Chip.tune(receiver, channel) called
+
   Chip.tune(receiver, channel)
   now = Chip.now()
   detectors = List.filled_by(patterns.size, number => Detector.new(number, patterns[number], now))
@@ -46,6 +63,15 @@ pub fn Listener.retune(edit self, channel: Channel) {
 pub type Reading = fresh(Pulse) | stale | impossible
 
 pub fn Listener.read(edit self, report: PulseReport, now: Duration) -> Reading {
+  // Only a pulse from before the retune is ever dropped without a word.
+  claim (result == :stale) == (report.at <= @tuned_at)
+  claim if result is :fresh(pulse) {
+    pulse.at == report.at
+      and pulse.width_ns == report.width_ns
+      and pulse.span.overlaps(@channel.span())
+      and (pulse.span == report.span or pulse.span == @channel.span())
+  }
+
   if report.at <= @tuned_at { return :stale }
   if not (@last_pulse_at <= report.at <= now) { return :impossible }
   @last_pulse_at = report.at
@@ -66,6 +92,13 @@ pub fn Listener.hear(edit self, pattern: Size, pulse: Pulse) -> Detection? {
   // Pulses heard before a retune never count toward a detection afterward.
   claim if result is some(detection) { detection.is_all_after(@tuned_at) }
   claim @tuned_at == old @tuned_at and @channel == old @channel
+
+  // It's that pattern's detector that answers, and it's told when we were transmitting.
+  claim before Detector.hear(detector, heard, deafness) {
+    detector == (old @detectors)[pattern] and heard == pulse and deafness == old @deafness
+  }
+
+  claim last Detector.hear returned answer and answer == result
 
   @detectors[pattern].hear(pulse, @deafness)
 }

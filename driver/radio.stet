@@ -53,6 +53,7 @@ pub type Radio {
   claim every slot in 0..slot_count { @periods[slot] == @rules.listening(slot) }
 
   claim @main.listener.receiver == :main and @spare.listener.receiver == :spare
+  claim @main.listener.looks_for(@rules.patterns) and @spare.listener.looks_for(@rules.patterns)
 
   // Nothing may be sent before the listening period is complete.
   claim if @permit is :open | :closing(_) {
@@ -169,6 +170,10 @@ pub fn Radio.ready_if_moved(self, channel: Channel, now: Duration) -> Duration {
 }
 
 pub fn Radio.is_shared(self, channel: Channel) -> Bool {
+  claim result or every slot in 0..slot_count {
+    if channel.has(slot) { @rules.listening(slot) == 0s }
+  }
+
   @periods[channel.first..=channel.last()].any(period => period != 0s)
 }
 
@@ -187,6 +192,11 @@ fn Radio.heard_since(self, channel: Channel) -> Duration? {
 pub fn Radio.catch_up(edit self) -> Bool {
   claim Chip.next_report.calls.size <= batch_size
   claim if result { last Chip.next_report returned :empty }
+
+  // No report is read and then dropped.
+  claim after Chip.next_report() returned :pulse(pulse) { Radio.hear(report: pulse) called }
+  claim after Chip.next_report() returned :overflow { Radio.listen_again called }
+
   claim @checked_at == old @checked_at or any Chip.now() returned now { now == @checked_at }
 
   for _ in 0..batch_size {
@@ -232,8 +242,21 @@ fn Radio.watch(self, receiver: Receiver) -> edit Watch {
 }
 
 fn Radio.hear(edit self, report: PulseReport) {
+  spec listener = (old self).watch(report.receiver).listener
+
+  // On a channel that's shared with radar, each fresh pulse is shown to every pattern.
+  claim not (old self).is_shared(listener.channel) or Listener.read(report: report) called
+  claim before Listener.read(reader, _, _) { reader.receiver == report.receiver }
+  claim before Listener.hear(hearer, _, _) { hearer.receiver == report.receiver }
+  claim after Listener.read(_, _, _) returned :impossible { Radio.listen_again called }
+  claim after Listener.read(_, _, _) returned :fresh(fresh) {
+    every number in 0..(old @rules).patterns.size {
+      Listener.hear(pattern: number, pulse: fresh) called
+    }
+  }
+
   claim after Listener.hear(_, _, _) returned some(found) {
-    Radio.give_way(detection: found) called
+    Radio.give_way(receiver: report.receiver, detection: found) called
   }
 
   claim @permit.is_no_looser_than(old @permit)
