@@ -17,8 +17,14 @@ pub type Deafness {
 
 pub fn Deafness.new() -> Deafness { Deafness {} }
 
+pub spec fn Deafness.ends_with(self, start: Duration, end: Duration) -> Bool {
+  @size > 0 and @window(@size - 1) == Window { start, end }
+}
+
 // Adds a transmission, which can't start before the last one ended.
 pub fn Deafness.add(edit self, start: Duration, end: Duration) {
+  claim @ends_with(start, end)
+
   if @size == capacity {
     @forgotten_until = @windows[@oldest].end
     @oldest = (@oldest + 1) % capacity

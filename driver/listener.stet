@@ -15,7 +15,7 @@ pub type Listener {
   pub readonly tuned_at: Duration,
   last_pulse_at: Duration,
   detectors: List<Detector>,
-  deafness: Deafness = Deafness.new(),
+  pub readonly deafness: Deafness = Deafness.new(),
 }
   claim every detector in @detectors { detector.since == @tuned_at }
 

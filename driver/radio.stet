@@ -347,6 +347,13 @@ fn Radio.transmit(edit self, frame: [u8]) {
   proved require @has_listened(@channel(), @main.since, @checked_at)
   proved require @is_past_lockouts(@channel(), @checked_at)
 
+  // The main receiver is told that it was deaf, from the time just before to the time just after.
+  claim before Chip.transmit(_) { Chip.now.calls.size == 1 }
+  claim after Chip.transmit(_) returned _ { Chip.now called }
+  claim Chip.now.calls.first()?.result is some(from)
+    and last Chip.now returned to
+    and @main.listener.deafness.ends_with(from, to)
+
   start = Chip.now()
   Chip.transmit(frame)
   @main.listener.was_deaf(start, Chip.now())
@@ -367,6 +374,10 @@ fn Radio.transmit_notice(edit self, notice: Notice, now: Duration) {
   proved require @has_listened(@channel(), @main.since, @checked_at)
   proved require @is_past_lockouts(@channel(), @checked_at)
     or (@permit is :closing(deadline) and now + @rules.announcement_gap <= deadline)
+
+  // An announcement deafens the main receiver too.
+  claim after Chip.announce(_) returned _ { Chip.now called }
+  claim last Chip.now returned to and @main.listener.deafness.ends_with(now, to)
 
   Chip.announce(notice)
   @main.listener.was_deaf(now, Chip.now())

@@ -170,3 +170,25 @@ test "a second detection tries a failed write again, unless the radio is staying
   radio.save_lockouts(Chip.now())
   expect Chip.memory.cells[slot] != hardware.erased
 }
+
+type Hider = frame | announcement | nothing
+
+test "pulses that a frame or an announcement hid aren't held against a radar" {
+  var radio = on_air()
+  hider = each(Hider.all)
+
+  // Three of this radar's beats may be lost, and it only sends on the even ones.
+  span = slot_span(5)
+  World.add(:rhythm(Rhythm { span, width_ns: 1000, interval: 2ms, pulses: 8 }), 2ms)
+  start = Chip.now()
+  for beat in [3, 5, 7, 9] {
+    World.pass(start + beat * 1ms - 50us - Chip.now())
+    if hider == :frame { expect radio.send([u8(0); 100]) }
+    if hider == :announcement { radio.announce(Notice { to: other, at: 50s }) }
+  }
+
+  World.pass(10ms)
+  expect radio.catch_up()
+  expect Logbook.radar.calls.map(call => call.args.detection.missed)
+    == if hider == :nothing { [] } else { [7] }
+}
