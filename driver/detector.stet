@@ -50,6 +50,17 @@ type Guess { oldest: Count, intervals: PulseCount }
 type Train { guess: Guess, members: [Place; max_burst], size: PulseCount, silent: u32 }
   where size < max_burst
 
+// This isn't worked out from the ring's size, so that a larger ring can't raise it unnoticed.
+const max_guesses = 2048
+
+// Each guess is sieved, followed and checked for silence at most once.
+spec fn is_search_within(guesses: Int) -> Bool {
+  Sieve.most_heard.calls.size <= guesses
+    and follow.calls.size <= guesses
+    and is_silence_explained.calls.size <= guesses
+    and Deafness.touches.calls.size <= guesses * 32
+}
+
 pub fn Detector.new(number: Int, pattern: Pattern, since: Duration) -> Detector {
   Detector { number, pattern, since }
 }
@@ -63,8 +74,9 @@ pub fn Detector.hear(edit self, pulse: Pulse, deafness: Deafness) -> Detection? 
   claim never allocates
   claim terminates
 
-  // Every guess at a train goes through the sieve first, so this limits the search.
-  claim Sieve.most_heard.calls.size <= ring_size * max_burst
+  // There's one search, and each of its steps has a limit that no noise can raise.
+  claim Detector.gather.calls.size <= 1 and Detector.evidence.calls.size <= 1
+  claim is_search_within(max_guesses) and Sieve.of.calls.size <= 1
 
   claim @since == old @since and @number == old @number and @pattern == old @pattern
 
@@ -127,18 +139,20 @@ fn find_train(
   deafness: Deafness,
 ) -> Train? {
   claim if result is some(train) { train.is_among(candidates.size) }
-  claim Sieve.most_heard.calls.size <= ring_size * max_burst
+  claim is_search_within(max_guesses) and Sieve.of.calls.size <= 1
 
   if candidates.size < pattern.needed - 1 { return none }
 
   sieve = Sieve.of(candidates.ages[..candidates.size], pattern.tolerance_us)
   for oldest in pattern.needed - 2..candidates.size {
-    invariant Sieve.most_heard.calls.size <= oldest * max_burst
+    invariant is_search_within(oldest * max_burst)
 
     age = candidates.ages[oldest]
     fewest = max(pattern.needed - 1, (age - pattern.tolerance_us).ceil_div(pattern.max_interval_us))
     most = min(pattern.burst - 1, (age + pattern.tolerance_us) / pattern.min_interval_us)
     for intervals in fewest..most + 1 {
+      invariant is_search_within(oldest * max_burst + intervals - fewest)
+
       if sieve.most_heard(age, intervals) < pattern.needed { continue }
       train = follow(pattern, candidates, Guess { oldest, intervals }) else continue
       if is_silence_explained(pattern, train, age, end, deafness) { return train }
@@ -187,6 +201,8 @@ fn is_silence_explained(
   end: Duration,
   deafness: Deafness,
 ) -> Bool {
+  claim Deafness.touches.calls.size <= 32
+
   // The extra microsecond is for the rounding of `due`.
   tolerance = (Int(pattern.tolerance_us) + 1) * 1us
   width = Int(pattern.max_width_ns).ceil_div(1000) * 1us

@@ -99,6 +99,7 @@ pub fn Listener.hear(edit self, pattern: Size, pulse: Pulse) -> Detection? {
   }
 
   claim last Detector.hear returned answer and answer == result
+  claim Detector.hear.calls.size <= 1
 
   @detectors[pattern].hear(pulse, @deafness)
 }

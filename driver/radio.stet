@@ -190,7 +190,7 @@ fn Radio.heard_since(self, channel: Channel) -> Duration? {
 // Reads a batch of reports, and returns true if that was all of them. Only then can the listening
 // period be complete, since a radar's pulses might be among the rest.
 pub fn Radio.catch_up(edit self) -> Bool {
-  claim Chip.next_report.calls.size <= batch_size
+  claim Chip.next_report.calls.size <= batch_size and Radio.hear.calls.size <= batch_size
   claim if result { last Chip.next_report returned :empty }
 
   // No report is read and then dropped.
@@ -255,6 +255,7 @@ fn Radio.hear(edit self, report: PulseReport) {
     }
   }
 
+  claim Listener.hear.calls.size <= (old @rules).patterns.size
   claim after Listener.hear(_, _, _) returned some(found) {
     Radio.give_way(receiver: report.receiver, detection: found) called
   }
