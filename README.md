@@ -71,4 +71,5 @@ These hold whatever the chip reports, and whichever channels the driver picks. T
 | 1,000, of any width | 0.5 µs | none in an hour |
 | 5,000, of any width | 0.7 µs | 1 in 10 minutes |
 | 2,000, all of a radar's width | 5 µs | none in 5 minutes |
-| 500, against the hardest pattern we know | 20 µs | none in 40 seconds |
+| 500, against a pattern that keeps the sieve busy | 20 µs | none in 40 seconds |
+| 1,000, against the hardest pattern we know | 40 µs | none in 10 seconds |

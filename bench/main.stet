@@ -81,5 +81,9 @@ fn main() {
     needed: 6,
   }
 
-  measure("the hardest pattern we know", [loose], noise(20_000, 500, 500, 2000))
+  measure("a pattern that keeps the sieve busy", [loose], noise(20_000, 500, 500, 2000))
+
+  // With so much tolerance, many guesses get past the sieve and have to be followed.
+  blurred = Pattern { ..loose, tolerance_us: 124, needed: 14, max_lost: 0 }
+  measure("the hardest pattern we know", [blurred], noise(10_000, 1000, 500, 2000))
 }
