@@ -54,6 +54,10 @@ pub port World {
   // Resets the chip and its clock. The EEPROM keeps what it holds.
   reset()
 
+  // Cuts the power after `delay`, even in the middle of a call, and may tear a write. The driver's
+  // code runs on, but nothing that it does reaches the board until `reset`.
+  cut_power(delay: Gap)
+
   // Sleeps until the chip's clock says `wake`, or until there's a report, as if for an interrupt.
   sleep_until(wake: Duration)
 
@@ -64,6 +68,7 @@ pub port World {
 type Emitter { source: Source, next_at: Duration, count: Int = 0 }
 
 // Frames that have no other event between them are one `sent`, which holds when the last one ended.
+// A power cut is a `reset`, and so is the power coming back.
 pub type Happening =
   | reset
   | tuned(Receiver, Channel)
@@ -86,6 +91,8 @@ pub fn airtime(bytes: Size) -> Duration { 50us + bytes * 1us }
 
 type Tuning { channel: Channel? = none, deaf_until: Duration = 0s }
 
+type Power = on | until(Duration) | off
+
 // A chip, its EEPROM and the air around them. Time passes only in the calls of its ports.
 pub type Board {
   pub memory: Memory = Memory {},
@@ -94,6 +101,7 @@ pub type Board {
   pub readonly time: Duration = 0s,
   pub readonly events: List<Event> = [],
   uptime: Uptime = 0s,
+  power: Power = :on,
   rng: random.Rng,
   emitters: List<Emitter> = [],
   tunings: [Tuning; 2] = [Tuning {}; 2],
@@ -108,10 +116,15 @@ pub Board is World {
   }
 
   fn reset(edit self) {
+    @power = :on
     @uptime = 0s
     @tunings = [Tuning {}; 2]
     @queue.clear()
     @note(:reset)
+  }
+
+  fn cut_power(edit self, delay: Gap) {
+    if @power != :off { @power = :until(@time + delay) }
   }
 
   fn sleep_until(edit self, wake: Duration) {
@@ -136,6 +149,11 @@ fn Board.advance(edit self, duration: Duration) {
 }
 
 fn Board.move_clocks_to(edit self, time: Duration) {
+  if @power is :until(at) and at <= time {
+    @events.push(Event { at, happening: :reset })
+    @power = :off
+  }
+
   @uptime += time - @time
   @time = time
 }
@@ -182,7 +200,9 @@ fn Board.deafen(edit self, receiver: Receiver, duration: Duration) {
   @advance(duration)
 }
 
-fn Board.note(edit self, happening: Happening) { @events.push(Event { at: @time, happening }) }
+fn Board.note(edit self, happening: Happening) {
+  if @power != :off { @events.push(Event { at: @time, happening }) }
+}
 
 pub Board is Chip {
   fn now(self) -> Uptime { @uptime }
@@ -221,7 +241,13 @@ pub Board is Nvram {
   }
 
   fn write(edit self, cell: Slot, byte: u8) -> Bool {
+    if @power == :off { return false }
     @advance(@write_time)
+    if @power == :off {
+      @memory.cells[cell] = [@memory.cells[cell], byte, erased, u8(@rng.below(256))][@rng.below(4)]
+      return false
+    }
+
     with Nvram = edit @memory { Nvram.write(cell, byte) }
   }
 }

@@ -1,4 +1,4 @@
-with Chip, World = Board.new(1)
+with Chip, Nvram, World = Board.new(1)
 
 const low = Channel { first: 4, width: :mhz40 }
 const high = Channel { first: 8, width: :mhz40 }
@@ -60,4 +60,16 @@ test "a reset restarts the chip's clock, and forgets its tuning" {
   World.pass(1s)
   expect Chip.now() == 1s and Chip.time == 1002ms
   expect heard().is_empty()
+}
+
+test "after a power cut, nothing reaches the board until it's reset" {
+  Chip.tune(:main, low)
+  World.cut_power(write_time + 1ms)
+  expect [Nvram.write(0, 0), Nvram.write(1, 0), Nvram.write(2, 0)] == [true, false, false]
+  expect Nvram.read(0) == 0 and Nvram.read(2) == erased
+  Chip.transmit("hello")
+  expect Chip.events.last() == Event { at: tune_time + write_time + 1ms, happening: :reset }
+
+  World.reset()
+  expect Nvram.write(2, 0)
 }
