@@ -1,8 +1,8 @@
 // Runs the whole driver through random days in a noisy house, and has the referee judge them.
 
 import random
-import ./referee { first_foul }
-import ../band { Channel, Span }
+import ./referee { Hang, first_foul }
+import ../band { Channel, Slot, Span }
 import ../hardware { Chip, Logbook, Nvram, Receiver }
 import ../radar { Driver }
 import ../rules { Allowance, Rules }
@@ -62,6 +62,11 @@ fn run(edit driver: Driver, duration: Duration, bytes: Size = 100, pause: Durati
   }
 }
 
+fn hang(start: Duration, duration: Duration) -> Hang {
+  World.pass(duration)
+  Hang { start, end: start + duration }
+}
+
 type Step = radar_on_main | radar_on_spare | wait | hang | flood | reset
 
 fn expect_fair_day(seed: u64) {
@@ -74,6 +79,7 @@ fn expect_fair_day(seed: u64) {
   }
 
   board.can_locate_pulses = rng.chance(0.7)
+  var hangs = List<Hang>()
   with Chip, Nvram, Logbook, World = edit board {
     var driver = Driver.start(rules, wanted)
     add_crackle(20ms)
@@ -82,7 +88,7 @@ fn expect_fair_day(seed: u64) {
         :radar_on_main => World.add(:rhythm(burst_near(edit rng, driver.channel().span())), 1ms)
         :radar_on_spare => World.add(:rhythm(burst_near(edit rng, driver.spare().span())), 1ms)
         :wait => run(edit driver, rng.below(1500) * 1ms)
-        :hang => World.pass(rng.below(500) * 1ms)
+        :hang => hangs.push(hang(World.time, rng.below(500) * 1ms))
         :flood => {
           World.add(
             :rhythm(Rhythm {
@@ -93,7 +99,7 @@ fn expect_fair_day(seed: u64) {
             }),
             1us,
           )
-          World.pass(1ms)
+          hangs.push(hang(World.time, 1ms))
         }
         :reset => {
           World.reset()
@@ -108,7 +114,7 @@ fn expect_fair_day(seed: u64) {
     expect driver.channel() == wanted and driver.send("hello")
   }
 
-  expect first_foul(rules, board.events) is none
+  expect first_foul(rules, board.events, hangs) is none
 }
 
 test "no rule is broken, and the radio always gets home again" (seed: u64) {
@@ -208,5 +214,19 @@ test "the referee sees each kind of foul" {
   expect verdict([(0s, tuned), (50s, found), (52s, announced)]) == "announced too late"
   expect verdict([(0s, tuned), (50s, found), (51s, :reset), (52s, tuned), (20m, sent)])
     == "transmitted during a lockout"
+
+  // The lockout would have been over at 21 minutes, but the reset started it again.
+  expect verdict([(0s, tuned), (50s, found), (10m, :reset), (10m, tuned), (30m, sent)])
+    == "transmitted during a lockout"
+
+  // A reset can only lose a lockout while its writes are failing.
+  failures = [4, 5, 6, 7].map(cell => (50s, Happening.write_failed(Slot(cell))))
+  unsaved = [(0s, tuned)] + failures + [(50s, found)]
+  expect verdict(unsaved + [(51s, :reset), (52s, tuned), (2m, sent)]) is none
+  expect verdict(unsaved + [(52s, :reset), (52s, tuned), (2m, sent)])
+    == "transmitted during a lockout"
+
+  expect verdict([(0s, tuned), (45s, sent), (50s, found), (52s, tuned)]) is none
+  expect verdict([(0s, tuned), (45s, sent), (50s, found), (52s + 1us, tuned)]) == "left too late"
   expect verdict([(50s, tuned), (51s, found)]) == "counted a pulse from before a retune"
 }

@@ -15,28 +15,43 @@ type Strip {
   period: Duration?,
   heard_since: Duration? = none,  // By either receiver, without a break.
   lockout_end: Duration? = none,
+  saved_by: Duration = 0s,  // A reset before this may lose the lockout. It's in the host's time.
+  has_failed: Bool = false,
 }
 
-type Tuning { span: Span, at: Duration }
+// From `hurry_at`, the main receiver's retune may go ahead of any writes.
+type Tuning { span: Span, at: Duration, hurry_at: Duration? = none }
+
+// A time when the host didn't poll. "The host's time" is the board's, less all of these.
+pub data Hang { start: Duration, end: Duration }
+
+// This is enough to retune, and then to write every cell of the slowest memory that we test.
+const saving_time = 150ms
+
+// A failed write is tried again after a second in which the radio isn't busy with a move.
+const retry_time = 1s + saving_time
 
 type Referee {
   rules: Rules,
+  hangs: List<Hang>,
   strips: List<Strip>,
   tunings: Map<Receiver, Tuning> = Map(),
   reset_at: Duration = 0s,
   leave_by: Duration? = none,  // After radar on a channel where the radio may have been sending.
+  is_on_air: Bool = false,
+  gone_by: Duration? = none,  // After radar where it certainly was. It's in the host's time.
 }
 
 pub data Foul { rule: Text, at: Duration }
 
 // Returns the first broken rule.
-pub fn first_foul(rules: Rules, events: [Event]) -> Foul? {
+pub fn first_foul(rules: Rules, events: [Event], hangs: [Hang] = []) -> Foul? {
   strips = band.channels.filter(channel => channel.width == :mhz20).map(channel => {
     allowances = rules.allowed.filter(it => overlap(it.channel.span(), channel.span()))
     Strip { span: channel.span(), period: allowances.map(it => it.listening).max() }
   })
 
-  var referee = Referee { rules, strips }
+  var referee = Referee { rules, hangs, strips }
   for event in events {
     if referee.judge(event) is some(rule) { return Foul { rule, at: event.at } }
   }
@@ -46,36 +61,75 @@ pub fn first_foul(rules: Rules, events: [Event]) -> Foul? {
 
 fn overlap(a: Span, b: Span) -> Bool { max(a.low_mhz, b.low_mhz) < min(a.high_mhz, b.high_mhz) }
 
+fn Referee.host_time(self, at: Duration) -> Duration {
+  var time = at
+  for hang in @hangs { time -= min(hang.end, at) - min(hang.start, at) }
+  time
+}
+
 fn Referee.judge(edit self, event: Event) -> Str? {
+  if @gone_by is some(time) and @host_time(event.at) > time { return "left too late" }
+
   // A radio that has sat out the lockout in silence has nothing left to leave.
   if @transmission(event.at) is none { @leave_by = none }
+  if event.happening is :sent(_) | :announced(_) { @is_on_air = true }
+  if event.happening is :radar(_, _) | :announced(_) | :tuned(:main, _) {
+    @put_off_retries(event.at)
+  }
 
   match event.happening {
-    :reset => {
-      @reset_at = event.at
-      @leave_by = none
-      @tunings.clear()
-      for edit strip in @strips { strip.heard_since = none }
-    }
+    :reset => @reset(event.at)
     :tuned(receiver, channel) => @tune(receiver, channel, event.at)
-    :reports_lost => for edit strip in @strips {
-      if strip.heard_since is not none { strip.heard_since = event.at }
-    }
+    :reports_lost => @lose_reports(event.at)
     :radar(receiver, detection) => return @detect(receiver, detection, event.at)
     :sent(_) => return @transmission(event.at)
     :announced(_) => {
       deadline = @leave_by else return @transmission(event.at)
       if event.at + simulator.announcement_time > deadline { return "announced too late" }
     }
-    :write_failed(_) => {}
+    :write_failed(cell) => {
+      @strips[cell].saved_by = @host_time(event.at) + retry_time
+      @strips[cell].has_failed = true
+    }
   }
 
   none
 }
 
+fn Referee.put_off_retries(edit self, now: Duration) {
+  time = @host_time(now)
+  for edit strip in @strips {
+    if strip.has_failed and time <= strip.saved_by { strip.saved_by = time + retry_time }
+  }
+}
+
+// Each lockout that had to be saved by now starts again in full.
+fn Referee.reset(edit self, now: Duration) {
+  (@reset_at, @leave_by, @gone_by, @is_on_air) = (now, none, none, false)
+  @tunings.clear()
+
+  time = @host_time(now)
+  for edit strip in @strips {
+    is_kept = strip.lockout_end is some(end) and now < end and strip.saved_by <= time
+    lockout_end = if is_kept { now + @rules.move_time + @rules.lockout } else { none }
+    strip = Strip { span: strip.span, period: strip.period, lockout_end }
+  }
+}
+
+fn Referee.lose_reports(edit self, now: Duration) {
+  @is_on_air = false
+  if edit @tunings.get(:main) is some(main) and main.hurry_at is some(time) {
+    main.hurry_at = min(time, now)
+  }
+
+  for edit strip in @strips {
+    if strip.heard_since is not none { strip.heard_since = now }
+  }
+}
+
 fn Referee.tune(edit self, receiver: Receiver, channel: Channel, now: Duration) {
   @tunings[receiver] = Tuning { span: channel.span(), at: now }
-  if receiver == :main { @leave_by = none }
+  if receiver == :main { (@leave_by, @gone_by, @is_on_air) = (none, none, false) }
   for edit strip in @strips {
     is_heard = @tunings.any((_, tuning) => overlap(tuning.span, strip.span))
     strip.heard_since = if is_heard { strip.heard_since else now } else { none }
@@ -94,10 +148,22 @@ fn Referee.detect(edit self, receiver: Receiver, detection: Detection, now: Dura
     @leave_by = min(deadline, @leave_by else deadline)
   }
 
+  if is_on_main and @is_on_air {
+    gone_by = @host_time(@reset_at + detection.at) + @rules.move_time
+    @gone_by = min(gone_by, @gone_by else gone_by)
+  }
+
+  if is_on_main and edit @tunings.get(:main) is some(main) {
+    main.hurry_at = min(deadline - @rules.announcement_gap, main.hurry_at else deadline)
+  }
+
+  // A detection is saved before it's logged, unless a retune is due.
+  is_hurried = @tunings.get(:main)?.hurry_at is some(time) and time <= now
+  saved_by = @host_time(now) + if is_hurried { saving_time } else { 0s }
   for edit strip in @strips {
-    if overlap(strip.span, detection.span) {
-      strip.lockout_end = max(deadline + @rules.lockout, strip.lockout_end else 0s)
-    }
+    if not overlap(strip.span, detection.span) { continue }
+    if (strip.lockout_end else 0s) <= now { strip.saved_by = max(strip.saved_by, saved_by) }
+    strip.lockout_end = max(deadline + @rules.lockout, strip.lockout_end else 0s)
   }
 
   none
