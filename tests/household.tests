@@ -3,7 +3,7 @@
 import random
 import ./referee { Hang, first_foul }
 import ../band { Channel, Slot, Span }
-import ../hardware { Chip, Logbook, Nvram, Receiver }
+import ../hardware { Chip, Logbook, Nvram, Receiver, erased }
 import ../radar { Driver }
 import ../rules { Allowance, Rules }
 import ../samples
@@ -67,11 +67,34 @@ fn hang(start: Duration, duration: Duration) -> Hang {
   Hang { start, end: start + duration }
 }
 
-type Step = radar_on_main | radar_on_spare | wait | hang | flood | reset
+// Channels are wider, and the radio stays until its last call, which leaves little time to spare.
+fn harsh_rules(edit rng: random.Rng) -> Rules {
+  var rules = brisk_rules(edit rng)
+  rules.allowed.push(Allowance { channel: Channel { first: 12, width: :mhz80 }, listening: 400ms })
+  if rng.chance(0.7) { (rules.announcements, rules.announcement_gap) = (40, 10ms) }
+  if rng.chance(0.5) { rules.lockout = 4s }
+  rules
+}
 
-fn expect_fair_day(seed: u64) {
+// How likely each step is on a mild day and on a harsh one.
+table Step       | mild: F64 | harsh: F64 {
+  radar_on_main  | 4.0       | 3.0
+  radar_on_spare | 2.0       | 2.0
+  wait           | 4.0       | 5.0
+  hang           | 1.0       | 1.0
+  flood          | 1.0       | 1.0
+  reset          | 1.0       | 1.0
+  two_radars     | 0.0       | 2.0
+  memory_fails   | 0.0       | 1.0
+  memory_heals   | 0.0       | 3.0
+  power_cut      | 0.0       | 1.0
+}
+
+fn expect_fair_day(seed: u64, is_harsh: Bool = false) {
   var rng = random.new(seed), board = Board.new(seed)
-  rules = brisk_rules(edit rng)
+  rules = if is_harsh { harsh_rules(edit rng) } else { brisk_rules(edit rng) }
+  if is_harsh { board.write_time = rng.between(3, 5) * 1ms }
+  weights = Step.all.map(step => if is_harsh { step.harsh } else { step.mild })
   wanted = if rules.allows(Channel { first: 0, width: :mhz160 }) and rng.chance(0.5) {
     Channel { first: 0, width: :mhz160 }
   } else {
@@ -84,7 +107,7 @@ fn expect_fair_day(seed: u64) {
     var driver = Driver.start(rules, wanted)
     add_crackle(20ms)
     for _ in 0..25 {
-      match Step.all[rng.weighted([4.0, 2.0, 4.0, 1.0, 1.0, 1.0]) else panic("no weights")] {
+      match Step.all[rng.weighted(weights) else panic("no weights")] {
         :radar_on_main => World.add(:rhythm(burst_near(edit rng, driver.channel().span())), 1ms)
         :radar_on_spare => World.add(:rhythm(burst_near(edit rng, driver.spare().span())), 1ms)
         :wait => run(edit driver, rng.below(1500) * 1ms)
@@ -105,21 +128,50 @@ fn expect_fair_day(seed: u64) {
           World.reset()
           driver = Driver.start(rules, wanted)
         }
+        :two_radars => {
+          // The second comes at about the time when the first one's move is due.
+          World.add(:rhythm(burst_near(edit rng, driver.channel().span())), 1ms)
+          second = if rng.chance(0.7) { driver.spare() } else { driver.channel() }
+          World.add(:rhythm(burst_near(edit rng, second.span())), rng.between(250, 310) * 1ms)
+          run(edit driver, rng.between(250, 400) * 1ms)
+        }
+        :memory_fails => {
+          Nvram.memory.can_write = false
+          Nvram.memory.rubbish = if rng.chance(0.8) { erased } else { u8(rng.below(256)) }
+        }
+        :memory_heals => Nvram.memory.can_write = true
+        :power_cut => {
+          // It's likely to come while this radar is being saved, or while the radio is moving.
+          target = if rng.chance(0.5) { driver.spare() } else { driver.channel() }
+          World.add(:rhythm(burst_near(edit rng, target.span())), 1ms)
+          delay = rng.between(1, if rng.chance(0.7) { 60_000 } else { 400_000 }) * 1us
+          World.cut_power(delay)
+          run(edit driver, delay)
+          World.reset()
+          driver = Driver.start(rules, wanted)
+        }
       }
 
       run(edit driver, rng.below(3) * rng.below(40) * 1ms)
     }
 
-    run(edit driver, 7s)
+    Nvram.memory.can_write = true
+    run(edit driver, rules.lockout + 5s)
     expect driver.channel() == wanted and driver.send("hello")
   }
 
+  expect board.memory.cells.all(cell => cell == erased)
   expect first_foul(rules, board.events, hangs) is none
 }
 
 test "no rule is broken, and the radio always gets home again" (seed: u64) {
   set_time_limit(120s)
   expect_fair_day(seed)
+}
+
+test "nor is one broken with two radars, a failing memory and power cuts" (seed: u64) {
+  set_time_limit(120s)
+  for day in 0..5 { expect_fair_day(seed +% u64(day), is_harsh: true) }
 }
 
 test "a radio that sat out a lockout without retuning may announce again" { expect_fair_day(68) }
