@@ -7,6 +7,7 @@ pub module
 must only panic explicitly
 
 import ./band { Channel }
+import ./driver/lockouts { Lockouts }
 import ./driver/menu { Menu }
 import ./driver/radio { Radio }
 import ./hardware { Chip, Notice }
@@ -59,6 +60,11 @@ pub fn Driver.start(take rules: Rules, home: Channel) -> Driver fails StartError
 // Reads the chip's reports, and does whatever is due. Call it when the chip has a report, and when
 // its clock reaches `next_poll`.
 pub fn Driver.poll(edit self) uses hardware.Chip, hardware.Logbook, hardware.Nvram {
+  // Nothing can retune, take a report or write a cell without the driver's records knowing of it.
+  claim never uses Chip.tune except [Radio.retune]
+  claim never uses Chip.next_report except [Radio.catch_up]
+  claim never uses hardware.Nvram.write except [Lockouts.write_owed, Lockouts.save]
+
   // Lockouts are erased by the chip's clock, and never by a time that's still to come.
   claim before Radio.save_lockouts(_, time) {
     any Chip.now() returned now { time == now }
@@ -102,6 +108,9 @@ pub fn Driver.next_poll(self) -> Duration {
 // way, it then polls.
 pub fn Driver.send(edit self, frame: [u8]) -> Bool
     uses hardware.Chip, hardware.Logbook, hardware.Nvram {
+  claim never uses Chip except [Radio.send, Driver.poll]
+  claim last Radio.send returned answer and result == answer
+  claim before Chip.transmit(sent) { sent == frame }
   claim after Radio.send(_, _) returned _ { Driver.poll called }
 
   is_sent = @radio.send(frame)
@@ -155,6 +164,10 @@ fn Driver.planned_move(self, now: Duration) -> Move? {
 }
 
 fn Driver.carry_out(edit self, move: Move, now: Duration) {
+  // The radio goes where it said that it would.
+  claim before Chip.announce(notice) { notice == move.notice }
+  claim if now >= move.notice.at { Chip.tune(:main, move.notice.to) called }
+
   if now >= move.notice.at {
     @radio.retune(:main, move.notice.to)
     @move = none

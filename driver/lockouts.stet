@@ -79,6 +79,10 @@ pub fn Lockouts.load(end: Duration) -> Lockouts {
 }
 
 pub fn Lockouts.end_of(self, channel: Channel) -> Duration {
+  claim every slot in 0..slot_count {
+    if channel.has(slot) { @ends[slot] <= result }
+  }
+
   var end = 0s
   for slot in channel.first..=channel.last() { end = max(end, @ends[slot]) }
   end
@@ -150,6 +154,8 @@ fn store(slot: Slot, edit cell: Cell, is_locked: Bool) {
   claim if cell == :locked {
     old cell == :locked or Nvram.write(slot, locked_byte) returned true
   }
+
+  claim after Nvram.write(_, _) returned false { Logbook.write_failed(slot) called }
 
   (wanted, byte) = if is_locked { (Cell.locked, locked_byte) } else { (Cell.free, erased) }
   if cell == wanted { return }

@@ -38,6 +38,12 @@ type Periods = [Wait?; slot_count]
 // A receiver, and the time since which its channel has been listened to without a break.
 type Watch { listener: Listener, since: Duration }
 
+spec fn Watch.follows(self, before: Watch) -> Bool {
+  @listener.channel == before.listener.channel
+    and @listener.tuned_at == before.listener.tuned_at
+    and (@since == before.since or any Chip.now() returned now { @since == now })
+}
+
 pub type Radio {
   pub readonly rules: Rules,
   periods: Periods,
@@ -58,6 +64,11 @@ pub type Radio {
   // Nothing may be sent before the listening period is complete.
   claim if @permit is :open | :closing(_) {
     @has_listened(@main.listener.channel, @main.since, @checked_at)
+  }
+
+  // Short of a retune, listening is only ever started again, and from a time that the clock gave.
+  claim every method except [watch, retune, switch] {
+    @main.follows(old @main) and @spare.follows(old @spare)
   }
 
   // Data may only be sent once every lockout is over, and the channel was listened to after that.
@@ -192,6 +203,13 @@ fn Radio.heard_since(self, channel: Channel) -> Duration? {
 pub fn Radio.catch_up(edit self) -> Bool {
   claim Chip.next_report.calls.size <= batch_size and Radio.hear.calls.size <= batch_size
   claim if result { last Chip.next_report returned :empty }
+
+  // Listening is judged by a time from before the queue was found empty.
+  claim before Radio.open_if_ready(_, time) {
+    last Chip.now returned now
+      and time == now
+      and after Chip.now() returned _ { Chip.next_report called }
+  }
 
   // No report is read and then dropped.
   claim after Chip.next_report() returned :pulse(pulse) { Radio.hear(report: pulse) called }
@@ -362,6 +380,7 @@ fn Radio.transmit(edit self, frame: [u8]) {
 
 // Announces a move, if the radio may transmit and would still be gone in time.
 pub fn Radio.announce(edit self, notice: Notice) {
+  claim before Chip.announce(_) { last Chip.next_report returned :empty }
   claim before Radio.transmit_notice(_, _, time) { last Chip.now returned now and time == now }
 
   if not @catch_up() or @permit is :silent | :closed { return }
@@ -396,6 +415,8 @@ pub fn Radio.retune(edit self, receiver: Receiver, channel: Channel) {
   } else {
     @permit.keeps_deadline_of(old @permit)
   }
+
+  claim before Chip.tune(tuned, to) { tuned == receiver and to == channel }
 
   keeps_listening = @catch_up()
 
