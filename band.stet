@@ -20,6 +20,8 @@ pub fn Span.overlaps(self, other: Span) -> Bool {
 }
 
 pub fn Span.covers(self, other: Span) -> Bool {
+  claim result == (@joined(other) == self)
+
   @low_mhz <= other.low_mhz and other.high_mhz <= @high_mhz
 }
 

@@ -28,6 +28,11 @@ pub spec fn Detection.is_all_after(self, time: Duration) -> Bool {
   every at in 0..@heard { @storage[at].at > time }
 }
 
+// Its span has every frequency of every pulse, so blocking that blocks them all.
+pub spec fn Detection.spans_its_pulses(self) -> Bool {
+  every at in 0..@heard { @span.covers(@storage[at].span) }
+}
+
 pub Detection is Shown {
   fn text(self) -> Text {
     "pattern {@pattern} at {@span}: {@heard} pulses {@interval_us} us apart, {@missed} missed"

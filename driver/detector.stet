@@ -90,6 +90,11 @@ pub fn Detector.hear(edit self, pulse: Pulse, deafness: Deafness) -> Detection? 
   }
 
   claim if result is some(detection) { detection.is_all_after(@since) and detection.at == pulse.at }
+  claim if result is some(detection) {
+    detection.pattern == @number
+      and detection.span.covers(pulse.span)
+      and detection.spans_its_pulses()
+  }
 
   if not (@pattern.min_width_ns <= pulse.width_ns <= @pattern.max_width_ns) { return none }
 
@@ -219,13 +224,16 @@ fn is_silence_explained(
 }
 
 fn Detector.evidence(self, newest: Pulse, candidates: Candidates, train: Train) -> Detection {
-  claim result.at == newest.at
+  claim result.at == newest.at and result.pattern == @number
+  claim result.span.covers(newest.span) and result.spans_its_pulses()
   claim if newest.at > @since and @holds(candidates) and train.is_among(candidates.size) {
     result.is_all_after(@since)
   }
 
   var storage = [newest; max_burst], span = newest.span
   for at, member in train.members[..train.size] {
+    invariant span.covers(newest.span) and every done in 0..=at { span.covers(storage[done].span) }
+
     pulse = @ring[candidates.places[member]].pulse
     storage[at + 1] = pulse
     span = span.joined(pulse.span)

@@ -76,6 +76,13 @@ test "a storm of pulses of another width can't hide a radar" {
   expect detections(storm_radar, noise + on_beats([0, 1, 2, 3, 4, 5, 6, 7])).size == 1
 }
 
+test "a radar is found as long as its first pulse is among the last 64 of its width" {
+  crowd = each(57, 58)
+  noise = List.filled_by(crowd, n => pulse_at(100 + n, span: elsewhere))
+  found = detections(storm_radar, noise + on_beats([0, 1, 2, 3, 4, 5, 6, 7]))
+  expect found.size == if crowd + 7 <= 64 { 1 } else { 0 }
+}
+
 fn transmitting(from_us: Int, to_us: Int) -> Deafness {
   var deafness = Deafness.new()
   deafness.add(pulse_at(from_us).at, pulse_at(to_us).at)
@@ -125,6 +132,48 @@ test "every sample radar is found through jitter and noise" (seed: u64) {
     noise = List.filled_by(40, _ => rng.below(pattern.needed * interval))
     pulses = (radar + noise).map(us => pulse_at(us, pattern.min_width_ns))
     expect not detections(pattern, pulses).is_empty()
+  }
+}
+
+// Its intervals run from microseconds to minutes, and its other limits vary as much.
+fn any_pattern(edit rng: random.Rng) -> Pattern {
+  min_interval_us = rng.between(16, 1 << rng.between(4, 27))
+  max_width_ns = rng.between(1, min(min_interval_us * 100, 1 << 31))
+  burst = rng.between(3, max_burst)
+  Pattern {
+    min_width_ns: u32(rng.between(0, max_width_ns)),
+    max_width_ns: u32(max_width_ns),
+    min_interval_us: u32(min_interval_us),
+    max_interval_us: u32(min_interval_us + rng.below(3) * rng.below(min_interval_us)),
+    tolerance_us: u32(rng.below(min_interval_us / 4)),
+    burst,
+    needed: rng.between(3, burst),
+    max_lost: rng.below(4),
+  }
+}
+
+test "any pattern's radar is found, with its pulses jittered, hidden or lost" (seed: u64) {
+  var rng = random.new(seed)
+  for _ in 0..20 {
+    pattern = any_pattern(edit rng)
+    interval = rng.between(pattern.min_interval_us, pattern.max_interval_us)
+    jitter = Int(pattern.tolerance_us) / 2
+    var beats = List.filled_by(pattern.burst, beat => beat)
+    rng.shuffle(edit beats)
+
+    // The shuffled beats are heard, then lost, and then hidden by a frame as their pulse starts.
+    var deafness = Deafness.new(), pulses = List<Pulse>()
+    for beat in 0..pattern.burst {
+      pulse = pulse_at((beat + 1) * interval + rng.between(-1, 1) * jitter, pattern.max_width_ns)
+      start = pulse.at - Int(pulse.width_ns / 1000) * 1us
+      if beats[..pattern.needed].has(beat) {
+        pulses.push(pulse)
+      } else if not beats.first_items(pattern.needed + pattern.max_lost).has(beat) {
+        deafness.add(start - 1us, start)
+      }
+    }
+
+    expect detections(pattern, pulses, deafness).map(found => found.pulses().reversed()) == [pulses]
   }
 }
 
