@@ -78,7 +78,8 @@ pub fn Driver.poll(edit self) uses hardware.Chip, hardware.Logbook, hardware.Nvr
     last Chip.now returned now and now < time and @next_poll() <= time
   }
 
-  // A review that's due is only put off by unread reports.
+  // It always reads reports, and a review that's due is only put off by those that are left.
+  claim Radio.catch_up called
   claim Driver.review called
     or Radio.catch_up returned false
     or any Chip.now() returned now { now < (old self).review_at }

@@ -65,6 +65,8 @@ pub type Reading = fresh(Pulse) | stale | impossible
 pub fn Listener.read(edit self, report: PulseReport, now: Duration) -> Reading {
   // Only a pulse from before the retune is ever dropped without a word.
   claim (result == :stale) == (report.at <= @tuned_at)
+  claim (result is :fresh(_)) == (report.at > @tuned_at and old @last_pulse_at <= report.at <= now)
+  claim @last_pulse_at == if result is :fresh(_) { report.at } else { old @last_pulse_at }
   claim if result is :fresh(pulse) {
     pulse.at == report.at
       and pulse.width_ns == report.width_ns

@@ -202,7 +202,11 @@ fn Radio.heard_since(self, channel: Channel) -> Duration? {
 // period be complete, since a radar's pulses might be among the rest.
 pub fn Radio.catch_up(edit self) -> Bool {
   claim Chip.next_report.calls.size <= batch_size and Radio.hear.calls.size <= batch_size
-  claim if result { last Chip.next_report returned :empty }
+  claim if result {
+    last Chip.next_report returned :empty
+  } else {
+    Chip.next_report.calls.size == batch_size
+  }
 
   // Listening is judged by a time from before the queue was found empty.
   claim before Radio.open_if_ready(_, time) {
