@@ -168,6 +168,7 @@ fn Driver.carry_out(edit self, move: Move, now: Duration) {
   // The radio goes where it said that it would.
   claim before Chip.announce(notice) { notice == move.notice }
   claim if now >= move.notice.at { Chip.tune(:main, move.notice.to) called }
+  claim if now >= move.notice.at { @radio.permit == :silent }
 
   if now >= move.notice.at {
     @radio.retune(:main, move.notice.to)

@@ -415,11 +415,12 @@ pub fn Radio.retune(edit self, receiver: Receiver, channel: Channel) {
   }
 
   claim if receiver == :main {
-    @permit == :silent and @channel() == channel and Chip.tune(:main, channel) called
+    @permit == :silent and @channel() == channel
   } else {
     @permit.keeps_deadline_of(old @permit)
   }
 
+  claim if receiver == :main { Chip.tune(:main, channel) called }
   claim before Chip.tune(tuned, to) { tuned == receiver and to == channel }
 
   keeps_listening = @catch_up()
