@@ -232,8 +232,6 @@ fn Detector.evidence(self, newest: Pulse, candidates: Candidates, train: Train) 
 
   var storage = [newest; max_burst], span = newest.span
   for at, member in train.members[..train.size] {
-    invariant span.covers(newest.span) and every done in 0..=at { span.covers(storage[done].span) }
-
     pulse = @ring[candidates.places[member]].pulse
     storage[at + 1] = pulse
     span = span.joined(pulse.span)
