@@ -102,6 +102,8 @@ pub fn Driver.poll(edit self) uses hardware.Chip, hardware.Logbook, hardware.Nvr
 }
 
 pub fn Driver.next_poll(self) -> Duration {
+  claim result <= max(@review_at, 0s)
+
   if @radio.has_news { 0s } else { min(@review_at, @radio.last_call() else @review_at) }
 }
 

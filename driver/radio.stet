@@ -438,6 +438,8 @@ fn Radio.switch(edit self, receiver: Receiver, channel: Channel, keeps_listening
         and @watch(receiver).since == (old self).watch(other).since
     })
 
+  // The writes that were put off for this retune come right after it.
+  claim before Nvram.write(_, _) { Chip.tune(:main, channel) called }
   claim every slot in 0..slot_count {
     if (old @lockouts).owes(slot) { @lockouts.owes(slot) or was_lock_written(slot) }
   }
