@@ -48,20 +48,42 @@ That prints `sent on 52/80`. On a real router, write your own `Rules` (rules.ste
 Each detection goes to your `Logbook`, with its pulses.
 
 ## What's proved
-These hold whatever the chip reports, and whichever channels the driver picks. They assume that the chip's clock doesn't go back.
-- Data is sent only right after the chip has said that it has no more reports, and only if every part of the channel is allowed, has had its listening period, and has had that again since any lockout. That's by the driver's own record of when listening began, which a retune keeps only if a receiver was already on all of the new channel.
-- An announcement also needs a complete listening period. After radar, it can start no later than one gap before the move time is up, which is when the lockout begins.
-- A detection locks out every channel that it overlaps for the full time, and is logged. A running driver never shortens a lockout.
-- A lockout's cell is written unless it's already marked, and isn't erased before the lockout ends. After a reset, each channel whose cell doesn't read as erased is locked out.
+These hold whatever the chip reports, and whichever channels the driver picks. They assume that the chip's clock doesn't go back, and that your providers don't themselves call the driver's ports. They're about the driver's own records and the calls that it makes. The numbers are those of the rules in NOTES.md.
+
+**Silence (1, 2)**
+- Data is sent only right after the chip has said that it has no more reports, and only if every part of the channel is allowed, has had its listening period, and has had that again since any lockout. A retune keeps earlier listening only if a receiver was already on all of the new channel.
+- An announcement also needs an empty queue and a complete listening period. After radar, it can start no later than one gap before the move time is up, which is when the lockout begins.
+
+**Lockouts (3)**
+- A detection locks out, for the full time, every channel that one of its pulses overlaps. A running driver never shortens a lockout.
+- By the time that a poll returns, it has tried to write each of those cells that wasn't already marked. The exception is a cell that has already refused this lockout, while the radio stays on the air.
+- When no move is under way, each review of the channels tries the failed writes again, on the air or not, unless it finds radar that it has to leave. It then asks for the next review within a second.
+- A cell only counts as marked after a write that worked or a read that said so, and it isn't erased before its lockout ends.
+- After a reset, each channel whose cell doesn't read as erased is locked out for the whole move time and lockout.
+
+**Finding radar (4, 5)**
 - A detector holds, and gives as evidence, only pulses stamped after its receiver's last retune.
-- For each pattern, the search that a pulse starts allocates nothing, ends, and makes at most 2,048 guesses at a train. The time that takes is only measured, below.
+- On a channel that's shared with radar, each pulse that's read is shown to every pattern, on the receiver that heard it. The exceptions are one from before a retune, and one that's out of order or from the future, which starts all listening again.
+- Each pattern searches on every pulse of its widths, and every train that it finds is acted on and logged. Whether the search finds the trains that it should is only tested.
+- Each frame and each announcement is recorded as a time when the main receiver was deaf. Looking those times up is only tested.
+
+**Leaving (6)**
+- Radar on a channel where the radio may transmit sets a *last call*, no later than one gap before the move time is up. Only a retune of the main receiver ends it, and nothing puts it off.
+- No first write of a detection's cell starts between the last call and that retune. That retries and erasing wait too is only tested.
+- A poll that leaves the retune for later has just seen that the last call is still to come, and `next_poll()` is no later than that. How long the hardware and the reading of reports take isn't proved, so being gone in time is only tested.
+
+**Work (7)**
+- For each pattern, a pulse starts at most one search, which allocates nothing, ends, and makes at most 2,048 guesses at a train. It sieves, follows and checks for silence no more than that many times. The work inside each of those steps is only timed, below.
 - The driver's own code has no overflow or bad index.
 
 ## What's only tested
-- Finding radar, against a plain search, and with jitter, noise and our own frames in the way.
-- Leaving on time, which needs you to poll on time. A driver that's polled late stays silent, and leaves without announcing.
-- Choosing channels, and that the radio does get on the air.
-- That the pieces add up: that the driver's records match what the chip was told, and that a lockout comes through a reset. A referee that shares no code with the driver judges random runs with radar, resets, floods of reports and a host that hangs.
+- Finding radar: against a plain search, with patterns of every scale, and with jitter, noise and our own frames and announcements in the way.
+- Leaving on time, also with a second radar, a slow or failing memory, and a flood of reports. That needs you to poll on time, and waits that suit your hardware (NOTES.md). A driver that's polled late stays silent, and leaves without announcing.
+- Choosing channels, that the radio does get on the air, and which frequencies each channel covers.
+- That the pieces add up: that the driver's records match what the chip was told, and that a lockout comes through a reset. A referee that shares no code with the driver judges random days by rules 1 to 4 and 6. They have one or two radars at a time, resets, power cuts in the middle of a poll, failing writes, floods of reports and a host that hangs.
+- The time for each pulse. `stet test --scripts` fails if it's ten times the slowest row below.
+
+A `Pattern`, a `Channel` or a wait that breaks its limits is refused at run time, when it's made.
 
 ## Speed
 `stet build bench/main.stet -o tmp/bench && tmp/bench` times a poll that reads one pulse. On an x86-64 server, with a chip that can't tell the pulses' frequencies apart:
