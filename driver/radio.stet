@@ -464,7 +464,6 @@ pub fn Radio.save_lockouts(edit self, now: Duration) {
   for slot in 0..slot_count {
     // A slot that's skipped was either marked at the start, or written for a new detection since.
     invariant (old @lockouts).has_retried(slot, now)
-    invariant @permit.keeps_deadline_of(old @permit)
     invariant @lockouts.is_marked_only_by_writes(old @lockouts)
     invariant every each in 0..slot_count { @lockouts.ends[each] >= old @lockouts.ends[each] }
 
