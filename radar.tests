@@ -224,6 +224,25 @@ test "a failed write is tried again within a second, whether the radio is on the
   expect locked == after_reset
 }
 
+test "a saved lockout outlives a start at which the memory couldn't be read" {
+  var driver = at_home(only([home]))
+  add_radar(5250, 5330)
+  driver.run(1s)
+
+  // As in a brownout, a write would fail too, and leave its cell erased.
+  World.reset()
+  (Nvram.memory.can_read, Nvram.memory.can_write) = (false, false)
+  driver = Driver.start(only([home]), home)
+  driver.run(5s)
+
+  World.reset()
+  (Nvram.memory.can_read, Nvram.memory.can_write) = (true, true)
+  driver = Driver.start(only([home]), home)
+  driver.run(1m)
+  expect not driver.send("hello")
+  expect driver.lockout_end(home) == 2s + 20m and driver.lockout_end(channel(100, :mhz80)) == 0s
+}
+
 const other: Channel = channel(100, :mhz80)
 
 test "a spare that was checked in advance takes over without a wait" {
