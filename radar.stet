@@ -47,6 +47,9 @@ pub fn Driver.start(take rules: Rules, home: Channel) -> Driver fails StartError
     result.radio.rules == old rules and result.radio.has_restarted_lockouts()
   }
 
+  // Starting can't spoil a saved lockout.
+  claim never uses hardware.Nvram.write
+
   menu = Menu.of(home, rules) else fail StartError.not_allowed(home)
 
   // Every listening period would pass, and the radio would transmit over any radar.

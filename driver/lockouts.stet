@@ -28,11 +28,27 @@ pub type Lockouts { pub readonly ends: [Duration; slot_count], cells: [Cell; slo
     }
   }
 
+  // Any write can spoil what a cell holds, so a lockout is only written for an unsaved detection.
+  claim every method {
+    every slot in 0..slot_count {
+      if was_lock_written(slot) { (old self).is_unsaved(slot) }
+    }
+  }
+
+  claim every method except [block] {
+    every slot in 0..slot_count {
+      if @is_unsaved(slot) { (old self).is_unsaved(slot) }
+    }
+  }
+
 pub spec fn Lockouts.is_marked(self, slot: Slot) -> Bool { @cells[slot] == :locked }
 
 pub spec fn Lockouts.has_refused(self, slot: Slot) -> Bool { @cells[slot] == :refused }
 
 pub spec fn Lockouts.owes(self, slot: Slot) -> Bool { @cells[slot] == :owed }
+
+// A detection has blocked this slot, and hasn't reached its cell yet.
+pub spec fn Lockouts.is_unsaved(self, slot: Slot) -> Bool { @owes(slot) or @has_refused(slot) }
 
 pub spec fn Lockouts.owes_nothing(self) -> Bool {
   every slot in 0..slot_count { not @owes(slot) }
@@ -65,7 +81,7 @@ pub fn Lockouts.load(end: Duration) -> Lockouts {
     }
   }
 
-  claim result.owes_nothing()
+  claim every slot in 0..slot_count { not result.is_unsaved(slot) }
 
   var lockouts = Lockouts { ends: [0s; slot_count], cells: [Cell.free; slot_count] }
   for slot in 0..slot_count {
