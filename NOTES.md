@@ -4,7 +4,7 @@
 - **May the radio announce a move on the channel where it found radar?** SPEC.md asks for an announcement, and also forbids transmitting during a lockout. We decided that a detection blocks the channel and stops data at once, that only announcements may follow until the move time is up, and that the lockout runs in full from then. For strict silence, set `announcements` to 0.
 - **How does the driver know which part of a wide channel to give up?** SPEC.md names only widths and timestamps. We let a report also say which frequencies the pulse covered. If it doesn't, the whole channel is blocked, and the radio can't narrow.
 - **What checks the spare?** We gave the chip a second receiver, which only listens and isn't deafened by the transmitter. Retuning one receiver discards that receiver's pulses, and not the other's.
-- **What if a detection can't be saved?** It's saved before it's logged or announced, unless a retune is due, which then goes ahead of the remaining writes. A power cut during those few writes, or that retune, can lose all or part of it. So can a reset while the memory refuses writes, which the driver logs and retries, or a power cut while it's rewriting a cell that it couldn't read. The channel then still needs a new listening period. The only cure is to lock out the channel in use after every reset, which we thought too harsh.
+- **What if a detection can't be saved?** It's saved before it's logged or announced, unless a retune is due, which then goes ahead of the remaining writes. A power cut during those few writes, or that retune, can lose all or part of it. So can a reset while the memory refuses writes, which the driver logs and retries. The channel then still needs a new listening period. The only cure is to lock out the channel in use after every reset, which we thought too harsh.
 - **How slow may the memory be?** The rules give no time for a write, and one that has begun can't be stopped. We decided that `announcement_gap` has to cover one write and a retune. The move time has to cover that gap and the saving of the spare's radar, usually at most eight writes, since the main receiver's reports wait behind those. The driver can't check either, and is late but silent if they don't hold.
 
 ## Rules that must always hold
@@ -17,7 +17,7 @@
 7. The work for one pulse is bounded, however noisy the house is.
 
 ## Other rules
-- A reset starts each saved lockout again in full, since no clock outlives it. A cell that's torn or unreadable counts as a lockout.
+- A reset starts each saved lockout again in full, since no clock outlives it. A cell that's torn or unreadable counts as a lockout, and isn't written until that's over or radar is found there.
 - A failed write is tried again each second, except during a move or while reports are waiting to be read. A new detection tries it too, unless the radio is staying on the air.
 - The move time runs from the pulse that completes a detection, and applies to a radio that was on the air. One that's waiting only moves if another channel is better.
 - Listening during a lockout doesn't count, so a channel needs a whole listening period afterward.

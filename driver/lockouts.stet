@@ -3,7 +3,8 @@
 // The router has no clock that survives a reset, so a cell only says whether its slot is locked
 // out, and a reset starts that lockout again. Anything but `erased` means that it is. A cell that's
 // known to be locked is never rewritten until its lockout is over, so a power cut can't free it
-// early, and a radar that keeps coming back doesn't wear it out.
+// early, and a radar that keeps coming back doesn't wear it out. One that couldn't be read is left
+// alone too, unless there's a new detection to save.
 
 must only panic explicitly
 
@@ -31,7 +32,9 @@ pub type Lockouts { pub readonly ends: [Duration; slot_count], cells: [Cell; slo
   // Any write can spoil what a cell holds, so a lockout is only written for an unsaved detection.
   claim every method {
     every slot in 0..slot_count {
-      if was_lock_written(slot) { (old self).is_unsaved(slot) }
+      if was_lock_written(slot) {
+        (old self).is_unsaved(slot) and (@is_marked(slot) or @has_refused(slot))
+      }
     }
   }
 
@@ -48,7 +51,7 @@ pub spec fn Lockouts.has_refused(self, slot: Slot) -> Bool { @cells[slot] == :re
 pub spec fn Lockouts.owes(self, slot: Slot) -> Bool { @cells[slot] == :owed }
 
 // A detection has blocked this slot, and hasn't reached its cell yet.
-pub spec fn Lockouts.is_unsaved(self, slot: Slot) -> Bool { @owes(slot) or @has_refused(slot) }
+pub fn Lockouts.is_unsaved(self, slot: Slot) -> Bool { @cells[slot] is :owed | :refused }
 
 pub spec fn Lockouts.owes_nothing(self) -> Bool {
   every slot in 0..slot_count { not @owes(slot) }
@@ -62,10 +65,17 @@ pub spec fn Lockouts.is_marked_only_by_writes(self, before: Lockouts) -> Bool {
   }
 }
 
-// Each of the first `count` slots that's locked out at `now` was saved already, or has been tried.
+// No unsaved detection has been forgotten.
+pub spec fn Lockouts.is_saved_only_by_writes(self, before: Lockouts) -> Bool {
+  every slot in 0..slot_count {
+    if before.is_unsaved(slot) { @is_unsaved(slot) or was_lock_written(slot) }
+  }
+}
+
+// Each of the first `count` slots that's locked out at `now`, and was unsaved, has been tried.
 pub spec fn Lockouts.has_retried(self, count: Int, now: Duration) -> Bool {
   every slot in 0..min(count, slot_count) {
-    if now < @ends[slot] { @is_marked(slot) or was_lock_written(slot) }
+    if now < @ends[slot] and @is_unsaved(slot) { was_lock_written(slot) }
   }
 }
 
@@ -151,31 +161,27 @@ pub fn Lockouts.write_owed(edit self, until: Duration? = none) -> Bool {
   true
 }
 
-// Says whether a slot's cell is known to hold what it should.
-pub fn Lockouts.is_saved(self, slot: Slot, now: Duration) -> Bool {
-  @cells[slot] == if now < @ends[slot] { :locked } else { :free }
+// Says whether a slot's cell has a detection to save, or a lockout to erase.
+pub fn Lockouts.needs_write(self, slot: Slot, now: Duration) -> Bool {
+  if now < @ends[slot] { @is_unsaved(slot) } else { @cells[slot] != :free }
 }
 
 // Erases a cell whose lockout is over, or tries again a write that failed.
 pub fn Lockouts.save(edit self, slot: Slot, now: Duration) {
   claim @ends == old @ends
   claim if (old self).owes_nothing() { @owes_nothing() }
-  claim if now < @ends[slot] { (old self).is_marked(slot) or was_lock_written(slot) }
+  claim if now < @ends[slot] and (old self).is_unsaved(slot) { was_lock_written(slot) }
   claim before Nvram.write(cell, byte) { byte != erased or old @ends[cell] <= now }
 
-  store(slot, edit @cells[slot], is_locked: now < @ends[slot])
+  if @needs_write(slot, now) { store(slot, edit @cells[slot], is_locked: now < @ends[slot]) }
 }
 
 fn store(slot: Slot, edit cell: Cell, is_locked: Bool) {
-  claim if cell == :locked {
-    old cell == :locked or Nvram.write(slot, locked_byte) returned true
-  }
-
+  claim if cell == :locked { Nvram.write(slot, locked_byte) returned true }
+  claim if is_locked { cell is :locked | :refused }
   claim after Nvram.write(_, _) returned false { Logbook.write_failed(slot) called }
 
   (wanted, byte) = if is_locked { (Cell.locked, locked_byte) } else { (Cell.free, erased) }
-  if cell == wanted { return }
-
   if Nvram.write(slot, byte) {
     cell = wanted
   } else {

@@ -46,14 +46,29 @@ test "a cell that a power cut has torn is a lockout" {
   expect locked_after_reset() == [9]
 }
 
-test "cells that can't be read are lockouts, and are then written" {
+test "cells that can't be read are lockouts, and are only written for a new detection" {
   Nvram.can_read = false
   var lockouts = Lockouts.load(10s)
   expect lockouts.locked_at(0s).size == slot_count
 
   Nvram.can_read = true
   lockouts.save_all(1s)
-  expect locked_after_reset().size == slot_count
+  expect Nvram.writes == 0
+
+  lockouts.block_and_write(radar, 30s)
+  expect locked_after_reset() == [4, 5]
+}
+
+test "a cell that couldn't be read is erased when its lockout is over" {
+  for cell in [4, 5] { Nvram.cells[cell] = locked_byte }
+  Nvram.can_read = false
+  var lockouts = Lockouts.load(10s)
+  Nvram.can_read = true
+  lockouts.save_all(10s - 1us)
+  expect locked_after_reset() == [4, 5]
+
+  lockouts.save_all(10s)
+  expect locked_after_reset() == []
 }
 
 test "a failed write is reported, and tried again" {

@@ -87,6 +87,9 @@ pub type Radio {
 
   claim every method except [watch] { @rules == old @rules }
   claim every method except [watch] { @lockouts.is_marked_only_by_writes(old @lockouts) }
+  claim every method except [watch, save_lockouts] {
+    @lockouts.is_saved_only_by_writes(old @lockouts)
+  }
 
   // No lockout is ever shortened.
   claim every method except [watch] {
@@ -462,12 +465,16 @@ pub fn Radio.save_lockouts(edit self, now: Duration) {
   claim @last_call() is not none or (old @lockouts).has_retried(slot_count, now)
 
   for slot in 0..slot_count {
-    // A slot that's skipped was either marked at the start, or written for a new detection since.
+    // An unsaved slot is only skipped if it has been written for a new detection since the start.
     invariant (old @lockouts).has_retried(slot, now)
+    invariant every each in slot..slot_count {
+      if (old @lockouts).is_unsaved(each) { @lockouts.is_unsaved(each) or was_lock_written(each) }
+    }
+
     invariant @lockouts.is_marked_only_by_writes(old @lockouts)
     invariant every each in 0..slot_count { @lockouts.ends[each] >= old @lockouts.ends[each] }
 
-    if @lockouts.is_saved(slot, now) { continue }
+    if not @lockouts.needs_write(slot, now) { continue }
     _ = @catch_up()
     if @last_call() is not none { return }
     @lockouts.save(slot, now)
