@@ -151,6 +151,15 @@ test "listening starts again after a report that makes no sense" {
   radio.expect_silent_until(Chip.now() + 45s)
 }
 
+test "so it does if the chip's stamps go back to zero" {
+  var radio = on_air()
+  for at in each([44s, 0s], [0s, 1ms]) {
+    Chip.next_report.answer_next(:pulse(PulseReport { receiver: :spare, at, width_ns: 1000 }))
+  }
+
+  expect not radio.send("hello") and Logbook.reports_lost called
+}
+
 test "the spare isn't retuned while the main receiver has to leave" {
   var radio = on_air()
   radar_passes(5)
