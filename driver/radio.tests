@@ -1,3 +1,4 @@
+import random
 import ../band { slot_span }
 import ../samples
 import ../simulator { Board, Rhythm, World }
@@ -158,6 +159,35 @@ test "so it does if the chip's stamps go back to zero" {
   }
 
   expect not radio.send("hello") and Logbook.reports_lost called
+}
+
+test "listening starts again for just the reports that a sound chip couldn't give" (seed: u64) {
+  var rng = random.new(seed), radio = on_air(), unsound = 0
+
+  // A sound chip's stamps never go back, and a pulse from before a retune is in the queue by the
+  // end of it. These are for the main receiver and the spare.
+  var tuned_at = [radio.main.listener.tuned_at, radio.spare.listener.tuned_at]
+  var earliest = copy tuned_at
+  for _ in 0..30 {
+    World.pass(rng.below(5) * 1ms)
+    if rng.chance(0.4) {
+      tuned = Receiver.all[rng.below(2)]
+      radio.retune(tuned, if rng.chance(0.5) { home } else { other })
+      tuned_at[Int(tuned)] = Chip.now()
+    }
+
+    for _ in 0..rng.below(4) {
+      receiver = Receiver.all[rng.below(2)]
+      near = [0s, earliest[Int(receiver)], tuned_at[Int(receiver)], Chip.now()][rng.below(4)]
+      at = near + rng.between(-1, 1) * 1us
+      Chip.next_report.answer_next(:pulse(PulseReport { receiver, at, width_ns: 100 }))
+      is_sound = earliest[Int(receiver)] <= at <= Chip.now()
+      if is_sound { earliest[Int(receiver)] = at } else { unsound += 1 }
+    }
+
+    expect radio.catch_up() and Logbook.reports_lost.calls.size == unsound
+    for at in 0..2 { earliest[at] = max(earliest[at], tuned_at[at]) }
+  }
 }
 
 test "the spare isn't retuned while the main receiver has to leave" {
