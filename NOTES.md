@@ -22,7 +22,7 @@
 - The move time runs from the pulse that completes a detection, and applies to a radio that was on the air. One that's waiting only moves if another channel is better.
 - Listening during a lockout doesn't count, so a channel needs a whole listening period afterward.
 - Listening counts only while it's unbroken. A channel that both receivers have left has to be checked again.
-- If the chip drops reports, or gives one that's out of order or from the future, all listening starts again, even on the channel in use. While reports come faster than they can be read, the radio is silent. If it was leaving radar when reports were lost, it leaves at once.
+- If the chip drops reports, or gives one that's out of order or from the future, all listening starts again, even on the channel in use. A pulse from before a retune is out of order if the queue has been empty since. While reports come faster than they can be read, the radio is silent. If it was leaving radar when reports were lost, it leaves at once.
 - Pulses are ignored on a channel with no part that's shared with radar. But a detection on a wider channel blocks the unshared parts that it overlaps.
 - Each pattern remembers the last 64 pulses of its widths. So a radar is missed if more than that many, with the noise, come between the first and last pulses that it needs.
 - The pulses of one detection all overlap the last one in frequency. A long burst may be detected and logged more than once, and each time extends the lockout.

@@ -63,7 +63,7 @@ These hold whatever the chip reports, and whichever channels the driver picks. T
 
 **Finding radar (4, 5)**
 - A detector holds, and gives as evidence, only pulses stamped after its receiver's last retune.
-- On a channel that's shared with radar, each pulse that's read is shown to every pattern, on the receiver that heard it. The exceptions are one from before a retune, and one that's out of order or from the future, which starts all listening again.
+- On a channel that's shared with radar, each pulse that's read is shown to every pattern, on the receiver that heard it. The exceptions are one that was still queued at a retune, and one that's out of order or from the future, which starts all listening again.
 - Each pattern searches on every pulse of its widths, and every train that it finds is acted on and logged. Whether the search finds the trains that it should is only tested.
 - Each frame and each announcement is recorded as a time when the main receiver was deaf. Looking those times up is only tested.
 

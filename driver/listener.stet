@@ -13,7 +13,7 @@ pub type Listener {
   pub readonly receiver: Receiver,
   pub readonly channel: Channel,
   pub readonly tuned_at: Duration,
-  last_pulse_at: Duration,
+  pub readonly earliest: Duration = 0s,  // A report that's stamped before this is out of order.
   detectors: List<Detector>,
   pub readonly deafness: Deafness = Deafness.new(),
 }
@@ -40,7 +40,7 @@ pub fn Listener.start(receiver: Receiver, channel: Channel, patterns: [Pattern])
   Chip.tune(receiver, channel)
   now = Chip.now()
   detectors = List.filled_by(patterns.size, number => Detector.new(number, patterns[number], now))
-  Listener { receiver, channel, tuned_at: now, last_pulse_at: now, detectors }
+  Listener { receiver, channel, tuned_at: now, detectors }
 }
 
 // The clock is read afterward, so that what was heard while the chip settled is left out too.
@@ -54,7 +54,6 @@ pub fn Listener.retune(edit self, channel: Channel) {
   now = Chip.now()
   @channel = channel
   @tuned_at = now
-  @last_pulse_at = now
   for edit detector in @detectors { detector.forget(now) }
 }
 
@@ -63,10 +62,12 @@ pub fn Listener.retune(edit self, channel: Channel) {
 pub type Reading = fresh(Pulse) | stale | impossible
 
 pub fn Listener.read(edit self, report: PulseReport, now: Duration) -> Reading {
-  // Only a pulse from before the retune is ever dropped without a word.
-  claim (result == :stale) == (report.at <= @tuned_at)
-  claim (result is :fresh(_)) == (report.at > @tuned_at and old @last_pulse_at <= report.at <= now)
-  claim @last_pulse_at == if result is :fresh(_) { report.at } else { old @last_pulse_at }
+  spec is_in_order = old @earliest <= report.at <= now
+
+  // A pulse is only dropped without a word if it's in order, and from before the retune.
+  claim (result == :stale) == (is_in_order and report.at <= @tuned_at)
+  claim (result is :fresh(_)) == (is_in_order and report.at > @tuned_at)
+  claim @earliest == if is_in_order { report.at } else { old @earliest }
   claim if result is :fresh(pulse) {
     pulse.at == report.at
       and pulse.width_ns == report.width_ns
@@ -74,15 +75,18 @@ pub fn Listener.read(edit self, report: PulseReport, now: Duration) -> Reading {
       and (pulse.span == report.span or pulse.span == @channel.span())
   }
 
+  if not (@earliest <= report.at <= now) { return :impossible }
+  @earliest = report.at
   if report.at <= @tuned_at { return :stale }
-  if not (@last_pulse_at <= report.at <= now) { return :impossible }
-  @last_pulse_at = report.at
 
   // The pulse was somewhere on this channel, whatever the chip says.
   whole = @channel.span()
   span = if report.span is some(given) and given.overlaps(whole) { given } else { whole }
   :fresh(Pulse { at: report.at, width_ns: report.width_ns, span })
 }
+
+// The chip's queue has been found empty, so there are no more pulses from before the retune.
+pub fn Listener.was_drained(edit self) { @earliest = max(@earliest, @tuned_at) }
 
 pub fn Listener.pattern_count(self) -> Size { @detectors.size }
 

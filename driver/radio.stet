@@ -222,6 +222,12 @@ pub fn Radio.catch_up(edit self) -> Bool {
   claim after Chip.next_report() returned :pulse(pulse) { Radio.hear(report: pulse) called }
   claim after Chip.next_report() returned :overflow { Radio.listen_again called }
 
+  // Once the queue has been empty, no report can pass for one from before a retune.
+  claim if result {
+    @main.listener.earliest >= @main.listener.tuned_at
+      and @spare.listener.earliest >= @spare.listener.tuned_at
+  }
+
   claim @checked_at == old @checked_at or any Chip.now() returned now { now == @checked_at }
 
   for _ in 0..batch_size {
@@ -230,6 +236,8 @@ pub fn Radio.catch_up(edit self) -> Bool {
     now = Chip.now()
     match Chip.next_report() {
       :empty => {
+        @main.listener.was_drained()
+        @spare.listener.was_drained()
         @open_if_ready(now)
         return true
       }
