@@ -1,0 +1,64 @@
+// A radar that's close by can be heard without a pause, and is then detected every few pulses.
+
+import ../band { Channel }
+import ../hardware { Chip, Logbook, Nvram }
+import ../radar { Driver }
+import ../rules { Allowance, Rules }
+import ../samples
+import ../simulator { Board, Rhythm, World }
+
+const home = Channel { first: 4, width: :mhz80 }
+const spare = Channel { first: 8, width: :mhz80 }
+
+const two_channels: Rules = Rules {
+  ..samples.manufacturer,
+  allowed: [home, spare].map(channel => Allowance { channel, listening: 2s }),
+}
+
+with Chip, Nvram, Logbook, World = Board.new(1)
+
+fn run(edit driver: Driver, duration: Duration) {
+  end = Chip.now() + duration
+  while Chip.now() < end {
+    World.sleep_until(min(end, driver.next_poll()))
+    driver.poll()
+  }
+}
+
+// It's on the air after 2 s.
+fn running_for(duration: Duration) -> Driver {
+  var driver = Driver.start(two_channels, home)
+  run(edit driver, duration)
+  driver
+}
+
+fn add_radar(channel: Channel, interval: Duration = 1ms) {
+  World.add(:rhythm(Rhythm { span: channel.span(), width_ns: 1000, interval, pulses: 10_000 }), 1ms)
+}
+
+test "with a failing memory, a radio that was listening still gets on the air elsewhere" {
+  var driver = running_for(1s)
+  Nvram.memory.can_write = false
+  add_radar(home)
+  run(edit driver, 1100ms)
+  expect driver.send("hello") and driver.channel() == spare
+}
+
+test "with a failing memory, the move is still announced, and the spare takes over at once" {
+  var driver = running_for(3s)
+  Nvram.memory.can_write = false
+  add_radar(home)
+  run(edit driver, 400ms)
+  expect Chip.announce.calls.size == 3
+  expect driver.send("hello") and driver.channel() == spare
+}
+
+test "with a failing memory, radar on the spare doesn't take the time that's meant for data" {
+  var driver = running_for(3s)
+  Nvram.memory.can_write = false
+  add_radar(spare)
+  while Chip.now() < 5s { expect driver.send([u8(0); 950]) }
+
+  // Each frame takes a millisecond, and each try at the four cells takes twelve.
+  expect Chip.transmit.calls.size > 1900
+}
