@@ -91,6 +91,15 @@ pub type Radio {
     @lockouts.is_saved_only_by_writes(old @lockouts)
   }
 
+  // However often radar is detected, only `save_lockouts` tries a cell that has refused a write.
+  claim every method except [watch, save_lockouts] {
+    every slot in 0..slot_count {
+      if (old @lockouts).has_refused(slot) {
+        @lockouts.has_refused(slot) and not was_lock_written(slot)
+      }
+    }
+  }
+
   // No lockout is ever shortened.
   claim every method except [watch] {
     every slot in 0..slot_count { @lockouts.ends[slot] >= old @lockouts.ends[slot] }

@@ -88,6 +88,7 @@ table Step       | mild: F64 | harsh: F64 {
   memory_fails   | 0.0       | 1.0
   memory_heals   | 0.0       | 3.0
   power_cut      | 0.0       | 1.0
+  long_radars    | 0.0       | 1.0
 }
 
 fn expect_fair_day(seed: u64, is_harsh: Bool = false) {
@@ -134,6 +135,11 @@ fn expect_fair_day(seed: u64, is_harsh: Bool = false) {
           second = if rng.chance(0.7) { driver.spare() } else { driver.channel() }
           World.add(:rhythm(burst_near(edit rng, second.span())), rng.between(250, 310) * 1ms)
           run(edit driver, rng.between(250, 400) * 1ms)
+        }
+        :long_radars => for channel in [driver.channel(), driver.spare()] {
+          if rng.chance(0.3) { continue }
+          burst = burst_near(edit rng, channel.span())
+          World.add(:rhythm(Rhythm { ..burst, pulses: 400ms / burst.interval }), 1ms)
         }
         :memory_fails => {
           Nvram.memory.can_write = false
@@ -277,6 +283,11 @@ test "the referee sees each kind of foul" {
   expect verdict(unsaved + [(51s, :reset), (52s, tuned), (2m, sent)]) is none
   expect verdict(unsaved + [(52s, :reset), (52s, tuned), (2m, sent)])
     == "transmitted during a lockout"
+
+  failed = Happening.write_failed(4)
+  expect verdict([(50s, failed), (50s, failed), (51s, failed)]) is none
+  expect verdict([(50s, failed), (50s, failed), (50100ms, failed)])
+    == "tried a failing cell too often"
 
   expect verdict([(0s, tuned), (45s, sent), (50s, found), (52s, tuned)]) is none
   expect verdict([(0s, tuned), (45s, sent), (50s, found), (52s + 1us, tuned)]) == "left too late"

@@ -16,7 +16,7 @@ type Strip {
   heard_since: Duration? = none,  // By either receiver, without a break.
   lockout_end: Duration? = none,
   saved_by: Duration = 0s,  // A reset before this may lose the lockout. It's in the host's time.
-  has_failed: Bool = false,
+  failures: List<Duration> = [],  // When its cell refused a write.
 }
 
 // From `hurry_at`, the main receiver's retune may go ahead of any writes.
@@ -89,7 +89,11 @@ fn Referee.judge(edit self, event: Event) -> Str? {
     }
     :write_failed(cell) => {
       @strips[cell].saved_by = @host_time(event.at) + retry_time
-      @strips[cell].has_failed = true
+      @strips[cell].failures.push(event.at)
+
+      // Writes hold up everything else. One may be for a new lockout, and one for a retry.
+      recent = @strips[cell].failures.last_items(3).count(at => event.at - at < 500ms)
+      if recent > 2 { return "tried a failing cell too often" }
     }
   }
 
@@ -99,7 +103,9 @@ fn Referee.judge(edit self, event: Event) -> Str? {
 fn Referee.put_off_retries(edit self, now: Duration) {
   time = @host_time(now)
   for edit strip in @strips {
-    if strip.has_failed and time <= strip.saved_by { strip.saved_by = time + retry_time }
+    if not strip.failures.is_empty() and time <= strip.saved_by {
+      strip.saved_by = time + retry_time
+    }
   }
 }
 
