@@ -18,7 +18,7 @@
 
 ## Other rules
 - A reset starts each saved lockout again in full, since no clock outlives it. A cell that's torn or unreadable counts as a lockout, and isn't written until that's over or radar is found there.
-- A failed write is tried again each second, except during a move or while reports are waiting to be read. A new detection tries it too, unless the radio is staying on the air.
+- A failed write is tried again within a second and then once a second, however often radar is detected. That waits during a move, or while there are reports to read.
 - The move time runs from the pulse that completes a detection, and applies to a radio that was on the air. One that's waiting only moves if another channel is better.
 - Listening during a lockout doesn't count, so a channel needs a whole listening period afterward.
 - Listening counts only while it's unbroken. A channel that both receivers have left has to be checked again.

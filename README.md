@@ -56,8 +56,8 @@ These hold whatever the chip reports, and whichever channels the driver picks. T
 
 **Lockouts (3)**
 - A detection locks out, for the full time, every channel that one of its pulses overlaps. A running driver never shortens a lockout.
-- By the time that a poll returns, it has tried to write each of those cells that wasn't already marked. The exception is a cell that has already refused this lockout, while the radio stays on the air.
-- When no move is under way, each review of the channels tries the failed writes again, on the air or not, unless it finds radar that it has to leave. It then asks for the next review within a second.
+- By the time that a poll returns, it has tried to write each of those cells that wasn't already marked. The exception is a cell that has already refused a lockout, which waits for its retry.
+- When no move is under way, a review of the channels tries the failed writes again, on the air or not, unless it finds radar that it has to leave. If they were tried less than a second ago, it may instead ask for a review by the end of that second.
 - A cell only counts as marked after a write that worked or a read that said so, and it isn't erased before its lockout ends. During a lockout, a cell is only written to save a detection.
 - After a reset, each channel whose cell doesn't read as erased is locked out for the whole move time and lockout.
 

@@ -37,7 +37,13 @@ pub type State = waiting(Duration) | on_air | moving(Notice)
 type Move { notice: Notice, next_announcement: Duration }
 
 // It's unique because a copy wouldn't know of the radar that the original goes on to find.
-pub unique type Driver { radio: Radio, menu: Menu, move: Move? = none, review_at: Duration = 0s }
+pub unique type Driver {
+  radio: Radio,
+  menu: Menu,
+  move: Move? = none,
+  review_at: Duration = 0s,
+  retry_at: Duration = 0s,  // A memory that's failing is left alone until then.
+}
 
 // Takes charge of the chip after a reset. The radio uses `home` whenever it can, and never a wider
 // channel.
@@ -140,8 +146,11 @@ pub fn Driver.lockout_end(self, channel: Channel) -> Duration { @radio.lockouts.
 fn Driver.review(edit self, now: Duration) {
   claim if (old @radio).last_call() is some(time) and now >= time { @radio.permit == :silent }
 
-  // Failed writes are tried again whenever the radio isn't moving, whether it's on the air or not.
-  claim (old self).planned_move(now) is not none or Radio.save_lockouts(now: now) called
+  // Failed writes are tried again each second that the radio isn't moving, on the air or not.
+  claim (old self).planned_move(now) is not none
+    or Radio.save_lockouts(now: now) called
+    or (now < old @retry_at and @review_at <= old @retry_at)
+  claim @retry_at == old @retry_at or (Radio.save_lockouts called and @retry_at == now + 1s)
 
   @radio.clear_news()
   @move = @planned_move(now)
@@ -200,7 +209,13 @@ fn Driver.tidy_up(edit self, now: Duration) {
     @radio.retune(:spare, best)
   }
 
-  @radio.save_lockouts(now)
+  // Each detection brings a review, so a long radar would otherwise keep a failing memory busy.
+  if now >= @retry_at {
+    @radio.save_lockouts(now)
+    if @radio.lockouts.needs_any_write(now) { @retry_at = now + review_interval }
+  }
+
   @review_at = now + review_interval
+  if now < @retry_at { @review_at = min(@review_at, @retry_at) }
   if @radio.permit != :open { @review_at = min(@review_at, @radio.ready()) }
 }

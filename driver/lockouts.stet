@@ -115,8 +115,9 @@ pub fn Lockouts.end_of(self, channel: Channel) -> Duration {
 }
 
 // Locks out every slot that overlaps `span` until at least `end`. `write_owed` then saves that.
-// Unless `retries` is true, a cell that has refused its lockout is left for `save`.
-pub fn Lockouts.block(edit self, span: Span, end: Duration, retries: Bool = true) {
+// A cell that has refused its lockout is left for `save`, since radar can be detected faster than a
+// cell can be written.
+pub fn Lockouts.block(edit self, span: Span, end: Duration) {
   claim every slot in 0..slot_count {
     @ends[slot]
       == if slot_span(slot).overlaps(span) { max(old @ends[slot], end) } else { old @ends[slot] }
@@ -125,7 +126,7 @@ pub fn Lockouts.block(edit self, span: Span, end: Duration, retries: Bool = true
   claim every slot in 0..slot_count {
     if slot_span(slot).overlaps(span)
         and not (old self).is_marked(slot)
-        and (retries or not (old self).has_refused(slot)) {
+        and not (old self).has_refused(slot) {
       @owes(slot)
     } else {
       @cells[slot] == old @cells[slot]
@@ -135,8 +136,7 @@ pub fn Lockouts.block(edit self, span: Span, end: Duration, retries: Bool = true
   for slot in 0..slot_count {
     if not slot_span(slot).overlaps(span) { continue }
     @ends[slot] = max(@ends[slot], end)
-    if @cells[slot] == :locked or (@cells[slot] == :refused and not retries) { continue }
-    @cells[slot] = :owed
+    if @cells[slot] is not :locked | :refused { @cells[slot] = :owed }
   }
 }
 
@@ -164,6 +164,14 @@ pub fn Lockouts.write_owed(edit self, until: Duration? = none) -> Bool {
 // Says whether a slot's cell has a detection to save, or a lockout to erase.
 pub fn Lockouts.needs_write(self, slot: Slot, now: Duration) -> Bool {
   if now < @ends[slot] { @is_unsaved(slot) } else { @cells[slot] != :free }
+}
+
+pub fn Lockouts.needs_any_write(self, now: Duration) -> Bool {
+  for slot in 0..slot_count {
+    if @needs_write(slot, now) { return true }
+  }
+
+  false
 }
 
 // Erases a cell whose lockout is over, or tries again a write that failed.

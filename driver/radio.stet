@@ -324,14 +324,14 @@ fn Radio.give_way(edit self, receiver: Receiver, detection: Detection) {
     if slot_span(slot).overlaps(detection.span) { @lockouts.ends[slot] >= move_by + @rules.lockout }
   }
 
-  // Its cells are written, or else the retune is due, and they're written after that. Only a radio
-  // that stays on the air leaves a failing cell for `save_lockouts`.
+  // Its cells are written, or else the retune is due, and they're written after that. One that
+  // has already refused is left for `save_lockouts`.
   claim every slot in 0..slot_count {
     if slot_span(slot).overlaps(detection.span) {
       (old @lockouts).is_marked(slot)
         or was_lock_written(slot)
         or @lockouts.owes(slot)
-        or (@permit == :open and (old @lockouts).has_refused(slot))
+        or (old @lockouts).has_refused(slot)
     }
   }
 
@@ -366,11 +366,8 @@ fn Radio.give_way(edit self, receiver: Receiver, detection: Detection) {
     }
   }
 
-  // On the air, our own channel's radar may be among the unread reports, with its move time
-  // running. So those don't wait while a failing memory is tried again for each of the spare's
-  // detections.
   last_call = @last_call()
-  @lockouts.block(detection.span, deadline + @rules.lockout, retries: @permit != :open)
+  @lockouts.block(detection.span, deadline + @rules.lockout)
   if not @lockouts.write_owed(until: last_call) { @permit = :closed }
   @has_news = true
   Logbook.radar(receiver, detection)

@@ -197,12 +197,12 @@ test "the spare isn't retuned while the main receiver has to leave" {
   expect radio.spare_channel() == other
 }
 
-test "a second detection tries a failed write again, unless the radio is staying on the air" {
-  (slot, writes) = each((5, 2), (9, 1))
+test "a second detection leaves a failed write for later, on either receiver" {
+  slot = each(5, 9)
   var radio = on_air()
   Chip.memory.can_write = false
   for _ in 0..2 { radar_passes(Slot(slot)) }
-  expect radio.catch_up() and Chip.memory.writes == writes
+  expect radio.catch_up() and Chip.memory.writes == 1
 
   Chip.memory.can_write = true
   radio.retune(:main, lower_half)
