@@ -62,3 +62,13 @@ test "with a failing memory, radar on the spare doesn't take the time that's mea
   // Each frame takes a millisecond, and each try at the four cells takes twelve.
   expect Chip.transmit.calls.size > 1900
 }
+
+test "with radar on both channels, one move is announced three times" {
+  var driver = running_for(3s)
+  add_radar(home)
+  add_radar(spare, 1100us)
+  run(edit driver, 3s)
+
+  expect Chip.announce.calls.size == 3
+  expect Chip.announce.calls.all(call => call.args.notice.to == spare)
+}
