@@ -146,6 +146,18 @@ pub fn Driver.lockout_end(self, channel: Channel) -> Duration { @radio.lockouts.
 fn Driver.review(edit self, now: Duration) {
   claim if (old @radio).last_call() is some(time) and now >= time { @radio.permit == :silent }
 
+  // Until the radio retunes, each announcement is followed by its gap, whatever changes.
+  claim Chip.announce.calls.size <= 1
+  claim if Chip.announce called {
+    @move is some(move) and move.next_announcement >= now + @radio.rules.announcement_gap
+  }
+
+  claim if old @move is some(begun) and now < begun.next_announcement {
+    Chip.announce never called
+      and (Radio.retune(receiver: :main) called
+        or (@move is some(move) and move.next_announcement >= begun.next_announcement))
+  }
+
   // Failed writes are tried again each second that the radio isn't moving, on the air or not.
   claim (old self).planned_move(now) is not none
     or Radio.save_lockouts(now: now) called

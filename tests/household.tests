@@ -270,6 +270,8 @@ test "the referee sees each kind of foul" {
   expect verdict([(0s, tuned), (44s, sent)])
     == "transmitted before the listening period was complete"
   expect verdict([(0s, tuned), (50s, found), (52s, announced)]) == "announced too late"
+  expect verdict([(0s, tuned), (50s, announced), (50050ms, announced), (50099ms, announced)])
+    == "announced too often"
   expect verdict([(0s, tuned), (50s, found), (51s, :reset), (52s, tuned), (20m, sent)])
     == "transmitted during a lockout"
 

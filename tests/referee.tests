@@ -20,7 +20,12 @@ type Strip {
 }
 
 // From `hurry_at`, the main receiver's retune may go ahead of any writes.
-type Tuning { span: Span, at: Duration, hurry_at: Duration? = none }
+type Tuning {
+  span: Span,
+  at: Duration,
+  hurry_at: Duration? = none,
+  announcements: List<Duration> = [],
+}
 
 // A time when the host didn't poll. "The host's time" is the board's, less all of these.
 pub data Hang { start: Duration, end: Duration }
@@ -83,10 +88,7 @@ fn Referee.judge(edit self, event: Event) -> Str? {
     :reports_lost => @lose_reports(event.at)
     :radar(receiver, detection) => return @detect(receiver, detection, event.at)
     :sent(_) => return @transmission(event.at)
-    :announced(_) => {
-      deadline = @leave_by else return @transmission(event.at)
-      if event.at + simulator.announcement_time > deadline { return "announced too late" }
-    }
+    :announced(_) => return @announce(event.at)
     :write_failed(cell) => {
       @strips[cell].saved_by = @host_time(event.at) + retry_time
       @strips[cell].failures.push(event.at)
@@ -172,6 +174,19 @@ fn Referee.detect(edit self, receiver: Receiver, detection: Detection, now: Dura
     strip.lockout_end = max(deadline + @rules.lockout, strip.lockout_end else 0s)
   }
 
+  none
+}
+
+fn Referee.announce(edit self, now: Duration) -> Str? {
+  edit main = @tunings.get(:main) else return "transmitted without being tuned"
+  main.announcements.push(now)
+
+  // One that's held up by a write may be close to the next, but no gap has room for three.
+  recent = main.announcements.last_items(3).count(at => now - at < @rules.announcement_gap)
+  if recent > 2 { return "announced too often" }
+
+  deadline = @leave_by else return @transmission(now)
+  if now + simulator.announcement_time > deadline { return "announced too late" }
   none
 }
 
