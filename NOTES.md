@@ -29,6 +29,7 @@
 - Only the last 64 transmissions are remembered. A pulse that's missing from before those is excused.
 - The radio goes to the channel that's ready soonest. Among those it prefers the home channel, then a wider one, then narrowing, then a lower one. It's never wider than the home channel.
 - When a better channel becomes ready, the radio announces a move and goes there, and data flows meanwhile.
+- A move's destination only changes if that saves more time than its announcements take. They then start again, after the last one's gap.
 - The spare checks the quickest channel that's better than the one in use, or else the best that doesn't overlap it. It isn't retuned while the radio is leaving radar.
 - With nowhere to go, the radio announces the channel where it will wait, which may be the one that it's on. A radio that wasn't on the air moves without announcing.
 - Rules that share a channel with radar but have no patterns are refused.

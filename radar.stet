@@ -174,13 +174,14 @@ fn Driver.planned_move(self, now: Duration) -> Move? {
 
   best = @menu.best(@radio, now)
   announcing = @radio.rules.announcement_gap * Int(@radio.rules.announcements)
-  var move = Move { notice: Notice { to: best, at: now + announcing }, next_announcement: now }
+  first = max(now, @move?.next_announcement else now)
+  var move = Move { notice: Notice { to: best, at: first + announcing }, next_announcement: first }
 
   if @move is some(begun) {
-    // Clients have been told where we're going, so that only changes if it saves them a wait.
-    if @radio.ready_if_moved(begun.notice.to, now) <= @radio.ready_if_moved(best, now) {
-      move = begun
-    }
+    // Clients have been told where we're going, so that only changes if it saves them more time
+    // than it takes to tell them again.
+    saving = @radio.ready_if_moved(begun.notice.to, now) - @radio.ready_if_moved(best, now)
+    if saving <= announcing { move = begun }
   } else if @radio.last_call() is none and not @menu.is_worth_moving(@radio, best, now) {
     return none
   }
@@ -193,6 +194,7 @@ fn Driver.planned_move(self, now: Duration) -> Move? {
 fn Driver.carry_out(edit self, move: Move, now: Duration) {
   // The radio goes where it said that it would.
   claim before Chip.announce(notice) { notice == move.notice }
+  claim Chip.announce.calls.size <= 1
   claim if now >= move.notice.at { Chip.tune(:main, move.notice.to) called }
   claim if now >= move.notice.at { @radio.permit == :silent }
 

@@ -402,6 +402,7 @@ fn Radio.transmit(edit self, frame: [u8]) {
 // Announces a move, if the radio may transmit and would still be gone in time.
 pub fn Radio.announce(edit self, notice: Notice) {
   claim before Chip.announce(_) { last Chip.next_report returned :empty }
+  claim Chip.announce.calls.size <= 1
   claim before Radio.transmit_notice(_, _, time) { last Chip.now returned now and time == now }
 
   if not @catch_up() or @permit is :silent | :closed { return }
