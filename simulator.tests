@@ -53,6 +53,16 @@ test "a full queue says that it overflowed" {
   expect reports().find(:overflow) == queue_capacity
 }
 
+test "crackle on one channel isn't heard on the next" {
+  Chip.tune(:main, Channel { first: 6, width: :mhz40 })
+  World.add(
+    :crackle(Crackle { span: low.span(), min_width_ns: 1, max_width_ns: 9, mean_gap: 1ms }),
+    1us,
+  )
+  World.pass(1s)
+  expect heard() == []
+}
+
 test "a reset restarts the chip's clock, and forgets its tuning" {
   Chip.tune(:main, low)
   World.reset()
