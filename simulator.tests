@@ -63,6 +63,18 @@ test "crackle on one channel isn't heard on the next" {
   expect heard() == []
 }
 
+test "crackle covers its span and nothing else, however narrow that is" {
+  span = Span { low_mhz: 5260, high_mhz: u16(5260 + each(1..=9)) }
+  Chip.tune(:main, low)
+  World.add(:crackle(Crackle { span, min_width_ns: 1, max_width_ns: 9, mean_gap: 1ms }), 1us)
+  World.pass(200ms)
+
+  spans = reports().filter_map(report => if report is :pulse(pulse) { pulse.span } else { none })
+  expect spans.all(it => span.covers(it))
+  expect spans.any(it => it.low_mhz == span.low_mhz)
+    and spans.any(it => it.high_mhz == span.high_mhz)
+}
+
 test "a reset restarts the chip's clock, and forgets its tuning" {
   Chip.tune(:main, low)
   World.reset()
