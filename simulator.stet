@@ -166,9 +166,10 @@ fn Board.emit(edit self, at: Size) {
       if @emitters[at].count % rhythm.pulses == 0 { rhythm.pause } else { rhythm.interval }
     }
     :crackle(crackle) => {
-      middle = u16(@rng.between(crackle.span.low_mhz + 1, crackle.span.high_mhz))
+      size_mhz = min(2, crackle.span.high_mhz - crackle.span.low_mhz)
+      low_mhz = u16(@rng.between(crackle.span.low_mhz, crackle.span.high_mhz - size_mhz))
       width_ns = u32(@rng.between(crackle.min_width_ns, crackle.max_width_ns))
-      @receive(width_ns, Span { low_mhz: middle - 1, high_mhz: middle + 1 })
+      @receive(width_ns, Span { low_mhz, high_mhz: low_mhz + size_mhz })
 
       // Exponential gaps make each pulse independent of the last.
       share = -(1.0 - @rng.float()).ln()
