@@ -36,6 +36,8 @@ pub spec fn Listener.looks_for(self, patterns: [Pattern]) -> Bool {
 pub fn Listener.start(receiver: Receiver, channel: Channel, patterns: [Pattern]) -> Listener {
   claim result.looks_for(patterns) and result.receiver == receiver and result.channel == channel
   claim Chip.tune(receiver, channel) called
+  claim before Chip.now() { Chip.tune called }
+  claim last Chip.now returned now and result.tuned_at == now
 
   Chip.tune(receiver, channel)
   now = Chip.now()
@@ -73,6 +75,11 @@ pub fn Listener.read(edit self, report: PulseReport, now: Duration) -> Reading {
       and pulse.width_ns == report.width_ns
       and pulse.span.overlaps(@channel.span())
       and (pulse.span == report.span or pulse.span == @channel.span())
+  }
+
+  // A pulse that reaches past this channel has to block its neighbours too.
+  claim if result is :fresh(pulse) and report.span is some(given) {
+    pulse.span.covers(given) or not given.overlaps(@channel.span())
   }
 
   if not (@earliest <= report.at <= now) { return :impossible }

@@ -138,6 +138,15 @@ pub fn Radio.start(take rules: Rules, channel: Channel) -> Radio {
   claim result.main.since == result.main.listener.tuned_at
   claim result.spare.since == result.spare.listener.tuned_at
 
+  // Each receiver is tuned to the channel in its record, and its listening starts after that.
+  claim before Chip.tune(_, to) { to == channel }
+  claim result.channel() == channel and result.spare_channel() == channel
+  claim every receiver: Receiver {
+    any Listener.start(started, _, _) returned listener {
+      started == receiver and result.watch(receiver).listener == listener
+    }
+  }
+
   var periods: Periods = [none; slot_count]
   for slot in 0..slot_count { periods[slot] = rules.listening(slot) }
 
@@ -289,6 +298,7 @@ fn Radio.hear(edit self, report: PulseReport) {
   // On a channel that's shared with radar, each fresh pulse is shown to every pattern.
   claim not (old self).is_shared(listener.channel) or Listener.read(report: report) called
   claim before Listener.read(reader, _, _) { reader.receiver == report.receiver }
+  claim before Listener.read(_, _, time) { last Chip.now returned now and time == now }
   claim before Listener.hear(hearer, _, _) { hearer.receiver == report.receiver }
   claim after Listener.read(_, _, _) returned :impossible { Radio.listen_again called }
   claim after Listener.read(_, _, _) returned :fresh(fresh) {
