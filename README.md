@@ -47,23 +47,26 @@ That prints `sent on 52/80`. On a real router, write your own `Rules` (rules.ste
 
 Each detection goes to your `Logbook`, with its pulses.
 
+**Leave pauses between frames.** The radio can't hear radar while it transmits, and `send` doesn't limit that. The sample radars start to be missed at about half of the airtime (NOTES.md).
+
 ## What's proved
 These hold whatever the chip reports, and whichever channels the driver picks. They assume that the chip's clock doesn't go back, and that your providers don't themselves call the driver's ports. They're about the driver's own records and the calls that it makes. The numbers are those of the rules in NOTES.md.
 
 **Silence (1, 2)**
 - Data is sent only right after the chip has said that it has no more reports, and only if every part of the channel is allowed, has had its listening period, and has had that again since any lockout. A retune keeps earlier listening only if a receiver was already on all of the new channel.
 - An announcement also needs an empty queue and a complete listening period. After radar, it can start no later than one gap before the move time is up, which is when the lockout begins.
+- Until the radio retunes, each announcement is due at least one gap after the last, even if the destination changes.
 
 **Lockouts (3)**
 - A detection locks out, for the full time, every channel that one of its pulses overlaps. A running driver never shortens a lockout.
 - By the time that a poll returns, it has tried to write each of those cells that wasn't already marked. The exception is a cell that has already refused a lockout, which waits for its retry.
-- When no move is under way, a review of the channels tries the failed writes again, on the air or not, unless it finds radar that it has to leave. If they were tried less than a second ago, it may instead ask for a review by the end of that second.
+- When no move is under way, each review of the channels asks for the next within a second. It tries the failed writes again, on the air or not, unless it finds radar that it has to leave, or they were tried less than a second ago. In that case the next review is due when that second is up.
 - A cell only counts as marked after a write that worked or a read that said so, and it isn't erased before its lockout ends. During a lockout, a cell is only written to save a detection.
 - After a reset, each channel whose cell doesn't read as erased is locked out for the whole move time and lockout.
 
 **Finding radar (4, 5)**
 - A detector holds, and gives as evidence, only pulses stamped after its receiver's last retune.
-- On a channel that's shared with radar, each pulse that's read is shown to every pattern, on the receiver that heard it. The exceptions are one that was still queued at a retune, and one that's out of order or from the future, which starts all listening again.
+- On a channel that's shared with radar, each pulse that's read is shown to every pattern, on the receiver that heard it. The exceptions are one from before a retune that comes before the queue is next empty, and one that's out of order or from the future, which starts all listening again.
 - Each pattern searches on every pulse of its widths, and every train that it finds is acted on and logged. Whether the search finds the trains that it should is only tested.
 - Each frame and each announcement is recorded as a time when the main receiver was deaf. Looking those times up is only tested.
 
@@ -80,7 +83,7 @@ These hold whatever the chip reports, and whichever channels the driver picks. T
 - Finding radar: against a plain search, with patterns of every scale, and with jitter, noise and our own frames and announcements in the way.
 - Leaving on time, also with a second radar, a slow or failing memory, and a flood of reports. That needs you to poll on time, and waits that suit your hardware (NOTES.md). A driver that's polled late stays silent, and leaves without announcing.
 - Choosing channels, that the radio does get on the air, and which frequencies each channel covers.
-- That the pieces add up: that the driver's records match what the chip was told, and that a lockout comes through a reset. A referee that shares no code with the driver judges random days by rules 1 to 4 and 6. They have one or two radars at a time, resets, power cuts in the middle of a poll, failing writes, floods of reports and a host that hangs.
+- That the pieces add up: that the driver's records match what the chip was told, and that a lockout comes through a reset. A referee that shares no code with the driver judges random days by rules 1 to 4 and 6. It also checks that announcements and failed writes don't come too often. The days have one or two radars at a time, some of which don't pause, resets, power cuts in the middle of a poll, failing writes, floods of reports and a host that hangs.
 - The time for each pulse. `stet test --scripts` fails if it's ten times the slowest row below.
 
 A `Pattern`, a `Channel` or a wait that breaks its limits is refused at run time, when it's made.
