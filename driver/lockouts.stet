@@ -38,6 +38,7 @@ pub type Lockouts { pub readonly ends: [Duration; slot_count], cells: [Cell; slo
     }
   }
 
+  // Only a detection can give a cell something to save.
   claim every method except [block] {
     every slot in 0..slot_count {
       if @is_unsaved(slot) { (old self).is_unsaved(slot) }
@@ -51,7 +52,7 @@ pub spec fn Lockouts.has_refused(self, slot: Slot) -> Bool { @cells[slot] == :re
 pub spec fn Lockouts.owes(self, slot: Slot) -> Bool { @cells[slot] == :owed }
 
 // A detection has blocked this slot, and hasn't reached its cell yet.
-pub fn Lockouts.is_unsaved(self, slot: Slot) -> Bool { @cells[slot] is :owed | :refused }
+pub spec fn Lockouts.is_unsaved(self, slot: Slot) -> Bool { @owes(slot) or @has_refused(slot) }
 
 pub spec fn Lockouts.owes_nothing(self) -> Bool {
   every slot in 0..slot_count { not @owes(slot) }
@@ -163,7 +164,7 @@ pub fn Lockouts.write_owed(edit self, until: Duration? = none) -> Bool {
 
 // Says whether a slot's cell has a detection to save, or a lockout to erase.
 pub fn Lockouts.needs_write(self, slot: Slot, now: Duration) -> Bool {
-  if now < @ends[slot] { @is_unsaved(slot) } else { @cells[slot] != :free }
+  if now < @ends[slot] { @cells[slot] is :owed | :refused } else { @cells[slot] != :free }
 }
 
 pub fn Lockouts.needs_any_write(self, now: Duration) -> Bool {
