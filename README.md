@@ -1,7 +1,7 @@
 # radar
 A wireless router's driver for the 5 GHz channels that it shares with weather radar. It listens before it transmits, and searches its chip's pulse reports for the manufacturer's patterns, allowing for pulses that it missed while transmitting. When it finds one, it locks out the channels that the radar overlaps, records the evidence, announces a move, and narrows or retunes. A second receiver checks a spare channel in advance, so most moves cost no wait.
 
-The sample patterns and waiting times are invented, and the chip is simulated. NOTES.md has the rules and the open questions.
+The sample patterns and waiting times are invented, and the chip is simulated. NOTES.md has the rules.
 
 ## Try it
 `stet run demo/main.stet` prints half an hour in a router's life, which includes:
@@ -49,6 +49,21 @@ Each detection goes to your `Logbook`, with its pulses.
 
 **Leave pauses between frames.** The radio can't hear radar while it transmits, and `send` doesn't limit that. The sample radars start to be missed at about half of the airtime (NOTES.md).
 
+## Limits
+**What can hide a radar**
+- *A full ring.* Each pattern remembers the last 64 pulses of its widths, so a radar is missed if more than that come between the first and last pulses that it needs. A device that sends 5,000 pulses a second of the sample cloud radar's width hides that radar, even from another part of the channel. The listening period still passes.
+- *Hopping.* A radar that changes its frequency within a burst is missed by a chip that reports frequencies, though it's found by one that doesn't.
+- *One frame that's as long as a burst.* The radio can't hear while it transmits, and `send` takes a frame of any length. Keep frames well short of your shortest burst, which is about 6 ms for the sample radars.
+
+**When a detection can be lost.** A reset loses whatever part of it isn't saved yet. The channel then needs only a new listening period. That can happen:
+- during its first few writes, or during a retune that was due and went ahead of them.
+- while the memory refuses writes, and until the next retry after that. Each refusal goes to your `Logbook`.
+
+**What the waits and the queue have to cover.** The driver can't check these, and a write that has begun can't be stopped. If a wait is too short, the radio leaves late, but is silent.
+- `announcement_gap` has to cover one write or one announcement, and then a retune.
+- `move_time` has to cover that gap and the saving of the spare's radar, usually at most eight writes, since the main receiver's reports wait behind those.
+- The chip's queue has to hold the reports that come during one detection's writes, or all listening starts again. On the simulator, eight writes overflow it at 5,000 pulses a second on each receiver.
+
 ## What's proved
 These hold whatever the chip reports, and whichever channels the driver picks. They assume that the chip's clock doesn't go back, and that your providers don't themselves call the driver's ports. They're about the driver's own records and the calls that it makes. The numbers are those of the rules in NOTES.md.
 
@@ -81,7 +96,7 @@ These hold whatever the chip reports, and whichever channels the driver picks. T
 
 ## What's only tested
 - Finding radar: against a plain search, with patterns of every scale, and with jitter, noise and our own frames and announcements in the way.
-- Leaving on time, also with a second radar, a slow or failing memory, and a flood of reports. That needs you to poll on time, and waits that suit your hardware (NOTES.md). A driver that's polled late stays silent, and leaves without announcing.
+- Leaving on time, also with a second radar, a slow or failing memory, and a flood of reports. That needs you to poll on time, and waits that suit your hardware (see Limits). A driver that's polled late stays silent, and leaves without announcing.
 - Choosing channels, that the radio does get on the air, and which frequencies each channel covers.
 - That the pieces add up: that the driver's records match what the chip was told, and that a lockout comes through a reset. A referee that shares no code with the driver judges random days by rules 1 to 4 and 6. It also checks that announcements and failed writes don't come too often. The days have one or two radars at a time, some of which don't pause, resets, power cuts in the middle of a poll, failing writes, floods of reports and a host that hangs.
 - The time for each pulse. `stet test --scripts` fails if it's ten times the slowest row below.
