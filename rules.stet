@@ -31,6 +31,8 @@ pub data Pattern {
 
 pub type Wait = Duration where it >= 0s
 
+pub type AirtimePercent = Int where 1 <= it <= 100
+
 // Allows every slot of a channel. A listening period of 0s says that it isn't shared with radar.
 pub data Allowance { channel: Channel, listening: Wait }
 
@@ -44,6 +46,10 @@ pub data Rules {
   // The time after each. It must be enough to send one or to write a cell of the memory, and then
   // to retune.
   announcement_gap: Wait,
+
+  // How much of the time frames may fill on a channel that's shared with radar. The radio is deaf
+  // while it transmits, so the rest is kept for listening.
+  airtime_percent: AirtimePercent = 40,
 }
 
 // Returns a slot's listening period, or none if it isn't allowed. If it has several, the longest

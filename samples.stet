@@ -50,6 +50,7 @@ pub const manufacturer: Rules = Rules {
   lockout: 20m,
   announcements: 3,
   announcement_gap: 100ms,
+  airtime_percent: 40,
 }
 
 fn allow(number: Int, width: Width, listening: Duration) -> Allowance {
