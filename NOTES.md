@@ -1,7 +1,7 @@
 # Notes
 
 ## Open questions
-- **Should the driver limit how much the radio transmits?** It's deaf while it does, so a host that sends without a pause never finds radar, and nothing says so. On the simulator, with 1,500-byte frames, a sample radar's burst was found every time at 30% airtime, 98% of the time at 50%, 45% at 70%, and never at 100%. SPEC.md sets no limit, so we leave it to the host. The alternative is for `send` to keep some of the time quiet, which caps the router's speed.
+None.
 
 ## Rules that must always hold
 1. The radio never transmits on a channel before its listening period is complete.
@@ -11,6 +11,7 @@
 5. Radar that fits a pattern is found, even if our own transmissions hid some of its pulses, and the evidence is recorded. README.md's limits say where that stops.
 6. Once radar is found, the radio is off that channel within the move time.
 7. The work for one pulse is bounded, however noisy the house is.
+8. However hard the host sends, no frame starts on a shared channel before the last one's pause is over.
 
 ## Other rules
 The owner has decided these, and README.md's limits say what they cost:
@@ -22,7 +23,8 @@ The owner has decided these, and README.md's limits say what they cost:
 - A detection is saved before it's logged or announced, unless a retune is due, which goes ahead of the remaining writes. One that isn't saved yet may be lost in a reset.
 - `announcement_gap` has to cover one write and a retune. The move time has to cover that gap and the saving of the spare's radar. The chip's queue has to hold the reports that come during one detection's writes.
 
-The rest are ours:
+The rest:
+- Idle time earns no credit toward a pause. A retune of the main receiver ends one. Announcements and retunes don't wait for a pause, and an announcement doesn't start or lengthen one.
 - A reset starts each saved lockout again in full, since no clock outlives it. A cell that's torn or unreadable counts as a lockout, and isn't written until that's over or radar is found there.
 - A failed write is tried again within a second and then once a second, however often radar is detected. That waits during a move, or while there are reports to read.
 - The move time runs from the pulse that completes a detection, and applies to a radio that was on the air. One that's waiting only moves if another channel is better.

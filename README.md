@@ -42,12 +42,15 @@ That prints `sent on 52/80`. On a real router, write your own `Rules` (rules.ste
 |-|-|
 | `Driver.start(rules, home)` | Takes charge of the chip, and reads the saved lockouts. Call it after each reset. |
 | `poll()` | Reads reports and does what's due. Call it when the chip has a report, and at `next_poll()`. |
-| `send(frame)` | Transmits a frame, or returns false if the radio has to be silent. |
+| `send(frame)` | Transmits a frame, or returns false if the radio is pausing or has to be silent. Either way, it polls. |
+| `next_send()` | Says when the last frame's pause ends. With no pause running, that's no later than now. |
 | `state()`, `channel()`, `spare()`, `lockout_end(channel)` | Say what's going on. |
 
 Each detection goes to your `Logbook`, with its pulses.
 
-**Leave pauses between frames.** The radio can't hear radar while it transmits, and `send` doesn't limit that. The sample radars start to be missed at about half of the airtime (NOTES.md).
+**The radio pauses between frames,** since it can't hear radar while it transmits. On a channel with any part that's shared with radar, each frame is followed by a pause of its own duration times (100 − `airtime_percent`) / `airtime_percent`, rounded up. That rule is from 1 to 100, and 40 if you don't give it. The sample radars start to be missed at about 50, and at 100 there's no pause, so a busy radio finds none.
+
+A host with frames waiting can sleep until `next_send()`, so long as it still polls. `state()` doesn't change for a pause, and `next_send()` says nothing of the other reasons for silence.
 
 ## Limits
 **What can hide a radar**
@@ -90,18 +93,24 @@ These hold whatever the chip reports, and whichever channels the driver picks. T
 - No first write of a detection's cell starts between the last call and that retune. That retries and erasing wait too is only tested.
 - A poll that leaves the retune for later has just seen that the last call is still to come, and `next_poll()` is no later than that. How long the hardware and the reading of reports take isn't proved, so being gone in time is only tested.
 
+**Pauses (8)**
+- A frame on a channel with a shared part starts a pause of the length above, to the microsecond, by the clock's readings on either side of it. A frame elsewhere starts none.
+- A frame is only sent once the clock has reached the end of the last pause.
+- Nothing else starts or lengthens a pause. A retune of the main receiver ends it, and nothing else cuts it short.
+
 **Work (7)**
 - For each pattern, a pulse starts at most one search, which allocates nothing, ends, and makes at most 2,048 guesses at a train. It sieves, follows and checks for silence no more than that many times. The work inside each of those steps is only timed, below.
 - The driver's own code has no overflow or bad index.
 
 ## What's only tested
 - Finding radar: against a plain search, with patterns of every scale, and with jitter, noise and our own frames and announcements in the way.
+- That `send` takes a frame as soon as the pause is over, that announcements and retunes don't wait for one, and that at least 95 of 100 bursts of each sample radar are found during a download.
 - Leaving on time, also with a second radar, a slow or failing memory, and a flood of reports. That needs you to poll on time, and waits that suit your hardware (see Limits). A driver that's polled late stays silent, and leaves without announcing.
 - Choosing channels, that the radio does get on the air, and which frequencies each channel covers.
 - That the pieces add up: that the driver's records match what the chip was told, and that a lockout comes through a reset. A referee that shares no code with the driver judges random days by rules 1 to 4 and 6. It also checks that announcements and failed writes don't come too often. The days have one or two radars at a time, some of which don't pause, resets, power cuts in the middle of a poll, failing writes, floods of reports and a host that hangs.
 - The time for each pulse. `stet test --scripts` fails if it's ten times the slowest row below.
 
-A `Pattern`, a `Channel` or a wait that breaks its limits is refused at run time, when it's made.
+A `Pattern`, a `Channel`, a wait or an `airtime_percent` that breaks its limits is refused at run time, when it's made.
 
 ## Speed
 `stet build bench/main.stet -o tmp/bench && tmp/bench` times a poll that reads one pulse. On an x86-64 server, with a chip that can't tell the pulses' frequencies apart:

@@ -116,8 +116,11 @@ pub fn Driver.next_poll(self) -> Duration {
   if @radio.has_news { 0s } else { min(@review_at, @radio.last_call() else @review_at) }
 }
 
-// Sends a frame and returns true, or returns false if the radio has to be silent for now. Either
-// way, it then polls.
+// Returns when the last frame's pause ends, or a time that's already come if none is running.
+pub fn Driver.next_send(self) -> Duration { @radio.pause_end }
+
+// Sends a frame and returns true, or returns false if the radio is pausing to listen or has to be
+// silent for now. Either way, it then polls.
 pub fn Driver.send(edit self, frame: [u8]) -> Bool
     uses hardware.Chip, hardware.Logbook, hardware.Nvram {
   claim never uses Chip except [Radio.send, Driver.poll]

@@ -8,7 +8,7 @@ import ./lockouts { Lockouts, was_lock_written }
 import ../band { Channel, Slot, slot_count, slot_span }
 import ../evidence { Detection }
 import ../hardware { Chip, Logbook, Notice, Nvram, PulseReport, Receiver, erased }
-import ../rules { Rules, Wait }
+import ../rules { AirtimePercent, Rules, Wait }
 
 // How many reports are read in one go, so that a flood of them can't keep us from moving.
 const batch_size = 64
@@ -51,7 +51,8 @@ pub type Radio {
   main: Watch,
   spare: Watch,
   pub readonly permit: Permit = :silent,
-  checked_at: Duration,  // Every pulse up to this time has been dealt with.
+  checked_at: Duration,                   // Every pulse up to this time has been dealt with.
+  pub readonly pause_end: Duration = 0s,  // No frame may start before this.
 
   // Something happened that may change which channels are best.
   pub readonly has_news: Bool = true,
@@ -84,6 +85,11 @@ pub type Radio {
 
   // Nor is it dropped, except by retuning the main receiver.
   claim every method except [watch, retune, switch] { @permit.keeps_deadline_of(old @permit) }
+
+  // Only a frame starts a pause, and only a retune of the main receiver cuts one short.
+  claim every method except [watch, send, transmit] {
+    @pause_end == old @pause_end or (@pause_end == 0s and Chip.tune(receiver: :main) called)
+  }
 
   claim every method except [watch] { @rules == old @rules }
   claim every method except [watch] { @lockouts.is_marked_only_by_writes(old @lockouts) }
@@ -202,7 +208,7 @@ pub fn Radio.ready_if_moved(self, channel: Channel, now: Duration) -> Duration {
 }
 
 pub fn Radio.is_shared(self, channel: Channel) -> Bool {
-  claim result or every slot in 0..slot_count {
+  claim result == not every slot in 0..slot_count {
     if channel.has(slot) { @rules.listening(slot) == 0s }
   }
 
@@ -383,12 +389,19 @@ fn Radio.give_way(edit self, receiver: Receiver, detection: Detection) {
   Logbook.radar(receiver, detection)
 }
 
-// Sends a frame and returns true, unless the radio has to be silent or has reports left to read.
+// Sends a frame and returns true, unless the radio is pausing, has to be silent or has reports left
+// to read.
 pub fn Radio.send(edit self, frame: [u8]) -> Bool {
   claim before Chip.transmit(_) { last Chip.next_report returned :empty }
-  claim result == Chip.transmit called
+  claim before Chip.transmit(_) {
+    any Chip.now() returned now { now >= old @pause_end }
+  }
 
-  if not @catch_up() or @permit != :open { return false }
+  claim result == Chip.transmit called
+  claim result or @pause_end == old @pause_end
+
+  is_pausing = Chip.now() < @pause_end
+  if not @catch_up() or is_pausing or @permit != :open { return false }
   @transmit(frame)
   true
 }
@@ -404,9 +417,35 @@ fn Radio.transmit(edit self, frame: [u8]) {
     and last Chip.now returned to
     and @main.listener.deafness.ends_with(from, to)
 
+  // Where there may be radar, it then gets its share of the time to listen.
+  claim Chip.now.calls.first()?.result is some(from)
+    and last Chip.now returned to
+    and @pause_end
+      == if @is_shared(@channel()) {
+        to + pause_after(to - from, @rules.airtime_percent)
+      } else {
+        old @pause_end
+      }
+
   start = Chip.now()
   Chip.transmit(frame)
-  @main.listener.was_deaf(start, Chip.now())
+  end = Chip.now()
+  @main.listener.was_deaf(start, end)
+  if @is_shared(@channel()) {
+    @pause_end = end + pause_after(end - start, @rules.airtime_percent)
+  }
+}
+
+// Returns the shortest pause that keeps a frame to its share of the time.
+fn pause_after(frame: Duration, percent: AirtimePercent) -> Duration {
+  spec with_pause = frame.micros() + result.micros()
+
+  claim if frame >= 0s and result < end_of_time {
+    (with_pause - 1) * percent < frame.micros() * 100 <= with_pause * percent
+  }
+
+  micros = frame.micros().mul_div(100 - percent, percent, :ceiling) else return end_of_time
+  micros * 1us
 }
 
 // Announces a move, if the radio may transmit and would still be gone in time.
@@ -443,7 +482,7 @@ pub fn Radio.retune(edit self, receiver: Receiver, channel: Channel) {
   }
 
   claim if receiver == :main {
-    @permit == :silent and @channel() == channel
+    @permit == :silent and @channel() == channel and @pause_end == 0s
   } else {
     @permit.keeps_deadline_of(old @permit)
   }
@@ -479,6 +518,7 @@ fn Radio.switch(edit self, receiver: Receiver, channel: Channel, keeps_listening
 
   if receiver == :main {
     @permit = :silent
+    @pause_end = 0s
     _ = @lockouts.write_owed()
   }
 }

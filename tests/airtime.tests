@@ -6,9 +6,10 @@ import ../hardware { Chip, Logbook, Nvram }
 import ../radar { Driver }
 import ../rules { AirtimePercent, Allowance, Pattern, Rules }
 import ../samples
-import ../simulator { Board, Rhythm, World, airtime }
+import ../simulator { Board, Event, Rhythm, World, airtime }
 
 const home = Channel { first: 4, width: :mhz80 }
+const unshared = Channel { first: 0, width: :mhz20 }
 const channel_56 = Span { low_mhz: 5276, high_mhz: 5284 }
 
 with Chip, Nvram, Logbook, World = Board.new(1)
@@ -27,11 +28,12 @@ fn at_home(rules: Rules = samples.manufacturer) -> Driver {
   driver
 }
 
-// Sends 1,500-byte frames as fast as the driver takes them.
+// Sends 1,500-byte frames as fast as `send` and `next_send` allow.
 fn download(edit driver: Driver, duration: Duration) {
   end = Chip.now() + duration
   while Chip.now() < end {
-    if not driver.send([u8(0); 1500]) { World.pass(100us) }
+    is_sent = driver.send([u8(0); 1500])
+    run_until(edit driver, if is_sent { driver.next_send() } else { Chip.now() + 1ms })
   }
 }
 
@@ -64,6 +66,83 @@ test "during a download, at least 95 of 100 bursts of each sample radar are foun
   expect found >= 95
 }
 
+test "a download fills its share of the time" {
+  var driver = at_home()
+  download(edit driver, 10s)
+  frame = airtime(1500)
+  expect 3900ms - frame <= frame * Chip.transmit.calls.size <= 4s + frame
+}
+
+// Sends a frame, and returns when it ended.
+fn send_frame(edit driver: Driver, bytes: Size) -> Duration {
+  expect driver.send(List.filled(bytes, u8(0)))
+  last_frame_end(Chip.events)
+}
+
+fn last_frame_end(events: [Event]) -> Duration {
+  event = events.last_where(it => it.happening is :sent(_))
+  some(:sent(end)) = event?.happening else panic("nothing was sent")
+  end
+}
+
+test "a frame is followed by its pause, however long the radio was idle" {
+  var driver = at_home()
+  run_until(edit driver, Chip.now() + 1m)
+  end = send_frame(edit driver, 950)
+  expect driver.next_send() == end + 1500us
+
+  World.pass(end + 1400us - Chip.now())
+  expect not driver.send("early") and Chip.transmit.calls.size == 1
+  expect driver.state() == :on_air and driver.next_send() == end + 1500us
+
+  World.pass(end + 1500us - Chip.now())
+  expect driver.send("on time")
+}
+
+test "a pause is rounded up" {
+  (percent, pause) = each((1, 99ms), (30, 2334us), (99, 11us), (100, 0s))
+  var driver = at_home(Rules { ..samples.manufacturer, airtime_percent: percent })
+  end = send_frame(edit driver, 950)
+  expect driver.next_send() == end + pause
+}
+
+test "there's no pause at 100 percent, or on a channel that isn't shared" {
+  (percent, start, channel) = each((100, 47s, home), (40, 10s, unshared))
+  var driver = Driver.start(Rules { ..samples.manufacturer, airtime_percent: percent }, home)
+  run_until(edit driver, start)
+  expect driver.channel() == channel
+  for _ in 0..1000 {
+    expect driver.next_send() <= Chip.now() and driver.send([u8(0); 950])
+  }
+}
+
+test "radar during a pause is found by a send, and announced without touching the pause" {
+  var driver = at_home()
+  earlier = Chip.announce.calls.size
+  end = send_frame(edit driver, 19_950)
+  burst = Rhythm { span: channel_56, width_ns: 5000, interval: 200us, pulses: 30 }
+  World.add(:rhythm(burst), end + 1ms - Chip.now())
+  World.pass(8ms)
+  expect not driver.send("hello")
+  expect Chip.announce.calls.size == earlier + 1 and Chip.now() < end + 30ms
+  expect driver.next_send() == end + 30ms
+
+  run_until(edit driver, end + 150ms)
+  expect Chip.announce.calls.size == earlier + 2 and driver.next_send() == end + 30ms
+}
+
+test "a retune doesn't wait for a pause, and only the main receiver's ends it" {
+  var driver = at_home(Rules { ..samples.manufacturer, airtime_percent: 1 })
+  run_until(edit driver, 100s)
+  (spare, is_on_main) = (driver.spare(), each(true, false))
+  end = send_frame(edit driver, 19_950)
+  span = if is_on_main { channel_56 } else { spare.span() }
+  World.add(:rhythm(Rhythm { span, width_ns: 5000, interval: 200us, pulses: 9 }), 1ms)
+  run_until(edit driver, end + 400ms)
+  expect driver.spare() != spare and driver.channel() == if is_on_main { spare } else { home }
+  expect driver.send("hello") == is_on_main
+}
+
 // A frame, and how many times the main receiver had been tuned when it was sent.
 type Sent { end: Duration, length: Duration, tunings: Int }
 
@@ -79,7 +158,6 @@ test "whatever the host sends, a frame waits for the last one's pause, and no lo
   airtime_percent: AirtimePercent,
 ) {
   // Only the lower half of the first 40 MHz channel is free of radar.
-  unshared = Channel { first: 0, width: :mhz20 }
   allowed: List<Allowance> = [
     Allowance { channel: unshared, listening: 0s },
     Allowance { channel: Channel { first: 1, width: :mhz20 }, listening: 50ms },
@@ -106,6 +184,7 @@ test "whatever the host sends, a frame waits for the last one's pause, and no lo
     run_until(edit driver, Chip.now() + rng.below([1, 300, 3000, 30_000][rng.below(4)]) * 1us)
     (asked_at, channel, tunings) = (Chip.now(), driver.channel(), main_tunings())
     was_rested = last.map(sent => sent.has_rested(airtime_percent, asked_at)) else true
+    expect was_rested == (driver.next_send() <= asked_at)
     was_on_air = driver.state() == :on_air
     bytes = rng.below(2000)
     if not driver.send(List.filled(bytes, u8(0))) {
@@ -113,9 +192,8 @@ test "whatever the host sends, a frame waits for the last one's pause, and no lo
       continue
     }
 
-    frames = Chip.events.last_where(event => event.happening is :sent(_))
-    some(:sent(end)) = frames?.happening else panic("nothing was sent")
     expect was_rested
+    end = last_frame_end(Chip.events)
     last = if channel == unshared { none } else { Sent { end, length: airtime(bytes), tunings } }
   }
 

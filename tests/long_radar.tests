@@ -13,6 +13,7 @@ const spare = Channel { first: 8, width: :mhz80 }
 const two_channels: Rules = Rules {
   ..samples.manufacturer,
   allowed: [home, spare].map(channel => Allowance { channel, listening: 2s }),
+  airtime_percent: 100,  // So all the time that's lost to data is the memory's doing.
 }
 
 with Chip, Nvram, Logbook, World = Board.new(1)
