@@ -33,7 +33,7 @@ pub data Hang { start: Duration, end: Duration }
 // This is enough to retune, and then to write every cell of the slowest memory that we test.
 const saving_time = 150ms
 
-// A failed write is tried again after a second in which the radio isn't busy with a move.
+// A failed write is tried again after a second, whatever the radio is doing.
 const retry_time = 1s + saving_time
 
 type Referee {
@@ -78,10 +78,6 @@ fn Referee.judge(edit self, event: Event) -> Str? {
   // A radio that has sat out the lockout in silence has nothing left to leave.
   if @transmission(event.at) is none { @leave_by = none }
   if event.happening is :sent(_) | :announced(_) { @is_on_air = true }
-  if event.happening is :radar(_, _) | :announced(_) | :tuned(:main, _) {
-    @put_off_retries(event.at)
-  }
-
   match event.happening {
     :reset => @reset(event.at)
     :tuned(receiver, channel) => @tune(receiver, channel, event.at)
@@ -100,15 +96,6 @@ fn Referee.judge(edit self, event: Event) -> Str? {
   }
 
   none
-}
-
-fn Referee.put_off_retries(edit self, now: Duration) {
-  time = @host_time(now)
-  for edit strip in @strips {
-    if not strip.failures.is_empty() and time <= strip.saved_by {
-      strip.saved_by = time + retry_time
-    }
-  }
 }
 
 // Each lockout that had to be saved by now starts again in full.

@@ -1,9 +1,11 @@
 // A memory that refuses a detection's writes, and may recover.
 
+import random
+import ./referee { first_foul }
 import ../band { Channel, Span }
-import ../hardware { Chip, Logbook, Nvram }
+import ../hardware { Chip, Logbook, Nvram, erased }
 import ../radar { Driver }
-import ../rules { Rules }
+import ../rules { Allowance, Rules }
 import ../samples
 import ../simulator { Board, Rhythm, World }
 
@@ -61,4 +63,79 @@ test "a detection is saved during a long move, once the memory works" {
   run_until(edit driver, 102s)
   expect driver.state() is :moving(_)
   expect_lockout_to_outlive_a_reset(long_move)
+}
+
+// Both channels are as wide as can be, so each detection has eight cells to write.
+const wide_home = Channel { first: 0, width: :mhz160 }
+const wide_spare = Channel { first: 8, width: :mhz160 }
+
+// The waits cover what README.md asks of them, often with nothing to spare.
+fn drawn_rules(edit rng: random.Rng, write_time: Duration) -> Rules {
+  slack = [0s, rng.below(10) * 1ms, rng.below(1500) * 1ms][rng.below(3)]
+  announcement_gap = write_time + simulator.tune_time + 100us + slack
+  announcements = u8(rng.between(1, 9))
+  Rules {
+    ..samples.manufacturer,
+    allowed: [wide_home, wide_spare].map(channel => Allowance { channel, listening: 1s }),
+    announcements,
+    announcement_gap,
+    move_time: write_time * 9 + announcement_gap * (Int(announcements) + 1),
+  }
+}
+
+fn add_radar(channel: Channel, pulses: Int) {
+  World.add(:rhythm(Rhythm { span: channel.span(), width_ns: 1000, interval: 1ms, pulses }), 1ms)
+}
+
+test "whenever the memory recovers, it's soon written, and the move suffers nothing" (seed: u64) {
+  set_time_limit(120s)
+  var rng = random.new(seed)
+
+  // Under radar that doesn't pause, a slower memory's first writes would overflow the chip's queue.
+  is_unbroken = rng.chance(0.5)
+  pulses = if is_unbroken { 4000 } else { 8 }
+  write_time = rng.between(1, if is_unbroken { 12 } else { 40 }) * 1ms
+  rules = drawn_rules(edit rng, write_time)
+  (Nvram.write_time, Nvram.memory.can_write) = (write_time, false)
+  var driver = Driver.start(rules, wide_home)
+  run_until(edit driver, 2s)
+  expect driver.send("hello")
+
+  is_on_spare = rng.chance(0.6)
+  if is_on_spare {
+    add_radar(wide_spare, pulses)
+    run_until(edit driver, Chip.now() + write_time * 9 + rng.between(10, 1500) * 1ms)
+  }
+
+  add_radar(wide_home, pulses)
+  run_until(edit driver, Chip.now() + rng.between(10, 2500) * 1ms)
+  Nvram.memory.can_write = true
+  cells = if is_on_spare { 16 } else { 8 }
+
+  // A write that wouldn't be over by the next announcement waits for that.
+  run_until(edit driver, Chip.now() + 1s + (write_time * 2 + 3ms) * cells)
+  expect Nvram.memory.cells.count(cell => cell != erased) == cells
+
+  run_until(edit driver, Chip.now() + rules.move_time)
+  expect Chip.announce.calls.size == Int(rules.announcements)
+  expect Logbook.reports_lost never called
+  expect first_foul(rules, Chip.events) is none
+}
+
+test "reports that come faster than they can be read don't put off the retries" {
+  var driver = at_home(samples.manufacturer)
+  Nvram.memory.can_write = false
+  add_burst(at: 100s)
+  run_until(edit driver, 101500ms)
+
+  // Each poll finds more reports than it can read.
+  Nvram.memory.can_write = true
+  noise = Rhythm { span: driver.channel().span(), width_ns: 100, interval: 50us, pulses: 30_000 }
+  World.add(:rhythm(noise), 1us)
+  while Chip.now() < 102600ms {
+    World.pass(10ms)
+    driver.poll()
+  }
+
+  expect Nvram.memory.cells[channel_56.first] != erased
 }
