@@ -9,9 +9,10 @@ None.
 3. A detection blocks every channel that it overlaps, even after a reset.
 4. Pulses heard before a retune never count toward a detection afterward.
 5. Radar that fits a pattern is found, even if our own transmissions hid some of its pulses, and the evidence is recorded. README.md's limits say where that stops.
-6. Once radar is found, the radio is off that channel within the move time.
+6. Once radar is found, the radio is off that channel within the move time, whatever the memory does.
 7. The work for one pulse is bounded, however noisy the house is.
 8. However hard the host sends, no frame starts on a shared channel before the last one's pause is over.
+9. Once the memory works, an unsaved detection is saved in about a second, moving or not.
 
 ## Other rules
 The owner has decided these, and README.md's limits say what they cost:
@@ -26,7 +27,8 @@ The owner has decided these, and README.md's limits say what they cost:
 The rest:
 - Idle time earns no credit toward a pause. A retune of the main receiver ends one. Announcements and retunes don't wait for a pause, and an announcement doesn't start or lengthen one.
 - A reset starts each saved lockout again in full, since no clock outlives it. A cell that's torn or unreadable counts as a lockout, and isn't written until that's over or radar is found there.
-- A failed write is tried again within a second and then once a second, however often radar is detected. That waits during a move, or while there are reports to read.
+- A failed write is tried again within a second and then once a second, moving or not.
+- Retries are made one cell at a time. Each waits for unread reports, unless the radio is silent, and for an announcement or a retune that would be due before it's over, if it took as long as the last one. A move puts off the first try at erasing a cell.
 - The move time runs from the pulse that completes a detection, and applies to a radio that was on the air. One that's waiting only moves if another channel is better.
 - Listening during a lockout doesn't count, so a channel needs a whole listening period afterward.
 - Listening counts only while it's unbroken. A channel that both receivers have left has to be checked again.

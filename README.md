@@ -78,7 +78,8 @@ These hold whatever the chip reports, and whichever channels the driver picks. T
 **Lockouts (3)**
 - A detection locks out, for the full time, every channel that one of its pulses overlaps. A running driver never shortens a lockout.
 - By the time that a poll returns, it has tried to write each of those cells that wasn't already marked. The exception is a cell that has already refused a lockout, which waits for its retry.
-- When no move is under way, each review of the channels asks for the next within a second. It tries the failed writes again, on the air or not, unless it finds radar that it has to leave, or they were tried less than a second ago. In that case the next review is due when that second is up.
+- While a cell refuses its lockout, the driver asks for a poll within a second of the last round of retries, moving or not. That poll queues the cell's retry, which stays queued until it's made or the lockout is over.
+- Such a poll makes every queued write, unless it asks to be called again at once, or something is due within the time that the last write took.
 - A cell only counts as marked after a write that worked or a read that said so, and it isn't erased before its lockout ends. During a lockout, a cell is only written to save a detection.
 - After a reset, each channel whose cell doesn't read as erased is locked out for the whole move time and lockout.
 
@@ -90,7 +91,7 @@ These hold whatever the chip reports, and whichever channels the driver picks. T
 
 **Leaving (6)**
 - Radar on a channel where the radio may transmit sets a *last call*, no later than one gap before the move time is up. Only a retune of the main receiver ends it, and nothing puts it off.
-- No first write of a detection's cell starts between the last call and that retune. That retries and erasing wait too is only tested.
+- No write of a cell starts between the last call and that retune. A retry or an erasure also needs an empty queue of reports, unless the radio is silent.
 - A poll that leaves the retune for later has just seen that the last call is still to come, and `next_poll()` is no later than that. How long the hardware and the reading of reports take isn't proved, so being gone in time is only tested.
 
 **Pauses (8)**
@@ -106,6 +107,7 @@ These hold whatever the chip reports, and whichever channels the driver picks. T
 - Finding radar: against a plain search, with patterns of every scale, and with jitter, noise and our own frames and announcements in the way.
 - That `send` takes a frame as soon as the pause is over, that announcements and retunes don't wait for one, and that at least 95 of 100 bursts of each sample radar are found during a download.
 - Leaving on time, also with a second radar, a slow or failing memory, and a flood of reports. That needs you to poll on time, and waits that suit your hardware (see Limits). A driver that's polled late stays silent, and leaves without announcing.
+- That a recovered memory is written in about a second, and that retries cost a move none of its announcements, with memories and waits of many speeds.
 - Choosing channels, that the radio does get on the air, and which frequencies each channel covers.
 - That the pieces add up: that the driver's records match what the chip was told, and that a lockout comes through a reset. A referee that shares no code with the driver judges random days by rules 1 to 4 and 6. It also checks that announcements and failed writes don't come too often. The days have one or two radars at a time, some of which don't pause, resets, power cuts in the middle of a poll, failing writes, floods of reports and a host that hangs.
 - The time for each pulse. `stet test --scripts` fails if it's ten times the slowest row below.

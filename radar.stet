@@ -6,8 +6,8 @@ pub module
 
 must only panic explicitly
 
-import ./band { Channel }
-import ./driver/lockouts { Lockouts }
+import ./band { Channel, slot_count }
+import ./driver/lockouts { Lockouts, retry_interval, was_lock_written }
 import ./driver/menu { Menu }
 import ./driver/radio { Radio }
 import ./hardware { Chip, Notice }
@@ -42,7 +42,7 @@ pub unique type Driver {
   menu: Menu,
   move: Move? = none,
   review_at: Duration = 0s,
-  retry_at: Duration = 0s,  // A memory that's failing is left alone until then.
+  retry_at: Duration = 0s,  // When the writes that have failed are next queued.
 }
 
 // Takes charge of the chip after a reset. The radio uses `home` whenever it can, and never a wider
@@ -93,17 +93,20 @@ pub fn Driver.poll(edit self) uses hardware.Chip, hardware.Logbook, hardware.Nvr
     or Radio.catch_up returned false
     or any Chip.now() returned now { now < (old self).review_at }
 
+  // Neither a move nor unread reports keep it from seeing to the memory.
+  claim Driver.tend_memory called
+    or (not old @radio.has_news and any Chip.now() returned now { now < (old self).review_at })
+
   is_caught_up = @radio.catch_up()
   now = Chip.now()
-
-  // Choices wait until all the reports are in.
-  if not is_caught_up {
-    @review_at = now
-  } else if @radio.has_news or now >= @review_at {
-    @review(now)
+  if not is_caught_up or @radio.has_news or now >= @review_at {
+    // Choices wait until all the reports are in.
+    if is_caught_up { @review(now) } else { @review_at = now }
+    @tend_memory(now, is_caught_up)
   }
 
-  // Leaving can't wait. This comes last, since a review may find radar and spend time saving it.
+  // Leaving can't wait. This comes last, since the steps above may find radar and spend time saving
+  // it.
   if @radio.last_call() is some(time) {
     later = Chip.now()
     if later >= time { @review(later) }
@@ -160,12 +163,6 @@ fn Driver.review(edit self, now: Duration) {
       and (Radio.retune(receiver: :main) called
         or (@move is some(move) and move.next_announcement >= begun.next_announcement))
   }
-
-  // Failed writes are tried again each second that the radio isn't moving, on the air or not.
-  claim (old self).planned_move(now) is not none
-    or Radio.save_lockouts(now: now) called
-    or (now < old @retry_at and @review_at <= old @retry_at)
-  claim @retry_at == old @retry_at or (Radio.save_lockouts called and @retry_at == now + 1s)
 
   @radio.clear_news()
   @move = @planned_move(now)
@@ -226,13 +223,43 @@ fn Driver.tidy_up(edit self, now: Duration) {
     @radio.retune(:spare, best)
   }
 
-  // Each detection brings a review, so a long radar would otherwise keep a failing memory busy.
-  if now >= @retry_at {
-    @radio.save_lockouts(now)
-    if @radio.lockouts.needs_any_write(now) { @retry_at = now + review_interval }
+  @review_at = now + review_interval
+  if @radio.permit != :open { @review_at = min(@review_at, @radio.ready()) }
+}
+
+// Tries failed writes again once a second, and erases old lockouts when there's nothing else to do.
+fn Driver.tend_memory(edit self, now: Duration, is_caught_up: Bool) {
+  // When the second is up, each cell that has refused its lockout is tried, or is queued to be.
+  claim every slot in 0..slot_count {
+    if now >= old @retry_at
+        and (old @radio).lockouts.has_refused(slot)
+        and now < old @radio.lockouts.ends[slot] {
+      was_lock_written(slot) or @radio.lockouts.awaits_retry(slot)
+    }
   }
 
-  @review_at = now + review_interval
-  if now < @retry_at { @review_at = min(@review_at, @retry_at) }
-  if @radio.permit != :open { @review_at = min(@review_at, @radio.ready()) }
+  // What's left in the queue waits no longer than a write takes.
+  claim (every slot in 0..slot_count { not @radio.lockouts.is_queued[slot] })
+    or @radio.has_news
+    or (last Chip.now returned time and not @radio.has_time_to_write(time, @next_poll()))
+
+  // While any cell still refuses, the host is asked back within a second for the next round.
+  claim @retry_at == old @retry_at or (now >= old @retry_at and @retry_at == now + 1s)
+  claim every slot in 0..slot_count {
+    if @radio.lockouts.has_refused(slot) { @review_at <= @retry_at }
+  }
+
+  // Each detection brings a review, so a long radar would otherwise keep a failing memory busy.
+  is_due = now >= @retry_at
+  is_moving = @move is not none or @radio.last_call() is not none
+  if is_due {
+    @radio.queue_writes(now, may_erase: is_caught_up and not is_moving)
+  }
+
+  // During a move, the writes fit in between the announcements and the retune.
+  @radio.save_lockouts(now, until: if is_moving { @next_poll() } else { none })
+
+  if not @radio.lockouts.needs_any_write(now) { return }
+  if is_due { @retry_at = now + retry_interval }
+  @review_at = min(@review_at, @retry_at)
 }

@@ -13,11 +13,20 @@ import ../hardware { Chip, Logbook, Nvram, erased }
 
 const locked_byte: u8 = 0
 
+// How often a write that has failed is tried again.
+pub const retry_interval = 1s
+
 // What we know a cell to hold. We don't know after a failed read or erase, or once it has `refused`
 // a lockout. An `owed` cell has been blocked, and is waiting to be written.
 type Cell = free | locked | unknown | refused | owed
 
-pub type Lockouts { pub readonly ends: [Duration; slot_count], cells: [Cell; slot_count] }
+pub type Lockouts {
+  pub readonly ends: [Duration; slot_count],
+  cells: [Cell; slot_count],
+
+  // These cells wait for `save`. Retries and erasures are slow, so they're fitted in one at a time.
+  pub readonly is_queued: [Bool; slot_count] = [false; slot_count],
+}
   // A marked cell is never written again, so it only counts as one after a write that worked, and
   // not after any attempt to erase it.
   claim every method {
@@ -49,6 +58,10 @@ pub spec fn Lockouts.is_marked(self, slot: Slot) -> Bool { @cells[slot] == :lock
 
 pub spec fn Lockouts.has_refused(self, slot: Slot) -> Bool { @cells[slot] == :refused }
 
+pub spec fn Lockouts.awaits_retry(self, slot: Slot) -> Bool {
+  @has_refused(slot) and @is_queued[slot]
+}
+
 pub spec fn Lockouts.owes(self, slot: Slot) -> Bool { @cells[slot] == :owed }
 
 // A detection has blocked this slot, and hasn't reached its cell yet.
@@ -73,10 +86,12 @@ pub spec fn Lockouts.is_saved_only_by_writes(self, before: Lockouts) -> Bool {
   }
 }
 
-// Each of the first `count` slots that's locked out at `now`, and was unsaved, has been tried.
-pub spec fn Lockouts.has_retried(self, count: Int, now: Duration) -> Bool {
-  every slot in 0..min(count, slot_count) {
-    if now < @ends[slot] and @is_unsaved(slot) { was_lock_written(slot) }
+// Each retry that was queued has been made or is still queued, unless its lockout ends by `now`.
+pub spec fn Lockouts.keeps_retries_of(self, before: Lockouts, now: Duration) -> Bool {
+  every slot in 0..slot_count {
+    if before.awaits_retry(slot) and now < before.ends[slot] {
+      @awaits_retry(slot) or was_lock_written(slot)
+    }
   }
 }
 
@@ -163,11 +178,13 @@ pub fn Lockouts.write_owed(edit self, until: Duration? = none) -> Bool {
 }
 
 // Says whether a slot's cell has a detection to save, or a lockout to erase.
-pub fn Lockouts.needs_write(self, slot: Slot, now: Duration) -> Bool {
+fn Lockouts.needs_write(self, slot: Slot, now: Duration) -> Bool {
   if now < @ends[slot] { @cells[slot] is :owed | :refused } else { @cells[slot] != :free }
 }
 
 pub fn Lockouts.needs_any_write(self, now: Duration) -> Bool {
+  claim result or every slot in 0..slot_count { not @is_unsaved(slot) }
+
   for slot in 0..slot_count {
     if @needs_write(slot, now) { return true }
   }
@@ -175,13 +192,29 @@ pub fn Lockouts.needs_any_write(self, now: Duration) -> Bool {
   false
 }
 
+// Queues each write that has failed, and if `may_erase`, each cell whose lockout is over.
+pub fn Lockouts.queue_writes(edit self, now: Duration, may_erase: Bool) {
+  claim @ends == old @ends and @cells == old @cells
+  claim every slot in 0..slot_count {
+    if @has_refused(slot) or old @is_queued[slot] { @is_queued[slot] }
+  }
+
+  for slot in 0..slot_count {
+    if @needs_write(slot, now) and (may_erase or @cells[slot] != :locked) {
+      @is_queued[slot] = true
+    }
+  }
+}
+
 // Erases a cell whose lockout is over, or tries again a write that failed.
 pub fn Lockouts.save(edit self, slot: Slot, now: Duration) {
   claim @ends == old @ends
+  claim every each in 0..slot_count { @is_queued[each] == (old @is_queued[each] and each != slot) }
   claim if (old self).owes_nothing() { @owes_nothing() }
   claim if now < @ends[slot] and (old self).is_unsaved(slot) { was_lock_written(slot) }
   claim before Nvram.write(cell, byte) { byte != erased or old @ends[cell] <= now }
 
+  @is_queued[slot] = false
   if @needs_write(slot, now) { store(slot, edit @cells[slot], is_locked: now < @ends[slot]) }
 }
 

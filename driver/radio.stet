@@ -54,7 +54,9 @@ pub type Radio {
   checked_at: Duration,                   // Every pulse up to this time has been dealt with.
   pub readonly pause_end: Duration = 0s,  // No frame may start before this.
 
-  // Something happened that may change which channels are best.
+  write_time: Wait = 0s,  // How long the last queued write took.
+
+  // Something happened that may change which channels are best, or what to do next.
   pub readonly has_news: Bool = true,
 }
   claim every slot in 0..slot_count { @periods[slot] == @rules.listening(slot) }
@@ -93,16 +95,28 @@ pub type Radio {
 
   claim every method except [watch] { @rules == old @rules }
   claim every method except [watch] { @lockouts.is_marked_only_by_writes(old @lockouts) }
-  claim every method except [watch, save_lockouts] {
+  claim every method except [watch, save_lockouts, save] {
     @lockouts.is_saved_only_by_writes(old @lockouts)
   }
 
   // However often radar is detected, only `save_lockouts` tries a cell that has refused a write.
-  claim every method except [watch, save_lockouts] {
+  claim every method except [watch, save_lockouts, save] {
     every slot in 0..slot_count {
       if (old @lockouts).has_refused(slot) {
         @lockouts.has_refused(slot) and not was_lock_written(slot)
       }
+    }
+  }
+
+  // A write is only added to the queue unasked along with news, which stays until it's cleared.
+  claim every method except [watch, clear_news, queue_writes, save_lockouts, save] {
+    @has_news or (not old @has_news and @lockouts.is_queued == old @lockouts.is_queued)
+  }
+
+  // Nothing else takes a write off the queue.
+  claim every method except [watch, save_lockouts, save] {
+    every slot in 0..slot_count {
+      if old @lockouts.is_queued[slot] { @lockouts.is_queued[slot] }
     }
   }
 
@@ -523,25 +537,64 @@ fn Radio.switch(edit self, receiver: Receiver, channel: Channel, keeps_listening
   }
 }
 
-// Erases the cells whose lockouts are over, and tries again any write that failed. Writes are slow,
-// so it reads the reports before each one, and stops if it has to leave.
-pub fn Radio.save_lockouts(edit self, now: Duration) {
+pub fn Radio.queue_writes(edit self, now: Duration, may_erase: Bool) {
+  @lockouts.queue_writes(now, may_erase)
+}
+
+// Says whether a write that starts now should be over before `until`, and before the last call.
+pub fn Radio.has_time_to_write(self, now: Duration, until: Duration?) -> Bool {
+  end = now + @write_time
+  not (until is some(limit) and end >= limit) and not (@last_call() is some(time) and end >= time)
+}
+
+// Makes the queued writes that there's time for. They're slow, so it reads the reports before each
+// one, and leaves the rest in the queue if there's something more urgent to do.
+pub fn Radio.save_lockouts(edit self, now: Duration, until: Duration? = none) {
   claim before Lockouts.save(_, _, time) { time == now }
-  claim @last_call() is not none or (old @lockouts).has_retried(slot_count, now)
+  claim before Radio.save(radio, _, _, start) {
+    last Chip.now returned time
+      and start == time
+      and radio.has_time_to_write(start, until)
+      and (radio.permit == :silent or last Chip.next_report returned :empty)
+  }
 
+  claim @lockouts.keeps_retries_of(old @lockouts, now)
+  claim @has_news or not old @has_news
+  claim @has_news
+    or (last Chip.now returned time and not @has_time_to_write(time, until))
+    or every slot in 0..slot_count { not @lockouts.is_queued[slot] }
+
+  last_call = @last_call()
   for slot in 0..slot_count {
-    // An unsaved slot is only skipped if it has been written for a new detection since the start.
-    invariant (old @lockouts).has_retried(slot, now)
-    invariant every each in slot..slot_count {
-      if (old @lockouts).is_unsaved(each) { @lockouts.is_unsaved(each) or was_lock_written(each) }
-    }
-
+    invariant @lockouts.keeps_retries_of(old @lockouts, now)
+    invariant @has_news or every each in 0..slot { not @lockouts.is_queued[each] }
     invariant @lockouts.is_marked_only_by_writes(old @lockouts)
     invariant every each in 0..slot_count { @lockouts.ends[each] >= old @lockouts.ends[each] }
 
-    if not @lockouts.needs_write(slot, now) { continue }
-    _ = @catch_up()
-    if @last_call() is not none { return }
-    @lockouts.save(slot, now)
+    if not @lockouts.is_queued[slot] { continue }
+
+    // Unread reports may hold a radar whose move time is running, unless the radio is silent.
+    is_informed = @catch_up() or @permit == :silent
+    if not is_informed or @last_call() != last_call {
+      @has_news = true
+      return
+    }
+
+    start = Chip.now()
+    if not @has_time_to_write(start, until) { return }
+    @save(slot, now, start)
   }
+}
+
+fn Radio.save(edit self, slot: Slot, now: Duration, start: Duration) {
+  proved require not (@last_call() is some(time) and start >= time)
+  claim @has_news == old @has_news
+  claim every each in 0..slot_count {
+    @lockouts.is_queued[each] == (old @lockouts.is_queued[each] and each != slot)
+  }
+
+  claim @lockouts.keeps_retries_of(old @lockouts, now)
+
+  @lockouts.save(slot, now)
+  @write_time = max(Chip.now() - start, 0s)
 }

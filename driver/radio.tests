@@ -206,6 +206,7 @@ test "a second detection leaves a failed write for later, on either receiver" {
 
   Chip.memory.can_write = true
   radio.retune(:main, lower_half)
+  radio.queue_writes(Chip.now(), may_erase: false)
   radio.save_lockouts(Chip.now())
   expect Chip.memory.cells[slot] != hardware.erased
 }

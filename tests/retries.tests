@@ -65,6 +65,23 @@ test "a detection is saved during a long move, once the memory works" {
   expect_lockout_to_outlive_a_reset(long_move)
 }
 
+test "a move puts off the erasing of a cell, but not the retry of one that failed" {
+  (move_at, is_erased) = each((104s, false), (107s, true))
+  var driver = at_home(Rules { ..long_move, move_time: 5900ms, lockout: 100ms })
+  spare = driver.spare()
+  add_radar(spare, pulses: 8)
+  run_until(edit driver, 100s)
+
+  // That lockout ends just after 105 s.
+  Nvram.memory.can_write = false
+  add_burst(at: move_at)
+  run_until(edit driver, 107100ms)
+  Nvram.memory.can_write = true
+  run_until(edit driver, 108500ms)
+  expect driver.state() is :moving(_)
+  expect (Nvram.memory.cells[spare.first] == erased) == is_erased
+}
+
 // Both channels are as wide as can be, so each detection has eight cells to write.
 const wide_home = Channel { first: 0, width: :mhz160 }
 const wide_spare = Channel { first: 8, width: :mhz160 }
