@@ -65,6 +65,16 @@ test "a detection is saved during a long move, once the memory works" {
   expect_lockout_to_outlive_a_reset(long_move)
 }
 
+test "a second detection is saved at once, if the memory has recovered" {
+  var driver = at_home(samples.manufacturer)
+  Nvram.memory.can_write = false
+  for at in [100s, 100150ms] { add_burst(at) }
+  run_until(edit driver, 100100ms)
+  Nvram.memory.can_write = true
+  run_until(edit driver, 100250ms)
+  expect_lockout_to_outlive_a_reset(samples.manufacturer)
+}
+
 test "a move puts off the erasing of a cell, but not the retry of one that failed" {
   (move_at, is_erased) = each((104s, false), (107s, true))
   var driver = at_home(Rules { ..long_move, move_time: 5900ms, lockout: 100ms })
