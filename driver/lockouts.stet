@@ -26,6 +26,9 @@ pub type Lockouts {
 
   // These cells wait for `save`. Retries and erasures are slow, so they're fitted in one at a time.
   pub readonly is_queued: [Bool; slot_count] = [false; slot_count],
+
+  // Radar can be detected faster than a cell can be written, so it can't retry one before this.
+  pub readonly retry_from: [Duration; slot_count] = [0s; slot_count],
 }
   // A marked cell is never written again, so it only counts as one after a write that worked, and
   // not after any attempt to erase it.

@@ -355,13 +355,15 @@ fn Radio.give_way(edit self, receiver: Receiver, detection: Detection) {
   }
 
   // Its cells are written, or else the retune is due, and they're written after that. One that
-  // has already refused is left for `save_lockouts`.
+  // has refused is queued to be tried again, unless a detection did that in the last second.
   claim every slot in 0..slot_count {
     if slot_span(slot).overlaps(detection.span) {
       (old @lockouts).is_marked(slot)
         or was_lock_written(slot)
         or @lockouts.owes(slot)
-        or (old @lockouts).has_refused(slot)
+        or @lockouts.awaits_retry(slot)
+        or ((old @lockouts).has_refused(slot)
+          and any Chip.now() returned now { now < old @lockouts.retry_from[slot] })
     }
   }
 

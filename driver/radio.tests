@@ -211,6 +211,30 @@ test "a second detection leaves a failed write for later, on either receiver" {
   expect Chip.memory.cells[slot] != hardware.erased
 }
 
+test "each detection tries its refused cells again, unless one did in the last second" (seed: u64) {
+  var rng = random.new(seed), radio = on_air()
+  var was_tried = Set<Int>(), retried_at = Map<Int, Duration>(), expected = List<Int>()
+  Chip.memory.can_write = false
+  for _ in 0..30 {
+    World.pass(rng.between(1, 8) * 100ms)
+
+    // Two of these are on the main receiver, and two on the spare.
+    slot = [5, 6, 9, 10][rng.below(4)]
+    radar_passes(Slot(slot))
+    is_first = not was_tried.has(slot)
+    if is_first or retried_at.get(slot).map(at => Chip.now() - at >= 1s) != false {
+      expected.push(slot)
+      if not is_first { retried_at[slot] = Chip.now() }
+    }
+
+    was_tried.add(slot)
+    expect radio.catch_up()
+    if radio.last_call() is not none { radio.retune(:main, home) }
+    radio.save_lockouts(Chip.now())
+    expect Logbook.write_failed.calls.map(call => Int(call.args.cell)) == expected
+  }
+}
+
 type Hider = frame | announcement | nothing
 
 test "pulses that a frame or an announcement hid aren't held against a radar" {
