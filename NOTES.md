@@ -28,6 +28,7 @@ The rest:
 - Idle time earns no credit toward a pause. A retune of the main receiver ends one. Announcements and retunes don't wait for a pause, and an announcement doesn't start or lengthen one.
 - A reset starts each saved lockout again in full, since no clock outlives it. A cell that's torn or unreadable counts as a lockout, and isn't written until that's over or radar is found there.
 - A failed write is tried again within a second and then once a second, moving or not.
+- A detection also tries its refused cells again, unless a detection has already retried them in the last second. That goes for each cell by itself, and a cell's first write isn't a retry. The retry comes after the detection is logged, and one write serves if both kinds are waiting.
 - Retries are made one cell at a time. Each waits for unread reports, unless the radio is silent, and for an announcement or a retune that would be due before it's over, if it took as long as the last one. A move puts off the first try at erasing a cell.
 - The move time runs from the pulse that completes a detection, and applies to a radio that was on the air. One that's waiting only moves if another channel is better.
 - Listening during a lockout doesn't count, so a channel needs a whole listening period afterward.

@@ -60,10 +60,10 @@ A host with frames waiting can sleep until `next_send()`, so long as it still po
 
 **When a detection can be lost.** A reset loses whatever part of it isn't saved yet. The channel then needs only a new listening period. That can happen:
 - during its first few writes, or during a retune that was due and went ahead of them.
-- while the memory refuses writes, and until the next retry after that. Each refusal goes to your `Logbook`.
+- while the memory refuses writes, and for up to about a second after it recovers. The driver retries once a second, moving or not, and at most once a second more for new detections. Each refusal goes to your `Logbook`.
 
 **What the waits and the queue have to cover.** The driver can't check these, and a write that has begun can't be stopped. If a wait is too short, the radio leaves late, but is silent.
-- `announcement_gap` has to cover one write or one announcement, and then a retune.
+- `announcement_gap` has to cover one write or one announcement, and then a retune. A memory that's slower than the gap isn't retried during a move.
 - `move_time` has to cover that gap and the saving of the spare's radar, usually at most eight writes, since the main receiver's reports wait behind those.
 - The chip's queue has to hold the reports that come during one detection's writes, or all listening starts again. On the simulator, eight writes overflow it at 5,000 pulses a second on each receiver.
 
@@ -77,7 +77,7 @@ These hold whatever the chip reports, and whichever channels the driver picks. T
 
 **Lockouts (3)**
 - A detection locks out, for the full time, every channel that one of its pulses overlaps. A running driver never shortens a lockout.
-- By the time that a poll returns, it has tried to write each of those cells that wasn't already marked. The exception is a cell that has already refused a lockout, which waits for its retry.
+- By the time that a poll returns, it has tried to write each of those cells that wasn't already marked. For a cell that has already refused, it queues a retry instead, unless a detection has done that in the last second. Detections queue a cell no more often than that.
 - While a cell refuses its lockout, the driver asks for a poll within a second of the last round of retries, moving or not. That poll queues the cell's retry, which stays queued until it's made or the lockout is over.
 - Such a poll makes every queued write, unless it asks to be called again at once, or something is due within the time that the last write took.
 - A cell only counts as marked after a write that worked or a read that said so, and it isn't erased before its lockout ends. During a lockout, a cell is only written to save a detection.

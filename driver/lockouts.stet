@@ -50,6 +50,9 @@ pub type Lockouts {
     }
   }
 
+  // Only a detection's own retry can keep the next detection from making one.
+  claim every method except [queue_retries] { @retry_from == old @retry_from }
+
   // Only a detection can give a cell something to save.
   claim every method except [block] {
     every slot in 0..slot_count {
@@ -134,8 +137,7 @@ pub fn Lockouts.end_of(self, channel: Channel) -> Duration {
 }
 
 // Locks out every slot that overlaps `span` until at least `end`. `write_owed` then saves that.
-// A cell that has refused its lockout is left for `save`, since radar can be detected faster than a
-// cell can be written.
+// A cell that has refused its lockout is left for `queue_retries`.
 pub fn Lockouts.block(edit self, span: Span, end: Duration) {
   claim every slot in 0..slot_count {
     @ends[slot]
@@ -159,10 +161,33 @@ pub fn Lockouts.block(edit self, span: Span, end: Duration) {
   }
 }
 
+// Queues a new detection's refused cells, unless a detection has done that in the last second.
+pub fn Lockouts.queue_retries(edit self, span: Span, now: Duration) {
+  claim @ends == old @ends and @cells == old @cells
+  claim every slot in 0..slot_count {
+    if slot_span(slot).overlaps(span) and @has_refused(slot) and now >= old @retry_from[slot] {
+      @is_queued[slot] and @retry_from[slot] == now + 1s
+    } else {
+      @is_queued[slot] == old @is_queued[slot] and @retry_from[slot] == old @retry_from[slot]
+    }
+  }
+
+  for slot in 0..slot_count {
+    if slot_span(slot).overlaps(span) and @cells[slot] == :refused and now >= @retry_from[slot] {
+      @is_queued[slot] = true
+      @retry_from[slot] = now + retry_interval
+    }
+  }
+}
+
 // Writes the cells that have been blocked, and returns true, unless the chip's clock reaches
 // `until` first.
 pub fn Lockouts.write_owed(edit self, until: Duration? = none) -> Bool {
-  claim @ends == old @ends
+  claim @ends == old @ends and @is_queued == old @is_queued
+  claim every slot in 0..slot_count {
+    (old self).owes(slot) or (@cells[slot] == old @cells[slot] and not was_lock_written(slot))
+  }
+
   claim result == @owes_nothing()
   claim result or (until is some(limit) and last Chip.now returned now and now >= limit)
   claim every slot in 0..slot_count {

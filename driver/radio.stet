@@ -367,6 +367,8 @@ fn Radio.give_way(edit self, receiver: Receiver, detection: Detection) {
     }
   }
 
+  claim before Lockouts.queue_retries(_, _, time) { last Chip.now returned now and time == now }
+
   // Any announcements are over before that lockout begins.
   claim if @channel().span().overlaps(detection.span) {
     @permit is :silent | :closed or (@permit is :closing(time) and time <= move_by)
@@ -398,7 +400,11 @@ fn Radio.give_way(edit self, receiver: Receiver, detection: Detection) {
     }
   }
 
+  // Retries aren't made here, since the reports that are waiting may hold a radar to leave.
   last_call = @last_call()
+  read_at = Chip.now()
+  @lockouts.queue_retries(detection.span, read_at)
+  prove any Chip.now() returned now { now == read_at }
   @lockouts.block(detection.span, deadline + @rules.lockout)
   if not @lockouts.write_owed(until: last_call) { @permit = :closed }
   @has_news = true

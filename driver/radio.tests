@@ -197,7 +197,7 @@ test "the spare isn't retuned while the main receiver has to leave" {
   expect radio.spare_channel() == other
 }
 
-test "a second detection leaves a failed write for later, on either receiver" {
+test "a second detection's retry waits until the reports are read, on either receiver" {
   slot = each(5, 9)
   var radio = on_air()
   Chip.memory.can_write = false
@@ -206,7 +206,6 @@ test "a second detection leaves a failed write for later, on either receiver" {
 
   Chip.memory.can_write = true
   radio.retune(:main, lower_half)
-  radio.queue_writes(Chip.now(), may_erase: false)
   radio.save_lockouts(Chip.now())
   expect Chip.memory.cells[slot] != hardware.erased
 }

@@ -291,6 +291,11 @@ test "the referee sees each kind of foul" {
   expect verdict([(50s, failed), (50s, failed), (50100ms, failed)])
     == "tried a failing cell too often"
 
+  retried = [(0s, tuned), (50s, failed), (50s, found), (50s, failed), (50s, found), (50s, failed)]
+  expect verdict(retried) is none
+  expect verdict(retried + [(50100ms, found), (50100ms, failed)])
+    == "tried a failing cell too often"
+
   expect verdict([(0s, tuned), (45s, sent), (50s, found), (52s, tuned)]) is none
   expect verdict([(0s, tuned), (45s, sent), (50s, found), (52s + 1us, tuned)]) == "left too late"
   expect verdict([(50s, tuned), (51s, found)]) == "counted a pulse from before a retune"

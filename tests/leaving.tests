@@ -133,3 +133,22 @@ test "a long radar on the spare and a failing memory don't make the radio late" 
   run(edit driver, 2s)
   expect time_to_leave(Chip.events) <= 300ms
 }
+
+// This move time only just covers the gap and the eight first writes.
+test "a detection's retries don't add to the time that its first writes take" {
+  var driver = on_air(Rules { ..hurried, move_time: 50ms })
+  Nvram.memory.can_write = false
+  add_radar(spare, pulses: 200)
+  add_radar(home, each(0..120) * 1ms)
+  run(edit driver, 400ms)
+  expect time_to_leave(Chip.events) <= 50ms
+}
+
+test "nor do they overflow a queue that holds the reports from the first writes" {
+  var driver = on_air(hurried)
+  Nvram.memory.can_write = false
+  span = each(home, spare).span()
+  World.add(:rhythm(Rhythm { span, width_ns: 5000, interval: 200us, pulses: 1000 }), 1ms)
+  run(edit driver, 250ms)
+  expect Logbook.write_failed.calls.size >= 16 and Logbook.reports_lost never called
+}

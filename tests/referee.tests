@@ -17,6 +17,7 @@ type Strip {
   lockout_end: Duration? = none,
   saved_by: Duration = 0s,  // A reset before this may lose the lockout. It's in the host's time.
   failures: List<Duration> = [],  // When its cell refused a write.
+  detections: Int = 0,
 }
 
 // From `hurry_at`, the main receiver's retune may go ahead of any writes.
@@ -89,9 +90,11 @@ fn Referee.judge(edit self, event: Event) -> Str? {
       @strips[cell].saved_by = @host_time(event.at) + retry_time
       @strips[cell].failures.push(event.at)
 
-      // Writes hold up everything else. One may be for a new lockout, and one for a retry.
-      recent = @strips[cell].failures.last_items(3).count(at => event.at - at < 500ms)
-      if recent > 2 { return "tried a failing cell too often" }
+      // Writes hold up everything else. One may be for a new lockout, one for the retry that comes
+      // each second, and one for a detection's retry, if there has been a second detection.
+      recent = @strips[cell].failures.last_items(4).count(at => event.at - at < 500ms)
+      limit = if @strips[cell].detections > 1 { 3 } else { 2 }
+      if recent > limit { return "tried a failing cell too often" }
     }
   }
 
@@ -157,6 +160,7 @@ fn Referee.detect(edit self, receiver: Receiver, detection: Detection, now: Dura
   saved_by = @host_time(now) + if is_hurried { saving_time } else { 0s }
   for edit strip in @strips {
     if not overlap(strip.span, detection.span) { continue }
+    strip.detections += 1
     if (strip.lockout_end else 0s) <= now { strip.saved_by = max(strip.saved_by, saved_by) }
     strip.lockout_end = max(deadline + @rules.lockout, strip.lockout_end else 0s)
   }

@@ -92,6 +92,24 @@ test "a move puts off the erasing of a cell, but not the retry of one that faile
   expect (Nvram.memory.cells[spare.first] == erased) == is_erased
 }
 
+test "a radar that doesn't pause costs few writes, and doesn't spoil the next move" {
+  spare = Channel { first: 8, width: :mhz80 }
+  allowed: List<Allowance> = [home, spare].map(channel => Allowance { channel, listening: 45s })
+  rules = Rules { ..samples.manufacturer, allowed }
+  var driver = at_home(rules)
+  Nvram.memory.can_write = false
+  add_radar(spare, pulses: 10_000)
+  run_until(edit driver, 104s)
+  for cell in spare.first..=spare.last() {
+    expect 6 <= Logbook.write_failed.calls.count(call => call.args.cell == cell) <= 13
+  }
+
+  add_burst(at: 104001ms)
+  run_until(edit driver, 106008ms)
+  expect Chip.announce.calls.size == 3 and not driver.channel().covers(channel_56)
+  expect first_foul(rules, Chip.events) is none
+}
+
 // Both channels are as wide as can be, so each detection has eight cells to write.
 const wide_home = Channel { first: 0, width: :mhz160 }
 const wide_spare = Channel { first: 8, width: :mhz160 }
