@@ -16,6 +16,7 @@ fn on_air() -> Radio {
   radio.retune(:spare, other)
   World.pass(45s)
   expect radio.send("hello")
+  World.pass(radio.pause_end - Chip.now())
   radio
 }
 

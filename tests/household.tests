@@ -226,7 +226,7 @@ test "household noise alone doesn't move a busy radio" {
   set_time_limit(120s)
   var board = Board.new(7)
   with Chip, Nvram, Logbook, World = edit board {
-    var driver = Driver.start(samples.manufacturer, home)
+    var driver = Driver.start(Rules { ..samples.manufacturer, airtime_percent: 100 }, home)
     run(edit driver, 47s)
     add_crackle(200us)
 
