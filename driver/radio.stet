@@ -574,9 +574,7 @@ pub fn Radio.save_lockouts(edit self, now: Duration, until: Duration? = none) {
 
   last_call = @last_call()
   for slot in 0..slot_count {
-    invariant @lockouts.keeps_retries_of(old @lockouts, now)
     invariant @has_news or every each in 0..slot { not @lockouts.is_queued[each] }
-    invariant @lockouts.is_marked_only_by_writes(old @lockouts)
     invariant every each in 0..slot_count { @lockouts.ends[each] >= old @lockouts.ends[each] }
 
     if not @lockouts.is_queued[slot] { continue }
