@@ -72,7 +72,7 @@ pub fn Driver.poll(edit self) uses hardware.Chip, hardware.Logbook, hardware.Nvr
   // Nothing can retune, take a report or write a cell without the driver's records knowing of it.
   claim never uses Chip.tune except [Radio.retune]
   claim never uses Chip.next_report except [Radio.catch_up]
-  claim never uses hardware.Nvram.write except [Lockouts.write_owed, Lockouts.save]
+  claim never uses hardware.Nvram.write except [Lockouts.write_owed, Radio.save]
 
   // Lockouts are erased by the chip's clock, and never by a time that's still to come.
   claim before Radio.save_lockouts(_, time) {
@@ -81,6 +81,13 @@ pub fn Driver.poll(edit self) uses hardware.Chip, hardware.Logbook, hardware.Nvr
 
   // Every detection has been written, or at least tried, by the time that the host has control.
   claim @radio.lockouts.owes_nothing()
+
+  // So has each retry that it queued, unless the host is asked back before another write could end.
+  claim every slot in 0..slot_count {
+    if @radio.lockouts.is_queued[slot] and not old @radio.lockouts.is_queued[slot] {
+      @radio.has_news or any Chip.now() returned now { @next_poll() <= now + @radio.write_time }
+    }
+  }
 
   // If the radio still has to leave, there's time for that, and the host is asked back before then.
   claim if @radio.last_call() is some(time) {
@@ -241,7 +248,7 @@ fn Driver.tend_memory(edit self, now: Duration, is_caught_up: Bool) {
   // What's left in the queue waits no longer than a write takes.
   claim (every slot in 0..slot_count { not @radio.lockouts.is_queued[slot] })
     or @radio.has_news
-    or (last Chip.now returned time and not @radio.has_time_to_write(time, @next_poll()))
+    or (last Chip.now returned time and @next_poll() <= time + @radio.write_time)
 
   // While any cell still refuses, the host is asked back within a second for the next round.
   claim @retry_at == old @retry_at or (now >= old @retry_at and @retry_at == now + 1s)

@@ -54,7 +54,7 @@ pub type Radio {
   checked_at: Duration,                   // Every pulse up to this time has been dealt with.
   pub readonly pause_end: Duration = 0s,  // No frame may start before this.
 
-  write_time: Wait = 0s,  // How long the last queued write took.
+  pub readonly write_time: Wait = 0s,  // How long the last queued write took.
 
   // Something happened that may change which channels are best, or what to do next.
   pub readonly has_news: Bool = true,
@@ -367,7 +367,15 @@ fn Radio.give_way(edit self, receiver: Receiver, detection: Detection) {
     }
   }
 
-  claim before Lockouts.queue_retries(_, _, time) { last Chip.now returned now and time == now }
+  // It queues a cell no more often than that.
+  claim every slot in 0..slot_count {
+    (@lockouts.is_queued[slot] == old @lockouts.is_queued[slot]
+        and @lockouts.retry_from[slot] == old @lockouts.retry_from[slot])
+      or (@lockouts.is_queued[slot]
+        and any Chip.now() returned now {
+          now >= old @lockouts.retry_from[slot] and @lockouts.retry_from[slot] == now + 1s
+        })
+  }
 
   // Any announcements are over before that lockout begins.
   claim if @channel().span().overlaps(detection.span) {
@@ -550,7 +558,7 @@ pub fn Radio.queue_writes(edit self, now: Duration, may_erase: Bool) {
 }
 
 // Says whether a write that starts now should be over before `until`, and before the last call.
-pub fn Radio.has_time_to_write(self, now: Duration, until: Duration?) -> Bool {
+fn Radio.has_time_to_write(self, now: Duration, until: Duration?) -> Bool {
   end = now + @write_time
   not (until is some(limit) and end >= limit) and not (@last_call() is some(time) and end >= time)
 }
@@ -594,6 +602,7 @@ pub fn Radio.save_lockouts(edit self, now: Duration, until: Duration? = none) {
 
 fn Radio.save(edit self, slot: Slot, now: Duration, start: Duration) {
   proved require not (@last_call() is some(time) and start >= time)
+  claim last Chip.now returned end and @write_time == max(end - start, 0s)
   claim @has_news == old @has_news
   claim every each in 0..slot_count {
     @lockouts.is_queued[each] == (old @lockouts.is_queued[each] and each != slot)
