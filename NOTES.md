@@ -21,7 +21,7 @@ The owner has decided these, and README.md's limits say what they cost:
 - A detection blocks the channel and stops data at once, but announcements may go on until the move time is up. The lockout runs in full from then. For strict silence, set `announcements` to 0.
 - A report may give the frequencies that its pulse covered. If it doesn't, the whole channel is blocked, and the radio can't narrow.
 - A second receiver checks the spare. It only listens, and isn't deafened by the transmitter. Retuning one receiver discards that receiver's pulses, and not the other's.
-- A detection is saved before it's logged or announced, unless a retune is due, which goes ahead of the remaining writes. One that isn't saved yet may be lost in a reset.
+- A detection's first writes come before it's logged or announced, unless a retune is due, which goes ahead of the remaining writes. A detection that isn't saved yet may be lost in a reset.
 - `announcement_gap` has to cover one write and a retune. The move time has to cover that gap and the saving of the spare's radar. The chip's queue has to hold the reports that come during one detection's writes.
 
 The rest:

@@ -48,7 +48,7 @@ That prints `sent on 52/80`. On a real router, write your own `Rules` (rules.ste
 
 Each detection goes to your `Logbook`, with its pulses.
 
-**The radio pauses between frames,** since it can't hear radar while it transmits. On a channel with any part that's shared with radar, each frame is followed by a pause of its own duration times (100 − `airtime_percent`) / `airtime_percent`, rounded up. That rule is from 1 to 100, and 40 if you don't give it. The sample radars start to be missed at about 50, and at 100 there's no pause, so a busy radio finds none.
+**The radio pauses between frames,** since it can't hear radar while it transmits. On a channel with any part that's shared with radar, each frame is followed by a pause of its own duration times (100 − `airtime_percent`) / `airtime_percent`, rounded up. `airtime_percent` is one of your `Rules`. It's from 1 to 100, and 40 if you don't give it. The sample radars start to be missed at about 50, and at 100 there's no pause, so a busy radio finds none.
 
 A host with frames waiting can sleep until `next_send()`, so long as it still polls. `state()` doesn't change for a pause, and `next_send()` says nothing of the other reasons for silence.
 
@@ -56,7 +56,7 @@ A host with frames waiting can sleep until `next_send()`, so long as it still po
 **What can hide a radar**
 - *A full ring.* Each pattern remembers the last 64 pulses of its widths, so a radar is missed if more than that come between the first and last pulses that it needs. A device that sends 5,000 pulses a second of the sample cloud radar's width hides that radar, even from another part of the channel. The listening period still passes.
 - *Hopping.* A radar that changes its frequency within a burst is missed by a chip that reports frequencies, though it's found by one that doesn't.
-- *One frame that's as long as a burst.* The radio can't hear while it transmits, and `send` takes a frame of any length. Keep frames well short of your shortest burst, which is about 6 ms for the sample radars.
+- *One frame that's as long as a burst.* The radio can't hear while it transmits, and `send` takes a frame of any length. Keep frames well short of your shortest burst, which is about 6 ms for the sample radars. Shorter frames can still hide a burst now and then, if they fall in step with it. At 40% on the simulator, with frames of one size from 0 to 4,000 bytes, 92% to 100% of each sample radar's bursts were found.
 
 **When a detection can be lost.** A reset loses whatever part of it isn't saved yet. The channel then needs only a new listening period. That can happen:
 - during its first few writes, or during a retune that was due and went ahead of them.
