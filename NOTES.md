@@ -8,11 +8,12 @@ None.
 2. The radio never transmits on a channel during its lockout.
 3. A detection blocks every channel that it overlaps, even after a reset.
 4. Pulses heard before a retune never count toward a detection afterward.
-5. Radar that fits a pattern is found, even if our own transmissions hid some of its pulses, and the evidence is recorded. README.md's limits say where that stops.
+5. Radar that fits a pattern, steady or staggered, is found, even if our own transmissions hid some of its pulses, and the evidence is recorded. README.md's limits say where that stops.
 6. Once radar is found, the radio is off that channel within the move time, whatever the memory does.
 7. The work for one pulse is bounded, however noisy the house is.
 8. However hard the host sends, no frame starts on a shared channel before the last one's pause is over.
 9. Once the memory works, an unsaved detection is saved in about a second, moving or not.
+10. A staggered detection is never a guess. Its evidence has enough pulses, two or more at every place, and they're all within twice the tolerance of the beats of one radar that the pattern allows.
 
 ## Other rules
 The owner has decided these, and README.md's limits say what they cost:
@@ -35,6 +36,9 @@ The rest:
 - Listening counts only while it's unbroken. A channel that both receivers have left has to be checked again.
 - If the chip drops reports, or gives one that's out of order or from the future, all listening starts again, even on the channel in use. A pulse from before a retune is out of order if the queue has been empty since. While reports come faster than they can be read, the radio is silent. If it was leaving radar when reports were lost, it leaves at once.
 - Pulses are ignored on a channel with no part that's shared with radar. But a detection on a wider channel blocks the unshared parts that it overlaps.
+- A staggered train's pulses are each within the tolerance of a cycle that's fitted to them, and that cycle's beats are within the tolerance of an allowed radar's. A silent beat is excused by where the fitted cycle puts it.
+- A staggered detection's intervals are measured from its pulses, so one may be a little outside the pattern's limits. Its train reaches as far back as the lost beats allow.
+- A steady pattern's least difference is ignored.
 - A long burst may be detected and logged more than once, and each time extends the lockout.
 - Only the last 64 transmissions are remembered. A pulse that's missing from before those is excused.
 - The radio goes to the channel that's ready soonest. Among those it prefers the home channel, then a wider one, then narrowing, then a lower one. It's never wider than the home channel.
