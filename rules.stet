@@ -12,8 +12,13 @@ pub const max_burst = 32
 
 pub type PulseCount = Int where 0 <= it <= max_burst
 
-// One kind of radar. It sends a burst of pulses at a steady interval, and we call the times at
-// which they're due its beats.
+pub const max_intervals = 3
+
+pub type IntervalCount = Int where 1 <= it <= max_intervals
+
+// One kind of radar. It sends a burst of pulses, and we call the times at which they're due its
+// beats. A steady radar has one interval. A staggered one repeats two or three in a fixed order,
+// its cycle, and a beat's place is its position in that.
 pub data Pattern {
   min_width_ns: u32,
   max_width_ns: u32,
@@ -23,11 +28,18 @@ pub data Pattern {
   burst: PulseCount,  // How many beats a burst has.
   needed: PulseCount,  // How many of them have to be heard.
   max_lost: PulseCount,  // How many between those may be silent while we aren't transmitting.
+  intervals: IntervalCount = 1,  // How many it takes turns among. Each is in the range above.
+  least_difference_us: u32 = 0,  // Any two of them differ by this or more.
 }
   where min_width_ns <= max_width_ns, "the widths are in the wrong order",
     min_interval_us <= max_interval_us, "the intervals are in the wrong order",
     4 * Int(tolerance_us) < min_interval_us, "one pulse could match two beats",
-    3 <= needed <= burst, "a regular interval takes three pulses, all in one burst"
+    3 <= needed <= burst, "a regular interval takes three pulses, all in one burst",
+    needed >= 3 * intervals, "each interval takes three pulses",
+    intervals == 1 or least_difference_us > 10 * Int(tolerance_us),
+    "a steady radar's jitter could pass for a stagger",
+    (intervals - 1) * Int(least_difference_us) <= Int(max_interval_us) - min_interval_us,
+    "the range has no room for intervals that far apart"
 
 pub type Wait = Duration where it >= 0s
 
