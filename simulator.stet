@@ -31,14 +31,27 @@ pub Memory is Nvram {
 
 pub type Gap = Duration where it > 0s
 
-// Bursts of evenly spaced pulses, as from a radar, an oven or a cordless phone.
+// Bursts of regular pulses, as from a radar, an oven or a cordless phone.
 pub data Rhythm {
   span: Span,
   width_ns: u32,
   interval: Gap,
   pulses: Int,
   pause: Gap? = none,  // From one burst's last pulse to the next one's first, if there's another.
+
+  // A staggered radar's other intervals. Each burst starts with `interval`, goes on with these, and
+  // then repeats them all.
+  stagger: List<Gap> = [],
 } where pulses >= 1
+
+// Returns the time from a source's nth pulse to its next, counting from 1.
+fn Rhythm.gap_after(self, count: Int) -> Gap? {
+  beat = count % @pulses
+  if beat == 0 { return @pause }
+
+  turn = (beat - 1).floor_mod(@stagger.size + 1)
+  if turn == 0 { @interval } else { @stagger[turn - 1] }
+}
 
 // Pulses at random times, each with a random width and a random 2 MHz of the span.
 pub data Crackle { span: Span, min_width_ns: u32, max_width_ns: u32, mean_gap: Gap }
@@ -162,8 +175,9 @@ fn Board.emit(edit self, at: Size) {
   @emitters[at].count += 1
   gap: Duration? = match @emitters[at].source {
     :rhythm(rhythm) => {
+      wait = rhythm.gap_after(@emitters[at].count)
       @receive(rhythm.width_ns, rhythm.span)
-      if @emitters[at].count % rhythm.pulses == 0 { rhythm.pause } else { rhythm.interval }
+      wait
     }
     :crackle(crackle) => {
       size_mhz = min(2, crackle.span.high_mhz - crackle.span.low_mhz)

@@ -26,6 +26,13 @@ test "a receiver hears only its own channel, and tuning leaves the queue alone" 
   expect heard() == ["main 5ms", "main 6ms", "main 11ms"]
 }
 
+test "a staggered rhythm takes its intervals in turn, and starts each burst with the first" {
+  Chip.tune(:main, low)
+  World.add(:rhythm(Rhythm { ..ticks, stagger: [3ms, 2ms], pulses: 5, pause: 10ms }), 8ms)
+  World.pass(30ms)
+  expect heard() == [10, 11, 14, 16, 17, 27, 28, 31].map(ms => "main {ms}ms")
+}
+
 test "transmitting deafens only the main receiver" {
   Chip.tune(:main, low)
   Chip.tune(:spare, low)
