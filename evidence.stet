@@ -5,20 +5,31 @@ pub module
 must not panic
 
 import ./band { Span }
-import ./rules { PulseCount, max_burst }
+import ./rules { IntervalCount, PulseCount, max_burst, max_intervals }
 
 // `at` is when the pulse ended, on the chip's clock.
 pub data Pulse { at: Duration, width_ns: u32, span: Span }
 
 // Pulses that fit one of the manufacturer's patterns.
 pub data Detection {
-  pattern: Int,  // Its position in the rules.
-  at: Duration,  // When the last pulse ended.
-  span: Span,    // All the frequencies that the pulses covered.
-  interval_us: Int,
-  missed: Int,  // How many beats between the first pulse and the last were silent.
+  pattern: Int,      // Its position in the rules.
+  at: Duration,      // When the last pulse ended.
+  span: Span,        // All the frequencies that the pulses covered.
+  interval_us: Int,  // The one that leads to the last pulse.
+  missed: Int,       // How many beats between the first pulse and the last were silent.
   heard: PulseCount,
   storage: [Pulse; max_burst],  // Only the first `heard` of these count.
+
+  // A staggered radar has more intervals. The first `intervals - 1` of these come before
+  // `interval_us`, in the order of time.
+  intervals: IntervalCount = 1,
+  earlier_intervals_us: [Int; max_intervals - 1] = [0; max_intervals - 1],
+}
+
+// Returns all the radar's intervals in the order of time, ending with the one that leads to the
+// newest pulse.
+pub fn Detection.intervals_us(self) -> List<Int> {
+  @earlier_intervals_us[..@intervals - 1] + [@interval_us]
 }
 
 // Returns the pulses, newest first.
@@ -35,6 +46,13 @@ pub spec fn Detection.spans_its_pulses(self) -> Bool {
 
 pub Detection is Shown {
   fn text(self) -> Text {
-    "pattern {@pattern} at {@span}: {@heard} pulses {@interval_us} us apart, {@missed} missed"
+    [first, second] = @earlier_intervals_us
+    gaps = match @intervals {
+      1 => "{@interval_us}"
+      2 => "{first} and {@interval_us}"
+      else => "{first}, {second} and {@interval_us}"
+    }
+
+    "pattern {@pattern} at {@span}: {@heard} pulses {gaps} us apart, {@missed} missed"
   }
 }
