@@ -2,6 +2,8 @@
 
 must not panic
 
+import ../rules { Pattern }
+
 const capacity = 64
 
 type Window { start: Duration = 0s, end: Duration = 0s }
@@ -46,6 +48,14 @@ pub fn Deafness.touches(self, start: Duration, end: Duration) -> Bool {
   }
 
   passed < @size and @window(passed).end >= start and @window(passed).start <= end
+}
+
+// Says whether a transmission could have hidden a pattern's pulse that was due to end at this time.
+pub fn Deafness.excuses(self, pattern: Pattern, due: Duration) -> Bool {
+  // The extra microsecond is for the rounding of `due`.
+  tolerance = (Int(pattern.tolerance_us) + 1) * 1us
+  width = Int(pattern.max_width_ns).ceil_div(1000) * 1us
+  @touches(due - tolerance - width, due + tolerance)
 }
 
 fn Deafness.window(self, at: Size) -> Window { @windows[(@oldest + at) % capacity] }

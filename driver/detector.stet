@@ -6,16 +6,12 @@
 
 must not panic
 
+import ./candidates { Candidates, Count, Position, ring_size }
 import ./deafness { Deafness }
 import ./sieve { Age, Sieve }
 import ../band
 import ../evidence { Detection, Pulse }
 import ../rules { Pattern, PulseCount, max_burst }
-
-const ring_size = 2 * max_burst
-
-type Place = u8 where it < ring_size
-type Count = Int where 0 <= it <= ring_size
 
 // `ended_train` marks a pulse that completed a detection, so that a train is only reported once. It
 // doesn't cut short a train that reaches other frequencies, which may not be blocked yet.
@@ -28,18 +24,11 @@ pub type Detector {
   pub readonly number: Int,
   pub readonly pattern: Pattern,
   ring: [Entry; ring_size] = [Entry { pulse: unused }; ring_size],
-  next: Place = 0,
+  next: Position = 0,
   size: Count = 0,
   pub readonly since: Duration,  // When the ring was last emptied.
 } where size == ring_size or Int(next) == size
-  claim every place in 0..@size { @ring[place].pulse.at > @since }
-
-// The earlier pulses that could share a burst with the newest, youngest first.
-type Candidates {
-  ages: [Age; ring_size] = [0; ring_size],
-  places: [Place; ring_size] = [0; ring_size],
-  size: Count = 0,
-}
+  claim every position in 0..@size { @ring[position].pulse.at > @since }
 
 // A train to try. It starts at the candidate `oldest`, `intervals` beats before the newest pulse.
 type Guess { oldest: Count, intervals: PulseCount }
@@ -47,7 +36,7 @@ type Guess { oldest: Count, intervals: PulseCount }
 
 // The first `size` members are the candidates that are in the train. The newest pulse isn't one.
 // `silent` has a bit for each beat that has no pulse, counting back from the newest.
-type Train { guess: Guess, members: [Place; max_burst], size: PulseCount, silent: u32 }
+type Train { guess: Guess, members: [Position; max_burst], size: PulseCount, silent: u32 }
   where size < max_burst
 
 // This isn't worked out from the ring's size, so that a larger ring can't raise it unnoticed.
@@ -100,8 +89,7 @@ pub fn Detector.hear(edit self, pulse: Pulse, deafness: Deafness) -> Detection? 
 
   var candidates = Candidates {}
   @gather(pulse, edit candidates)
-  train = find_train(@pattern, candidates, pulse.at, deafness)
-  detection = train.map(found => @evidence(pulse, candidates, found))
+  detection = @find_steady(pulse, candidates, deafness)
 
   @ring[@next] = Entry { pulse, ended_train: detection is not none }
   (@next, @size) = ((@next + 1) % ring_size, min(@size + 1, ring_size))
@@ -109,7 +97,7 @@ pub fn Detector.hear(edit self, pulse: Pulse, deafness: Deafness) -> Detection? 
 }
 
 spec fn Detector.holds(self, candidates: Candidates) -> Bool {
-  every at in 0..candidates.size { candidates.places[at] < @size }
+  every at in 0..candidates.size { candidates.positions[at] < @size }
 }
 
 spec fn Train.is_among(self, count: Int) -> Bool {
@@ -122,19 +110,30 @@ fn Detector.gather(self, newest: Pulse, edit candidates: Candidates) {
   oldest_age = (@pattern.burst - 1) * Int(@pattern.max_interval_us) + @pattern.tolerance_us
   var size = 0
   for back in 0..@size {
-    place = (Int(@next) + ring_size - 1 - back) % ring_size
-    entry = @ring[place]
+    position = (Int(@next) + ring_size - 1 - back) % ring_size
+    entry = @ring[position]
     age = (newest.at - entry.pulse.at).micros()
     if not (0 <= age <= oldest_age) { break }
     if not entry.pulse.span.overlaps(newest.span) { continue }
     if entry.ended_train and entry.pulse.span.covers(newest.span) { break }
 
     candidates.ages[size] = age
-    candidates.places[size] = Place(place)
+    candidates.positions[size] = Position(position)
     size += 1
   }
 
   candidates.size = size
+}
+
+fn Detector.find_steady(
+  self,
+  newest: Pulse,
+  candidates: Candidates,
+  deafness: Deafness,
+) -> Detection? {
+  train = try find_train(@pattern, candidates, newest.at, deafness)
+  interval_us = candidates.ages[train.guess.oldest] / train.guess.intervals
+  @evidence(newest, candidates, train.members[..train.size], train.guess.intervals, interval_us)
 }
 
 fn find_train(
@@ -177,13 +176,13 @@ fn follow(pattern: Pattern, candidates: Candidates, guess: Guess) -> Train? {
   max_silent = guess.intervals + 1 - pattern.needed
   max_unused = guess.oldest + 2 - pattern.needed
 
-  var members = [Place(0); max_burst], size = 0, silent: u32 = 0, at = 0
+  var members = [Position(0); max_burst], size = 0, silent: u32 = 0, at = 0
   for beat in 1..guess.intervals {
     due = whole * beat
     while at < guess.oldest and candidates.ages[at] * guess.intervals < due - slack { at += 1 }
 
     if at < guess.oldest and candidates.ages[at] * guess.intervals <= due + slack {
-      members[size] = Place(at)
+      members[size] = Position(at)
       size += 1
       at += 1
     } else {
@@ -193,7 +192,7 @@ fn follow(pattern: Pattern, candidates: Candidates, guess: Guess) -> Train? {
     if beat - size > max_silent or at - size > max_unused { return none }
   }
 
-  members[size] = Place(guess.oldest)
+  members[size] = Position(guess.oldest)
   Train { guess, members, size: size + 1, silent }
 }
 
@@ -208,31 +207,36 @@ fn is_silence_explained(
 ) -> Bool {
   claim Deafness.touches.calls.size <= 32
 
-  // The extra microsecond is for the rounding of `due`.
-  tolerance = (Int(pattern.tolerance_us) + 1) * 1us
-  width = Int(pattern.max_width_ns).ceil_div(1000) * 1us
-
   var lost = 0
   for beat in 1..train.guess.intervals {
     if ((train.silent >> beat) & 1) == 0 { continue }
     due = end - whole * beat / train.guess.intervals * 1us
-    if not deafness.touches(due - tolerance - width, due + tolerance) { lost += 1 }
+    if not deafness.excuses(pattern, due) { lost += 1 }
     if lost > pattern.max_lost { return false }
   }
 
   true
 }
 
-fn Detector.evidence(self, newest: Pulse, candidates: Candidates, train: Train) -> Detection {
+// The members are candidates, and the last is `oldest_beat` beats before the newest pulse.
+fn Detector.evidence(
+  self,
+  newest: Pulse,
+  candidates: Candidates,
+  members: [Position],
+  oldest_beat: PulseCount,
+  interval_us: Int,
+) -> Detection {
+  require members.size < max_burst
   claim result.at == newest.at and result.pattern == @number
   claim result.span.covers(newest.span) and result.spans_its_pulses()
-  claim if newest.at > @since and @holds(candidates) and train.is_among(candidates.size) {
+  claim if newest.at > @since and @holds(candidates) and members.all(it => it < candidates.size) {
     result.is_all_after(@since)
   }
 
   var storage = [newest; max_burst], span = newest.span
-  for at, member in train.members[..train.size] {
-    pulse = @ring[candidates.places[member]].pulse
+  for at, member in members {
+    pulse = @ring[candidates.positions[member]].pulse
     storage[at + 1] = pulse
     span = span.joined(pulse.span)
   }
@@ -241,9 +245,9 @@ fn Detector.evidence(self, newest: Pulse, candidates: Candidates, train: Train) 
     pattern: @number,
     at: newest.at,
     span,
-    interval_us: candidates.ages[train.guess.oldest] / train.guess.intervals,
-    missed: train.guess.intervals - train.size,
-    heard: train.size + 1,
+    interval_us,
+    missed: oldest_beat - members.size,
+    heard: members.size + 1,
     storage,
   }
 }
