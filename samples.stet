@@ -38,6 +38,32 @@ pub const cloud_radar: Pattern = Pattern {
   max_lost: 2,
 }
 
+pub const hail_radar: Pattern = Pattern {
+  min_width_ns: 2500,
+  max_width_ns: 3500,
+  min_interval_us: 800,
+  max_interval_us: 1500,
+  tolerance_us: 4,
+  burst: 30,
+  needed: 10,
+  max_lost: 3,
+  intervals: 2,
+  least_difference_us: 50,
+}
+
+pub const rain_radar: Pattern = Pattern {
+  min_width_ns: 10_000,
+  max_width_ns: 14_000,
+  min_interval_us: 500,
+  max_interval_us: 1000,
+  tolerance_us: 4,
+  burst: 30,
+  needed: 12,
+  max_lost: 3,
+  intervals: 3,
+  least_difference_us: 50,
+}
+
 pub const manufacturer: Rules = Rules {
   allowed: [
     allow(36, :mhz20, listening: 0s),

@@ -2,13 +2,15 @@
 //
 // The newest pulse completes a train if an earlier one is a whole number of the pattern's intervals
 // before it, and enough of the beats between those two have a pulse. Measuring from end to end
-// keeps the timestamps' jitter from adding up.
+// keeps the timestamps' jitter from adding up. A staggered pattern has its own search, in
+// stagger.stet.
 
 must not panic
 
 import ./candidates { Candidates, Count, Position, ring_size }
 import ./deafness { Deafness }
 import ./sieve { Age, Sieve }
+import ./stagger
 import ../band
 import ../evidence { Detection, Pulse }
 import ../rules { Pattern, PulseCount, max_burst }
@@ -89,7 +91,11 @@ pub fn Detector.hear(edit self, pulse: Pulse, deafness: Deafness) -> Detection? 
 
   var candidates = Candidates {}
   @gather(pulse, edit candidates)
-  detection = @find_steady(pulse, candidates, deafness)
+  detection = if @pattern.intervals == 1 {
+    @find_steady(pulse, candidates, deafness)
+  } else {
+    @find_staggered(pulse, candidates, deafness)
+  }
 
   @ring[@next] = Entry { pulse, ended_train: detection is not none }
   (@next, @size) = ((@next + 1) % ring_size, min(@size + 1, ring_size))
@@ -134,6 +140,22 @@ fn Detector.find_steady(
   train = try find_train(@pattern, candidates, newest.at, deafness)
   interval_us = candidates.ages[train.guess.oldest] / train.guess.intervals
   @evidence(newest, candidates, train.members[..train.size], train.guess.intervals, interval_us)
+}
+
+fn Detector.find_staggered(
+  self,
+  newest: Pulse,
+  candidates: Candidates,
+  deafness: Deafness,
+) -> Detection? {
+  ages = candidates.ages[..candidates.size]
+  train = try stagger.find(@pattern, ages, newest.at, deafness)
+  [last, second, third] = train.intervals_us(ages)
+  Detection {
+    ..@evidence(newest, candidates, train.members[..train.size], train.beats[train.size - 1], last),
+    intervals: @pattern.intervals,
+    earlier_intervals_us: if @pattern.intervals == 2 { [second, 0] } else { [third, second] },
+  }
 }
 
 fn find_train(

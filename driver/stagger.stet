@@ -1,0 +1,229 @@
+// Searches for a train of a staggered pattern, which ends with the newest pulse.
+//
+// The pulses at one place are a steady train, whose interval is the period of the cycle. So the
+// period is guessed as a steady interval is, from end to end of the newest pulse's place. Folding
+// all the ages by that period then makes each other place a cluster of pulses. Every guess and
+// every cluster is tried, so noise can add trains but can't hide one.
+
+must not panic
+
+import ./candidates { Count, Position, ring_size }
+import ./cycle { Cycle, Ticks, period_range, ticks, ticks_per_us }
+import ./deafness { Deafness }
+import ./sieve { Age }
+import ../rules { Pattern, PulseCount, max_burst, max_intervals }
+
+// The first `size` members are the positions of its pulses among the ages, and `beats` has their
+// beats. The newest pulse isn't one. `radar` is a cycle that the pattern allows, and that they fit.
+pub data Train {
+  radar: Cycle,
+  members: [Position; max_burst],
+  beats: [PulseCount; max_burst],
+  size: PulseCount,
+} where size < max_burst
+
+// A bit for each beat, counting back from the newest. A hidden beat is neither heard nor lost.
+type Beats { heard: u32, lost: u32 }
+
+// Pulses whose folded ages are all within the tolerance of `offset`.
+type Cluster { offset: Ticks = 0, size: Count = 0, beats: Beats = Beats { heard: 0, lost: 0 } }
+
+type Clusters { items: [Cluster; ring_size] = [Cluster {}; ring_size], size: Count = 0 }
+
+// A cycle that's fitted to the pulses, the allowed one near it, and the beats of its train.
+type Fit { fitted: Cycle, radar: Cycle, heard: u32 }
+
+type Search { pattern: Pattern, ages: [Age], end: Duration, deafness: read Deafness }
+  where ages.size <= ring_size
+
+// `ages` are those of the earlier pulses, youngest first, and the newest one came at `end`.
+pub fn find(pattern: Pattern, ages: [Age], end: Duration, deafness: Deafness) -> Train? {
+  require ages.size <= ring_size
+
+  if ages.size < pattern.needed - 1 { return none }
+
+  search = Search { pattern, ages, end, deafness }
+  (shortest, longest) = period_range(pattern)
+
+  // The oldest pulse comes first, since it gives the most exact period.
+  for age in reverse ages {
+    fewest = max(1, (age - pattern.tolerance_us).ceil_div(longest))
+    most = min((pattern.burst - 1) / pattern.intervals, (age + pattern.tolerance_us) / shortest)
+    for cycles in fewest..most + 1 {
+      period = (age * ticks_per_us / cycles).clamp(shortest * ticks_per_us, longest * ticks_per_us)
+      if search.fit(period, cycles * pattern.intervals) is some(fit) {
+        return follow(pattern, ages, fit)
+      }
+    }
+  }
+
+  none
+}
+
+// Looks for a train with this period that goes back at least as far as the beat `anchor`.
+fn Search.fit(self, period: Ticks, anchor: PulseCount) -> Fit? {
+  places = @pattern.intervals
+
+  // A place is taken to be heard on every beat until it's known, so a guess can be dropped early.
+  hoped = Beats { heard: u32((1 << @pattern.burst) - 1), lost: 0 }
+  first = hoped.with_place(places, 0, @listen(period, 0))
+  reach = try first.train(@pattern, anchor)
+
+  var clusters = Clusters {}
+  @gather(period, reach, edit clusters)
+  for at, one in clusters.items[..clusters.size] {
+    second = first.with_place(places, 1, one.beats)
+    heard = second.train(@pattern, anchor) else continue
+    if places == 2 {
+      fitted = Cycle { places, period, offsets: [0, one.offset, 0] }
+      if fitted.allowed_near(@pattern) is some(radar) { return Fit { fitted, radar, heard } }
+      continue
+    }
+
+    for other in clusters.items[at + 1..clusters.size] {
+      all = second.with_place(places, 2, other.beats).train(@pattern, anchor) else continue
+      fitted = Cycle { places, period, offsets: [0, one.offset, other.offset] }
+      if fitted.allowed_near(@pattern) is some(radar) { return Fit { fitted, radar, heard: all } }
+    }
+  }
+
+  none
+}
+
+// Returns the beats of place 0, and of every cycle.
+table first_place(places: Int) -> u32 {
+  1    => 0xffff_ffff
+  2    => 0x5555_5555
+  else => 0x4924_9249
+}
+
+// Replaces one place's beats with `found`, which has them at place 0.
+fn Beats.with_place(self, places: Int, place: Int, found: Beats) -> Beats {
+  require 0 <= place < max_intervals
+
+  Beats {
+    heard: @heard & (~(first_place(places) <<% place) | (found.heard <<% place)),
+    lost: @lost | (found.lost <<% place),
+  }
+}
+
+// Returns the heard beats up to where too many are lost, if those make a train.
+fn Beats.train(self, pattern: Pattern, anchor: PulseCount) -> u32? {
+  if @heard.count_ones() < pattern.needed { return none }
+
+  var too_many = @lost
+  for _ in 0..min(pattern.max_lost, @lost.count_ones()) { too_many &= too_many -% 1 }
+
+  heard = @heard & (too_many -% 1) & ~too_many
+  if heard.count_ones() < pattern.needed or heard.bit_width() <= anchor { return none }
+  for place in 0..pattern.intervals {
+    if ((heard >> place) & first_place(pattern.intervals)).count_ones() < 2 { return none }
+  }
+
+  heard
+}
+
+// Walks back through one place's beats and the pulses together, until too many beats are lost.
+fn Search.listen(self, period: Ticks, offset: Ticks) -> Beats {
+  slack = ticks(@pattern.tolerance_us)
+  var beats = Beats { heard: 0, lost: 0 }, lost = 0, at = 0, due: Int = offset
+  for beat in 0..@pattern.burst by @pattern.intervals {
+    while at < @ages.size and @ages[at] * ticks_per_us < due - slack { at += 1 }
+    if at == @ages.size { break }
+
+    if due == 0 or @ages[at] * ticks_per_us <= due + slack {
+      beats.heard |= u32(1) << beat
+    } else if not @deafness.excuses(@pattern, @end - due / ticks_per_us * 1us) {
+      beats.lost |= u32(1) << beat
+      lost += 1
+      if lost > @pattern.max_lost { break }
+    }
+
+    due += period
+  }
+
+  beats
+}
+
+// Finds the clusters that could be the other places of a train within `reach`, by their offsets.
+fn Search.gather(self, period: Ticks, reach: u32, edit clusters: Clusters) {
+  slack = ticks(@pattern.tolerance_us)
+
+  // No other place's pulse is any closer than this to a beat of place 0.
+  margin = ticks(@pattern.min_interval_us) - 3 * slack
+
+  var folded = [0; ring_size], size = 0, at = 0
+  for cycle in 0..reach.bit_width().ceil_div(@pattern.intervals) {
+    start = cycle * period
+    while at < @ages.size and @ages[at] * ticks_per_us <= start + period - margin {
+      offset = @ages[at] * ticks_per_us - start
+      at += 1
+      if offset < margin { continue }
+
+      var to = size
+      while to > 0 and folded[to - 1] > offset {
+        folded[to] = folded[to - 1]
+        to -= 1
+      }
+
+      folded[to] = offset
+      size += 1
+    }
+  }
+
+  // An error in the period spreads a place's pulses over up to twice the tolerance.
+  var last = 0, largest = 0
+  for first in 0..size {
+    while last + 1 < size and folded[last + 1] <= folded[first] + 2 * slack { last += 1 }
+    if last == first { continue }
+
+    offset = (folded[first] + folded[last]) / 2
+    clusters.items[clusters.size] = Cluster { offset, size: last + 1 - first }
+    clusters.size += 1
+    largest = max(largest, last + 1 - first)
+  }
+
+  // Listening is the slow part, so it's only done for those that could make up the numbers.
+  rest = (reach & first_place(@pattern.intervals)).count_ones() + (@pattern.intervals - 2) * largest
+  for edit cluster in clusters.items[..clusters.size] {
+    if cluster.size + rest >= @pattern.needed { cluster.beats = @listen(period, cluster.offset) }
+  }
+}
+
+// Picks a pulse for each beat that the search heard, and checks that they make a train.
+fn follow(pattern: Pattern, ages: [Age], fit: Fit) -> Train? {
+  slack = ticks(pattern.tolerance_us)
+  var members = [Position(0); max_burst], beats = [PulseCount(0); max_burst], size = 0, at = 0
+  for beat in 1..pattern.burst {
+    if ((fit.heard >> beat) & 1) == 0 { continue }
+
+    due = fit.fitted.age_of(beat)
+    while at < ages.size and ages[at] * ticks_per_us < due - slack { at += 1 }
+    if at == ages.size or ages[at] * ticks_per_us > due + slack { return none }
+
+    members[size] = Position(at)
+    beats[size] = beat
+    size += 1
+  }
+
+  Train { radar: fit.radar, members, beats, size }
+}
+
+// Returns the intervals in microseconds, by the places that they lead to. They're measured to each
+// place's newest pulse, which an error in the period has moved least.
+pub fn Train.intervals_us(self, ages: [Age]) -> [Int; max_intervals] {
+  var measured = Cycle { ..@radar, offsets: [0; max_intervals] }
+  for at in reverse 0..@size {
+    (cycle, place) = (@beats[at] / measured.places, @beats[at] % measured.places)
+    if place > 0 {
+      measured.offsets[place] = ages[@members[at]] * ticks_per_us - cycle * measured.period
+    }
+  }
+
+  var intervals = [0; max_intervals]
+  for place in 0..measured.places {
+    intervals[place] = (measured.interval(place) + ticks_per_us / 2) / ticks_per_us
+  }
+
+  intervals
+}
