@@ -171,3 +171,113 @@ test "a whole burst is found with each pulse within half the tolerance of its be
     }
   }
 }
+
+// Short intervals and few needed pulses make trains and near misses common.
+fn small_pattern(edit rng: random.Rng) -> Pattern {
+  (intervals, tolerance_us) = (rng.between(2, 3), u32(rng.below(2)))
+  min_interval_us = 4 * tolerance_us + u32(rng.between(1, 12))
+  least_difference_us = 10 * tolerance_us + u32(rng.between(1, 3))
+  needed = 3 * intervals + rng.below(3)
+  Pattern {
+    min_width_ns: 1000,
+    max_width_ns: 1000,
+    min_interval_us,
+    max_interval_us: min_interval_us + u32((intervals - 1) * least_difference_us + rng.below(3)),
+    tolerance_us,
+    burst: rng.between(needed, 16),
+    needed,
+    max_lost: rng.below(5),
+    intervals: IntervalCount(intervals),
+    least_difference_us,
+  }
+}
+
+fn allows(pattern: Pattern, gaps: [Int], unit: Int = 1) -> Bool {
+  sorted = gaps.sorted()
+  sorted.size == pattern.intervals
+    and sorted.all(it => pattern.min_interval_us * unit <= it <= pattern.max_interval_us * unit)
+    and every at in 1..sorted.size {
+      sorted[at] - sorted[at - 1] >= pattern.least_difference_us * unit
+    }
+}
+
+fn allowed_cycles(pattern: Pattern) -> List<List<Int>> {
+  choices = Int(pattern.max_interval_us) - pattern.min_interval_us + 1
+  List
+    .filled_by(choices.pow(pattern.intervals), way => {
+      List.filled_by(pattern.intervals, at => {
+        pattern.min_interval_us + way / choices.pow(at) % choices
+      })
+    })
+    .filter(gaps => allows(pattern, gaps))
+}
+
+// Says whether these beats make a train. They're counted back from the newest pulse.
+fn is_train(pattern: Pattern, heard: [Int], is_hidden: fn(Int) -> Bool) -> Bool {
+  oldest = heard.max() else return false
+  var lost = 0
+  for beat in 0..oldest {
+    if not heard.has(beat) and not is_hidden(beat) { lost += 1 }
+  }
+
+  heard.size >= pattern.needed
+    and oldest < pattern.burst
+    and lost <= pattern.max_lost
+    and every place in 0..pattern.intervals {
+      heard.count(beat => beat % pattern.intervals == place) >= 2
+    }
+}
+
+// The plain version tries every cycle of whole microseconds, and every length of train. It finds
+// the trains that have to be found, and the ones that are found have to pass its rules.
+test "the search stays within its bounds in dense noise" (seed: u64) {
+  var rng = random.new(seed), deafness = Deafness.new(), frames = List<(Int, Int)>()
+  var earlier = List<Int>(), now = 0
+  pattern = small_pattern(edit rng)
+  (cycles, tolerance) = (allowed_cycles(pattern), Int(pattern.tolerance_us))
+  longest_gap = rng.between(3, 16)
+  for _ in 0..80 {
+    if rng.chance(0.1) {
+      frames.push((now, now + rng.below(30)))
+      deafness.add(time_of(now), time_of(frames[frames.size - 1].1))
+      now = frames[frames.size - 1].1
+    }
+
+    now += rng.below(longest_gap)
+    ages: List<Age> = earlier.last_items(ring_size).reversed().map(us => Age(now - us))
+    earlier.push(now)
+
+    train = find(pattern, ages, time_of(now), deafness) else {
+      for gaps in cycles {
+        beats = burst(gaps, pattern.burst)
+        heard = List
+          .filled_by(beats.size, beat => beat)
+          .filter(beat => beat == 0 or ages.has(Age(beats[beat])))
+        expect every count in pattern.needed..=heard.size {
+          not is_train(pattern, heard[..count], beat => {
+            frames.any(((start, end)) => start <= now - beats[beat] <= end + 1)
+          })
+        }
+      }
+
+      continue
+    }
+
+    radar = train.radar
+    gaps = List.filled_by(radar.places, place => radar.interval(place))
+    expect allows(pattern, gaps, ticks_per_us)
+
+    dues = burst(gaps, pattern.burst).map(age => age + radar.offsets[0])
+    heard = [0] + train.beats[..train.size].map(beat => Int(beat))
+    for at, age in [0] + train.members[..train.size].map(member => Int(ages[member])) {
+      expect (age * ticks_per_us - dues[heard[at]]).abs() <= 2 * tolerance * ticks_per_us
+      expect at == 0 or heard[at] > heard[at - 1]
+    }
+
+    margin = 2 * tolerance + 1
+    expect is_train(pattern, heard, beat => {
+      due = now - dues[beat] / ticks_per_us
+      frames.any(((start, end)) => start - margin <= due <= end + margin + 1)
+    })
+  }
+}
