@@ -37,6 +37,22 @@ pub fn period_range(pattern: Pattern) -> (Int, Int) {
   )
 }
 
+// A quick test, which is only true if there's no allowed radar near this cycle.
+pub fn Cycle.is_far_from(self, pattern: Pattern) -> Bool {
+  reach = 2 * ticks(pattern.tolerance_us)
+  for place in 0..@places {
+    interval = @interval(place)
+    next = @interval(if place + 1 < @places { place + 1 } else { 0 })
+    if interval < ticks(pattern.min_interval_us) - reach
+        or interval > ticks(pattern.max_interval_us) + reach
+        or (interval - next).abs() < ticks(pattern.least_difference_us) - 2 * reach {
+      return true
+    }
+  }
+
+  false
+}
+
 // Returns a radar that the pattern allows, with the same period and with each beat within the
 // tolerance of this cycle's, if there is one. Jitter can push a fitted cycle over a limit.
 pub fn Cycle.allowed_near(self, pattern: Pattern) -> Cycle? {

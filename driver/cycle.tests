@@ -64,6 +64,7 @@ test "an allowed radar is found near a cycle whenever there is one" (seed: u64) 
     expect (found is not none) == is_near_allowed(pattern, intervals)
 
     radar = found else continue
+    expect not cycle.is_far_from(pattern)
     expect allows(pattern, List.filled_by(places, place => radar.interval(place)), ticks_per_us)
     expect every beat in 0..max_burst {
       (radar.age_of(beat) - cycle.age_of(beat)).abs() <= tolerance * ticks_per_us

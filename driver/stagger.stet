@@ -11,7 +11,7 @@ import ./candidates { Count, Position, ring_size }
 import ./cycle { Cycle, Ticks, period_range, ticks, ticks_per_us }
 import ./deafness { Deafness }
 import ./sieve { Age }
-import ../rules { Pattern, PulseCount, max_burst, max_intervals }
+import ../rules { IntervalCount, Pattern, PulseCount, max_burst, max_intervals }
 
 // The first `size` members are the positions of its pulses among the ages, and `beats` has their
 // beats. The newest pulse isn't one. `radar` is a cycle that the pattern allows, and that they fit.
@@ -25,10 +25,14 @@ pub data Train {
 // A bit for each beat, counting back from the newest. A hidden beat is neither heard nor lost.
 type Beats { heard: u32, lost: u32 }
 
-// Pulses whose folded ages are all within the tolerance of `offset`.
-type Cluster { offset: Ticks = 0, size: Count = 0, beats: Beats = Beats { heard: 0, lost: 0 } }
+// Pulses whose folded ages are all within the tolerance of `offset`. Its beats are only looked up
+// if they're needed.
+type Cluster { offset: Ticks = 0, size: Count = 0, beats: Beats? = none }
 
 type Clusters { items: [Cluster; ring_size] = [Cluster {}; ring_size], size: Count = 0 }
+
+// A period, with what's known from place 0: its beats, and how many of those could be in a train.
+type Guess { period: Ticks, anchor: PulseCount, beats: Beats, heard: PulseCount }
 
 // A cycle that's fitted to the pulses, the allowed one near it, and the beats of its train.
 type Fit { fitted: Cycle, radar: Cycle, heard: u32 }
@@ -69,25 +73,45 @@ fn Search.fit(self, period: Ticks, anchor: PulseCount) -> Fit? {
   first = hoped.with_place(places, 0, @listen(period, 0))
   reach = try first.train(@pattern, anchor)
 
+  guess = Guess { period, anchor, beats: first, heard: (reach & first_place(places)).count_ones() }
   var clusters = Clusters {}
   @gather(period, reach, edit clusters)
-  for at, one in clusters.items[..clusters.size] {
-    second = first.with_place(places, 1, one.beats)
-    heard = second.train(@pattern, anchor) else continue
+  for one in 0..clusters.size {
     if places == 2 {
-      fitted = Cycle { places, period, offsets: [0, one.offset, 0] }
-      if fitted.allowed_near(@pattern) is some(radar) { return Fit { fitted, radar, heard } }
+      if @try_clusters(guess, [one], edit clusters) is some(fit) { return fit }
       continue
     }
 
-    for other in clusters.items[at + 1..clusters.size] {
-      all = second.with_place(places, 2, other.beats).train(@pattern, anchor) else continue
-      fitted = Cycle { places, period, offsets: [0, one.offset, other.offset] }
-      if fitted.allowed_near(@pattern) is some(radar) { return Fit { fitted, radar, heard: all } }
+    for other in one + 1..clusters.size {
+      if @try_clusters(guess, [one, other], edit clusters) is some(fit) { return fit }
     }
   }
 
   none
+}
+
+// Tries the chosen clusters as the places after the first. The quickest tests come first.
+inline fn Search.try_clusters(self, guess: Guess, chosen: [Int], edit clusters: Clusters) -> Fit? {
+  places = IntervalCount(chosen.size + 1)
+  var fitted = Cycle { places, period: guess.period, offsets: [0; max_intervals] }
+  var most_heard = guess.heard
+  for at, number in chosen {
+    fitted.offsets[at + 1] = clusters.items[number].offset
+    most_heard += clusters.items[number].size
+  }
+
+  if most_heard < @pattern.needed or fitted.is_far_from(@pattern) { return none }
+
+  var beats = guess.beats
+  for at, number in chosen {
+    edit cluster = clusters.items[number]
+    found = cluster.beats else @listen(guess.period, cluster.offset)
+    cluster.beats = found
+    beats = beats.with_place(places, at + 1, found)
+  }
+
+  heard = try beats.train(@pattern, guess.anchor)
+  Fit { fitted, radar: try fitted.allowed_near(@pattern), heard }
 }
 
 // Returns the beats of place 0, and of every cycle.
@@ -172,7 +196,7 @@ fn Search.gather(self, period: Ticks, reach: u32, edit clusters: Clusters) {
   }
 
   // An error in the period spreads a place's pulses over up to twice the tolerance.
-  var last = 0, largest = 0
+  var last = 0
   for first in 0..size {
     while last + 1 < size and folded[last + 1] <= folded[first] + 2 * slack { last += 1 }
     if last == first { continue }
@@ -180,13 +204,6 @@ fn Search.gather(self, period: Ticks, reach: u32, edit clusters: Clusters) {
     offset = (folded[first] + folded[last]) / 2
     clusters.items[clusters.size] = Cluster { offset, size: last + 1 - first }
     clusters.size += 1
-    largest = max(largest, last + 1 - first)
-  }
-
-  // Listening is the slow part, so it's only done for those that could make up the numbers.
-  rest = (reach & first_place(@pattern.intervals)).count_ones() + (@pattern.intervals - 2) * largest
-  for edit cluster in clusters.items[..clusters.size] {
-    if cluster.size + rest >= @pattern.needed { cluster.beats = @listen(period, cluster.offset) }
   }
 }
 
