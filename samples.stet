@@ -71,7 +71,7 @@ pub const manufacturer: Rules = Rules {
     allow(100, :mhz80, listening: 45s),
     allow(116, :mhz80, listening: 8m),
   ],
-  patterns: [storm_radar, wind_radar, cloud_radar],
+  patterns: [storm_radar, wind_radar, cloud_radar, hail_radar, rain_radar],
   move_time: 2s,
   lockout: 20m,
   announcements: 3,

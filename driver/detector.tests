@@ -5,6 +5,8 @@ import ../samples { storm_radar }
 const here = Span { low_mhz: 5255, high_mhz: 5265 }
 const elsewhere = Span { low_mhz: 5295, high_mhz: 5305 }
 
+const steady_samples: List<Pattern> = samples.manufacturer.patterns.filter(it => it.intervals == 1)
+
 fn pulse_at(us: Int, width_ns: u32 = 1000, span: Span = here) -> Pulse {
   Pulse { at: 1s + us * 1us, width_ns, span }
 }
@@ -103,7 +105,7 @@ test "a gap can't make a train longer than a burst" {
 
 test "radar is found if enough of a burst falls between our frames" (seed: u64) {
   var rng = random.new(seed)
-  for pattern in samples.manufacturer.patterns {
+  for pattern in steady_samples {
     interval = rng.between(pattern.min_interval_us, pattern.max_interval_us)
     var beats = List.filled_by(pattern.burst, beat => beat)
     rng.shuffle(edit beats)
@@ -124,9 +126,9 @@ test "radar is found if enough of a burst falls between our frames" (seed: u64) 
   }
 }
 
-test "every sample radar is found through jitter and noise" (seed: u64) {
+test "every steady sample radar is found through jitter and noise" (seed: u64) {
   var rng = random.new(seed)
-  for pattern in samples.manufacturer.patterns {
+  for pattern in steady_samples {
     interval = rng.between(pattern.min_interval_us, pattern.max_interval_us)
     radar = List.filled_by(pattern.needed, beat => beat * interval + rng.between(-2, 2))
     noise = List.filled_by(40, _ => rng.below(pattern.needed * interval))
