@@ -32,15 +32,26 @@ fn brisk_rules(edit rng: random.Rng) -> Rules {
   }
 }
 
-fn burst_near(edit rng: random.Rng, span: Span) -> Rhythm {
-  pattern = samples.manufacturer.patterns[rng.below(3)]
+// Radars are drawn from the first `kinds` sample patterns, of which three are steady.
+fn burst_near(edit rng: random.Rng, span: Span, kinds: Int = 3) -> Rhythm {
+  pattern = samples.manufacturer.patterns[rng.below(kinds)]
   middle = u16(rng.between(span.low_mhz, span.high_mhz))
-  Rhythm {
+  var rhythm = Rhythm {
     span: Span { low_mhz: middle - 3, high_mhz: middle + 3 },
     width_ns: u32(rng.between(pattern.min_width_ns, pattern.max_width_ns)),
     interval: rng.between(pattern.min_interval_us, pattern.max_interval_us) * 1us,
     pulses: pattern.burst,
   }
+
+  while rhythm.stagger.size + 1 < pattern.intervals {
+    gap = rng.between(pattern.min_interval_us, pattern.max_interval_us) * 1us
+    taken = rhythm.stagger + [rhythm.interval]
+    if taken.all(it => (it - gap).micros().abs() >= pattern.least_difference_us) {
+      rhythm.stagger.push(gap)
+    }
+  }
+
+  rhythm
 }
 
 fn add_crackle(mean_gap: Duration) {
@@ -91,7 +102,7 @@ table Step       | mild: F64 | harsh: F64 {
   long_radars    | 0.0       | 1.0
 }
 
-fn expect_fair_day(seed: u64, is_harsh: Bool = false) {
+fn expect_fair_day(seed: u64, is_harsh: Bool = false, kinds: Int = 3) {
   var rng = random.new(seed), board = Board.new(seed)
   rules = if is_harsh { harsh_rules(edit rng) } else { brisk_rules(edit rng) }
   if is_harsh { board.write_time = rng.between(3, 5) * 1ms }
@@ -109,8 +120,10 @@ fn expect_fair_day(seed: u64, is_harsh: Bool = false) {
     add_crackle(20ms)
     for _ in 0..25 {
       match Step.all[rng.weighted(weights) else panic("no weights")] {
-        :radar_on_main => World.add(:rhythm(burst_near(edit rng, driver.channel().span())), 1ms)
-        :radar_on_spare => World.add(:rhythm(burst_near(edit rng, driver.spare().span())), 1ms)
+        :radar_on_main =>
+          World.add(:rhythm(burst_near(edit rng, driver.channel().span(), kinds)), 1ms)
+        :radar_on_spare =>
+          World.add(:rhythm(burst_near(edit rng, driver.spare().span(), kinds)), 1ms)
         :wait => run(edit driver, rng.below(1500) * 1ms)
         :hang => hangs.push(hang(World.time, rng.below(500) * 1ms))
         :flood => {
@@ -131,14 +144,17 @@ fn expect_fair_day(seed: u64, is_harsh: Bool = false) {
         }
         :two_radars => {
           // The second comes at about the time when the first one's move is due.
-          World.add(:rhythm(burst_near(edit rng, driver.channel().span())), 1ms)
+          World.add(:rhythm(burst_near(edit rng, driver.channel().span(), kinds)), 1ms)
           second = if rng.chance(0.7) { driver.spare() } else { driver.channel() }
-          World.add(:rhythm(burst_near(edit rng, second.span())), rng.between(250, 310) * 1ms)
+          World.add(
+            :rhythm(burst_near(edit rng, second.span(), kinds)),
+            rng.between(250, 310) * 1ms,
+          )
           run(edit driver, rng.between(250, 400) * 1ms)
         }
         :long_radars => for channel in [driver.channel(), driver.spare()] {
           if rng.chance(0.3) { continue }
-          burst = burst_near(edit rng, channel.span())
+          burst = burst_near(edit rng, channel.span(), kinds)
           World.add(:rhythm(Rhythm { ..burst, pulses: 400ms / burst.interval }), 1ms)
         }
         :memory_fails => {
@@ -149,7 +165,7 @@ fn expect_fair_day(seed: u64, is_harsh: Bool = false) {
         :power_cut => {
           // It's likely to come while this radar is being saved, or while the radio is moving.
           target = if rng.chance(0.5) { driver.spare() } else { driver.channel() }
-          World.add(:rhythm(burst_near(edit rng, target.span())), 1ms)
+          World.add(:rhythm(burst_near(edit rng, target.span(), kinds)), 1ms)
           delay = rng.between(1, if rng.chance(0.7) { 60_000 } else { 400_000 }) * 1us
           World.cut_power(delay)
           run(edit driver, delay)
@@ -178,6 +194,11 @@ test "no rule is broken, and the radio always gets home again" (seed: u64) {
 test "nor is one broken with two radars, a failing memory and power cuts" (seed: u64) {
   set_time_limit(120s)
   for day in 0..5 { expect_fair_day(seed +% u64(day), is_harsh: true) }
+}
+
+test "nor is one broken when some of the radars are staggered" (seed: u64, is_harsh: Bool) {
+  set_time_limit(120s)
+  expect_fair_day(seed, is_harsh, kinds: samples.manufacturer.patterns.size)
 }
 
 test "a radio that sat out a lockout without retuning may announce again" { expect_fair_day(68) }

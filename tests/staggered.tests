@@ -2,11 +2,10 @@
 
 import random
 import ../band { Channel, Span, Width }
-import ../evidence { Detection }
-import ../hardware { Chip, Logbook, Nvram, Receiver }
+import ../hardware { Chip, Logbook, Nvram }
 import ../radar { Driver }
-import ../rules { Allowance, Pattern, Rules }
-import ../samples { hail_radar, rain_radar }
+import ../rules { Rules }
+import ../samples
 import ../simulator { Board, Crackle, Gap, Rhythm, World }
 
 fn channel(number: Int, width: Width) -> Channel {
@@ -174,4 +173,56 @@ test "hail from before a retune doesn't count toward hail after it" {
 
   expect heard.count(at => at < notice.at) == 9 and heard.size == pulses - 2
   expect Logbook.radar.calls.count(call => call.args.detection.pattern == 3) == pulses - 20
+}
+
+// Sends 1,500-byte frames as fast as the pauses allow, in noise of 1,000 pulses a second.
+fn download_in_noise(edit driver: Driver, duration: Duration) {
+  noise = Crackle { span: home.span(), min_width_ns: 100, max_width_ns: 40_000, mean_gap: 1ms }
+  World.add(:crackle(noise), 1us)
+  end = Chip.now() + duration
+  while Chip.now() < end {
+    is_sent = driver.send([u8(0); 1500])
+    run_until(edit driver, if is_sent { driver.next_send() } else { Chip.now() + 1ms })
+  }
+}
+
+fn is_found_during_download(number: Size, edit rng: random.Rng) -> Bool {
+  pattern = samples.manufacturer.patterns[number]
+  var gaps = List<Int>()
+  while gaps.size < pattern.intervals {
+    gap = rng.between(pattern.min_interval_us, pattern.max_interval_us)
+    if gaps.all(it => (it - gap).abs() >= pattern.least_difference_us) { gaps.push(gap) }
+  }
+
+  width_ns = u32(rng.between(pattern.min_width_ns, pattern.max_width_ns))
+  var board = Board.new(rng.next())
+  with Chip, Nvram, Logbook, World = edit board {
+    var driver = at_home()
+    World.add(:rhythm(burst(width_ns, gaps, pattern.burst)), rng.between(50_000, 60_000) * 1us)
+    download_in_noise(edit driver, 110ms)
+  }
+
+  board.events.any(event => event.happening is :radar(:main, found) and found.pattern == number)
+}
+
+test "during a download in noise, at least 95 of 100 bursts of hail and of rain are found" {
+  set_time_limit(120s)
+  number = each(3, 4)
+  var rng = random.new(1), found = 0
+  for _ in 0..100 {
+    if is_found_during_download(number, edit rng) { found += 1 }
+  }
+
+  expect found >= 95
+}
+
+test "ten minutes of that download and noise give no detection" {
+  set_time_limit(120s)
+  var board = Board.new(1)
+  with Chip, Nvram, Logbook, World = edit board {
+    var driver = at_home()
+    download_in_noise(edit driver, 10m)
+  }
+
+  expect not board.events.any(event => event.happening is :radar(_, _))
 }
