@@ -148,11 +148,11 @@ fn Detector.find_staggered(
   candidates: Candidates,
   deafness: Deafness,
 ) -> Detection? {
-  ages = candidates.ages[..candidates.size]
-  train = try stagger.find(@pattern, ages, newest.at, deafness)
-  [last, second, third] = train.intervals_us(ages)
+  train = try stagger.find(@pattern, candidates.ages[..candidates.size], newest.at, deafness)
+  oldest = train.size - 1
+  [last, second, third] = train.intervals_us
   Detection {
-    ..@evidence(newest, candidates, train.members[..train.size], train.beats[train.size - 1], last),
+    ..@evidence(newest, candidates, train.members[..oldest], train.beats[oldest], last),
     intervals: @pattern.intervals,
     earlier_intervals_us: if @pattern.intervals == 2 { [second, 0] } else { [third, second] },
   }

@@ -13,14 +13,16 @@ import ./deafness { Deafness }
 import ./sieve { Age }
 import ../rules { IntervalCount, Pattern, PulseCount, max_burst, max_intervals }
 
-// The first `size` members are the positions of its pulses among the ages, and `beats` has their
-// beats. The newest pulse isn't one. `radar` is a cycle that the pattern allows, and that they fit.
+// The first `size` of `beats` and `ages` are those of its pulses, newest first. `members` has the
+// position of each among the search's ages, apart from the newest.
 pub data Train {
-  radar: Cycle,
-  members: [Position; max_burst],
-  beats: [PulseCount; max_burst],
-  size: PulseCount,
-} where size < max_burst
+  radar: Cycle,  // The pattern allows this one, and the pulses fit it.
+  beats: [PulseCount; max_burst] = [0; max_burst],
+  ages: [Age; max_burst] = [0; max_burst],
+  members: [Position; max_burst] = [0; max_burst],
+  size: PulseCount = 1,
+  intervals_us: [Int; max_intervals] = [0; max_intervals],  // By the places that they lead to.
+} where size >= 1
 
 // A bit for each beat, counting back from the newest. A hidden beat is neither heard nor lost.
 type Beats { heard: u32, lost: u32 }
@@ -210,7 +212,7 @@ fn Search.gather(self, period: Ticks, reach: u32, edit clusters: Clusters) {
 // Picks a pulse for each beat that the search heard, and checks that they make a train.
 fn follow(pattern: Pattern, ages: [Age], fit: Fit) -> Train? {
   slack = ticks(pattern.tolerance_us)
-  var members = [Position(0); max_burst], beats = [PulseCount(0); max_burst], size = 0, at = 0
+  var train = Train { radar: fit.radar }, at = 0
   for beat in 1..pattern.burst {
     if ((fit.heard >> beat) & 1) == 0 { continue }
 
@@ -218,29 +220,35 @@ fn follow(pattern: Pattern, ages: [Age], fit: Fit) -> Train? {
     while at < ages.size and ages[at] * ticks_per_us < due - slack { at += 1 }
     if at == ages.size or ages[at] * ticks_per_us > due + slack { return none }
 
-    members[size] = Position(at)
-    beats[size] = beat
-    size += 1
+    train.beats[train.size] = beat
+    train.ages[train.size] = ages[at]
+    train.members[train.size - 1] = Position(at)
+    train.size += 1
   }
 
-  Train { radar: fit.radar, members, beats, size }
+  for place in 0..pattern.intervals { train.intervals_us[place] = try train.measure(place) }
+  train
 }
 
-// Returns the intervals in microseconds, by the places that they lead to. They're measured to each
-// place's newest pulse, which an error in the period has moved least.
-pub fn Train.intervals_us(self, ages: [Age]) -> [Int; max_intervals] {
-  var measured = Cycle { ..@radar, offsets: [0; max_intervals] }
-  for at in reverse 0..@size {
-    (cycle, place) = (@beats[at] / measured.places, @beats[at] % measured.places)
-    if place > 0 {
-      measured.offsets[place] = ages[@members[at]] * ticks_per_us - cycle * measured.period
+// Returns the interval that leads to a place, in microseconds. That's the mean gap between
+// neighbouring pulses, which an error in the period can't spoil. If the place has none, it goes by
+// the pulses that are the fewest cycles from being neighbours.
+fn Train.measure(self, place: Int) -> Int? {
+  places = @radar.places
+  var fewest = max_burst, total: i128 = 0, count = 0
+  for later in 0..@size {
+    if @beats[later] % places != place { continue }
+
+    for earlier in 0..@size {
+      extra_beats = @beats[earlier] - @beats[later] - 1
+      cycles = extra_beats / places
+      if extra_beats % places != 0 or cycles.abs() > fewest { continue }
+      if cycles.abs() < fewest { (fewest, total, count) = (cycles.abs(), 0, 0) }
+      total += (@ages[earlier] - @ages[later]) * ticks_per_us - cycles * @radar.period
+      count += 1
     }
   }
 
-  var intervals = [0; max_intervals]
-  for place in 0..measured.places {
-    intervals[place] = (measured.interval(place) + ticks_per_us / 2) / ticks_per_us
-  }
-
-  intervals
+  if count == 0 { return none }
+  Int.of((total / count + ticks_per_us / 2) / ticks_per_us)
 }

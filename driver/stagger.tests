@@ -54,6 +54,28 @@ test "the evidence has the radar's pulses and none of the noise" {
   expect "{found[0]}" == "pattern 0 at 5276-5284 MHz: 12 pulses 600, 850 and 710 us apart, 1 missed"
 }
 
+test "jitter puts an interval off by no more than the tolerance, with beats hidden too" (
+  seed: u64,
+) {
+  var rng = random.new(seed), deafness = Deafness.new(), pulses = List<Int>()
+  gaps = [600, 850, 710]
+
+  // Each place has two neighbours among the first four beats.
+  for beat, us in burst(gaps, 30) {
+    if beat < 4 or rng.chance(0.6) {
+      pulses.push(us + 4 * rng.below(2))
+    } else {
+      deafness.add(time_of(us - 20), time_of(us + 20))
+    }
+  }
+
+  found = detections(rain_radar, pulses, deafness).first() else return
+  if found.pulses().last()?.at != time_of(pulses[0]) { return }
+  for at, us in found.intervals_us() {
+    expect (us - gaps[(found.heard + found.missed - 1 + at) % 3]).abs() <= 4
+  }
+}
+
 test "a train is reported once" {
   found = detections(hail_radar, burst([1000, 1130], 29))
   expect found.map(detection => detection.at) == [time_of(9520), time_of(20_170)]
@@ -268,8 +290,8 @@ test "the search stays within its bounds in dense noise" (seed: u64) {
     expect allows(pattern, gaps, ticks_per_us)
 
     dues = burst(gaps, pattern.burst).map(age => age + radar.offsets[0])
-    heard = [0] + train.beats[..train.size].map(beat => Int(beat))
-    for at, age in [0] + train.members[..train.size].map(member => Int(ages[member])) {
+    heard = train.beats[..train.size].map(beat => Int(beat))
+    for at, age in [0] + train.members[..train.size - 1].map(member => Int(ages[member])) {
       expect (age * ticks_per_us - dues[heard[at]]).abs() <= 2 * tolerance * ticks_per_us
       expect at == 0 or heard[at] > heard[at - 1]
     }
