@@ -2,7 +2,7 @@
 
 must not panic
 
-import ../rules { IntervalCount, Pattern, PulseCount, max_intervals }
+import ../rules { IntervalCount, Pattern, PulseCount, max_burst, max_intervals }
 
 // Times are in ticks. A whole number of microseconds can be cut into as many cycles as a burst has,
 // and then halved, with no ticks left over. So nothing is rounded, even with no tolerance.
@@ -21,11 +21,35 @@ pub fn Cycle.age_of(self, beat: PulseCount) -> Int {
   beat / @places * @period + @offsets[beat % @places]
 }
 
+// The beats go through the intervals in turn.
+pub proof fn takes_turns(cycle: Cycle, beat: PulseCount) {
+  require beat < max_burst
+  claim cycle.age_of(beat + 1) - cycle.age_of(beat) == cycle.interval(beat % cycle.places)
+}
+
 // Returns the interval that leads to a place.
 pub fn Cycle.interval(self, place: Int) -> Int {
   require 0 <= place < @places
 
   (if place + 1 < @places { @offsets[place + 1] } else { @offsets[0] + @period }) - @offsets[place]
+}
+
+// It has as many intervals as the pattern, each in its range, and any two far enough apart.
+pub spec fn Cycle.is_allowed_by(self, pattern: Pattern) -> Bool {
+  @places == pattern.intervals and every place in 0..@places {
+    pattern.min_interval_us * ticks_per_us
+        <= @interval(place)
+        <= pattern.max_interval_us * ticks_per_us
+      and every other in 0..place {
+        (@interval(place) - @interval(other)).abs() >= pattern.least_difference_us * ticks_per_us
+      }
+  }
+}
+
+pub spec fn Cycle.is_near(self, other: Cycle, pattern: Pattern) -> Bool {
+  @places == other.places and @period == other.period and every place in 0..@places {
+    (@offsets[place] - other.offsets[place]).abs() <= pattern.tolerance_us * ticks_per_us
+  }
 }
 
 // Returns the least and the most that a pattern's intervals can add up to, in microseconds.
@@ -56,6 +80,11 @@ pub fn Cycle.is_far_from(self, pattern: Pattern) -> Bool {
 // Returns a radar that the pattern allows, with the same period and with each beat within the
 // tolerance of this cycle's, if there is one. Jitter can push a fitted cycle over a limit.
 pub fn Cycle.allowed_near(self, pattern: Pattern) -> Cycle? {
+  require @places == pattern.intervals and @offsets[0] == 0
+  claim if result is some(radar) {
+    radar.is_allowed_by(pattern) and radar.is_near(self, pattern)
+  }
+
   slack = ticks(pattern.tolerance_us)
   difference = ticks(pattern.least_difference_us)
 
@@ -89,7 +118,7 @@ pub fn Cycle.allowed_near(self, pattern: Pattern) -> Cycle? {
 
   // Start it where its beats are as far ahead of ours as they are behind.
   offsets = [0, intervals[0], intervals[0] + intervals[1]]
-  var ahead = offsets[0] - @offsets[0], behind = ahead
+  var ahead = 0, behind = 0
   for place in 1..@places {
     ahead = max(ahead, offsets[place] - @offsets[place])
     behind = min(behind, offsets[place] - @offsets[place])

@@ -31,6 +31,11 @@ pub type Detector {
   pub readonly since: Duration,  // When the ring was last emptied.
 } where size == ring_size or Int(next) == size
   claim every position in 0..@size { @ring[position].pulse.at > @since }
+  claim every position in 0..@size { has_width(@pattern, @ring[position].pulse) }
+
+spec fn has_width(pattern: Pattern, pulse: Pulse) -> Bool {
+  pattern.min_width_ns <= pulse.width_ns <= pattern.max_width_ns
+}
 
 // A train to try. It starts at the candidate `oldest`, `intervals` beats before the newest pulse.
 type Guess { oldest: Count, intervals: PulseCount }
@@ -67,15 +72,20 @@ pub fn Detector.hear(edit self, pulse: Pulse, deafness: Deafness) -> Detection? 
 
   // There's one search, and each of its steps has a limit that no noise can raise.
   claim Detector.gather.calls.size <= 1 and Detector.evidence.calls.size <= 1
-  claim is_search_within(max_guesses) and Sieve.of.calls.size <= 1
+  claim if @pattern.intervals == 1 { is_search_within(max_guesses) and Sieve.of.calls.size <= 1 }
+  claim stagger.find.calls.size <= if @pattern.intervals == 1 { 0 } else { 1 }
+  claim find_train.calls.size <= if @pattern.intervals == 1 { 1 } else { 0 }
 
   claim @since == old @since and @number == old @number and @pattern == old @pattern
 
   // Each pulse of the right width starts a search, and is kept for later ones.
   claim if @pattern.min_width_ns <= pulse.width_ns <= @pattern.max_width_ns {
-    last find_train returned train
-      and (train is none) == (result is none)
-      and @ring[old @next].pulse == pulse
+    @ring[old @next].pulse == pulse
+      and if @pattern.intervals == 1 {
+        last find_train returned train and (train is none) == (result is none)
+      } else {
+        last stagger.find returned train and (train is none) == (result is none)
+      }
   } else {
     result is none and self == old self
   }
@@ -85,6 +95,14 @@ pub fn Detector.hear(edit self, pulse: Pulse, deafness: Deafness) -> Detection? 
     detection.pattern == @number
       and detection.span.covers(pulse.span)
       and detection.spans_its_pulses()
+  }
+
+  // A staggered detection is never a guess.
+  claim if @pattern.intervals > 1 and result is some(detection) {
+    last stagger.find returned some(train)
+      and train.is_no_guess(@pattern)
+      and is_evidence_of(detection, train)
+      and every at in 0..detection.heard { has_width(@pattern, detection.storage[at]) }
   }
 
   if not (@pattern.min_width_ns <= pulse.width_ns <= @pattern.max_width_ns) { return none }
@@ -102,6 +120,16 @@ pub fn Detector.hear(edit self, pulse: Pulse, deafness: Deafness) -> Detection? 
   detection
 }
 
+// The detection has the train's pulses and no others, and counts the beats between as missed.
+spec fn is_evidence_of(detection: Detection, train: stagger.Train) -> Bool {
+  detection.intervals == train.radar.places
+    and detection.heard == train.size
+    and detection.heard + detection.missed == train.beats[train.size - 1] + 1
+    and every at in 0..train.size {
+      (detection.at - detection.storage[at].at).micros() == train.ages[at]
+    }
+}
+
 spec fn Detector.holds(self, candidates: Candidates) -> Bool {
   every at in 0..candidates.size { candidates.positions[at] < @size }
 }
@@ -112,6 +140,9 @@ spec fn Train.is_among(self, count: Int) -> Bool {
 
 fn Detector.gather(self, newest: Pulse, edit candidates: Candidates) {
   claim @holds(candidates)
+  claim every at in 0..candidates.size {
+    candidates.ages[at] == (newest.at - @ring[candidates.positions[at]].pulse.at).micros()
+  }
 
   oldest_age = (@pattern.burst - 1) * Int(@pattern.max_interval_us) + @pattern.tolerance_us
   var size = 0
@@ -148,6 +179,8 @@ fn Detector.find_staggered(
   candidates: Candidates,
   deafness: Deafness,
 ) -> Detection? {
+  require @pattern.intervals > 1
+
   train = try stagger.find(@pattern, candidates.ages[..candidates.size], newest.at, deafness)
   oldest = train.size - 1
   [last, second, third] = train.intervals_us
@@ -252,6 +285,11 @@ fn Detector.evidence(
   require members.size < max_burst
   claim result.at == newest.at and result.pattern == @number
   claim result.span.covers(newest.span) and result.spans_its_pulses()
+  claim result.heard == members.size + 1 and result.missed == oldest_beat - members.size
+  claim result.storage[0] == newest and every at in 0..members.size {
+    result.storage[at + 1] == @ring[candidates.positions[members[at]]].pulse
+  }
+
   claim if newest.at > @since and @holds(candidates) and members.all(it => it < candidates.size) {
     result.is_all_after(@since)
   }

@@ -4,6 +4,10 @@
 // period is guessed as a steady interval is, from end to end of the newest pulse's place. Folding
 // all the ages by that period then makes each other place a cluster of pulses. Every guess and
 // every cluster is tried, so noise can add trains but can't hide one.
+//
+// A cycle is fitted to the clusters, with each pulse within the tolerance of its beat. It counts if
+// a radar that the pattern allows is within the tolerance of that in turn. A whole burst that
+// jitters by half the tolerance can need all of both.
 
 must not panic
 
@@ -24,6 +28,37 @@ pub data Train {
   intervals_us: [Int; max_intervals] = [0; max_intervals],  // By the places that they lead to.
 } where size >= 1
 
+// It has enough pulses, each on a beat of its own in one burst, and two or more at every place.
+// They're all within twice the tolerance of the beats of a radar that the pattern allows.
+pub spec fn Train.is_no_guess(self, pattern: Pattern) -> Bool {
+  @size >= pattern.needed
+    and @beats[0] == 0
+    and @beats[@size - 1] < pattern.burst
+    and (every at in 1..@size { @beats[at - 1] < @beats[at] })
+    and (every place in 0..pattern.intervals {
+      @beats[..@size].count(beat => beat % pattern.intervals == place) >= 2
+    })
+    and @radar.is_allowed_by(pattern)
+    and every at in 0..@size {
+      (@ages[at] * ticks_per_us - @radar.age_of(@beats[at])).abs()
+        <= 2 * pattern.tolerance_us * ticks_per_us
+    }
+}
+
+// So one pulse can't be counted twice, or a clump of them pass for a train.
+pub proof fn pulses_are_apart(train: Train, pattern: Pattern, at: Int) {
+  require train.is_no_guess(pattern) and 1 <= at < train.size
+  claim train.ages[at] - train.ages[at - 1]
+    >= pattern.min_interval_us - 4 * pattern.tolerance_us
+    > 0
+}
+
+pub spec fn Train.is_among(self, ages: [Age]) -> Bool {
+  @ages[0] == 0 and every at in 1..@size {
+    @members[at - 1] < ages.size and ages[@members[at - 1]] == @ages[at]
+  }
+}
+
 // A bit for each beat, counting back from the newest. A hidden beat is neither heard nor lost.
 type Beats { heard: u32, lost: u32 }
 
@@ -39,12 +74,22 @@ type Guess { period: Ticks, anchor: PulseCount, beats: Beats, heard: PulseCount 
 // A cycle that's fitted to the pulses, the allowed one near it, and the beats of its train.
 type Fit { fitted: Cycle, radar: Cycle, heard: u32 }
 
+spec fn Fit.suits(self, pattern: Pattern) -> Bool {
+  @fitted.offsets[0] == 0 and @radar.is_allowed_by(pattern) and @radar.is_near(@fitted, pattern)
+}
+
 type Search { pattern: Pattern, ages: [Age], end: Duration, deafness: read Deafness }
   where ages.size <= ring_size
 
+// These aren't worked out from the ring's size, so that a larger ring can't raise them unnoticed.
+const max_periods = 960
+const max_choices = 2016
+
 // `ages` are those of the earlier pulses, youngest first, and the newest one came at `end`.
 pub fn find(pattern: Pattern, ages: [Age], end: Duration, deafness: Deafness) -> Train? {
-  require ages.size <= ring_size
+  require ages.size <= ring_size and pattern.intervals > 1
+  claim Search.fit.calls.size <= max_periods and follow.calls.size <= 1
+  claim if result is some(train) { train.is_no_guess(pattern) and train.is_among(ages) }
 
   if ages.size < pattern.needed - 1 { return none }
 
@@ -52,10 +97,15 @@ pub fn find(pattern: Pattern, ages: [Age], end: Duration, deafness: Deafness) ->
   (shortest, longest) = period_range(pattern)
 
   // The oldest pulse comes first, since it gives the most exact period.
-  for age in reverse ages {
+  for at, age in reverse ages {
+    invariant Search.fit.calls.size <= (ages.size - at) * 15
+
+    // Jitter can put the period just outside its range, and the real one is then further in.
     fewest = max(1, (age - pattern.tolerance_us).ceil_div(longest))
     most = min((pattern.burst - 1) / pattern.intervals, (age + pattern.tolerance_us) / shortest)
     for cycles in fewest..most + 1 {
+      invariant Search.fit.calls.size <= (ages.size - at - 1) * 15 + cycles - fewest
+
       period = (age * ticks_per_us / cycles).clamp(shortest * ticks_per_us, longest * ticks_per_us)
       if search.fit(period, cycles * pattern.intervals) is some(fit) {
         return follow(pattern, ages, fit)
@@ -68,6 +118,10 @@ pub fn find(pattern: Pattern, ages: [Age], end: Duration, deafness: Deafness) ->
 
 // Looks for a train with this period that goes back at least as far as the beat `anchor`.
 fn Search.fit(self, period: Ticks, anchor: PulseCount) -> Fit? {
+  require @pattern.intervals > 1
+  claim Search.gather.calls.size <= 1 and Search.try_clusters.calls.size <= max_choices
+  claim if result is some(fit) { fit.suits(@pattern) }
+
   places = @pattern.intervals
 
   // A place is taken to be heard on every beat until it's known, so a guess can be dropped early.
@@ -78,13 +132,18 @@ fn Search.fit(self, period: Ticks, anchor: PulseCount) -> Fit? {
   guess = Guess { period, anchor, beats: first, heard: (reach & first_place(places)).count_ones() }
   var clusters = Clusters {}
   @gather(period, reach, edit clusters)
-  for one in 0..clusters.size {
+  count = clusters.size
+  for one in 0..count {
+    invariant 2 * Search.try_clusters.calls.size <= one * (127 - one)
+
     if places == 2 {
       if @try_clusters(guess, [one], edit clusters) is some(fit) { return fit }
       continue
     }
 
-    for other in one + 1..clusters.size {
+    for other in one + 1..count {
+      invariant 2 * Search.try_clusters.calls.size <= one * (127 - one) + 2 * (other - one - 1)
+
       if @try_clusters(guess, [one, other], edit clusters) is some(fit) { return fit }
     }
   }
@@ -98,6 +157,8 @@ inline fn Search.try_clusters(self, guess: Guess, chosen: [Int], edit clusters: 
   var fitted = Cycle { places, period: guess.period, offsets: [0; max_intervals] }
   var most_heard = guess.heard
   for at, number in chosen {
+    invariant fitted.offsets[0] == 0 and fitted.places == places
+
     fitted.offsets[at + 1] = clusters.items[number].offset
     most_heard += clusters.items[number].size
   }
@@ -116,7 +177,7 @@ inline fn Search.try_clusters(self, guess: Guess, chosen: [Int], edit clusters: 
   Fit { fitted, radar: try fitted.allowed_near(@pattern), heard }
 }
 
-// Returns the beats of place 0, and of every cycle.
+// Returns a bit for each beat that's at place 0.
 table first_place(places: Int) -> u32 {
   1    => 0xffff_ffff
   2    => 0x5555_5555
@@ -178,7 +239,7 @@ fn Search.gather(self, period: Ticks, reach: u32, edit clusters: Clusters) {
   // No other place's pulse is any closer than this to a beat of place 0.
   margin = ticks(@pattern.min_interval_us) - 3 * slack
 
-  var folded = [0; ring_size], size = 0, at = 0
+  var folded = [Ticks(0); ring_size], size = 0, at = 0
   for cycle in 0..reach.bit_width().ceil_div(@pattern.intervals) {
     start = cycle * period
     while at < @ages.size and @ages[at] * ticks_per_us <= start + period - margin {
@@ -198,22 +259,34 @@ fn Search.gather(self, period: Ticks, reach: u32, edit clusters: Clusters) {
   }
 
   // An error in the period spreads a place's pulses over up to twice the tolerance.
-  var last = 0
+  var last = 0, count = 0
   for first in 0..size {
     while last + 1 < size and folded[last + 1] <= folded[first] + 2 * slack { last += 1 }
     if last == first { continue }
 
     offset = (folded[first] + folded[last]) / 2
-    clusters.items[clusters.size] = Cluster { offset, size: last + 1 - first }
-    clusters.size += 1
+    clusters.items[count] = Cluster { offset, size: last + 1 - first }
+    count += 1
   }
+
+  clusters.size = count
 }
 
 // Picks a pulse for each beat that the search heard, and checks that they make a train.
 fn follow(pattern: Pattern, ages: [Age], fit: Fit) -> Train? {
+  require ages.size <= ring_size
+  proved require fit.suits(pattern)
+  claim if result is some(train) { train.is_no_guess(pattern) and train.is_among(ages) }
+
   slack = ticks(pattern.tolerance_us)
   var train = Train { radar: fit.radar }, at = 0
   for beat in 1..pattern.burst {
+    invariant train.beats[0] == 0 and train.beats[train.size - 1] < beat
+    invariant every each in 1..train.size { train.beats[each - 1] < train.beats[each] }
+    invariant every each in 0..train.size {
+      (train.ages[each] * ticks_per_us - fit.radar.age_of(train.beats[each])).abs() <= 2 * slack
+    }
+
     if ((fit.heard >> beat) & 1) == 0 { continue }
 
     due = fit.fitted.age_of(beat)
@@ -226,7 +299,15 @@ fn follow(pattern: Pattern, ages: [Age], fit: Fit) -> Train? {
     train.size += 1
   }
 
-  for place in 0..pattern.intervals { train.intervals_us[place] = try train.measure(place) }
+  if train.size < pattern.needed { return none }
+  for place in 0..pattern.intervals {
+    if train.beats[..train.size].count(beat => beat % pattern.intervals == place) < 2 {
+      return none
+    }
+
+    train.intervals_us[place] = try train.measure(place)
+  }
+
   train
 }
 
