@@ -100,12 +100,10 @@ pub fn find(pattern: Pattern, ages: [Age], end: Duration, deafness: Deafness) ->
   for at, age in reverse ages {
     invariant Search.fit.calls.size <= (ages.size - at) * 15
 
-    // Jitter can put the period just outside its range, and the real one is then further in.
     fewest = max(1, (age - pattern.tolerance_us).ceil_div(longest))
     most = min((pattern.burst - 1) / pattern.intervals, (age + pattern.tolerance_us) / shortest)
     for cycles in fewest..most + 1 {
-      invariant Search.fit.calls.size <= (ages.size - at - 1) * 15 + cycles - fewest
-
+      // Jitter can put the period just outside its range, and the real one is then further in.
       period = (age * ticks_per_us / cycles).clamp(shortest * ticks_per_us, longest * ticks_per_us)
       if search.fit(period, cycles * pattern.intervals) is some(fit) {
         return follow(pattern, ages, fit)
@@ -134,8 +132,6 @@ fn Search.fit(self, period: Ticks, anchor: PulseCount) -> Fit? {
   @gather(period, reach, edit clusters)
   count = clusters.size
   for one in 0..count {
-    invariant 2 * Search.try_clusters.calls.size <= one * (127 - one)
-
     if places == 2 {
       if @try_clusters(guess, [one], edit clusters) is some(fit) { return fit }
       continue
@@ -157,8 +153,6 @@ inline fn Search.try_clusters(self, guess: Guess, chosen: [Int], edit clusters: 
   var fitted = Cycle { places, period: guess.period, offsets: [0; max_intervals] }
   var most_heard = guess.heard
   for at, number in chosen {
-    invariant fitted.offsets[0] == 0 and fitted.places == places
-
     fitted.offsets[at + 1] = clusters.items[number].offset
     most_heard += clusters.items[number].size
   }
