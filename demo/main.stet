@@ -1,11 +1,11 @@
-// Half an hour in the life of a router, on the simulated board. Radar turns up twice, and the power
-// fails once.
+// Half an hour in the life of a router, on the simulated board. Radar turns up three times, and
+// the power fails once.
 
 import radar { Driver }
 import radar/band { Channel, Span }
 import radar/hardware { Chip, Logbook, Nvram }
 import radar/samples
-import radar/simulator { Board, Crackle, Event, Rhythm, World }
+import radar/simulator { Board, Crackle, Event, Gap, Rhythm, World }
 
 // The router's main loop. It offers a frame about every 5 ms, and polls whenever the driver or the
 // chip asks.
@@ -21,9 +21,9 @@ fn serve(edit driver: Driver, duration: Duration) {
   }
 }
 
-fn add_radar(center_mhz: u16, width_ns: u32, interval: Duration) {
+fn add_radar(center_mhz: u16, width_ns: u32, interval: Duration, stagger: [Gap] = []) {
   span = Span { low_mhz: center_mhz - 4, high_mhz: center_mhz + 4 }
-  World.add(:rhythm(Rhythm { span, width_ns, interval, pulses: 20 }), 1ms)
+  World.add(:rhythm(Rhythm { span, width_ns, interval, stagger, pulses: 20 }), 1ms)
 }
 
 fn describe(event: Event) -> Text {
@@ -63,6 +63,10 @@ fn main() {
     World.reset()
     driver = Driver.start(samples.manufacturer, home)
     serve(edit driver, 25m)
+
+    // This one takes turns between two intervals.
+    add_radar(5280, 3000, 1000us, stagger: [1130us])
+    serve(edit driver, 40s)
   }
 
   for event in board.events {
