@@ -36,7 +36,7 @@ The rest:
 - Listening counts only while it's unbroken. A channel that both receivers have left has to be checked again.
 - If the chip drops reports, or gives one that's out of order or from the future, all listening starts again, even on the channel in use. A pulse from before a retune is out of order if the queue has been empty since. While reports come faster than they can be read, the radio is silent. If it was leaving radar when reports were lost, it leaves at once.
 - Pulses are ignored on a channel with no part that's shared with radar. But a detection on a wider channel blocks the unshared parts that it overlaps.
-- A staggered train's pulses are each within the tolerance of a cycle that's fitted to them, and that cycle's beats are within the tolerance of an allowed radar's. A silent beat is excused by where the fitted cycle puts it.
+- A staggered train's pulses are each within the tolerance of the beats of a cycle that's fitted to them, and that cycle's beats are within the tolerance of an allowed radar's. A silent beat is excused by where the fitted cycle puts it.
 - A staggered detection's intervals are measured from its pulses, so one may be a little outside the pattern's limits. Its train reaches as far back as the lost beats allow.
 - A steady pattern's least difference is ignored.
 - A long burst may be detected and logged more than once, and each time extends the lockout.

@@ -1,5 +1,5 @@
 # radar
-A wireless router's driver for the 5 GHz channels that it shares with weather radar. It listens before it transmits, and searches its chip's pulse reports for the manufacturer's patterns, allowing for pulses that it missed while transmitting. When it finds one, it locks out the channels that the radar overlaps, records the evidence, announces a move, and narrows or retunes. A second receiver checks a spare channel in advance, so most moves cost no wait.
+A wireless router's driver for the 5 GHz channels that it shares with weather radar. It listens before it transmits, and searches its chip's pulse reports for the manufacturer's patterns, steady or staggered, allowing for pulses that it missed while transmitting. When it finds one, it locks out the channels that the radar overlaps, records the evidence, announces a move, and narrows or retunes. A second receiver checks a spare channel in advance, so most moves cost no wait.
 
 The sample patterns and waiting times are invented, and the chip is simulated. NOTES.md has the rules.
 
@@ -9,6 +9,7 @@ The sample patterns and waiting times are invented, and the chip is simulated. N
      120.022 s  RADAR on main, pattern 0 at 5276-5284 MHz: 8 pulses 1100 us apart, 3 missed
      120.022 s  announced a move to 100/80
      120.324 s  main tuned to 100/80
+    1760.031 s  RADAR on main, pattern 3 at 5276-5284 MHz: 10 pulses 1130 and 1000 us apart, 3 missed
 
 `100/80` is the 80 MHz channel that starts at number 100.
 
@@ -52,11 +53,45 @@ Each detection goes to your `Logbook`, with its pulses.
 
 A host with frames waiting can sleep until `next_send()`, so long as it still polls. `state()` doesn't change for a pause, and `next_send()` says nothing of the other reasons for silence.
 
+## Staggered radar
+Some radars take turns among two or three intervals, in a fixed order that we call the *cycle*. A beat's *place* is its position in the cycle. Give such a pattern `intervals` and `least_difference_us`:
+
+```stet
+import home/radar/rules { Pattern }
+
+const hail: Pattern = Pattern {
+  min_width_ns: 2500,
+  max_width_ns: 3500,
+  min_interval_us: 800,  // Every interval is in this range.
+  max_interval_us: 1500,
+  tolerance_us: 4,
+  burst: 30,  // These three count the beats of all places together.
+  needed: 10,
+  max_lost: 3,
+  intervals: 2,  // 1, 2 or 3. It's 1, a steady radar, if you don't give it.
+  least_difference_us: 50,  // Any two intervals differ by this or more.
+}
+```
+
+It has to need at least three pulses for each interval, its least difference has to be more than ten times its tolerance, and its range needs room for intervals that far apart. The intervals may come in any order, and a burst may start anywhere in the cycle. A train also needs two or more pulses heard at every place.
+
+A train that's exactly on its beats is found, whatever noise lies between, and so is a whole burst with each pulse within half the tolerance of its beat. Nothing counts unless its pulses are within twice the tolerance of the beats of a radar that the pattern allows. A detection's `intervals_us()` has the measured intervals in the order of time, ending with the one that leads to the newest pulse, which is also its `interval_us`.
+
+To try a pattern on the simulator, give a `Rhythm` the rest of its cycle in `stagger`:
+
+```stet
+World.add(:rhythm(Rhythm { span, width_ns: 3000, interval: 1000us, stagger: [1130us], pulses: 30 }), 1ms)
+```
+
 ## Limits
 **What can hide a radar**
 - *A full ring.* Each pattern remembers the last 64 pulses of its widths, so a radar is missed if more than that come between the first and last pulses that it needs. A device that sends 5,000 pulses a second of the sample cloud radar's width hides that radar, even from another part of the channel. The listening period still passes.
 - *Hopping.* A radar that changes its frequency within a burst is missed by a chip that reports frequencies, though it's found by one that doesn't.
-- *One frame that's as long as a burst.* The radio can't hear while it transmits, and `send` takes a frame of any length. Keep frames well short of your shortest burst, which is about 6 ms for the sample radars. Shorter frames can still hide a burst now and then, if they fall in step with it. At 40% on the simulator, with frames of one size from 0 to 4,000 bytes, 92% to 100% of each sample radar's bursts were found.
+- *One frame that's as long as a burst.* The radio can't hear while it transmits, and `send` takes a frame of any length. Keep frames well short of your shortest burst, which is about 6 ms for the sample radars. Shorter frames can still hide a burst now and then, if they fall in step with it. At 40% on the simulator, with frames of one size from 0 to 4,000 bytes, 92% to 100% of each steady sample radar's bursts were found.
+- *Frames that keep hiding one place.* A staggered radar isn't found until two pulses are heard at each of its places, so frames that fall in step with its cycle can hide it, however many other pulses are heard. With the same frames, 93% to 100% of hail's bursts were found, and 86% to 100% of rain's. With 1,500-byte frames, all 4,000 of each were.
+- *Jitter with missing beats.* A staggered train that both jitters and has beats missing isn't certain to be found, though 2 µs of jitter made no difference to those rates. If our frames hid every pair of neighbouring pulses for one interval, the evidence can have it wrong by more than the tolerance.
+
+**What can pass for a staggered radar.** A steady rhythm of its width that's much faster than its intervals may hold one of its trains. A pulse every 350 µs has gaps of 1,050 and 1,400 µs among them, and so is taken for hail.
 
 **When a detection can be lost.** A reset loses whatever part of it isn't saved yet. The channel then needs only a new listening period. That can happen:
 - during its first few writes, or during a retune that was due and went ahead of them.
@@ -65,6 +100,7 @@ A host with frames waiting can sleep until `next_send()`, so long as it still po
 **What the waits and the queue have to cover.** The driver can't check these, and a write that has begun can't be stopped. If a wait is too short, the radio leaves late, but is silent.
 - `announcement_gap` has to cover one write or one announcement, and then a retune. A memory that's slower than the gap isn't retried during a move.
 - `move_time` has to cover that gap and the saving of the spare's radar, usually at most eight writes, since the main receiver's reports wait behind those.
+- `announcement_gap` also has to cover the searches for a few batches of 64 reports. That's milliseconds with the sample rules, but can be most of a second with a staggered pattern as vague as the hardest one under Speed.
 - The chip's queue has to hold the reports that come during one detection's writes, or all listening starts again. On the simulator, eight writes overflow it at 5,000 pulses a second on each receiver.
 
 ## What's proved
@@ -89,6 +125,11 @@ These hold whatever the chip reports, and whichever channels the driver picks. T
 - Each pattern searches on every pulse of its widths, and every train that it finds is acted on and logged. Whether the search finds the trains that it should is only tested.
 - Each frame and each announcement is recorded as a time when the main receiver was deaf. Looking those times up is only tested.
 
+**Staggered evidence (10)**
+- A staggered detection's pulses have the pattern's widths, are on separate beats of one burst, and are all within twice the tolerance of the beats of one radar that the pattern allows. The other beats between them are its missed beats.
+- It has as many pulses as the pattern needs, and two or more at every place. The search's answer is checked for those counts, and for its pulses' fit, on every call.
+- That no more beats were lost than the pattern allows, and the intervals that it reports, are only tested.
+
 **Leaving (6)**
 - Radar on a channel where the radio may transmit sets a *last call*, no later than one gap before the move time is up. Only a retune of the main receiver ends it, and nothing puts it off.
 - No write of a cell starts between the last call and that retune. A retry or an erasure also needs an empty queue of reports, unless the radio is silent.
@@ -100,17 +141,20 @@ These hold whatever the chip reports, and whichever channels the driver picks. T
 - Nothing else starts or lengthens a pause. A retune of the main receiver ends it, and nothing else cuts it short.
 
 **Work (7)**
-- For each pattern, a pulse starts at most one search, which allocates nothing, ends, and makes at most 2,048 guesses at a train. It sieves, follows and checks for silence no more than that many times. The work inside each of those steps is only timed, below.
+- For each pattern, a pulse starts at most one search, which allocates nothing and ends.
+- A steady pattern's search makes at most 2,048 guesses at a train. It sieves, follows and checks for silence no more than that many times.
+- A staggered pattern's search tries at most 960 periods for the cycle. For each, it sorts the pulses into clusters once, and tries at most 2,016 choices of them for the other places.
+- The work inside each of those steps is only timed, below.
 - The driver's own code has no overflow or bad index.
 
 ## What's only tested
-- Finding radar: against a plain search, with patterns of every scale, and with jitter, noise and our own frames and announcements in the way.
+- Finding radar, steady or staggered: against a plain search, with patterns of every scale, and with jitter, noise and our own frames and announcements in the way.
 - That `send` takes a frame as soon as the pause is over, that announcements and retunes don't wait for one, and that at least 95 of 100 bursts of each sample radar are found during a download.
 - Leaving on time, also with a second radar, a slow or failing memory, and a flood of reports. That needs you to poll on time, and waits that suit your hardware (see Limits). A driver that's polled late stays silent, and leaves without announcing.
 - That a recovered memory is written in about a second, and that retries cost a move none of its announcements, with memories and waits of many speeds.
 - Choosing channels, that the radio does get on the air, and which frequencies each channel covers.
 - That the pieces add up: that the driver's records match what the chip was told, and that a lockout comes through a reset. A referee that shares no code with the driver judges random days by rules 1 to 4 and 6. It also checks that announcements and failed writes don't come too often. The days have one or two radars at a time, some of which don't pause, resets, power cuts in the middle of a poll, failing writes, floods of reports and a host that hangs.
-- The time for each pulse. `stet test --scripts` fails if it's ten times the slowest row below.
+- The time for each pulse, and false detections. `stet test --scripts` fails if one of the first five staggered rows below reaches 100 µs or has a detection, a row in the first table takes over 400 µs, or the hardest staggered pattern takes over 40 ms.
 
 A `Pattern`, a `Channel`, a wait or an `airtime_percent` that breaks its limits is refused at run time, when it's made.
 
@@ -119,8 +163,22 @@ A `Pattern`, a `Channel`, a wait or an `airtime_percent` that breaks its limits 
 
 | Noise, in pulses a second | Time for each | False detections |
 |-|-|-|
-| 1,000, of any width | 0.5 µs | none in an hour |
-| 5,000, of any width | 0.7 µs | 1 in 10 minutes |
-| 2,000, all of a radar's width | 5 µs | none in 5 minutes |
-| 500, against a pattern that keeps the sieve busy | 20 µs | none in 40 seconds |
-| 1,000, against the hardest pattern we know | 40 µs | none in 10 seconds |
+| 1,000, of any width | 0.7 µs | none in an hour |
+| 5,000, of any width | 1.4 µs | 1 in 10 minutes |
+| 2,000, all of the storm radar's width | 7 µs | none in 5 minutes |
+| 500, against a steady pattern that keeps the sieve busy | 33 µs | none in 40 seconds |
+| 1,000, against the hardest steady pattern we know | 55 µs | none in 10 seconds |
+
+A staggered pattern costs more, and more again during a download of 1,500-byte frames, since hidden beats rule out fewer guesses:
+
+| Noise, in pulses a second | Radio | Time for each | False detections |
+|-|-|-|-|
+| 2,000, all of hail's widths | idle | 20 µs | none in 5 minutes |
+| 2,000, all of rain's widths | idle | 18 µs | none in 5 minutes |
+| 2,000, all of hail's widths | download | 40 µs | none in a minute |
+| 2,000, all of rain's widths | download | 27 µs | none in a minute |
+| 1,000, of any width | download | 0.5 µs | none in 10 minutes |
+| 300, against the hardest staggered pattern we know | idle | 1.2 ms | none in 3 seconds |
+| 50, in clumps of five, against that pattern with three intervals | idle | 4 ms | none in 10 seconds |
+
+Run for 100 minutes each, the first four gave one false detection, of hail during the download. With 50-byte frames, hail's noise gave one in 10 minutes. The hardest pattern has two intervals of 500 µs to 1 s, and may lose any number of beats. A narrow range and a small `max_lost` keep a pattern cheap. Regular noise can cost more than random noise: the worst that we found for the samples is 200 µs a pulse, for clumps of rain's width.

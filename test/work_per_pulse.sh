@@ -1,7 +1,7 @@
 #!/bin/sh
 # The proofs count the search's calls, but not the work inside each. This times the built code.
 # Noise like the sample staggered radars has to take under 100 us a pulse, and give no detection.
-# The other rows fail at ten times the slowest of their kind in README.md's tables.
+# The other rows fail at 400 us, or at 40 ms for the hardest staggered pattern.
 set -e
 stet build bench/main.stet -o tmp/bench
 tmp/bench | awk -F': ' '
