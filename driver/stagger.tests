@@ -90,7 +90,7 @@ test "a gap can't make a train longer than a burst" {
   expect found.map(detection => detection.missed) == if count == 30 { [20] } else { [] }
 }
 
-// Its intervals run from microseconds to an hour, and its other limits vary as much. Half of these
+// Its intervals run from microseconds to minutes, and its other limits vary as much. Half of these
 // need a whole burst, and many have no room to spare, so that their edges are what's tested.
 fn any_pattern(edit rng: random.Rng) -> Pattern {
   intervals = rng.between(2, 3)
