@@ -1,7 +1,7 @@
 # Notes
 
 ## Open questions
-None.
+- Should a late choice of home change where a radio that's leaving radar goes? For now it does. Rule 6 comes first, so the new destination only gets the announcements that fit in the move time, and a choice in the last gap gets none. Clients then have to search for the router.
 
 ## Rules that must always hold
 1. The radio never transmits on a channel before its listening period is complete.
@@ -14,6 +14,8 @@ None.
 8. However hard the host sends, no frame starts on a shared channel before the last one's pause is over.
 9. Once the memory works, an unsaved detection is saved in about a second, moving or not.
 10. A staggered detection is never a guess. Its evidence has enough pulses, two or more at every place, and they're all within twice the tolerance of the beats of one radar that the pattern allows.
+11. Changing the home channel doesn't itself start listening again, and leaves every lockout as it was.
+12. Once any move is over, the radio is no wider than its home channel.
 
 ## Other rules
 The owner has decided these, and README.md's limits say what they cost:
@@ -41,9 +43,12 @@ The rest:
 - A steady pattern's least difference is ignored.
 - A long burst may be detected and logged more than once, and each time extends the lockout.
 - Only the last 64 transmissions are remembered. A pulse that's missing from before those is excused.
-- The radio goes to the channel that's ready soonest. Among those it prefers the home channel, then a wider one, then narrowing, then a lower one. It's never wider than the home channel.
+- The radio goes to the channel that's ready soonest. Among those it prefers the home channel, then a wider one, then narrowing, then a lower one. It never picks one that's wider than the home channel.
+- A radio that's wider than a new home moves to the best channel that's no wider, without waiting for the home to be ready.
 - When a better channel becomes ready, the radio announces a move and goes there, and data flows meanwhile.
-- A move's destination only changes if that saves more time than its announcements take. They then start again, after the last one's gap.
+- A move's destination only changes if that saves more time than its announcements take, or if a new home makes another channel the best. They then start again, after the last one's gap.
+- If a new home calls off a move and the radio stays, the new announcements name the channel that it's on, and there's no retune. That move lasts until its last announcement's gap is over.
+- No choice of home keeps the radio on a channel with radar, or puts off its leaving. With nowhere to go, it's still retuned, even to the channel that it's on.
 - The spare checks the quickest channel that's better than the one in use, or else the best that doesn't overlap it. It isn't retuned while the radio is leaving radar.
 - With nowhere to go, the radio announces the channel where it will wait, which may be the one that it's on. A radio that wasn't on the air moves without announcing.
 - Rules that share a channel with radar but have no patterns are refused.
