@@ -66,6 +66,17 @@ pub fn Driver.start(take rules: Rules, home: Channel) -> Driver fails StartError
   Driver { radio: Radio.start(rules, home), menu }
 }
 
+// The channel that the radio uses whenever it can.
+pub fn Driver.home(self) -> Channel { @menu.home }
+
+// Changes the home channel until the next reset, and asks for a poll at once, which acts on it.
+pub fn Driver.set_home(edit self, home: Channel) fails StartError uses nothing {
+  if home == @home() { return }
+
+  @menu = Menu.of(home, @radio.rules) else fail StartError.not_allowed(home)
+  @review_at = 0s
+}
+
 // Reads the chip's reports, and does whatever is due. Call it when the chip has a report, and when
 // its clock reaches `next_poll`.
 pub fn Driver.poll(edit self) uses hardware.Chip, hardware.Logbook, hardware.Nvram {

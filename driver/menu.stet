@@ -9,7 +9,7 @@ import ../band { Channel }
 import ../rules { Rules }
 
 // The channel that the owner asked for, and every allowed one that's no wider.
-pub type Menu { home: Channel, channels: List<Channel> }
+pub type Menu { pub readonly home: Channel, channels: List<Channel> }
 
 // Returns none if the home channel isn't allowed.
 pub fn Menu.of(home: Channel, rules: Rules) -> Menu? {

@@ -1,0 +1,166 @@
+// The owner changes the home channel while the driver runs.
+
+import ../band { Channel, Span, Width }
+import ../hardware { Chip, Logbook, Nvram }
+import ../radar { Driver }
+import ../rules { Allowance, Rules }
+import ../samples
+import ../simulator { Board, Rhythm, World }
+
+fn channel(number: Int, width: Width) -> Channel {
+  Channel.numbered(number, width) else panic("no such channel")
+}
+
+const first_home: Channel = channel(52, :mhz80)
+const checked: Channel = channel(100, :mhz80)
+const slow: Channel = channel(116, :mhz80)
+const channel_56 = Span { low_mhz: 5276, high_mhz: 5284 }
+
+with Chip, Nvram, Logbook, World = Board.new(1)
+
+// Rules that allow only these channels, each with 45 s of listening.
+fn only(channels: [Channel]) -> Rules {
+  Rules {
+    ..samples.manufacturer,
+    allowed: channels.map(it => Allowance { channel: it, listening: 45s }),
+  }
+}
+
+fn run_until(edit driver: Driver, end: Duration) {
+  while Chip.now() < end {
+    World.sleep_until(min(end, driver.next_poll()))
+    driver.poll()
+  }
+}
+
+fn is_on(driver: Driver, expected: Channel) -> Bool {
+  driver.channel() == expected and driver.state() == :on_air
+}
+
+// Runs until `end`, and expects the radio to be on the air on this channel after every poll.
+fn stay_until(edit driver: Driver, expected: Channel, end: Duration) {
+  while Chip.now() < end {
+    World.sleep_until(min(end, driver.next_poll()))
+    driver.poll()
+    expect is_on(driver, expected)
+  }
+}
+
+// Runs until `end`, and expects a frame to be taken every 10 ms.
+fn send_until(edit driver: Driver, end: Duration) {
+  while Chip.now() < end {
+    expect driver.send("hello")
+    run_until(edit driver, min(end, Chip.now() + 10ms))
+  }
+}
+
+fn at_100s(rules: Rules = samples.manufacturer) -> Driver {
+  var driver = Driver.start(rules, first_home)
+  run_until(edit driver, 100s)
+  expect is_on(driver, first_home)
+  driver
+}
+
+// The eighth pulse completes a detection, 7 ms after the first.
+fn add_storm(span: Span, at: Duration) {
+  World.add(:rhythm(Rhythm { span, width_ns: 1000, interval: 1ms, pulses: 8 }), at - Chip.now())
+}
+
+// Returns the announcements and the retunes from a time on, each with its time to 10 ms.
+fn story(from: Duration = 100s) -> List<Text> {
+  Chip.events.filter(event => event.at >= from).filter_map(event => {
+    at = event.at.float_seconds().to_fixed(2)
+    match event.happening {
+      :announced(notice) => "{at} announced {notice.to}"
+      :tuned(receiver, to) => "{at} {receiver} to {to}"
+      else => none
+    }
+  })
+}
+
+test "a home that the spare has checked is announced and used at once, and data flows meanwhile" {
+  var driver = at_100s()
+  expect driver.home() == first_home and driver.spare() == checked
+  driver.set_home(checked)
+  expect driver.home() == checked and driver.next_poll() <= Chip.now()
+
+  send_until(edit driver, 100400ms)
+  expect is_on(driver, checked) and driver.spare() == first_home
+  expect story() == [
+    "100.00 announced 100/80",
+    "100.10 announced 100/80",
+    "100.20 announced 100/80",
+    "100.30 main to 100/80",
+    "100.30 spare to 52/80",
+  ]
+}
+
+test "a home that isn't ready is checked by the spare, while the radio stays on the air" {
+  var driver = at_100s()
+  driver.set_home(slow)
+  stay_until(edit driver, first_home, 100100ms)
+  expect driver.spare() == slow
+
+  stay_until(edit driver, first_home, 580s)
+  expect story() == ["100.00 spare to 116/80"]
+  run_until(edit driver, 582s)
+  expect is_on(driver, slow)
+}
+
+test "a home that isn't allowed is refused, and neither that nor the present one changes anything" {
+  var driver = at_100s()
+  next_poll = driver.next_poll()
+  for refused in [channel(149, :mhz20), channel(36, :mhz40)] {
+    expect driver.set_home(refused) fails :not_allowed(named) and named == refused
+    expect driver.home() == first_home
+  }
+
+  driver.set_home(first_home)
+  expect driver.next_poll() == next_poll
+  stay_until(edit driver, first_home, 200s)
+  expect story() == []
+}
+
+test "a home that's locked out waits for its lockout, which no choice changes or writes" {
+  var driver = Driver.start(samples.manufacturer, first_home)
+  add_storm(channel_56, at: 100s)
+  run_until(edit driver, 600s)
+  expect is_on(driver, checked) and driver.lockout_end(channel(56, :mhz20)) == 1_302_007ms
+  writes = Nvram.memory.writes
+
+  driver.set_home(slow)
+  run_until(edit driver, 600400ms)
+  stay_until(edit driver, slow, 700s)
+  expect driver.lockout_end(channel(56, :mhz20)) == 1_302_007ms
+
+  driver.set_home(first_home)
+  stay_until(edit driver, slow, 1302s)
+  expect Nvram.memory.writes == writes
+  stay_until(edit driver, slow, 1347s)
+  run_until(edit driver, 1350s)
+  expect is_on(driver, first_home) and driver.lockout_end(channel(56, :mhz20)) == 1_302_007ms
+}
+
+test "a choice that's made while the radio is waiting neither shortens nor restarts the wait" {
+  var driver = Driver.start(only([first_home, checked]), first_home)
+  run_until(edit driver, 10s)
+  driver.set_home(checked)
+  while Chip.now() < 44990ms {
+    expect not driver.send("hello")
+    run_until(edit driver, Chip.now() + 10ms)
+  }
+
+  run_until(edit driver, 45s)
+  expect Chip.transmit never called and Chip.announce never called
+  run_until(edit driver, 47s)
+  expect is_on(driver, checked)
+}
+
+test "a reset forgets the choice" {
+  var driver = at_100s()
+  driver.set_home(checked)
+  run_until(edit driver, 101s)
+  World.reset()
+  driver = at_100s()
+  expect driver.home() == first_home and Nvram.write never called
+}
