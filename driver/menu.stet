@@ -20,6 +20,8 @@ pub fn Menu.of(home: Channel, rules: Rules) -> Menu? {
   if channels.has(home) { Menu { home, channels } } else { none }
 }
 
+pub fn Menu.is_too_wide(self, channel: Channel) -> Bool { channel.width.slots > @home.width.slots }
+
 // Less is better. The home channel comes first, and then the wider ones.
 fn Menu.rank(self, channel: Channel) -> Int {
   if channel == @home { 0 } else { 1 + @home.width.slots - channel.width.slots }
@@ -34,8 +36,11 @@ pub fn Menu.best(self, radio: Radio, now: Duration) -> Channel {
   best else @home
 }
 
-// Says whether the radio would be on the air sooner there, or as soon and on a better channel.
+// Says whether the radio would be on the air sooner there, or as soon and on a better channel. Any
+// move is worth it for a radio that's wider than its home.
 pub fn Menu.is_worth_moving(self, radio: Radio, to: Channel, now: Duration) -> Bool {
+  if @is_too_wide(radio.channel()) { return true }
+
   (radio.ready_if_moved(to, now), @rank(to)) < (max(now, radio.ready()), @rank(radio.channel()))
 }
 

@@ -164,3 +164,52 @@ test "a reset forgets the choice" {
   driver = at_100s()
   expect driver.home() == first_home and Nvram.write never called
 }
+
+test "a radio that's wider than its new home narrows without waiting for the home" {
+  var driver = at_100s()
+  driver.set_home(channel(116, :mhz40))
+  send_until(edit driver, 100400ms)
+  stay_until(edit driver, channel(52, :mhz40), 580s)
+  expect story() == [
+    "100.00 announced 52/40",
+    "100.10 announced 52/40",
+    "100.20 announced 52/40",
+    "100.30 main to 52/40",
+    "100.30 spare to 116/40",
+  ]
+
+  run_until(edit driver, 582s)
+  expect is_on(driver, channel(116, :mhz40))
+}
+
+test "narrowing to a new home costs no wait, and widening again needs a listening period" {
+  var driver = at_100s()
+  driver.set_home(channel(60, :mhz20))
+  run_until(edit driver, 100400ms)
+  stay_until(edit driver, channel(60, :mhz20), 110s)
+
+  driver.set_home(first_home)
+  stay_until(edit driver, channel(60, :mhz20), 155s)
+  run_until(edit driver, 157s)
+  expect is_on(driver, first_home)
+}
+
+test "a waiting radio narrows without a word, and keeps the listening that it has done" {
+  var driver = Driver.start(only([first_home, checked, slow]), first_home)
+  run_until(edit driver, 10s)
+  width = each(Width.mhz20, Width.mhz40)
+  driver.set_home(channel(116, width))
+  driver.poll()
+  expect driver.channel() == channel(52, width)
+  expect driver.state() == :waiting(45s + simulator.tune_time) and Chip.announce never called
+}
+
+test "a home that's wider than the first one opens up the wider channels" {
+  var driver = Driver.start(samples.manufacturer, channel(36, :mhz20))
+  run_until(edit driver, 10s)
+  driver.set_home(channel(100, :mhz160))
+  run_until(edit driver, 57s)
+  expect is_on(driver, first_home) and driver.spare() == channel(100, :mhz160)
+  run_until(edit driver, 59s + 8m)
+  expect is_on(driver, channel(100, :mhz160))
+}
