@@ -34,7 +34,12 @@ pub StartError is Shown {
 // `waiting` is for a lockout or a listening period, and holds when it should be over.
 pub type State = waiting(Duration) | on_air | moving(Notice)
 
-type Move { notice: Notice, next_announcement: Duration }
+type Move {
+  notice: Notice,
+  next_announcement: Duration,
+  is_overridden: Bool = false,  // The home channel has changed since this was planned.
+  is_called_off: Bool = false,  // A new home keeps the radio where it is, and this only says so.
+}
 
 // It's unique because a copy wouldn't know of the radar that the original goes on to find.
 pub unique type Driver {
@@ -74,6 +79,7 @@ pub fn Driver.set_home(edit self, home: Channel) fails StartError uses nothing {
   if home == @home() { return }
 
   @menu = Menu.of(home, @radio.rules) else fail StartError.not_allowed(home)
+  if edit @move is some(move) { move.is_overridden = true }
   @review_at = 0s
 }
 
@@ -195,7 +201,13 @@ fn Driver.planned_move(self, now: Duration) -> Move? {
   first = max(now, @move?.next_announcement else now)
   var move = Move { notice: Notice { to: best, at: first + announcing }, next_announcement: first }
 
-  if @move is some(begun) {
+  if @move is some(begun) and begun.is_overridden {
+    if best == begun.notice.to {
+      move = Move { ..begun, is_overridden: false }
+    } else {
+      move.is_called_off = best == @channel()
+    }
+  } else if @move is some(begun) {
     // Clients have been told where we're going, so that only changes if it saves them more time
     // than it takes to tell them again.
     saving = @radio.ready_if_moved(begun.notice.to, now) - @radio.ready_if_moved(best, now)
@@ -217,7 +229,15 @@ fn Driver.carry_out(edit self, move: Move, now: Duration) {
   claim if now >= move.notice.at { @radio.permit == :silent }
 
   if now >= move.notice.at {
-    @radio.retune(:main, move.notice.to)
+    // Radar ends in a retune, even if there's nowhere else to go.
+    if not move.is_called_off or @radio.last_call() is not none {
+      @radio.retune(:main, move.notice.to)
+    } else if now < move.next_announcement {
+      // The last announcement was late, and the next move's first has to wait for its gap.
+      @review_at = move.next_announcement
+      return
+    }
+
     @move = none
     @review_at = now
     return

@@ -302,6 +302,9 @@ test "a move that was only planned is called off by radar on its destination" {
   driver.run(1s)
   expect destinations() == ["52/80", "100/80", "100/80", "100/80"]
   expect driver.is_on(other)
+
+  // Unlike a move that a new home calls off, it ends in a retune.
+  expect last_main_tuning(Chip.events) is some(at) and at > Chip.time - 1s
 }
 
 test "a quiet hour changes nothing" {

@@ -1,5 +1,6 @@
 // The owner changes the home channel while the driver runs.
 
+import ./referee { first_foul }
 import ../band { Channel, Span, Width }
 import ../hardware { Chip, Logbook, Nvram }
 import ../radar { Driver }
@@ -212,4 +213,150 @@ test "a home that's wider than the first one opens up the wider channels" {
   expect is_on(driver, first_home) and driver.spare() == channel(100, :mhz160)
   run_until(edit driver, 59s + 8m)
   expect is_on(driver, channel(100, :mhz160))
+}
+
+// The radio has announced 100/80 twice, and the next announcement is due at 100.2 s.
+fn halfway_through_a_move() -> Driver {
+  var driver = at_100s()
+  driver.set_home(checked)
+  send_until(edit driver, 100150ms)
+  expect story() == ["100.00 announced 100/80", "100.10 announced 100/80"]
+  driver
+}
+
+test "picking the channel that the radio is on calls off its move, with no retune" {
+  var driver = halfway_through_a_move()
+  driver.set_home(first_home)
+  send_until(edit driver, 100600ms)
+  expect is_on(driver, first_home)
+  stay_until(edit driver, first_home, 200s)
+  expect story(from: 100150ms)
+    == ["100.20 announced 52/80", "100.30 announced 52/80", "100.40 announced 52/80"]
+}
+
+test "so does picking one that isn't ready, if the radio is best off where it is" {
+  var driver = halfway_through_a_move()
+  if each(false, true) {
+    // A move that's been called off stays that way through another choice.
+    driver.set_home(first_home)
+    send_until(edit driver, 100250ms)
+  }
+
+  driver.set_home(slow)
+  send_until(edit driver, 101s)
+  expect story(from: 100150ms) == [
+    "100.20 announced 52/80",
+    "100.30 announced 52/80",
+    "100.40 announced 52/80",
+    "100.50 spare to 116/80",
+  ]
+}
+
+test "a choice that changes the destination starts the announcements again, after the gap" {
+  var driver = halfway_through_a_move()
+  driver.set_home(channel(each(52, 116), :mhz40))
+  send_until(edit driver, 100600ms)
+  expect is_on(driver, channel(52, :mhz40))
+  expect story(from: 100150ms).first_items(4) == [
+    "100.20 announced 52/40",
+    "100.30 announced 52/40",
+    "100.40 announced 52/40",
+    "100.50 main to 52/40",
+  ]
+}
+
+test "a choice that leaves the destination the same leaves the move as it was" {
+  var driver = at_100s()
+  driver.set_home(channel(116, :mhz40))
+  run_until(edit driver, 100150ms)
+  state = driver.state()
+  driver.set_home(channel(each(52, 124), :mhz40))
+  driver.poll()
+  expect driver.state() == state
+
+  run_until(edit driver, 101s)
+  expect story(from: 100150ms).first_items(2) == ["100.20 announced 52/40", "100.30 main to 52/40"]
+}
+
+test "a choice still overrides a move if the next poll has a backlog of reports" {
+  var driver = halfway_through_a_move()
+  World.add(:rhythm(Rhythm { span: channel_56, width_ns: 100, interval: 3us, pulses: 200 }), 1us)
+  World.pass(1ms)
+  driver.set_home(channel(52, :mhz40))
+  run_until(edit driver, 100600ms)
+  expect is_on(driver, channel(52, :mhz40))
+  expect Chip.tune(:main, checked) never called
+}
+
+test "a late announcement of a move that's called off still has its gap before the next move" {
+  var driver = halfway_through_a_move()
+  driver.set_home(first_home)
+  run_until(edit driver, 100350ms)
+  World.pass(140ms)
+  run_until(edit driver, 100520ms)
+  driver.set_home(checked)
+  run_until(edit driver, 101s)
+  expect story(from: 100350ms).first_items(5) == [
+    "100.49 announced 52/80",
+    "100.59 announced 100/80",
+    "100.69 announced 100/80",
+    "100.79 announced 100/80",
+    "100.89 main to 100/80",
+  ]
+}
+
+test "calling off a move doesn't cut a frame's pause short" {
+  var driver = halfway_through_a_move()
+  driver.set_home(first_home)
+  run_until(edit driver, 100490ms)
+  expect driver.send([u8(0); 9000])
+  pause_end = driver.next_send()
+  run_until(edit driver, 100510ms)
+  expect is_on(driver, first_home) and not driver.send("hello")
+  expect driver.next_send() == pause_end
+}
+
+test "radar still moves a radio whose move was called off, even if it has nowhere to go" {
+  rules = only([first_home, checked])
+  (span, to) = each((channel_56, checked), (first_home.span().joined(checked.span()), first_home))
+  var driver = at_100s(rules)
+  driver.set_home(checked)
+  run_until(edit driver, 100150ms)
+  driver.set_home(first_home)
+  add_storm(span, at: 100250ms)
+  run_until(edit driver, 101s)
+  expect story().filter(line => line.contains("main")).map(line => copy line[7..])
+    == ["main to {to}"]
+  expect driver.send("hello") == (to == checked)
+
+  run_until(edit driver, 103s)
+  expect first_foul(rules, Chip.events) is none
+}
+
+test "picking a channel that has radar doesn't keep the radio there" {
+  var driver = at_100s()
+  driver.set_home(slow)
+  add_storm(channel_56, at: 200s)
+  run_until(edit driver, 200150ms)
+  driver.set_home(first_home)
+  run_until(edit driver, 200400ms)
+  expect is_on(driver, channel(60, :mhz40))
+  expect story(from: 200150ms).first_items(2) == ["200.21 announced 60/40", "200.31 main to 60/40"]
+}
+
+test "an owner who keeps choosing can't make the radio late in leaving radar, or too wide" {
+  var driver = at_100s()
+  add_storm(channel_56, at: 100001ms)
+  run_until(edit driver, 100050ms)
+  homes = [channel(60, :mhz40), channel(100, :mhz20), checked]
+  var turn = each(0..3)
+  while driver.channel() == first_home and Chip.now() < 103s {
+    turn += 1
+    driver.set_home(homes[turn % 3])
+    run_until(edit driver, Chip.now() + 100ms)
+  }
+
+  expect is_on(driver, driver.home())
+  expect story().first_where(line => line.contains("main")) == "101.91 main to {driver.home()}"
+  expect first_foul(samples.manufacturer, Chip.events) is none
 }
