@@ -1,6 +1,8 @@
 // The owner changes the home channel while the driver runs.
 
+import random
 import ./referee { first_foul }
+import ../band
 import ../band { Channel, Span, Width }
 import ../hardware { Chip, Logbook, Nvram }
 import ../radar { Driver }
@@ -47,9 +49,10 @@ fn stay_until(edit driver: Driver, expected: Channel, end: Duration) {
   }
 }
 
-// Runs until `end`, and expects a frame to be taken every 10 ms.
+// Runs until `end`, and expects a frame to be taken every 10 ms, once the last one's pause is over.
 fn send_until(edit driver: Driver, end: Duration) {
   while Chip.now() < end {
+    run_until(edit driver, driver.next_send())
     expect driver.send("hello")
     run_until(edit driver, min(end, Chip.now() + 10ms))
   }
@@ -359,4 +362,46 @@ test "an owner who keeps choosing can't make the radio late in leaving radar, or
   expect is_on(driver, driver.home())
   expect story().first_where(line => line.contains("main")) == "101.91 main to {driver.home()}"
   expect first_foul(samples.manufacturer, Chip.events) is none
+}
+
+// Reads the board's record as a client would, and returns the channel where it expects the router.
+fn follow(rules: Rules, from: Duration) -> Channel {
+  var on = first_home, heard = List<Channel>(), quiet_until = 0s
+  for event in Chip.events.filter(it => it.at >= from) {
+    match event.happening {
+      :announced(notice) => {
+        // The driver counts a gap from just before it reads the reports for the last time.
+        expect event.at >= quiet_until - 10us
+        quiet_until = event.at + rules.announcement_gap
+        heard.push(notice.to)
+      }
+      :tuned(:main, to) => {
+        expect to != on and heard.last_items(3) == [to, to, to]
+        (on, heard) = (to, [])
+      }
+      else => {}
+    }
+  }
+
+  expect heard.is_empty() or heard.last_items(3) == [on, on, on]
+  on
+}
+
+test "however the owner chooses, data flows and no client is left behind" (seed: u64) {
+  set_time_limit(120s)
+  var rng = random.new(seed), rules = samples.manufacturer
+  for edit allowance in rules.allowed { allowance.listening = min(allowance.listening, 1s) }
+  allowed = band.channels.filter(it => rules.allows(it))
+
+  var driver = Driver.start(rules, first_home)
+  run_until(edit driver, 5s)
+  for _ in 0..30 {
+    picks = [driver.channel(), driver.spare(), allowed[rng.below(allowed.size)]]
+    driver.set_home(picks[rng.below(3)])
+    send_until(edit driver, Chip.now() + rng.below(4) * rng.below(200) * 1ms)
+  }
+
+  send_until(edit driver, Chip.now() + 8s)
+  expect is_on(driver, driver.home()) and follow(rules, from: 5s) == driver.home()
+  expect first_foul(rules, Chip.events) is none
 }

@@ -2,6 +2,7 @@
 
 import random
 import ./referee { Hang, first_foul }
+import ../band
 import ../band { Channel, Slot, Span }
 import ../hardware { Chip, Logbook, Nvram, Receiver, erased }
 import ../radar { Driver }
@@ -70,7 +71,30 @@ fn run(edit driver: Driver, duration: Duration, bytes: Size = 100, pause: Durati
       World.sleep_until(min(rested, driver.next_poll()))
       driver.poll()
     }
+
+    is_settled = driver.state() is not :moving(_) and driver.next_poll() > Chip.now()
+    if is_settled {
+      expect driver.channel().width.slots <= driver.home().width.slots
+    }
   }
+}
+
+// The owner often picks the channel of one of the receivers, and sometimes one that isn't allowed.
+fn choose_home(edit rng: random.Rng, edit driver: Driver, rules: Rules) {
+  any_channel = band.channels[rng.below(band.channels.size)]
+  allowed = band.channels.filter(it => rules.allows(it))
+  picks = [driver.channel(), driver.spare(), allowed[rng.below(allowed.size)], any_channel]
+  (pick, before) = (picks[rng.below(4)], driver.home())
+  lockouts = band.channels.map(it => driver.lockout_end(it))
+  if rules.allows(pick) {
+    driver.set_home(pick)
+    expect driver.home() == pick
+  } else {
+    expect driver.set_home(pick) fails :not_allowed(_)
+    expect driver.home() == before
+  }
+
+  expect band.channels.map(it => driver.lockout_end(it)) == lockouts
 }
 
 fn hang(start: Duration, duration: Duration) -> Hang {
@@ -102,12 +126,12 @@ table Step       | mild: F64 | harsh: F64 {
   long_radars    | 0.0       | 1.0
 }
 
-fn expect_fair_day(seed: u64, is_harsh: Bool = false, kinds: Int = 3) {
+fn expect_fair_day(seed: u64, is_harsh: Bool = false, kinds: Int = 3, has_owner: Bool = false) {
   var rng = random.new(seed), board = Board.new(seed)
   rules = if is_harsh { harsh_rules(edit rng) } else { brisk_rules(edit rng) }
   if is_harsh { board.write_time = rng.between(3, 5) * 1ms }
   weights = Step.all.map(step => if is_harsh { step.harsh } else { step.mild })
-  wanted = if rules.allows(Channel { first: 0, width: :mhz160 }) and rng.chance(0.5) {
+  var wanted = if rules.allows(Channel { first: 0, width: :mhz160 }) and rng.chance(0.5) {
     Channel { first: 0, width: :mhz160 }
   } else {
     home
@@ -175,6 +199,13 @@ fn expect_fair_day(seed: u64, is_harsh: Bool = false, kinds: Int = 3) {
       }
 
       run(edit driver, rng.below(3) * rng.below(40) * 1ms)
+
+      // These come close enough together to override each other's moves, and those after radar.
+      while has_owner and rng.chance(0.5) {
+        choose_home(edit rng, edit driver, rules)
+        wanted = driver.home()
+        run(edit driver, rng.below(3) * rng.below(80) * 1ms)
+      }
     }
 
     Nvram.memory.can_write = true
@@ -199,6 +230,11 @@ test "nor is one broken with two radars, a failing memory and power cuts" (seed:
 test "nor is one broken when some of the radars are staggered" (seed: u64, is_harsh: Bool) {
   set_time_limit(120s)
   expect_fair_day(seed, is_harsh, kinds: samples.manufacturer.patterns.size)
+}
+
+test "nor when the owner keeps changing the home channel" (seed: u64, is_harsh: Bool) {
+  set_time_limit(120s)
+  expect_fair_day(seed, is_harsh, has_owner: true)
 }
 
 test "a radio that sat out a lockout without retuning may announce again" { expect_fair_day(68) }
