@@ -49,6 +49,13 @@ pub unique type Driver {
   review_at: Duration = 0s,
   retry_at: Duration = 0s,  // When the writes that have failed are next queued.
 }
+  // A move to a channel that's too wide is planned again before it's carried out.
+  claim if @move is some(move) and not move.is_overridden {
+    move.notice.to.width.slots <= @menu.home.width.slots
+  }
+
+  // A radio that isn't retuned is already where it said that it would be.
+  claim if @move is some(move) and move.is_called_off { move.notice.to == @radio.channel() }
 
 // Takes charge of the chip after a reset. The radio uses `home` whenever it can, and never a wider
 // channel.
@@ -76,6 +83,17 @@ pub fn Driver.home(self) -> Channel { @menu.home }
 
 // Changes the home channel until the next reset, and asks for a poll at once, which acts on it.
 pub fn Driver.set_home(edit self, home: Channel) fails StartError uses nothing {
+  // Listening, lockouts and any deadline for leaving are all the radio's.
+  claim identical(@radio, old @radio)
+  claim @move?.next_announcement == old @move?.next_announcement
+
+  claim if succeeds { @home() == home }
+  claim if fails or home == (old self).home() {
+    identical(self, old self)
+  } else {
+    @radio.rules.allows(home) and @next_poll() <= 0s
+  }
+
   if home == @home() { return }
 
   @menu = Menu.of(home, @radio.rules) else fail StartError.not_allowed(home)
@@ -90,6 +108,16 @@ pub fn Driver.poll(edit self) uses hardware.Chip, hardware.Logbook, hardware.Nvr
   claim never uses Chip.tune except [Radio.retune]
   claim never uses Chip.next_report except [Radio.catch_up]
   claim never uses hardware.Nvram.write except [Lockouts.write_owed, Radio.save]
+
+  // The radio never goes to a channel that's wider than its home, and no move leaves it on one.
+  claim @home() == (old self).home()
+  claim before Chip.tune(receiver, to) {
+    if receiver == :main { to.width.slots <= (old self).home().width.slots }
+  }
+
+  claim if @move is none and (old @move is not none or Driver.review called) {
+    @channel().width.slots <= @home().width.slots
+  }
 
   // Lockouts are erased by the chip's clock, and never by a time that's still to come.
   claim before Radio.save_lockouts(_, time) {
@@ -175,6 +203,7 @@ pub fn Driver.lockout_end(self, channel: Channel) -> Duration { @radio.lockouts.
 
 fn Driver.review(edit self, now: Duration) {
   claim if (old @radio).last_call() is some(time) and now >= time { @radio.permit == :silent }
+  claim @move is not none or @channel().width.slots <= @home().width.slots
 
   // Until the radio retunes, each announcement is followed by its gap, whatever changes.
   claim Chip.announce.calls.size <= 1
@@ -195,6 +224,15 @@ fn Driver.review(edit self, now: Duration) {
 
 fn Driver.planned_move(self, now: Duration) -> Move? {
   claim if @radio.last_call() is some(time) { result is some(move) and move.notice.at <= time }
+
+  claim result is not none or @channel().width.slots <= @home().width.slots
+
+  // Only a new home calls a move off.
+  claim if result is some(move) {
+    not move.is_overridden
+      and (not move.is_called_off
+        or (@move is some(begun) and (begun.is_overridden or begun.is_called_off)))
+  }
 
   best = @menu.best(@radio, now)
   announcing = @radio.rules.announcement_gap * Int(@radio.rules.announcements)
@@ -222,11 +260,21 @@ fn Driver.planned_move(self, now: Duration) -> Move? {
 }
 
 fn Driver.carry_out(edit self, move: Move, now: Duration) {
+  proved require @move == move
+
   // The radio goes where it said that it would.
   claim before Chip.announce(notice) { notice == move.notice }
   claim Chip.announce.calls.size <= 1
-  claim if now >= move.notice.at { Chip.tune(:main, move.notice.to) called }
-  claim if now >= move.notice.at { @radio.permit == :silent }
+
+  // Only a move that's called off is spared the retune, and not if there's radar to leave.
+  spec may_stay = move.is_called_off and (old @radio).last_call() is none
+
+  claim if now >= move.notice.at and not may_stay {
+    Chip.tune(:main, move.notice.to) called and @radio.permit == :silent
+  }
+
+  claim if may_stay { Chip.tune never called }
+  claim @move is not none or @channel() == move.notice.to
 
   if now >= move.notice.at {
     // Radar ends in a retune, even if there's nowhere else to go.
@@ -256,6 +304,7 @@ fn Driver.carry_out(edit self, move: Move, now: Duration) {
 // This can be slow, so it's never done during a move.
 fn Driver.tidy_up(edit self, now: Duration) {
   claim @review_at <= now + 1s
+  claim @channel() == (old self).channel()
 
   if @menu.best_spare(@radio, now) is some(best) and best != @spare() {
     @radio.retune(:spare, best)
@@ -267,6 +316,8 @@ fn Driver.tidy_up(edit self, now: Duration) {
 
 // Tries failed writes again once a second, and erases old lockouts when there's nothing else to do.
 fn Driver.tend_memory(edit self, now: Duration, is_caught_up: Bool) {
+  claim @channel() == (old self).channel()
+
   // When the second is up, each cell that has refused its lockout is tried, or is queued to be.
   claim every slot in 0..slot_count {
     if now >= old @retry_at

@@ -10,9 +10,12 @@ import ../rules { Rules }
 
 // The channel that the owner asked for, and every allowed one that's no wider.
 pub type Menu { pub readonly home: Channel, channels: List<Channel> }
+  claim every channel in @channels { channel.width.slots <= @home.width.slots }
 
 // Returns none if the home channel isn't allowed.
 pub fn Menu.of(home: Channel, rules: Rules) -> Menu? {
+  claim if result is some(menu) { menu.home == home and rules.allows(home) }
+
   channels = band.channels.filter(channel => {
     channel.width.slots <= home.width.slots and rules.allows(channel)
   })
@@ -29,6 +32,8 @@ fn Menu.rank(self, channel: Channel) -> Int {
 
 // Returns the channel that's ready soonest, and the best of those. Narrowing wins a tie.
 pub fn Menu.best(self, radio: Radio, now: Duration) -> Channel {
+  claim result.width.slots <= @home.width.slots
+
   best = @channels.min_by(channel => {
     (radio.ready_if_moved(channel, now), @rank(channel), not radio.channel().covers(channel))
   })

@@ -514,7 +514,7 @@ pub fn Radio.retune(edit self, receiver: Receiver, channel: Channel) {
   claim if receiver == :main {
     @permit == :silent and @channel() == channel and @pause_end == 0s
   } else {
-    @permit.keeps_deadline_of(old @permit)
+    @permit.keeps_deadline_of(old @permit) and @channel() == (old self).channel()
   }
 
   claim if receiver == :main { Chip.tune(:main, channel) called }
