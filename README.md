@@ -45,13 +45,36 @@ That prints `sent on 52/80`. On a real router, write your own `Rules` (rules.ste
 | `poll()` | Reads reports and does what's due. Call it when the chip has a report, and at `next_poll()`. |
 | `send(frame)` | Transmits a frame, or returns false if the radio is pausing or has to be silent. Either way, it polls. |
 | `next_send()` | Says when the last frame's pause ends. With no pause running, that's no later than now. |
-| `state()`, `channel()`, `spare()`, `lockout_end(channel)` | Say what's going on. |
+| `set_home(channel)` | Changes the home channel while the driver runs. |
+| `state()`, `home()`, `channel()`, `spare()`, `lockout_end(channel)` | Say what's going on. |
 
 Each detection goes to your `Logbook`, with its pulses.
 
 **The radio pauses between frames,** since it can't hear radar while it transmits. On a channel with any part that's shared with radar, each frame is followed by a pause of its own duration times (100 − `airtime_percent`) / `airtime_percent`, rounded up. `airtime_percent` is one of your `Rules`. It's from 1 to 100, and 40 if you don't give it. The sample radars start to be missed at about 50, and at 100 there's no pause, so a busy radio finds none.
 
 A host with frames waiting can sleep until `next_send()`, so long as it still polls. `state()` doesn't change for a pause, and `next_send()` says nothing of the other reasons for silence.
+
+## Changing the home channel
+When the owner picks a channel on your settings page, pass it to the running driver. Listening that's been done still counts, and lockouts stay as they are.
+
+```stet
+import home/radar { Driver }
+import home/radar/band { Channel }
+
+// Returns what the settings page should say.
+fn pick_channel(edit driver: Driver, channel: Channel) -> Text {
+  driver.set_home(channel) catch e { return "{e}" }
+  "home is {driver.home()}"
+}
+```
+
+A channel that the rules don't allow fails with `:not_allowed`, as at the start. That changes nothing, and nor does picking the present home. Otherwise `next_poll()` has already come, so wake your main loop if it's asleep. The poll then goes by the new home:
+- If it's ready, the radio announces a move and goes there. If it isn't, data flows on the best channel that is, until it's ready.
+- A radio that's wider than its new home first moves to the best channel that's no wider.
+- A move that's being announced is chosen afresh, and if its destination changes, the announcements start again. If that keeps the radio where it is, they name its own channel, `state()` is `:moving` until they're over, and there's no retune.
+- A radio that's leaving radar still goes within the move time. So a late choice gets only the announcements that fit, which may be none.
+
+The driver doesn't save the choice. To keep it through a reset, save it yourself and give it to `Driver.start`.
 
 ## Staggered radar
 Some radars take turns among two or three intervals, in a fixed order that we call the *cycle*. A beat's *place* is its position in the cycle. Give such a pattern `intervals` and `least_difference_us`:
@@ -140,6 +163,10 @@ These hold whatever the chip reports, and whichever channels the driver picks. T
 - A frame is only sent once the clock has reached the end of the last pause.
 - Nothing else starts or lengthens a pause. A retune of the main receiver ends it, and nothing else cuts it short.
 
+**Changing home (11, 12)**
+- `set_home` calls no port, and leaves the records of listening, lockouts and any last call as they were. If it fails or is given the present home, it changes nothing. Otherwise the home is the new one, and it asks for a poll at once. Which channels it accepts is only tested.
+- A poll never tunes the main receiver to a channel that's wider than the home, and one that ends a move leaves the radio no wider than the home.
+
 **Work (7)**
 - For each pattern, a pulse starts at most one search, which allocates nothing and ends.
 - A steady pattern's search makes at most 2,048 guesses at a train. It sieves, follows and checks for silence no more than that many times.
@@ -153,7 +180,8 @@ These hold whatever the chip reports, and whichever channels the driver picks. T
 - Leaving on time, also with a second radar, a slow or failing memory, and a flood of reports. That needs you to poll on time, and waits that suit your hardware (see Limits). A driver that's polled late stays silent, and leaves without announcing.
 - That a recovered memory is written in about a second, and that retries cost a move none of its announcements, with memories and waits of many speeds.
 - Choosing channels, that the radio does get on the air, and which frequencies each channel covers.
-- That the pieces add up: that the driver's records match what the chip was told, and that a lockout comes through a reset. A referee that shares no code with the driver judges random days by rules 1 to 4 and 6. It also checks that announcements and failed writes don't come too often. The days have one or two radars at a time, some of which don't pause, resets, power cuts in the middle of a poll, failing writes, floods of reports and a host that hangs.
+- What follows a change of home: where the radio and the spare go, and which listening they keep. With random choices and no radar, data keeps flowing, and a client that follows the announcements hears all three for each move and ends up on the radio's channel.
+- That the pieces add up: that the driver's records match what the chip was told, and that a lockout comes through a reset. A referee that shares no code with the driver judges random days by rules 1 to 4 and 6. It also checks that announcements and failed writes don't come too often. The days have one or two radars at a time, some of which don't pause, resets, power cuts in the middle of a poll, failing writes, floods of reports, a host that hangs and an owner who keeps changing the home channel.
 - The time for each pulse, and false detections. `stet test --scripts` fails if one of the first five staggered rows below reaches 100 µs or has a detection, a row in the first table takes over 400 µs, or the hardest staggered pattern takes over 40 ms.
 
 A `Pattern`, a `Channel`, a wait or an `airtime_percent` that breaks its limits is refused at run time, when it's made.
