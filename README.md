@@ -127,12 +127,12 @@ World.add(:rhythm(Rhythm { span, width_ns: 3000, interval: 1000us, stagger: [113
 - The chip's queue has to hold the reports that come during one detection's writes, or all listening starts again. On the simulator, eight writes overflow it at 5,000 pulses a second on each receiver.
 
 ## What's proved
-These hold whatever the chip reports, and whichever channels the driver picks. They assume that the chip's clock doesn't go back, and that your providers don't themselves call the driver's ports. They're about the driver's own records and the calls that it makes. The numbers are those of the rules in NOTES.md.
+These hold whatever the chip reports, and whichever channels the driver picks. They assume that the chip's clock doesn't go back, and that your providers don't themselves call the driver's ports. They're about the driver's own records and the calls that it makes. Which frequencies a channel covers, and whether one channel contains another, are only tested. The numbers are those of the rules in NOTES.md.
 
 **Silence (1, 2)**
 - Data is sent only right after the chip has said that it has no more reports, and only if every part of the channel is allowed, has had its listening period, and has had that again since any lockout. A retune keeps earlier listening only if a receiver was already on all of the new channel.
 - An announcement also needs an empty queue and a complete listening period. After radar, it can start no later than one gap before the move time is up, which is when the lockout begins.
-- Until the radio retunes, each announcement is due at least one gap after the last, even if the destination changes.
+- Until the radio retunes, each announcement is due at least one gap after the last, even if the destination changes. That a move gets its announcements at all is only tested.
 
 **Lockouts (3)**
 - A detection locks out, for the full time, every channel that one of its pulses overlaps. A running driver never shortens a lockout.
@@ -154,18 +154,19 @@ These hold whatever the chip reports, and whichever channels the driver picks. T
 - That no more beats were lost than the pattern allows, and the intervals that it reports, are only tested.
 
 **Leaving (6)**
-- Radar on a channel where the radio may transmit sets a *last call*, no later than one gap before the move time is up. Only a retune of the main receiver ends it, and nothing puts it off.
+- Radar on a channel where the radio may transmit sets a *last call*, no later than one gap before the move time is up. Only a retune of the main receiver ends it, and nothing puts it off. That the retune takes the radio away from the radar is only tested. With nowhere to go, it waits there in silence.
 - No write of a cell starts between the last call and that retune. A retry or an erasure also needs an empty queue of reports, unless the radio is silent.
 - A poll that leaves the retune for later has just seen that the last call is still to come, and `next_poll()` is no later than that. How long the hardware and the reading of reports take isn't proved, so being gone in time is only tested.
 
 **Pauses (8)**
 - A frame on a channel with a shared part starts a pause of the length above, to the microsecond, by the clock's readings on either side of it. A frame elsewhere starts none.
 - A frame is only sent once the clock has reached the end of the last pause.
-- Nothing else starts or lengthens a pause. A retune of the main receiver ends it, and nothing else cuts it short.
+- Nothing else starts or lengthens a pause. A retune of the main receiver ends it, and nothing else cuts it short. For the rest of the `send` that started the pause, that's only tested.
 
 **Changing home (11, 12)**
-- `set_home` calls no port, and leaves the records of listening, lockouts and any last call as they were. If it fails or is given the present home, it changes nothing. Otherwise the home is the new one, and it asks for a poll at once. Which channels it accepts is only tested.
-- A poll never tunes the main receiver to a channel that's wider than the home, and one that ends a move leaves the radio no wider than the home.
+- `set_home` itself doesn't touch the hardware, and leaves listening, lockouts and any last call as they were. Later polls may retune, and a channel that both receivers leave loses its listening.
+- If `set_home` fails or is given the present home, it changes nothing. Otherwise the home is the new one, and it asks for a poll at once. Which channels it accepts is only tested.
+- A poll never tunes the main receiver wider than the home, and no move ends with it wider. That doesn't go for the spare, which can stay on a wider channel from before the change (REVIEWS.md, bug 1).
 
 **Work (7)**
 - For each pattern, a pulse starts at most one search, which allocates nothing and ends.
@@ -179,8 +180,8 @@ These hold whatever the chip reports, and whichever channels the driver picks. T
 - That `send` takes a frame as soon as the pause is over, that announcements and retunes don't wait for one, and that at least 95 of 100 bursts of each sample radar are found during a download.
 - Leaving on time, also with a second radar, a slow or failing memory, and a flood of reports. That needs you to poll on time, and waits that suit your hardware (see Limits). A driver that's polled late stays silent, and leaves without announcing.
 - That a recovered memory is written in about a second, and that retries cost a move none of its announcements, with memories and waits of many speeds.
-- Choosing channels, that the radio does get on the air, and which frequencies each channel covers.
-- What follows a change of home: where the radio and the spare go, and which listening they keep. With random choices and no radar, data keeps flowing, and a client that follows the announcements hears all three for each move and ends up on the radio's channel.
+- Choosing channels, and that the radio does get on the air.
+- What follows a change of home: where the radio and the spare go, and which listening they keep. With random choices and no radar, data keeps flowing, and the last three announcements of each move name the channel where the radio ends up. A client can still be left behind by a choice that comes after a move's last announcement (REVIEWS.md, bug 2).
 - That the pieces add up: that the driver's records match what the chip was told, and that a lockout comes through a reset. A referee that shares no code with the driver judges random days by rules 1 to 4 and 6. It also checks that announcements and failed writes don't come too often. The days have one or two radars at a time, some of which don't pause, resets, power cuts in the middle of a poll, failing writes, floods of reports, a host that hangs and an owner who keeps changing the home channel.
 - The time for each pulse, and false detections. `stet test --scripts` fails if one of the first five staggered rows below reaches 100 µs or has a detection, a row in the first table takes over 400 µs, or the hardest staggered pattern takes over 40 ms.
 
