@@ -34,3 +34,29 @@ README.md or NOTES.md names each of these gaps. I tried them, and they could hur
 - **A fast household rhythm locks a channel out.** A pulse every 350 µs of hail's width was always taken for radar. So was one every 100, 300 or 500 µs of the storm radar's width, though README.md only warns of this for staggered patterns.
 - **A reset while the memory refuses writes loses the lockout.** The radio was sending on the radar's channel 47 s after the reset.
 - **A slow memory or a late host means leaving late, unannounced.** With 600 ms writes, the radio left 2.4 s after radar across 52/80. A host that slept for 4 s left after 3 s.
+
+## 2027-01-09, at 3a709ee
+A second review of the same code, looking where the first didn't: radars that stay for hours, noise that meets traffic, and the evidence. I found one more bug, with callers on the simulator that aren't committed. The two bugs above are still open.
+
+These showed nothing wrong:
+- About 3,000 three-hour days with random allowances and up to three radars that keep coming back. A chip that locates pulses never left the radio off the air for long while a channel was clear. With either chip, all 1,870 moves from the air were announced.
+- About 3,000 random days with no choice of home, against the code from before that ticket (27580de). Their events and states were identical. They had resets, a failing memory, a host that hangs, and clocks ten years old.
+- 20,000 whole bursts of a second radar on a move's destination, timed around the retune. The radio was never left sending on one.
+- 50,000 exact bursts during downloads. Each staggered one that was found had the right intervals. Twelve steady ones were logged with a wrong interval. In those that I looked at, it was 1.5 times the true one, which also fits the pulses that were heard.
+- A host that only calls `send`, and about 6,000 kinds of clumped noise. The slowest took 0.3 ms a pulse during a download, a little over the 200 µs that README.md gives as the worst that was found.
+
+### Bugs
+**3. A radar that keeps coming back holds the router off the air for good, though the radio is on a channel that isn't shared with radar.**
+- *Input:* The sample rules, but allowing only 36/80 (0 s of listening) and 52/80 (45 s). The board has `can_locate_pulses = false`. Start with 36/160 as home, and never change it. From 100 s, a storm at 5276–5284 MHz comes again after each pause of 30 s, as from a weather radar that turns.
+- *Right answer:* The first detection locks out all of 36/160 until 1,302 s, as NOTES.md says. After that, the radio should be sending on 36/80, which the radar never touches. With 52/80 or 36/80 as home, the same chip and radar, it took every frame for 24 hours. A weather radar doesn't go away, and no owner would want a wider home to mean no service at all.
+- *What it did:* From 101 s I offered a frame every 100 ms for 24 hours, and none was taken. The radio waited on 36/80 and detected nothing. The spare stayed on 36/160 throughout, and each of its 2,879 detections extended the lockout of 36/80. `state()` kept promising an end about 20 minutes away.
+- A reset didn't help, and one storm every 15 minutes is enough. It also happens with only 100/80 and 116/80 allowed, 100/160 as home, and the storm at 5596–5604 MHz. With 116/80 as home, that router sent all day on 100/80.
+- Each step keeps to a line of NOTES.md, on the spare's choice or on what a detection blocks, so the cure may change one of those lines. Neither NOTES.md nor README.md warns of the result. Unlike bug 1, this needs no call of `set_home`.
+
+### For the owner to decide
+README.md or NOTES.md names each of these rules, and the first review didn't list them. All use the sample rules.
+- **Forgetting all but 64 transmissions turns a mains hum into radar.** The forgotten time is all excused, even where the radio was idle. A 20 µs pulse every 10 ms at 5276–5284 MHz is ignored by an idle radio. One batch of 64 50-byte frames gave no detection at any of 200 phases, and a batch of 65 gave one at 60 of them, as cloud radar with 7 pulses and 12 missed. With a stream of frames of 40 to 120 bytes, all 20 routers locked the channel out within 5 s, and so they did for a pulse every 8,333 µs.
+- **Any download lets a slow rhythm pass for radar,** since hidden beats are excused. A pulse every 2 ms of the storm radar's width was taken for it within half a second by all 20 routers, with 1,500-byte frames or mixed ones. Hail's width at a steady 1,000 µs, which an idle radio ignores, was taken for hail within about 3 s with frames of 40 to 1,500 bytes. README.md only warns of rhythms that are faster than a pattern.
+- **One stall of 60 ms can drop every client and cost nine minutes.** The radio was on the air on 116/80, with 5,000 pulses a second of noise on the spare's channel only. The queue overflowed, the radio went to 36/20 with no announcement, and it was home 527 s later.
+- **A memory that can't be read at the start closes the whole band.** The first frame went out at 1,202 s, even though 36/20 isn't shared with radar.
+- **`send` takes frames that are long enough to hide a burst.** During a download of 11,454-byte frames, a 200 µs wind radar was found in 355 of 500 bursts.
