@@ -1,12 +1,14 @@
 // A weather radar comes back each time that it turns, and the chip can't tell where its pulses are.
 
+import random
 import ./referee { first_foul }
+import ../band
 import ../band { Channel, Span, Width }
 import ../hardware { Chip, Logbook, Nvram }
 import ../radar { Driver }
 import ../rules { Allowance, Rules }
 import ../samples
-import ../simulator { Board, Rhythm, World }
+import ../simulator { Board, Event, Rhythm, World }
 
 fn channel(number: Int, width: Width) -> Channel {
   Channel.numbered(number, width) else panic("no such channel")
@@ -129,4 +131,96 @@ test "the radar may be on a half that isn't shared" {
   send_until(edit driver, channel(52, :mhz80), 4700s)
   run_until(edit driver, 4900s)
   send_until(edit driver, wide_home, 4910s)
+}
+
+// A home of any width above 20 MHz, whose parts may have different listening periods, and up to
+// three other channels. One period is longer than the lockout.
+fn draw_house(edit rng: random.Rng) -> (Rules, Channel) {
+  periods = [0s, 1s, 1s, 1s, 3s, 3s, 30s]
+  width = [Width.mhz40, Width.mhz80, Width.mhz160][rng.below(3)]
+  homes = band.channels.filter(it => it.width == width)
+  home = homes[rng.below(homes.size)]
+
+  part = Width.all[rng.below(Int(width) + 1)]
+  var channels = band.channels.filter(it => it.width == part and home.covers(it))
+  others = band.channels.filter(it => not it.span().overlaps(home.span()))
+  for _ in 0..max(rng.below(6) - 2, 0) { channels.push(others[rng.below(others.size)]) }
+
+  var allowed = List<Allowance>()
+  for channel in channels {
+    allowed.push(Allowance { channel, listening: periods[rng.below(periods.size)] })
+  }
+
+  (Rules { ..samples.manufacturer, allowed, lockout: 20s }, home)
+}
+
+fn first_detection(events: [Event]) -> Duration? {
+  events.first_where(event => event.happening is :radar(_, _))?.at
+}
+
+// Offers ten frames a second, and returns when the last break of a second or more ended.
+fn serve_until(edit driver: Driver, end: Duration) -> Duration {
+  var sent_at = World.time, back_at = 0s
+  while World.time < end {
+    if World.time - sent_at >= 1s { back_at = World.time }
+    if driver.send("hello") { sent_at = World.time }
+    run_until(edit driver, World.time + 100ms)
+  }
+
+  back_at
+}
+
+fn expect_service(seed: u64) {
+  var rng = random.new(seed)
+  (rules, home) = draw_house(edit rng)
+  closed = rules.move_time + rules.lockout
+  listening = rules.allowed.filter(it => home.covers(it.channel)).map(it => it.listening).max()
+  radar = Channel { first: rng.between(home.first, home.last()), width: :mhz20 }
+  period = rng.between(500, if rng.chance(0.5) { 3000 } else { closed.ms() - 20 }) * 1ms
+
+  var driver = Driver.start(rules, home)
+  add_storms(middle_of(radar.number()), period, last: 220s, first: rng.between(10, 70_000) * 1ms)
+  reset_at = if rng.chance(0.3) { rng.between(1, 120_000) * 1ms } else { 0s }
+  if reset_at > 0s {
+    run_until(edit driver, reset_at)
+    World.reset()
+    driver = Driver.start(rules, home)
+  }
+
+  back_at = serve_until(edit driver, 220s)
+  closed_at = max(reset_at, first_detection(Chip.events) else 0s)
+  expect back_at <= closed_at + closed + (listening else 0s) + 1s
+
+  // Once the radar has stopped, the radio goes home without a break.
+  expect serve_until(edit driver, 360s) == 0s and driver.channel() == home
+  expect first_foul(rules, Chip.events) is none
+}
+
+test "in any house, a lasting radar costs at most one lockout and its listening" (seed: u64) {
+  set_time_limit(120s)
+  expect_service(seed)
+}
+
+test "in any house, a single burst costs no more than the wait for the quickest slot" (seed: u64) {
+  set_time_limit(120s)
+  var rng = random.new(seed)
+  (rules, home) = draw_house(edit rng)
+  var driver = Driver.start(rules, home)
+  run_until(edit driver, 100s)
+  expect driver.channel() == home
+  add_storms(middle_of(home.number()), period: 1s, last: 101s, first: 101s)
+
+  // The move and its announcements take under half a second, and a retune takes 2 ms.
+  waits = rules.allowed.map(it => {
+    start = if home.covers(it.channel) {
+      101_010ms + rules.move_time + rules.lockout
+    } else {
+      101_500ms
+    }
+
+    start + (rules.listening(it.channel.first) else panic("it's allowed"))
+  })
+
+  run_until(edit driver, waits.min() else panic("home is allowed"))
+  expect driver.send("hello")
 }
