@@ -16,6 +16,7 @@
 10. A staggered detection is never a guess. Its evidence has enough pulses, two or more at every place, and they're all within twice the tolerance of the beats of one radar that the pattern allows.
 11. Changing the home channel doesn't itself start listening again, and leaves every lockout as it was.
 12. Once any move is over, the radio is no wider than its home channel.
+13. A radar that keeps to one half of the home channel, and returns before each lockout is over, doesn't keep the router off the air beyond the first lockout and its listening.
 
 ## Other rules
 The owner has decided these, and README.md's limits say what they cost:
@@ -37,7 +38,7 @@ The rest:
 - Listening during a lockout doesn't count, so a channel needs a whole listening period afterward.
 - Listening counts only while it's unbroken. A channel that both receivers have left has to be checked again.
 - If the chip drops reports, or gives one that's out of order or from the future, all listening starts again, even on the channel in use. A pulse from before a retune is out of order if the queue has been empty since. While reports come faster than they can be read, the radio is silent. If it was leaving radar when reports were lost, it leaves at once.
-- Pulses are ignored on a channel with no part that's shared with radar. But a detection on a wider channel blocks the unshared parts that it overlaps.
+- Pulses are ignored on a channel with no part that's shared with radar, unless it's locked out and a radar is being traced. But a detection on a wider channel blocks the unshared parts that it overlaps.
 - A staggered train's pulses are each within the tolerance of the beats of a cycle that's fitted to them, and that cycle's beats are within the tolerance of an allowed radar's. A silent beat is excused by where the fitted cycle puts it.
 - A staggered detection's intervals are measured from its pulses, so one may be a little outside the pattern's limits. Its train reaches as far back as the lost beats allow.
 - A steady pattern's least difference is ignored.
@@ -50,5 +51,9 @@ The rest:
 - If a new home calls off a move and the radio stays, the new announcements name the channel that it's on, and there's no retune. That move lasts until its last announcement's gap is over.
 - No choice of home keeps the radio on a channel with radar, or puts off its leaving. With nowhere to go, it's still retuned, even to the channel that it's on.
 - The spare checks the quickest channel that's better than the one in use, or else the best that doesn't overlap it. It isn't retuned while the radio is leaving radar.
+- A radar is traced while any part of home is locked out, if the chip may be unable to locate pulses. That's not done for a home that's 20 MHz wide or not shared, or if an unshared channel outside home is allowed.
+- A chip counts as unable from its first pulse without frequencies until the next reset. One that has reported nothing since a reset does too, until one gap before home's lockout ends.
+- While a radar is traced, the radio doesn't pick the whole of home. It waits out a lockout on all of the half that has its best channel, and narrows at the end.
+- Meanwhile the spare takes the part of home whose lockout ends last, as wide as it can without overlapping the radio's channel. It only leaves that to check a better channel outside home, which would be ready before home's lockout ends.
 - With nowhere to go, the radio announces the channel where it will wait, which may be the one that it's on. A radio that wasn't on the air moves without announcing.
 - Rules that share a channel with radar but have no patterns are refused.

@@ -76,6 +76,11 @@ A channel that the rules don't allow fails with `:not_allowed`, as at the start.
 
 The driver doesn't save the choice. To keep it through a reset, save it yourself and give it to `Driver.start`.
 
+## A radar that keeps coming back
+If your chip can't locate pulses, a detection locks out all of the channel where it was heard. So while the home channel has a lockout, the driver *traces* the radar: its receivers listen to home's halves apart, and only the half that has the radar is locked out again. The radio uses the other half after the first lockout and its listening, and goes home once the radar has stayed away for a whole lockout. If the radio has a channel outside home, it stays there, and the spare watches home.
+
+There's no tracing for a chip that locates pulses, or with rules that allow an unshared channel outside home, as the samples do, since the radio can always go there.
+
 ## Staggered radar
 Some radars take turns among two or three intervals, in a fixed order that we call the *cycle*. A beat's *place* is its position in the cycle. Give such a pattern `intervals` and `least_difference_us`:
 
@@ -115,6 +120,12 @@ World.add(:rhythm(Rhythm { span, width_ns: 3000, interval: 1000us, stagger: [113
 - *Jitter with missing beats.* A staggered train that both jitters and has beats missing isn't certain to be found, though 2 µs of jitter made no difference to those rates. If our frames hid every pair of neighbouring pulses for one interval, the evidence can have it wrong by more than the tolerance.
 
 **What can pass for a staggered radar.** A steady rhythm of its width that's much faster than its intervals may hold one of its trains. A pulse every 350 µs has gaps of 1,050 and 1,400 µs among them, and so is taken for hail.
+
+**Where tracing stops.** These are for a chip that can't locate pulses.
+- The search is no finer than home's halves, and only home is traced. With no other channel, a radar that reaches both halves keeps the router off the air for as long as it keeps coming back, even if a quarter is clear. So does a radar on a 20 MHz home.
+- A radar that stays away for longer than a lockout is taken to have stopped, and its return can cost another whole lockout.
+- A spare that's watching home isn't checking another channel, so a second radar can then cost a listening period.
+- If the first channel to be ready is unshared and less than half of home, the radio has to narrow to it as the lockout ends. That takes one retune, which is 2 ms on the simulator.
 
 **When a detection can be lost.** A reset loses whatever part of it isn't saved yet. The channel then needs only a new listening period. That can happen:
 - during its first few writes, or during a retune that was due and went ahead of them.
@@ -180,7 +191,7 @@ These hold whatever the chip reports, and whichever channels the driver picks. T
 - That `send` takes a frame as soon as the pause is over, that announcements and retunes don't wait for one, and that at least 95 of 100 bursts of each sample radar are found during a download.
 - Leaving on time, also with a second radar, a slow or failing memory, and a flood of reports. That needs you to poll on time, and waits that suit your hardware (see Limits). A driver that's polled late stays silent, and leaves without announcing.
 - That a recovered memory is written in about a second, and that retries cost a move none of its announcements, with memories and waits of many speeds.
-- Choosing channels, and that the radio does get on the air.
+- Choosing channels, and that the radio does get on the air. That includes rule 13, with random homes, listening periods, radars and resets.
 - What follows a change of home: where the radio and the spare go, and which listening they keep. With random choices and no radar, data keeps flowing, and the last three announcements of each move name the channel where the radio ends up. A client can still be left behind by a choice that comes after a move's last announcement (REVIEWS.md, bug 2).
 - That the pieces add up: that the driver's records match what the chip was told, and that a lockout comes through a reset. A referee that shares no code with the driver judges random days by rules 1 to 4 and 6. It also checks that announcements and failed writes don't come too often. The days have one or two radars at a time, some of which don't pause, resets, power cuts in the middle of a poll, failing writes, floods of reports, a host that hangs and an owner who keeps changing the home channel.
 - The time for each pulse, and false detections. `stet test --scripts` fails if one of the first five staggered rows below reaches 100 µs or has a detection, a row in the first table takes over 400 µs, or the hardest staggered pattern takes over 40 ms.

@@ -218,6 +218,7 @@ fn Driver.review(edit self, now: Duration) {
   }
 
   @radio.clear_news()
+  @radio.set_tracing(@menu.is_tracing(@radio, now))
   @move = @planned_move(now)
   if @move is some(move) { @carry_out(move, now) } else { @tidy_up(now) }
 }
@@ -312,6 +313,7 @@ fn Driver.tidy_up(edit self, now: Duration) {
 
   @review_at = now + review_interval
   if @radio.permit != :open { @review_at = min(@review_at, @radio.ready()) }
+  if @menu.next_release(@radio, now) is some(time) { @review_at = min(@review_at, time) }
 }
 
 // Tries failed writes again once a second, and erases old lockouts when there's nothing else to do.

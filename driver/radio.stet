@@ -32,6 +32,10 @@ spec fn Permit.keeps_deadline_of(self, before: Permit) -> Bool {
   before is :silent | :open or @is_no_looser_than(before)
 }
 
+// What the chip has shown of itself since the reset. One pulse without frequencies makes it
+// `vague`.
+pub type Precision = unknown | exact | vague
+
 // Each slot's listening period, or none if it isn't allowed.
 type Periods = [Wait?; slot_count]
 
@@ -55,6 +59,10 @@ pub type Radio {
   pub readonly pause_end: Duration = 0s,  // No frame may start before this.
 
   pub readonly write_time: Wait = 0s,  // How long the last queued write took.
+  pub readonly precision: Precision = :unknown,
+
+  // We're looking for a radar that the chip couldn't locate, even where the band isn't shared.
+  is_tracing: Bool = false,
 
   // Something happened that may change which channels are best, or what to do next.
   pub readonly has_news: Bool = true,
@@ -189,6 +197,8 @@ pub fn Radio.spare_channel(self) -> Channel { @spare.listener.channel }
 
 pub fn Radio.clear_news(edit self) { @has_news = false }
 
+pub fn Radio.set_tracing(edit self, is_tracing: Bool) { @is_tracing = is_tracing }
+
 // After radar, this is the latest time to start retuning. It leaves one gap to do that in.
 pub fn Radio.last_call(self) -> Duration? {
   match @permit {
@@ -312,6 +322,11 @@ fn Radio.watch(self, receiver: Receiver) -> edit Watch {
   if receiver == :main { @main } else { @spare }
 }
 
+// Says whether a pulse may be from the radar that locked a channel out.
+fn Radio.is_traced(self, channel: Channel, report: PulseReport) -> Bool {
+  @is_tracing and report.span is none and report.at < @lockouts.end_of(channel)
+}
+
 fn Radio.hear(edit self, report: PulseReport) {
   spec listener = (old self).watch(report.receiver).listener
 
@@ -334,7 +349,9 @@ fn Radio.hear(edit self, report: PulseReport) {
 
   claim @permit.is_no_looser_than(old @permit)
 
-  if not @is_shared(@watch(report.receiver).listener.channel) { return }
+  @precision = if report.span is none or @precision == :vague { :vague } else { :exact }
+  channel = @watch(report.receiver).listener.channel
+  if not @is_shared(channel) and not @is_traced(channel, report) { return }
 
   match @watch(report.receiver).listener.read(report, Chip.now()) {
     :stale => {}

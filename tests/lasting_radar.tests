@@ -133,6 +133,36 @@ test "the radar may be on a half that isn't shared" {
   send_until(edit driver, wide_home, 4910s)
 }
 
+test "pulses on that half are ignored again once the owner picks it" {
+  var driver = Driver.start(half_shared, wide_home)
+  add_storms(middle_of(40), period: 30s, last: 3000s)
+  run_until(edit driver, 500s)
+  driver.set_home(channel(36, :mhz80))
+  run_until(edit driver, 1694s)
+  send_until(edit driver, channel(36, :mhz80), 3000s)
+}
+
+test "the spare only gives up checking in advance where a lasting radar could cost a wait" {
+  (can_locate, refuge, spare) = each((false, 45s, 52), (true, 45s, 116), (false, 0s, 116))
+  Chip.can_locate_pulses = can_locate
+  var rules = only([(52, 45s), (100, 45s), (116, 45s)])
+  rules.allowed.push(Allowance { channel: channel(36, :mhz20), listening: refuge })
+  var driver = Driver.start(rules, channel(52, :mhz80))
+  add_storms(middle_of(56), period: 30s, last: 200s)
+  run_until(edit driver, 200s)
+  expect driver.channel() == channel(100, :mhz80) and driver.spare() == channel(spare, :mhz80)
+}
+
+test "the spare checks a step up outside home before it traces the radar" {
+  var rules = only([(52, 45s), (116, 8m)])
+  rules.allowed.push(Allowance { channel: channel(36, :mhz20), listening: 45s })
+  var driver = Driver.start(rules, channel(52, :mhz80))
+  add_storms(middle_of(56), period: 60s, last: 3000s, first: 10s)
+  run_until(edit driver, 540s)
+  send_until(edit driver, channel(116, :mhz80), 3000s)
+  expect driver.spare() == channel(52, :mhz80)
+}
+
 // A home of any width above 20 MHz, whose parts may have different listening periods, and up to
 // three other channels. One period is longer than the lockout.
 fn draw_house(edit rng: random.Rng) -> (Rules, Channel) {
