@@ -256,3 +256,35 @@ test "pulses that a frame or an announcement hid aren't held against a radar" {
   expect Logbook.radar.calls.map(call => call.args.detection.missed)
     == if hider == :nothing { [] } else { [7] }
 }
+
+// No sample radar's beats reach further back from its newest pulse than this.
+const longest_burst: Duration = samples.manufacturer.patterns
+    .map(it => (it.burst * Int(it.max_interval_us) + it.tolerance_us) * 1us)
+    .max()
+  else 0s
+
+test "as far back as a burst goes, the radio counts as deaf just when it transmitted" (seed: u64) {
+  set_time_limit(120s)
+  var rng = random.new(seed), radio = on_air(), sent = List<(Duration, Duration)>()
+  World.pass(1s)
+
+  // The smallest frames with no rest between them are the most that there can be to remember.
+  (most_bytes, most_rest_us) = ([0, 50, 1500][rng.below(3)], [0, 100, 5000][rng.below(3)])
+  for _ in 0..rng.between(1, 2500) {
+    World.pass(max(radio.pause_end - Chip.now(), 0s) + rng.between(0, most_rest_us) * 1us)
+    bytes = rng.between(0, most_bytes)
+    expect radio.send(List.filled(bytes, u8(0)))
+    sent.push((Chip.now() - simulator.airtime(bytes), Chip.now()))
+
+    if rng.chance(0.002) {
+      radio.announce(Notice { to: other, at: 1h })
+      sent.push((Chip.now() - simulator.announcement_time, Chip.now()))
+    }
+  }
+
+  for _ in 0..200 {
+    time = Chip.now() - rng.between(0, longest_burst.micros()) * 1us
+    was_deaf = sent.any(((start, end)) => start <= time <= end)
+    expect radio.main.listener.deafness.touches(time, time) == was_deaf
+  }
+}
