@@ -17,6 +17,7 @@
 11. Changing the home channel doesn't itself start listening again, and leaves every lockout as it was.
 12. Once any move is over, the radio is no wider than its home channel.
 13. A radar that keeps to one half of the home channel, and returns before each lockout is over, doesn't keep the router off the air beyond the first lockout and its listening.
+14. Idle time never excuses a missing pulse. README.md's limits say where that stops.
 
 ## Other rules
 The owner has decided these, and README.md's limits say what they cost:
@@ -43,7 +44,7 @@ The rest:
 - A staggered detection's intervals are measured from its pulses, so one may be a little outside the pattern's limits. Its train reaches as far back as the lost beats allow.
 - A steady pattern's least difference is ignored.
 - A long burst may be detected and logged more than once, and each time extends the lockout.
-- Only the last 64 transmissions are remembered. A pulse that's missing from before those is excused.
+- Only the last 1,024 transmissions are remembered. A pulse that's missing from before those is excused.
 - The radio goes to the channel that's ready soonest. Among those it prefers the home channel, then a wider one, then narrowing, then a lower one. It never picks one that's wider than the home channel.
 - A radio that's wider than a new home moves to the best channel that's no wider, without waiting for the home to be ready.
 - When a better channel becomes ready, the radio announces a move and goes there, and data flows meanwhile.

@@ -121,6 +121,8 @@ World.add(:rhythm(Rhythm { span, width_ns: 3000, interval: 1000us, stagger: [113
 
 **What can pass for a staggered radar.** A steady rhythm of its width that's much faster than its intervals may hold one of its trains. A pulse every 350 µs has gaps of 1,050 and 1,400 µs among them, and so is taken for hail.
 
+**How many transmissions are remembered.** A silent beat is only excused if one of our transmissions could have hidden a pulse of the pattern's greatest width, within its tolerance. The driver remembers the last 1,024, and excuses every beat from before those, which errs toward finding radar. With the sample rules on the simulator, at most about 530 fit in a burst, so none that matters is forgotten. With longer bursts, a higher `airtime_percent` or a quicker chip, more than 1,024 may fit, and idle time before them can then help a slow rhythm pass for radar.
+
 **Where tracing stops.** These are for a chip that can't locate pulses.
 - The search is no finer than home's halves, and only home is traced. With no other channel, a radar that reaches both halves keeps the router off the air for as long as it keeps coming back, even if a quarter is clear. So does a radar on a 20 MHz home.
 - A radar that stays away for longer than a lockout is taken to have stopped, and its return can cost another whole lockout.
@@ -188,6 +190,7 @@ These hold whatever the chip reports, and whichever channels the driver picks. T
 
 ## What's only tested
 - Finding radar, steady or staggered: against a plain search, with patterns of every scale, and with jitter, noise and our own frames and announcements in the way.
+- That idle time excuses no missing pulse (rule 14), with the sample rules and frames of any size.
 - That `send` takes a frame as soon as the pause is over, that announcements and retunes don't wait for one, and that at least 95 of 100 bursts of each sample radar are found during a download.
 - Leaving on time, also with a second radar, a slow or failing memory, and a flood of reports. That needs you to poll on time, and waits that suit your hardware (see Limits). A driver that's polled late stays silent, and leaves without announcing.
 - That a recovered memory is written in about a second, and that retries cost a move none of its announcements, with memories and waits of many speeds.
@@ -221,4 +224,4 @@ A staggered pattern costs more, and more again during a download of 1,500-byte f
 | 300, against the hardest staggered pattern we know | idle | 1.2 ms | none in 3 seconds |
 | 50, in clumps of five, against that pattern with three intervals | idle | 4 ms | none in 10 seconds |
 
-Run for 100 minutes each, the first four gave one false detection, of hail during the download. With 50-byte frames, hail's noise gave one in 10 minutes. The hardest pattern has two intervals of 500 µs to 1 s, and may lose any number of beats. A narrow range and a small `max_lost` keep a pattern cheap. Regular noise can cost more than random noise: the worst that we found for the samples is 200 µs a pulse, for clumps of rain's width.
+Run for 100 minutes each, the first four gave one false detection, of hail during the download. With 50-byte frames, hail's noise gave none in 10 minutes, and took nearly twice as long for each pulse. The hardest pattern has two intervals of 500 µs to 1 s, and may lose any number of beats. A narrow range and a small `max_lost` keep a pattern cheap. Regular noise can cost more than random noise: the worst that we found for the samples is 200 µs a pulse, for clumps of rain's width.

@@ -4,7 +4,9 @@ must not panic
 
 import ../rules { Pattern }
 
-const capacity = 64
+// This has to hold every transmission within one burst. The longest sample burst is 67 ms, which
+// has room for about 530 of the simulator's shortest frames and their pauses.
+const capacity = 1024
 
 type Window { start: Duration = 0s, end: Duration = 0s }
 
@@ -41,10 +43,18 @@ pub fn Deafness.add(edit self, start: Duration, end: Duration) {
 pub fn Deafness.touches(self, start: Duration, end: Duration) -> Bool {
   if @forgotten_until is some(until) and start <= until { return true }
 
-  // Count the windows that ended before `start`, by halves. Only the next one can matter.
-  var passed = 0
-  for step in [32, 16, 8, 4, 2, 1] {
-    if passed + step <= @size and @window(passed + step - 1).end < start { passed += step }
+  // Count the windows that ended before `start`, by halves. Only the next one can matter. Unless
+  // frames are small, it's among the newest 32.
+  var passed = max(@size - 32, 0)
+  if not @have_ended(passed, start) {
+    passed = 0
+    for step in [512, 256, 128, 64, 32] {
+      if @have_ended(passed + step, start) { passed += step }
+    }
+  }
+
+  for step in [16, 8, 4, 2, 1] {
+    if @have_ended(passed + step, start) { passed += step }
   }
 
   passed < @size and @window(passed).end >= start and @window(passed).start <= end
@@ -56,6 +66,11 @@ pub fn Deafness.excuses(self, pattern: Pattern, due: Duration) -> Bool {
   tolerance = (Int(pattern.tolerance_us) + 1) * 1us
   width = Int(pattern.max_width_ns).ceil_div(1000) * 1us
   @touches(due - tolerance - width, due + tolerance)
+}
+
+// Says whether there are `count` windows that ended before this time.
+fn Deafness.have_ended(self, count: Size, time: Duration) -> Bool {
+  count == 0 or (count <= @size and @window(count - 1).end < time)
 }
 
 fn Deafness.window(self, at: Size) -> Window { @windows[(@oldest + at) % capacity] }
