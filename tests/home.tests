@@ -268,6 +268,57 @@ test "a choice that changes the destination starts the announcements again, afte
   ]
 }
 
+test "a choice after a move's last announcement is announced at once" {
+  var driver = halfway_through_a_move()
+  send_until(edit driver, 100250ms)
+  driver.set_home(first_home)
+  run_until(edit driver, 101s)
+  expect is_on(driver, first_home)
+  expect story(from: 100250ms)
+    == ["100.25 announced 52/80", "100.35 announced 52/80", "100.45 announced 52/80"]
+}
+
+test "with one announcement, so is any choice during the move" {
+  var driver = at_100s(Rules { ..samples.manufacturer, announcements: 1 })
+  driver.set_home(checked)
+  run_until(edit driver, 100001ms)
+  driver.set_home(first_home)
+  run_until(edit driver, 101s)
+  expect is_on(driver, first_home)
+  expect story() == ["100.00 announced 100/80", "100.00 announced 52/80"]
+}
+
+test "so is a change that radar on the destination forces" {
+  var driver = halfway_through_a_move()
+  add_storm(Span { low_mhz: 5510, high_mhz: 5530 }, at: 100243ms)
+  run_until(edit driver, 101s)
+  expect is_on(driver, first_home) and story(from: 100243ms)[0] == "100.25 announced 52/80"
+}
+
+test "so is a late choice while the radio leaves radar, and it still leaves in time" {
+  (announcements, chosen_at, expected, there_by) = each(
+    (3, 100250ms, "100.25 announced 36/20", 100600ms),
+    (20, 101850ms, "101.85 announced 36/20", 102007ms),
+  )
+
+  var driver =
+    Driver.start(Rules { ..samples.manufacturer, announcements: u8(announcements) }, first_home)
+  add_storm(channel_56, at: 100s)
+  run_until(edit driver, chosen_at)
+  driver.set_home(channel(36, :mhz20))
+  run_until(edit driver, there_by)
+  expect is_on(driver, channel(36, :mhz20)) and story(from: chosen_at)[0] == expected
+}
+
+test "so is a change whose gap would outlast the move time" {
+  var driver = at_100s(Rules { ..samples.manufacturer, move_time: 130ms })
+  driver.set_home(checked)
+  add_storm(first_home.span().joined(checked.span()), at: 100003ms)
+  run_until(edit driver, 101s)
+  expect story().first_items(3)
+    == ["100.00 announced 100/80", "100.03 announced 36/20", "100.04 main to 36/20"]
+}
+
 test "a choice that leaves the destination the same leaves the move as it was" {
   var driver = at_100s()
   driver.set_home(channel(116, :mhz40))
