@@ -201,6 +201,15 @@ pub fn Driver.state(self) -> State {
 // Returns when the last lockout of any part of a channel ends or ended, or 0s if it has had none.
 pub fn Driver.lockout_end(self, channel: Channel) -> Duration { @radio.lockouts.end_of(channel) }
 
+// The time after which it's too late to tell clients that a move has changed.
+spec fn Driver.departure(self, move: Move) -> Duration {
+  min(move.notice.at, @radio.last_call() else move.notice.at)
+}
+
+spec fn Driver.announces(self) -> Bool {
+  @radio.permit != :silent and @radio.rules.announcements > 0 and @radio.rules.announcement_gap > 0s
+}
+
 fn Driver.review(edit self, now: Duration) {
   claim if (old @radio).last_call() is some(time) and now >= time { @radio.permit == :silent }
   claim @move is not none or @channel().width.slots <= @home().width.slots
@@ -215,6 +224,15 @@ fn Driver.review(edit self, now: Duration) {
     Chip.announce never called
       and (Radio.retune(receiver: :main) called
         or (@move is some(move) and move.next_announcement >= begun.next_announcement))
+  }
+
+  // Clients leave at the time that they were given, so a change before then is announced before
+  // then, and before any last call.
+  claim if old @move is some(begun) and now < (old self).departure(begun) and (old self).announces() {
+    @move is some(move)
+      and (move.notice.to == begun.notice.to
+        or Radio.announce(notice: move.notice) called
+        or @review_at <= move.next_announcement < (old self).departure(begun))
   }
 
   @radio.clear_news()
