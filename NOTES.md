@@ -1,8 +1,5 @@
 # Notes
 
-## Open questions
-- Should a late choice of home change where a radio that's leaving radar goes? For now it does. Rule 6 comes first, so the new destination only gets the announcements that fit in the move time, and a choice in the last gap gets none. Clients then have to search for the router.
-
 ## Rules that must always hold
 1. The radio never transmits on a channel before its listening period is complete.
 2. The radio never transmits on a channel during its lockout.
@@ -18,6 +15,7 @@
 12. Once any move is over, the radio is no wider than its home channel.
 13. A radar that keeps to one half of the home channel, and returns before each lockout is over, doesn't keep the router off the air beyond the first lockout and its listening.
 14. Idle time never excuses a missing pulse. README.md's limits say where that stops.
+15. A client that obeys the last announcement that it heard ends up on the radio's channel. README.md's limits say where that stops.
 
 ## Other rules
 The owner has decided these, and README.md's limits say what they cost:
@@ -28,6 +26,7 @@ The owner has decided these, and README.md's limits say what they cost:
 - A second receiver checks the spare. It only listens, and isn't deafened by the transmitter. Retuning one receiver discards that receiver's pulses, and not the other's.
 - A detection's first writes come before it's logged or announced, unless a retune is due, which goes ahead of the remaining writes. A detection that isn't saved yet may be lost in a reset.
 - `announcement_gap` has to cover one write and a retune. The move time has to cover that gap and the saving of the spare's radar. The chip's queue has to hold the reports that come during one detection's writes.
+- A late choice of home still changes where a radio that's leaving radar goes, and never delays its leaving.
 
 The rest:
 - Idle time earns no credit toward a pause. A retune of the main receiver ends one. Announcements and retunes don't wait for a pause, and an announcement doesn't start or lengthen one.
@@ -49,6 +48,7 @@ The rest:
 - A radio that's wider than a new home moves to the best channel that's no wider, without waiting for the home to be ready.
 - When a better channel becomes ready, the radio announces a move and goes there, and data flows meanwhile.
 - A move's destination only changes if that saves more time than its announcements take, or if a new home makes another channel the best. They then start again, after the last one's gap.
+- If that gap would last until the time that clients were last given, or until the radio has to leave radar, the first new announcement goes at once. Once that time has come, it waits for the gap after all.
 - If a new home calls off a move and the radio stays, the new announcements name the channel that it's on, and there's no retune. That move lasts until its last announcement's gap is over.
 - No choice of home keeps the radio on a channel with radar, or puts off its leaving. With nowhere to go, it's still retuned, even to the channel that it's on.
 - The spare checks the quickest channel that's better than the one in use, or else the best that doesn't overlap it. It isn't retuned while the radio is leaving radar.

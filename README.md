@@ -71,8 +71,8 @@ fn pick_channel(edit driver: Driver, channel: Channel) -> Text {
 A channel that the rules don't allow fails with `:not_allowed`, as at the start. That changes nothing, and nor does picking the present home. Otherwise `next_poll()` has already come, so wake your main loop if it's asleep. The poll then goes by the new home:
 - If it's ready, the radio announces a move and goes there. If it isn't, data flows on the best channel that is, until it's ready.
 - A radio that's wider than its new home first moves to the best channel that's no wider.
-- A move that's being announced is chosen afresh, and if its destination changes, the announcements start again. If that keeps the radio where it is, they name its own channel, `state()` is `:moving` until they're over, and there's no retune.
-- A radio that's leaving radar still goes within the move time. So a late choice gets only the announcements that fit, which may be none.
+- A move that's being announced is chosen afresh, and if its destination changes, the announcements start again. The first waits for the last one's gap, unless the clients would have left by then, in which case it goes at once. If the change keeps the radio where it is, they name its own channel, `state()` is `:moving` until they're over, and there's no retune.
+- A radio that's leaving radar still goes within the move time. A late choice changes where it goes, and gets only the announcements that fit.
 
 The driver doesn't save the choice. To keep it through a reset, save it yourself and give it to `Driver.start`.
 
@@ -129,6 +129,11 @@ World.add(:rhythm(Rhythm { span, width_ns: 3000, interval: 1000us, stagger: [113
 - A spare that's watching home isn't checking another channel, so a second radar can then cost a listening period.
 - If the first channel to be ready is unshared and less than half of home, the radio has to narrow to it as the lockout ends. That takes one retune, which is 2 ms on the simulator.
 
+**When a client can be left behind.** A client that obeys the last announcement that it heard ends up on the radio's channel, but has to search for the router in these cases:
+- *A change that's too late to announce* before the time that clients were last given. The driver has to be polled by then, and to have saved any radar that caused the change, which takes 3 ms for each 20 MHz on the simulator. The radio still goes by the change, and any announcements of it are on the channel that the clients have left.
+- *A radio that has to be silent.* It announces nothing while it waits for a lockout or a listening period, even if it moves, as it may when it traces a radar. Nor does it after a reset, lost reports or a poll that's too late, during a flood of reports, or with `announcements` at 0.
+- *A `move_time` of less than two gaps.* Radar can then make the radio leave before the time that it gave, and it may move again before the clients arrive.
+
 **When a detection can be lost.** A reset loses whatever part of it isn't saved yet. The channel then needs only a new listening period. That can happen:
 - during its first few writes, or during a retune that was due and went ahead of them.
 - while the memory refuses writes, and for up to about a second after it recovers. The driver retries once a second, moving or not, and at most once a second more for new detections. Each refusal goes to your `Logbook`.
@@ -145,7 +150,10 @@ These hold whatever the chip reports, and whichever channels the driver picks. T
 **Silence (1, 2)**
 - Data is sent only right after the chip has said that it has no more reports, and only if every part of the channel is allowed, has had its listening period, and has had that again since any lockout. A retune keeps earlier listening only if a receiver was already on all of the new channel.
 - An announcement also needs an empty queue and a complete listening period. After radar, it can start no later than one gap before the move time is up, which is when the lockout begins.
-- Until the radio retunes, each announcement is due at least one gap after the last, even if the destination changes. That a move gets its announcements at all is only tested.
+- Until the radio retunes, each announcement is due at least one gap after the last. The exception is a change of destination, if that gap would last until the move's time or a last call, and neither has come yet.
+
+**Clients (15)**
+- If a move's destination changes before the move's time and any last call, the driver tries to announce the new one at once, or has that due before both. That's for a radio that may transmit, with rules that have announcements and a gap. That the announcement goes out, and so that clients end up with the radio, is only tested.
 
 **Lockouts (3)**
 - A detection locks out, for the full time, every channel that one of its pulses overlaps. A running driver never shortens a lockout.
@@ -195,7 +203,7 @@ These hold whatever the chip reports, and whichever channels the driver picks. T
 - Leaving on time, also with a second radar, a slow or failing memory, and a flood of reports. That needs you to poll on time, and waits that suit your hardware (see Limits). A driver that's polled late stays silent, and leaves without announcing.
 - That a recovered memory is written in about a second, and that retries cost a move none of its announcements, with memories and waits of many speeds.
 - Choosing channels, and that the radio does get on the air. That includes rule 13, with random homes, listening periods, radars and resets.
-- What follows a change of home: where the radio and the spare go, and which listening they keep. With random choices and no radar, data keeps flowing, and the last three announcements of each move name the channel where the radio ends up. A client can still be left behind by a choice that comes after a move's last announcement (REVIEWS.md, bug 2).
+- What follows a change of home: where the radio and the spare go, and which listening they keep. With random choices and no radar, data keeps flowing, and the last three announcements of each move name the channel where the radio ends up. With random choices and radars, a client that obeys its notices stays with the radio.
 - That the pieces add up: that the driver's records match what the chip was told, and that a lockout comes through a reset. A referee that shares no code with the driver judges random days by rules 1 to 4 and 6. It also checks that announcements and failed writes don't come too often. The days have one or two radars at a time, some of which don't pause, resets, power cuts in the middle of a poll, failing writes, floods of reports, a host that hangs and an owner who keeps changing the home channel.
 - The time for each pulse, and false detections. `stet test --scripts` fails if one of the first five staggered rows below reaches 100 µs or has a detection, a row in the first table takes over 400 µs, or the hardest staggered pattern takes over 40 ms.
 

@@ -214,21 +214,26 @@ fn Driver.review(edit self, now: Duration) {
   claim if (old @radio).last_call() is some(time) and now >= time { @radio.permit == :silent }
   claim @move is not none or @channel().width.slots <= @home().width.slots
 
-  // Until the radio retunes, each announcement is followed by its gap, whatever changes.
+  // Until the radio retunes, each announcement is followed by its gap. That only gives way to a
+  // change of destination that would otherwise be announced too late.
   claim Chip.announce.calls.size <= 1
   claim if Chip.announce called {
     @move is some(move) and move.next_announcement >= now + @radio.rules.announcement_gap
   }
 
   claim if old @move is some(begun) and now < begun.next_announcement {
-    Chip.announce never called
-      and (Radio.retune(receiver: :main) called
-        or (@move is some(move) and move.next_announcement >= begun.next_announcement))
+    (Chip.announce never called
+        and (Radio.retune(receiver: :main) called
+          or (@move is some(move) and move.next_announcement >= begun.next_announcement)))
+      or (now < (old self).departure(begun) <= begun.next_announcement
+        and not (@move is some(move) and move.notice.to == begun.notice.to))
   }
 
   // Clients leave at the time that they were given, so a change before then is announced before
   // then, and before any last call.
-  claim if old @move is some(begun) and now < (old self).departure(begun) and (old self).announces() {
+  claim if old @move is some(begun)
+      and now < (old self).departure(begun)
+      and (old self).announces() {
     @move is some(move)
       and (move.notice.to == begun.notice.to
         or Radio.announce(notice: move.notice) called
@@ -255,7 +260,7 @@ fn Driver.planned_move(self, now: Duration) -> Move? {
 
   best = @menu.best(@radio, now)
   announcing = @radio.rules.announcement_gap * Int(@radio.rules.announcements)
-  first = max(now, @move?.next_announcement else now)
+  first = @first_announcement(now)
   var move = Move { notice: Notice { to: best, at: first + announcing }, next_announcement: first }
 
   if @move is some(begun) and begun.is_overridden {
@@ -276,6 +281,14 @@ fn Driver.planned_move(self, now: Duration) -> Move? {
   if @radio.last_call() is some(time) { move.notice.at = min(move.notice.at, time) }
   if @radio.permit == :silent { move.notice.at = now }
   move
+}
+
+// Returns when to first announce a new destination. That's after the last announcement's gap,
+// unless the clients or the radio would have left by then, and haven't yet.
+fn Driver.first_announcement(self, now: Duration) -> Duration {
+  begun = @move else return now
+  leave_at = min(begun.notice.at, @radio.last_call() else begun.notice.at)
+  if now < leave_at <= begun.next_announcement { now } else { max(now, begun.next_announcement) }
 }
 
 fn Driver.carry_out(edit self, move: Move, now: Duration) {

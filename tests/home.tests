@@ -417,13 +417,14 @@ test "an owner who keeps choosing can't make the radio late in leaving radar, or
 
 // Reads the board's record as a client would, and returns the channel where it expects the router.
 fn follow(rules: Rules, from: Duration) -> Channel {
-  var on = first_home, heard = List<Channel>(), quiet_until = 0s
+  var on = first_home, heard = List<Channel>(), quiet_until = 0s, given = 0s
   for event in Chip.events.filter(it => it.at >= from) {
     match event.happening {
       :announced(notice) => {
         // The driver counts a gap from just before it reads the reports for the last time.
-        expect event.at >= quiet_until - 10us
-        quiet_until = event.at + rules.announcement_gap
+        is_urgent = heard.last() != notice.to and event.at <= given <= quiet_until
+        expect is_urgent or event.at >= quiet_until - 10us
+        (quiet_until, given) = (event.at + rules.announcement_gap, notice.at)
         heard.push(notice.to)
       }
       :tuned(:main, to) => {

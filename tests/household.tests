@@ -329,6 +329,15 @@ test "the referee sees each kind of foul" {
   expect verdict([(0s, tuned), (50s, found), (52s, announced)]) == "announced too late"
   expect verdict([(0s, tuned), (50s, announced), (50050ms, announced), (50099ms, announced)])
     == "announced too often"
+
+  // Only a change that can't wait is let off the gap.
+  for (at, expected) in [(50100ms, true), (50300ms, false)] {
+    there = Happening.announced(hardware.Notice { to: Channel { first: 8, width: :mhz80 }, at })
+    back = Happening.announced(hardware.Notice { to: home, at })
+    expect (verdict([(0s, tuned), (50s, there), (50001ms, back), (50002ms, there)]) is none)
+      == expected
+  }
+
   expect verdict([(0s, tuned), (50s, found), (51s, :reset), (52s, tuned), (20m, sent)])
     == "transmitted during a lockout"
 

@@ -4,7 +4,7 @@
 import ../band
 import ../band { Channel, Span }
 import ../evidence { Detection }
-import ../hardware { Receiver }
+import ../hardware { Notice, Receiver }
 import ../rules { Rules }
 import ../simulator
 import ../simulator { Event }
@@ -26,6 +26,7 @@ type Tuning {
   at: Duration,
   hurry_at: Duration? = none,
   announcements: List<Duration> = [],
+  notice: Notice? = none,  // The last one that was announced.
 }
 
 // A time when the host didn't poll. "The host's time" is the board's, less all of these.
@@ -85,7 +86,7 @@ fn Referee.judge(edit self, event: Event) -> Str? {
     :reports_lost => @lose_reports(event.at)
     :radar(receiver, detection) => return @detect(receiver, detection, event.at)
     :sent(_) => return @transmission(event.at)
-    :announced(_) => return @announce(event.at)
+    :announced(notice) => return @announce(notice, event.at)
     :write_failed(cell) => {
       @strips[cell].saved_by = @host_time(event.at) + retry_time
       @strips[cell].failures.push(event.at)
@@ -168,8 +169,16 @@ fn Referee.detect(edit self, receiver: Receiver, detection: Detection, now: Dura
   none
 }
 
-fn Referee.announce(edit self, now: Duration) -> Str? {
+fn Referee.announce(edit self, notice: Notice, now: Duration) -> Str? {
   edit main = @tunings.get(:main) else return "transmitted without being tuned"
+
+  // A new destination doesn't wait for a gap that would last until the clients or the radio leave.
+  if main.notice is some(last) and last.to != notice.to and main.announcements.last() is some(at) {
+    leave_at = @reset_at + min(last.at, notice.at)
+    if at + @rules.announcement_gap >= leave_at { main.announcements.clear() }
+  }
+
+  main.notice = notice
   main.announcements.push(now)
 
   // One that's held up by a write may be close to the next, but no gap has room for three.
