@@ -218,6 +218,24 @@ test "a home that's wider than the first one opens up the wider channels" {
   expect is_on(driver, channel(100, :mhz160))
 }
 
+test "the spare narrows with the home, so radar costs no more than if it had started there" {
+  Chip.can_locate_pulses = false
+  unshared = channel(36, :mhz80)
+  var rules = only([first_home])
+  rules.allowed.push(Allowance { channel: unshared, listening: 0s })
+  var driver = Driver.start(rules, channel(36, :mhz160))
+  run_until(edit driver, 100s)
+  driver.set_home(first_home)
+  run_until(edit driver, 102s)
+  expect driver.spare().width.slots <= first_home.width.slots
+
+  is_on_home = each(true, false)
+  add_storm(if is_on_home { channel_56 } else { Span { low_mhz: 5196, high_mhz: 5204 } }, at: 200s)
+  run_until(edit driver, 201s)
+  expect is_on(driver, if is_on_home { unshared } else { first_home }) and driver.send("hello")
+  expect driver.lockout_end(unshared) == 0s and Logbook.radar.calls.is_empty() != is_on_home
+}
+
 // The radio has announced 100/80 twice, and the next announcement is due at 100.2 s.
 fn halfway_through_a_move() -> Driver {
   var driver = at_100s()
