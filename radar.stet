@@ -109,14 +109,12 @@ pub fn Driver.poll(edit self) uses hardware.Chip, hardware.Logbook, hardware.Nvr
   claim never uses Chip.next_report except [Radio.catch_up]
   claim never uses hardware.Nvram.write except [Lockouts.write_owed, Radio.save]
 
-  // The radio never goes to a channel that's wider than its home, and no move leaves it on one.
+  // Neither receiver goes to a channel that's wider than its home, and no move leaves it on one.
+  // The spare only waits to narrow if there's new radar to leave.
   claim @home() == (old self).home()
-  claim before Chip.tune(receiver, to) {
-    if receiver == :main { to.width.slots <= (old self).home().width.slots }
-  }
-
+  claim before Chip.tune(_, to) { to.width.slots <= (old self).home().width.slots }
   claim if @move is none and (old @move is not none or Driver.review called) {
-    @channel().width.slots <= @home().width.slots
+    @channel().width.slots <= @home().width.slots and @has_narrowed_spare()
   }
 
   // Lockouts are erased by the chip's clock, and never by a time that's still to come.
@@ -201,6 +199,10 @@ pub fn Driver.state(self) -> State {
 // Returns when the last lockout of any part of a channel ends or ended, or 0s if it has had none.
 pub fn Driver.lockout_end(self, channel: Channel) -> Duration { @radio.lockouts.end_of(channel) }
 
+spec fn Driver.has_narrowed_spare(self) -> Bool {
+  @spare().width.slots <= @home().width.slots or @radio.last_call() is not none
+}
+
 // The time after which it's too late to tell clients that a move has changed.
 spec fn Driver.departure(self, move: Move) -> Duration {
   min(move.notice.at, @radio.last_call() else move.notice.at)
@@ -213,6 +215,7 @@ spec fn Driver.announces(self) -> Bool {
 fn Driver.review(edit self, now: Duration) {
   claim if (old @radio).last_call() is some(time) and now >= time { @radio.permit == :silent }
   claim @move is not none or @channel().width.slots <= @home().width.slots
+  claim @move is not none or @has_narrowed_spare()
 
   // Until the radio retunes, each announcement is followed by its gap. That only gives way to a
   // change of destination that would otherwise be announced too late.

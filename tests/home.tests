@@ -236,6 +236,20 @@ test "the spare narrows with the home, so radar costs no more than if it had sta
   expect driver.lockout_end(unshared) == 0s and Logbook.radar.calls.is_empty() != is_on_home
 }
 
+test "the spare narrows as a move ends, even if the next one begins at once" {
+  var driver = Driver.start(only([channel(36, :mhz160)]), channel(36, :mhz160))
+  run_until(edit driver, 100s)
+  driver.set_home(first_home)
+  while driver.channel() != first_home {
+    World.sleep_until(driver.next_poll())
+    driver.poll()
+  }
+
+  driver.set_home(channel(60, :mhz40))
+  driver.poll()
+  expect driver.state() is :moving(_) and driver.spare().width == :mhz80
+}
+
 // The radio has announced 100/80 twice, and the next announcement is due at 100.2 s.
 fn halfway_through_a_move() -> Driver {
   var driver = at_100s()

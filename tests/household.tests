@@ -75,6 +75,7 @@ fn run(edit driver: Driver, duration: Duration, bytes: Size = 100, pause: Durati
     is_settled = driver.state() is not :moving(_) and driver.next_poll() > Chip.now()
     if is_settled {
       expect driver.channel().width.slots <= driver.home().width.slots
+      expect driver.spare().width.slots <= driver.home().width.slots
     }
   }
 }
