@@ -12,7 +12,7 @@
 9. Once the memory works, an unsaved detection is saved in about a second, moving or not.
 10. A staggered detection is never a guess. Its evidence has enough pulses, two or more at every place, and they're all within twice the tolerance of the beats of one radar that the pattern allows.
 11. Changing the home channel doesn't itself start listening again, and leaves every lockout as it was.
-12. Once any move is over, the radio is no wider than its home channel.
+12. Once any move is over, the radio is no wider than its home channel. Nor is the spare, within a second of that or of a choice that needs no move.
 13. A radar that keeps to one half of the home channel, and returns before each lockout is over, doesn't keep the router off the air beyond the first lockout and its listening.
 14. Idle time never excuses a missing pulse. README.md's limits say where that stops.
 15. A client that obeys the last announcement that it heard ends up on the radio's channel. README.md's limits say where that stops.
@@ -51,7 +51,7 @@ The rest:
 - If that gap would last until the time that clients were last given, or until the radio has to leave radar, the first new announcement goes at once. Once that time has come, it waits for the gap after all.
 - If a new home calls off a move and the radio stays, the new announcements name the channel that it's on, and there's no retune. That move lasts until its last announcement's gap is over.
 - No choice of home keeps the radio on a channel with radar, or puts off its leaving. With nowhere to go, it's still retuned, even to the channel that it's on.
-- The spare checks the quickest channel that's better than the one in use, or else the best that doesn't overlap it. It isn't retuned while the radio is leaving radar.
+- The spare checks the quickest channel that's better than the one in use, or else the best that doesn't overlap it. With nothing to check it stays put, or goes to the home channel if it's wider than that. It isn't retuned while the radio is leaving radar, even to narrow it.
 - A radar is traced while any part of home is locked out, if the chip may be unable to locate pulses. That's not done for a home that's 20 MHz wide or not shared, or if an unshared channel outside home is allowed.
 - A chip counts as unable from its first pulse without frequencies until the next reset. One that has reported nothing since a reset does too, until one gap before home's lockout ends.
 - While a radar is traced, the radio doesn't pick the whole of home. It waits out a lockout on all of the half that has its best channel, and narrows at the end.

@@ -70,7 +70,7 @@ fn pick_channel(edit driver: Driver, channel: Channel) -> Text {
 
 A channel that the rules don't allow fails with `:not_allowed`, as at the start. That changes nothing, and nor does picking the present home. Otherwise `next_poll()` has already come, so wake your main loop if it's asleep. The poll then goes by the new home:
 - If it's ready, the radio announces a move and goes there. If it isn't, data flows on the best channel that is, until it's ready.
-- A radio that's wider than its new home first moves to the best channel that's no wider.
+- A radio that's wider than its new home first moves to the best channel that's no wider. A spare that's wider narrows as soon as any move is over.
 - A move that's being announced is chosen afresh, and if its destination changes, the announcements start again. The first waits for the last one's gap, unless the clients would have left by then, in which case it goes at once. If the change keeps the radio where it is, they name its own channel, `state()` is `:moving` until they're over, and there's no retune.
 - A radio that's leaving radar still goes within the move time. A late choice changes where it goes, and gets only the announcements that fit.
 
@@ -187,7 +187,7 @@ These hold whatever the chip reports, and whichever channels the driver picks. T
 **Changing home (11, 12)**
 - `set_home` itself doesn't touch the hardware, and leaves listening, lockouts and any last call as they were. Later polls may retune, and a channel that both receivers leave loses its listening.
 - If `set_home` fails or is given the present home, it changes nothing. Otherwise the home is the new one, and it asks for a poll at once. Which channels it accepts is only tested.
-- A poll never tunes the main receiver wider than the home, and no move ends with it wider. That doesn't go for the spare, which can stay on a wider channel from before the change (REVIEWS.md, bug 1).
+- A poll never tunes either receiver wider than the home. One that ends a move, or has read all the reports and finds that a choice needs none, leaves neither of them wider. But if it has just found radar that the radio has to leave, the spare narrows when that move ends.
 
 **Work (7)**
 - For each pattern, a pulse starts at most one search, which allocates nothing and ends.

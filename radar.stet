@@ -213,7 +213,7 @@ spec fn Driver.announces(self) -> Bool {
 }
 
 fn Driver.review(edit self, now: Duration) {
-  claim if (old @radio).last_call() is some(time) and now >= time { @radio.permit == :silent }
+  claim if (old @radio).last_call() is some(time) and now >= time { @radio.last_call() is none }
   claim @move is not none or @channel().width.slots <= @home().width.slots
   claim @move is not none or @has_narrowed_spare()
 
@@ -246,7 +246,11 @@ fn Driver.review(edit self, now: Duration) {
   @radio.clear_news()
   @radio.set_tracing(@menu.is_tracing(@radio, now))
   @move = @planned_move(now)
-  if @move is some(move) { @carry_out(move, now) } else { @tidy_up(now) }
+  move = @move else return @tidy_up(now)
+  @carry_out(move, now)
+
+  // This can't be left to `tidy_up`, since another move may come first.
+  if @move is none and @menu.is_too_wide(@spare()) { @place_spare(now) }
 }
 
 fn Driver.planned_move(self, now: Duration) -> Move? {
@@ -338,16 +342,23 @@ fn Driver.carry_out(edit self, move: Move, now: Duration) {
 
 // This can be slow, so it's never done during a move.
 fn Driver.tidy_up(edit self, now: Duration) {
-  claim @review_at <= now + 1s
+  claim @review_at <= now + 1s and @has_narrowed_spare()
   claim @channel() == (old self).channel()
 
-  if @menu.best_spare(@radio, now) is some(best) and best != @spare() {
-    @radio.retune(:spare, best)
-  }
-
+  @place_spare(now)
   @review_at = now + review_interval
   if @radio.permit != :open { @review_at = min(@review_at, @radio.ready()) }
   if @menu.next_release(@radio, now) is some(time) { @review_at = min(@review_at, time) }
+}
+
+// A spare with nothing to check stays where it is, unless that's too wide. It would lock out more
+// than home there.
+fn Driver.place_spare(edit self, now: Duration) {
+  claim @has_narrowed_spare() and @menu == old @menu and @move == old @move
+
+  resting = if @menu.is_too_wide(@spare()) { @home() } else { @spare() }
+  best = @menu.best_spare(@radio, now) else resting
+  if best != @spare() { @radio.retune(:spare, best) }
 }
 
 // Tries failed writes again once a second, and erases old lockouts when there's nothing else to do.

@@ -109,6 +109,8 @@ pub fn Menu.is_worth_moving(self, radio: Radio, to: Channel, now: Duration) -> B
 
 // Returns where the spare should be, or none if there's nothing to gain.
 pub fn Menu.best_spare(self, radio: Radio, now: Duration) -> Channel? {
+  claim if result is some(channel) { channel.width.slots <= @home.width.slots }
+
   to_check = @channel_to_check(radio, now)
   if not @is_tracing(radio, now) { return to_check }
 

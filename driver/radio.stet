@@ -276,6 +276,7 @@ pub fn Radio.catch_up(edit self) -> Bool {
       and @spare.listener.earliest >= @spare.listener.tuned_at
   }
 
+  claim if old @permit == :silent { @last_call() is none }
   claim @checked_at == old @checked_at or any Chip.now() returned now { now == @checked_at }
 
   for _ in 0..batch_size {
@@ -534,6 +535,8 @@ pub fn Radio.retune(edit self, receiver: Receiver, channel: Channel) {
     @permit.keeps_deadline_of(old @permit) and @channel() == (old self).channel()
   }
 
+  claim if receiver == :spare { @spare_channel() == channel or @last_call() is not none }
+  claim if old @permit == :silent { @last_call() is none }
   claim if receiver == :main { Chip.tune(:main, channel) called }
   claim before Chip.tune(tuned, to) { tuned == receiver and to == channel }
 
