@@ -115,11 +115,14 @@ World.add(:rhythm(Rhythm { span, width_ns: 3000, interval: 1000us, stagger: [113
 **What can hide a radar**
 - *A full ring.* Each pattern remembers the last 64 pulses of its widths, so a radar is missed if more than that come between the first and last pulses that it needs. A device that sends 5,000 pulses a second of the sample cloud radar's width hides that radar, even from another part of the channel. The listening period still passes.
 - *Hopping.* A radar that changes its frequency within a burst is missed by a chip that reports frequencies, though it's found by one that doesn't.
-- *One frame that's as long as a burst.* The radio can't hear while it transmits, and `send` takes a frame of any length. Keep frames well short of your shortest burst, which is about 6 ms for the sample radars. Shorter frames can still hide a burst now and then, if they fall in step with it. At 40% on the simulator, with frames of one size from 0 to 4,000 bytes, 92% to 100% of each steady sample radar's bursts were found.
-- *Frames that keep hiding one place.* A staggered radar isn't found until two pulses are heard at each of its places, so frames that fall in step with its cycle can hide it, however many other pulses are heard. With the same frames, 93% to 100% of hail's bursts were found, and 86% to 100% of rain's. With 1,500-byte frames, all 4,000 of each were.
+- *One frame that's as long as a burst.* The radio can't hear while it transmits, and `send` takes a frame of any length. Keep frames well short of your shortest burst, which is about 6 ms for the sample radars.
+- *Frames in step with a radar.* Shorter frames can hide much of a radar too. During a download of 350-byte frames at 40% on the simulator, a storm radar at 1,000 µs was found in only 120 of 200 bursts. Averages hide that: over all of a steady sample radar's intervals, with frames of one size from 0 to 4,000 bytes, 92% to 100% of its bursts were found.
+- *Frames that keep hiding one place.* A staggered radar isn't found until two pulses are heard at each of its places, so frames that fall in step with its cycle can hide it, however many other pulses are heard. With 802-byte frames, hail at 1,000 and 1,130 µs was found in only 42 of 200 bursts. On average over their intervals, with the same sizes as above, 93% to 100% of hail's bursts were found, and 86% to 100% of rain's. With 1,500-byte frames, all 4,000 of each were.
 - *Jitter with missing beats.* A staggered train that both jitters and has beats missing isn't certain to be found, though 2 µs of jitter made no difference to those rates. If our frames hid every pair of neighbouring pulses for one interval, the evidence can have it wrong by more than the tolerance.
 
-**What can pass for a staggered radar.** A steady rhythm of its width that's much faster than its intervals may hold one of its trains. A pulse every 350 µs has gaps of 1,050 and 1,400 µs among them, and so is taken for hail.
+**What can pass for radar.** Each of these needs a pattern's width, and locks the channel out as a real radar would.
+- *A fast rhythm* can hold a pattern's train among its pulses, whether the pattern is steady or staggered. The storm radar's width every 500 µs is taken for a storm. Hail's width every 350 µs has gaps of 1,050 and 1,400 µs among them, and so is taken for hail.
+- *A slow rhythm during an unbroken download,* since our frames then really do hide the beats that it lacks. The storm radar's width every 2 ms is taken for a storm within seconds. A mains hum of 20 µs every 10 ms is taken for the cloud radar now and then, and within a second if the frames fall in step with it, as 350-byte ones do. An idle radio ignores both.
 
 **How many transmissions are remembered.** A silent beat is only excused if one of our transmissions could have hidden a pulse of the pattern's greatest width, within its tolerance. The driver remembers the last 1,024, and excuses every beat from before those, which errs toward finding radar. With the sample rules on the simulator, at most about 530 fit in a burst, so none that matters is forgotten. With longer bursts, a higher `airtime_percent` or a quicker chip, more than 1,024 may fit, and idle time before them can then help a slow rhythm pass for radar.
 
@@ -232,4 +235,4 @@ A staggered pattern costs more, and more again during a download of 1,500-byte f
 | 300, against the hardest staggered pattern we know | idle | 1.2 ms | none in 3 seconds |
 | 50, in clumps of five, against that pattern with three intervals | idle | 4 ms | none in 10 seconds |
 
-Run for 100 minutes each, the first four gave one false detection, of hail during the download. With 50-byte frames, hail's noise gave none in 10 minutes, and took nearly twice as long for each pulse. The hardest pattern has two intervals of 500 µs to 1 s, and may lose any number of beats. A narrow range and a small `max_lost` keep a pattern cheap. Regular noise can cost more than random noise: the worst that we found for the samples is 200 µs a pulse, for clumps of rain's width.
+Run for 100 minutes each, the first four gave one false detection, of hail during the download. With 50-byte frames, hail's noise gave none in 10 minutes, and took nearly twice as long for each pulse. The hardest pattern has two intervals of 500 µs to 1 s, and may lose any number of beats. A narrow range and a small `max_lost` keep a pattern cheap. Regular noise can cost more than random noise: the worst that we found for the samples is 300 µs a pulse, for clumps during a download.
