@@ -1,5 +1,9 @@
 # Notes
 
+## Open questions
+- May a radar close an unshared half of home? For now it may, while it's being traced. If pulses there were ignored, the half would seem clear, and each return to the whole channel would cost another lockout, against rule 13. So the radio uses the shared half instead.
+- Is rule 13 worth the spare's checking in advance? For now it is. A spare that left home unwatched would let its lockout end under a lasting radar, and the radio could lose a listening period each time that it went back.
+
 ## Rules that must always hold
 1. The radio never transmits on a channel before its listening period is complete.
 2. The radio never transmits on a channel during its lockout.
@@ -54,7 +58,7 @@ The rest:
 - The spare checks the quickest channel that's better than the one in use, or else the best that doesn't overlap it. With nothing to check it stays put, or goes to the home channel if it's wider than that. It isn't retuned while the radio is leaving radar, even to narrow it.
 - A radar is traced while any part of home is locked out, if the chip may be unable to locate pulses. That's not done for a home that's 20 MHz wide or not shared, or if an unshared channel outside home is allowed.
 - A chip counts as unable from its first pulse without frequencies until the next reset. One that has reported nothing since a reset does too, until one gap before home's lockout ends.
-- While a radar is traced, the radio doesn't pick the whole of home. It waits out a lockout on all of the half that has its best channel, and narrows at the end.
+- While a radar is traced, the radio doesn't pick the whole of home. It waits out a lockout on all of the half that has its best channel, and narrows at the end. Until then, `state()` gives the time for the whole half.
 - Meanwhile the spare takes the part of home whose lockout ends last, as wide as it can without overlapping the radio's channel. It only leaves that to check a better channel outside home, which would be ready before home's lockout ends.
 - With nowhere to go, the radio announces the channel where it will wait, which may be the one that it's on. A radio that wasn't on the air moves without announcing.
 - Rules that share a channel with radar but have no patterns are refused.

@@ -1,4 +1,5 @@
 # Reviews
+Each review describes the commit that it names. Bugs 1 to 3 and the hum after a batch of frames have since been fixed.
 
 ## 2027-01-09, at 8dd2e22
 I found two bugs, both with callers on the simulator that aren't committed. "A storm" below is eight 1,000 ns pulses, 1,000 µs apart, at 5276–5284 MHz unless I say otherwise.
