@@ -59,6 +59,6 @@ The rest:
 - A radar is traced while any part of home is locked out, if the chip may be unable to locate pulses. That's not done for a home that's 20 MHz wide or not shared, or if an unshared channel outside home is allowed.
 - A chip counts as unable from its first pulse without frequencies until the next reset. One that has reported nothing since a reset does too, until one gap before home's lockout ends.
 - While a radar is traced, the radio doesn't pick the whole of home. It waits out a lockout on all of the half that has its best channel, and narrows at the end. Until then, `state()` gives the time for the whole half.
-- Meanwhile the spare takes the part of home whose lockout ends last, as wide as it can without overlapping the radio's channel. It only leaves that to check a better channel outside home, which would be ready before home's lockout ends.
+- Meanwhile the spare takes the part of home whose lockout ends last, as wide as it can without overlapping the radio's channel.
 - With nowhere to go, the radio announces the channel where it will wait, which may be the one that it's on. A radio that wasn't on the air moves without announcing.
 - Rules that share a channel with radar but have no patterns are refused.

@@ -79,7 +79,7 @@ The driver doesn't save the choice. To keep it through a reset, save it yourself
 ## A radar that keeps coming back
 If your chip can't locate pulses, a detection locks out all of the channel where it was heard. So while the home channel has a lockout, the driver *traces* the radar: its receivers listen to home's halves apart, and only the half that has the radar is locked out again. The radio uses the other half after the first lockout and its listening, and goes home once the radar has stayed away for a whole lockout. If the radio has a channel outside home, it stays there, and the spare watches home.
 
-There's no tracing for a chip that locates pulses, or with rules that allow an unshared channel outside home, as the samples do, since the radio can always go there.
+There's no tracing for a chip that has shown that it locates pulses, or with rules that allow an unshared channel outside home, as the samples do, since the radio can always go there.
 
 ## Staggered radar
 Some radars take turns among two or three intervals, in a fixed order that we call the *cycle*. A beat's *place* is its position in the cycle. Give such a pattern `intervals` and `least_difference_us`:
@@ -129,7 +129,7 @@ World.add(:rhythm(Rhythm { span, width_ns: 3000, interval: 1000us, stagger: [113
 **Where tracing stops.** These are for a chip that can't locate pulses.
 - The search is no finer than home's halves, and only home is traced. With no other channel, a radar that reaches both halves keeps the router off the air for as long as it keeps coming back, even if a quarter is clear. So does a radar on a 20 MHz home.
 - A radar that stays away for longer than a lockout is taken to have stopped, and its return can cost another whole lockout.
-- A spare that's watching home isn't checking another channel, so a second radar can then cost a listening period.
+- A spare that's watching home isn't checking another channel. So the radio doesn't step up to a wider one outside home, and a second radar can cost a listening period. After a reset, that goes for any chip until it has reported a pulse with its frequencies.
 - If the first channel to be ready is unshared and less than half of home, the radio has to narrow to it as the lockout ends. That takes one retune, which is 2 ms on the simulator.
 
 **When a client can be left behind.** A client that obeys the last announcement that it heard ends up on the radio's channel, but has to search for the router in these cases:

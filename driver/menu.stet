@@ -111,18 +111,11 @@ pub fn Menu.is_worth_moving(self, radio: Radio, to: Channel, now: Duration) -> B
 pub fn Menu.best_spare(self, radio: Radio, now: Duration) -> Channel? {
   claim if result is some(channel) { channel.width.slots <= @home.width.slots }
 
-  to_check = @channel_to_check(radio, now)
-  if not @is_tracing(radio, now) { return to_check }
-
-  // A step up that takes the radio out of the radar's reach comes first.
-  if to_check is some(channel)
-      and not @home.covers(channel)
-      and @rank(channel) < @rank(radio.channel())
-      and radio.ready_if_moved(channel, now) <= @tracing_end(radio) {
-    return channel
+  if @is_tracing(radio, now) {
+    @channel_to_trace(radio, now)
+  } else {
+    @channel_to_check(radio, now)
   }
-
-  @channel_to_trace(radio, now)
 }
 
 // Returns the widest part of home that the radar may be on, and that's clear of the main receiver.

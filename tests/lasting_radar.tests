@@ -153,16 +153,6 @@ test "the spare only gives up checking in advance where a lasting radar could co
   expect driver.channel() == channel(100, :mhz80) and driver.spare() == channel(spare, :mhz80)
 }
 
-test "the spare checks a step up outside home before it traces the radar" {
-  var rules = only([(52, 45s), (116, 8m)])
-  rules.allowed.push(Allowance { channel: channel(36, :mhz20), listening: 45s })
-  var driver = Driver.start(rules, channel(52, :mhz80))
-  add_storms(middle_of(56), period: 60s, last: 3000s, first: 10s)
-  run_until(edit driver, 540s)
-  send_until(edit driver, channel(116, :mhz80), 3000s)
-  expect driver.spare() == channel(52, :mhz80)
-}
-
 // A home of any width above 20 MHz, whose parts may have different listening periods, and up to
 // three other channels. One period is longer than the lockout.
 fn draw_house(edit rng: random.Rng) -> (Rules, Channel) {
@@ -229,6 +219,11 @@ fn expect_service(seed: u64) {
 test "in any house, a lasting radar costs at most one lockout and its listening" (seed: u64) {
   set_time_limit(120s)
   expect_service(seed)
+}
+
+// In each of these, a better channel outside home takes most of a lockout to check.
+test "the radar isn't missed while there's a step up to check" {
+  expect_service(u64(each(22_390, 30_912, 31_897)))
 }
 
 test "in any house, a single burst costs no more than the wait for the quickest slot" (seed: u64) {
