@@ -1,43 +1,12 @@
-import ./band { Span, Width }
+import ./tests/helpers/channels { channel, home, only }
+import ./tests/helpers/host { run_for, sending_at_home, sends_on }
+import ./band { Span }
 import ./hardware { Logbook, Nvram, Receiver }
-import ./rules { Allowance, Pattern }
+import ./rules { Pattern }
 import ./samples
 import ./simulator { Board, Event, Rhythm, World }
 
 with Chip, Nvram, Logbook, World = Board.new(1)
-
-fn channel(number: Int, width: Width) -> Channel {
-  Channel.numbered(number, width) else panic("no such channel")
-}
-
-const home: Channel = channel(52, :mhz80)
-
-// Rules that allow only these channels, each with 45 s of listening.
-fn only(channels: [Channel]) -> Rules {
-  Rules {
-    ..samples.manufacturer,
-    allowed: channels.map(it => Allowance { channel: it, listening: 45s }),
-  }
-}
-
-fn Driver.run(edit self, duration: Duration) {
-  end = Chip.now() + duration
-  while Chip.now() < end {
-    World.sleep_until(min(end, @next_poll()))
-    @poll()
-  }
-}
-
-fn at_home(rules: Rules) -> Driver {
-  var driver = Driver.start(rules, home)
-  driver.run(100s)
-  expect driver.is_on(home)
-  driver
-}
-
-fn Driver.is_on(edit self, expected: Channel) -> Bool {
-  @channel() == expected and @state() == :on_air and @send("hello")
-}
 
 // The eighth pulse comes 8 ms from now.
 fn add_radar(low_mhz: u16, high_mhz: u16) {
@@ -65,23 +34,23 @@ test "rules with no patterns are refused, unless no channel is shared" {
 
 test "the radio goes on the air as its listening period ends" {
   var driver = Driver.start(only([home]), home)
-  driver.run(44s)
+  run_for(edit driver, 44s)
   expect driver.state() == :waiting(45s + simulator.tune_time)
   expect not driver.send("hello")
 
-  driver.run(1s)
-  expect driver.is_on(home)
+  run_for(edit driver, 1s)
+  expect sends_on(edit driver, home)
 }
 
 test "radar at one end of the channel is recorded, and the radio announces and narrows" {
-  var driver = at_home(only([home]))
+  var driver = sending_at_home(only([home]))
   heard_at = Chip.now() + 8ms
   add_radar(5315, 5325)
-  driver.run(100ms)
+  run_for(edit driver, 100ms)
   expect driver.state() is :moving(_) and not driver.send("hello")
 
-  driver.run(300ms)
-  expect driver.is_on(channel(52, :mhz40))
+  run_for(edit driver, 300ms)
+  expect sends_on(edit driver, channel(52, :mhz40))
   expect destinations() == ["52/40", "52/40", "52/40"]
 
   // The spare has nowhere else to listen, so both receivers hear it.
@@ -97,11 +66,11 @@ test "each pattern is looked for on each receiver, however many patterns there a
     Pattern { ..samples.storm_radar, min_width_ns: width_ns, max_width_ns: width_ns }
   })
 
-  var driver = at_home(Rules { ..only([home, other]), patterns })
+  var driver = sending_at_home(Rules { ..only([home, other]), patterns })
   number = each(0, 3, 39)
   (receiver, span) = each((Receiver.main, home.span()), (Receiver.spare, other.span()))
   World.add(:rhythm(Rhythm { span, width_ns: u32(1000 + number), interval: 1ms, pulses: 8 }), 1ms)
-  driver.run(10ms)
+  run_for(edit driver, 10ms)
   expect Logbook.radar.calls.map(call => (call.args.receiver, call.args.detection.pattern))
     == [(receiver, number)]
 }
@@ -111,7 +80,7 @@ test "a pulse that completes one pattern's train still counts toward the next pa
     samples.storm_radar,
     Pattern { ..samples.storm_radar, needed: each(8, 12), max_lost: 0 },
   ]
-  var driver = at_home(Rules { ..only([home, other]), patterns })
+  var driver = sending_at_home(Rules { ..only([home, other]), patterns })
   World.add(
     :rhythm(Rhythm {
       span: other.span(),
@@ -128,44 +97,44 @@ test "a pulse that completes one pattern's train still counts toward the next pa
 
 test "radar that the chip can't place costs the whole channel" {
   Chip.can_locate_pulses = false
-  var driver = at_home(only([home, channel(100, :mhz20)]))
+  var driver = sending_at_home(only([home, channel(100, :mhz20)]))
   add_radar(5315, 5325)
-  driver.run(46s)
-  expect driver.is_on(channel(100, :mhz20))
+  run_for(edit driver, 46s)
+  expect sends_on(edit driver, channel(100, :mhz20))
 }
 
 test "with nowhere to go, the radio is silent for the lockout and then listens again" {
-  var driver = at_home(only([home]))
+  var driver = sending_at_home(only([home]))
   add_radar(5250, 5330)
-  driver.run(2s + 20m + 45s)
+  run_for(edit driver, 2s + 20m + 45s)
   expect not driver.send("hello")
 
-  driver.run(10ms)
-  expect driver.is_on(home)
+  run_for(edit driver, 10ms)
+  expect sends_on(edit driver, home)
   expect Nvram.memory.cells.all(cell => cell == hardware.erased)
 }
 
 test "radar on the destination changes it" {
-  var driver = at_home(only([home]))
+  var driver = sending_at_home(only([home]))
   add_radar(5315, 5325)
-  driver.run(50ms)
+  run_for(edit driver, 50ms)
   add_radar(5255, 5265)
-  driver.run(1s)
+  run_for(edit driver, 1s)
   expect destinations() == ["52/40", "56/20", "56/20", "56/20"]
-  expect driver.is_on(channel(56, :mhz20))
+  expect sends_on(edit driver, channel(56, :mhz20))
 }
 
 test "announcements that don't fit in the move time are left out" {
-  var driver = at_home(Rules { ..only([home]), announcements: 255 })
+  var driver = sending_at_home(Rules { ..only([home]), announcements: 255 })
   deadline = Chip.time + 8ms + 2s
   add_radar(5315, 5325)
-  driver.run(3s)
+  run_for(edit driver, 3s)
   expect destinations().size == 19
   expect last_main_tuning(Chip.events) is some(at) and deadline - 100ms < at <= deadline
 }
 
 test "a driver that's polled too late leaves without a word" {
-  var driver = at_home(only([home]))
+  var driver = sending_at_home(only([home]))
   add_radar(5315, 5325)
   World.pass(3s)
   expect not driver.send("hello")
@@ -175,49 +144,49 @@ test "a driver that's polled too late leaves without a word" {
 
 test "radar during the listening period isn't announced" {
   var driver = Driver.start(only([home]), home)
-  driver.run(30s)
+  run_for(edit driver, 30s)
   add_radar(5315, 5325)
-  driver.run(15s)
-  expect driver.is_on(channel(52, :mhz40))
+  run_for(edit driver, 15s)
+  expect sends_on(edit driver, channel(52, :mhz40))
   expect Chip.announce never called
 }
 
 test "after a reset, the radio keeps off the blocked slots" {
-  var driver = at_home(only([home]))
+  var driver = sending_at_home(only([home]))
   add_radar(5315, 5325)
-  driver.run(20ms)
+  run_for(edit driver, 20ms)
   World.reset()
   driver = Driver.start(only([home]), home)
-  driver.run(20m)
-  expect driver.is_on(channel(52, :mhz40))
+  run_for(edit driver, 20m)
+  expect sends_on(edit driver, channel(52, :mhz40))
 }
 
 test "a reset starts a lockout again in full, however long it is and however little was left" {
   lockout = each(1s, 30m, 3h)
   rules = Rules { ..only([home]), lockout }
-  var driver = at_home(rules)
+  var driver = sending_at_home(rules)
   add_radar(5250, 5330)
-  driver.run(each(20ms, 2s + lockout))
+  run_for(edit driver, each(20ms, 2s + lockout))
   World.reset()
   driver = Driver.start(rules, home)
   expect driver.lockout_end(home) == 2s + lockout
 
-  driver.run(2s + lockout + 45s - 50ms)
+  run_for(edit driver, 2s + lockout + 45s - 50ms)
   expect not driver.send("hello")
-  driver.run(100ms)
-  expect driver.is_on(home)
+  run_for(edit driver, 100ms)
+  expect sends_on(edit driver, home)
 }
 
 test "a failed write is tried again within a second, whether the radio is on the air or waiting" {
   (low_mhz, is_on_air, after_reset) = each((5315, true, 1), (5250, false, 4))
-  var driver = at_home(only([home]))
+  var driver = sending_at_home(only([home]))
   Nvram.memory.can_write = false
   add_radar(u16(low_mhz), 5330)
-  driver.run(each(5s, 10m))
+  run_for(edit driver, each(5s, 10m))
   expect (driver.state() == :on_air) == is_on_air and Logbook.write_failed called
 
   Nvram.memory.can_write = true
-  driver.run(1020ms)
+  run_for(edit driver, 1020ms)
   World.reset()
   driver = Driver.start(only([home]), home)
   locked = [52, 56, 60, 64].count(number => driver.lockout_end(channel(number, :mhz20)) > 20m)
@@ -225,20 +194,20 @@ test "a failed write is tried again within a second, whether the radio is on the
 }
 
 test "a saved lockout outlives a start at which the memory couldn't be read" {
-  var driver = at_home(only([home]))
+  var driver = sending_at_home(only([home]))
   add_radar(5250, 5330)
-  driver.run(1s)
+  run_for(edit driver, 1s)
 
   // As in a brownout, a write would fail too, and leave its cell erased.
   World.reset()
   (Nvram.memory.can_read, Nvram.memory.can_write) = (false, false)
   driver = Driver.start(only([home]), home)
-  driver.run(5s)
+  run_for(edit driver, 5s)
 
   World.reset()
   (Nvram.memory.can_read, Nvram.memory.can_write) = (true, true)
   driver = Driver.start(only([home]), home)
-  driver.run(1m)
+  run_for(edit driver, 1m)
   expect not driver.send("hello")
   expect driver.lockout_end(home) == 2s + 20m and driver.lockout_end(channel(100, :mhz80)) == 0s
 }
@@ -246,79 +215,79 @@ test "a saved lockout outlives a start at which the memory couldn't be read" {
 const other: Channel = channel(100, :mhz80)
 
 test "a spare that was checked in advance takes over without a wait" {
-  var driver = at_home(only([home, other]))
+  var driver = sending_at_home(only([home, other]))
   expect driver.spare() == other
   add_radar(5315, 5325)
-  driver.run(400ms)
+  run_for(edit driver, 400ms)
   expect destinations() == ["100/80", "100/80", "100/80"]
-  expect driver.is_on(other)
+  expect sends_on(edit driver, other)
   expect driver.spare() == channel(52, :mhz40)
 }
 
 test "radar on the spare moves only the spare, and the next one needs its own listening period" {
-  var driver = at_home(only([home, other, channel(132, :mhz80)]))
+  var driver = sending_at_home(only([home, other, channel(132, :mhz80)]))
   add_radar(5495, 5505)
-  driver.run(44s)
-  expect driver.is_on(home) and driver.spare() == channel(132, :mhz80)
+  run_for(edit driver, 44s)
+  expect sends_on(edit driver, home) and driver.spare() == channel(132, :mhz80)
   expect Chip.announce never called
 
   add_radar(5315, 5325)
-  driver.run(400ms)
-  expect driver.is_on(channel(52, :mhz40))
-  driver.run(2s)
-  expect driver.is_on(channel(132, :mhz80))
+  run_for(edit driver, 400ms)
+  expect sends_on(edit driver, channel(52, :mhz40))
+  run_for(edit driver, 2s)
+  expect sends_on(edit driver, channel(132, :mhz80))
 }
 
 test "the radio starts on an unshared channel, and goes home without a break in its data" {
   var driver = Driver.start(samples.manufacturer, home)
-  driver.run(10ms)
-  expect driver.is_on(channel(36, :mhz20)) and driver.spare() == home
+  run_for(edit driver, 10ms)
+  expect sends_on(edit driver, channel(36, :mhz20)) and driver.spare() == home
 
-  driver.run(44s)
+  run_for(edit driver, 44s)
   while driver.channel() != home {
     expect driver.send("hello")
-    driver.run(10ms)
+    run_for(edit driver, 10ms)
   }
 
-  expect driver.is_on(home) and 45s < Chip.now() < 47s
+  expect sends_on(edit driver, home) and 45s < Chip.now() < 47s
   expect destinations() == ["52/80", "52/80", "52/80"]
 }
 
 test "the radio goes home once the lockout is over and the spare has checked it" {
-  var driver = at_home(only([home, other]))
+  var driver = sending_at_home(only([home, other]))
   add_radar(5315, 5325)
-  driver.run(2s + 20m + 44s)
-  expect driver.is_on(other) and driver.spare() == home
-  driver.run(4s)
-  expect driver.is_on(home) and driver.spare() == other
+  run_for(edit driver, 2s + 20m + 44s)
+  expect sends_on(edit driver, other) and driver.spare() == home
+  run_for(edit driver, 4s)
+  expect sends_on(edit driver, home) and driver.spare() == other
 }
 
 test "a move that was only planned is called off by radar on its destination" {
   var driver = Driver.start(only([home, other]), home)
   add_radar(5250, 5330)
-  driver.run(20m)
-  while driver.state() == :on_air { driver.run(10ms) }
+  run_for(edit driver, 20m)
+  while driver.state() == :on_air { run_for(edit driver, 10ms) }
   add_radar(5250, 5330)
-  driver.run(1s)
+  run_for(edit driver, 1s)
   expect destinations() == ["52/80", "100/80", "100/80", "100/80"]
-  expect driver.is_on(other)
+  expect sends_on(edit driver, other)
 
   // Unlike a move that a new home calls off, it ends in a retune.
   expect last_main_tuning(Chip.events) is some(at) and at > Chip.time - 1s
 }
 
 test "a quiet hour changes nothing" {
-  var driver = at_home(samples.manufacturer)
+  var driver = sending_at_home(samples.manufacturer)
   tunings = Chip.tune.calls.size
-  driver.run(1h)
-  expect driver.is_on(home) and Chip.tune.calls.size == tunings
+  run_for(edit driver, 1h)
+  expect sends_on(edit driver, home) and Chip.tune.calls.size == tunings
   expect Nvram.write never called
 }
 
 test "a backlog of reports delays a move, but not past its deadline" {
-  var driver = at_home(only([home, other]))
+  var driver = sending_at_home(only([home, other]))
   add_radar(5315, 5325)
-  driver.run(50ms)
+  run_for(edit driver, 50ms)
   (delay, expected) = each((1s, home), (1900ms, other))
   World.add(:rhythm(Rhythm { span: home.span(), width_ns: 100, interval: 1ms, pulses: 200 }), 1ms)
   World.pass(delay)
@@ -329,8 +298,8 @@ test "a backlog of reports delays a move, but not past its deadline" {
 test "the spare checks a quick step up before a slow one" {
   slow_home = channel(116, :mhz80)
   var driver = Driver.start(samples.manufacturer, slow_home)
-  driver.run(47s)
-  expect driver.is_on(channel(52, :mhz80)) and driver.spare() == slow_home
-  driver.run(8m + 2s)
-  expect driver.is_on(slow_home)
+  run_for(edit driver, 47s)
+  expect sends_on(edit driver, channel(52, :mhz80)) and driver.spare() == slow_home
+  run_for(edit driver, 8m + 2s)
+  expect sends_on(edit driver, slow_home)
 }

@@ -1,6 +1,8 @@
 // The radio is deaf while it transmits, so a host that sends all it can mustn't hide radar from it.
 
 import random
+import ./helpers/channels { home }
+import ./helpers/host { at_home, download, run_for, run_until }
 import ../band { Channel, Span }
 import ../hardware { Chip, Logbook, Nvram }
 import ../radar { Driver }
@@ -8,34 +10,10 @@ import ../rules { AirtimePercent, Allowance, Pattern, Rules }
 import ../samples
 import ../simulator { Board, Event, Rhythm, World, airtime }
 
-const home = Channel { first: 4, width: :mhz80 }
 const unshared = Channel { first: 0, width: :mhz20 }
 const channel_56 = Span { low_mhz: 5276, high_mhz: 5284 }
 
 with Chip, Nvram, Logbook, World = Board.new(1)
-
-fn run_until(edit driver: Driver, end: Duration) {
-  while Chip.now() < end {
-    World.sleep_until(min(end, driver.next_poll()))
-    driver.poll()
-  }
-}
-
-fn at_home(rules: Rules = samples.manufacturer) -> Driver {
-  var driver = Driver.start(rules, home)
-  run_until(edit driver, 47s)
-  expect driver.state() == :on_air and driver.channel() == home
-  driver
-}
-
-// Sends 1,500-byte frames as fast as `send` and `next_send` allow.
-fn download(edit driver: Driver, duration: Duration) {
-  end = Chip.now() + duration
-  while Chip.now() < end {
-    is_sent = driver.send([u8(0); 1500])
-    run_until(edit driver, if is_sent { driver.next_send() } else { Chip.now() + 1ms })
-  }
-}
 
 fn is_found_during_download(pattern: Pattern, edit rng: random.Rng) -> Bool {
   burst = Rhythm {
@@ -47,7 +25,7 @@ fn is_found_during_download(pattern: Pattern, edit rng: random.Rng) -> Bool {
 
   var board = Board.new(1)
   with Chip, Nvram, Logbook, World = edit board {
-    var driver = at_home()
+    var driver = at_home(at: 47s)
     World.add(:rhythm(burst), rng.between(10_000, 20_000) * 1us)
     download(edit driver, 30ms + burst.interval * burst.pulses)
   }
@@ -67,7 +45,7 @@ test "during a download, at least 95 of 100 bursts of each sample radar are foun
 }
 
 test "a download fills its share of the time" {
-  var driver = at_home()
+  var driver = at_home(at: 47s)
   download(edit driver, 10s)
   frame = airtime(1500)
   expect 3900ms - frame <= frame * Chip.transmit.calls.size <= 4s + frame
@@ -86,8 +64,8 @@ fn last_frame_end(events: [Event]) -> Duration {
 }
 
 test "a frame is followed by its pause, however long the radio was idle" {
-  var driver = at_home()
-  run_until(edit driver, Chip.now() + 1m)
+  var driver = at_home(at: 47s)
+  run_for(edit driver, 1m)
   end = send_frame(edit driver, 950)
   expect driver.next_send() == end + 1500us
 
@@ -101,7 +79,7 @@ test "a frame is followed by its pause, however long the radio was idle" {
 
 test "a pause is rounded up" {
   (percent, pause) = each((1, 99ms), (30, 2334us), (99, 11us), (100, 0s))
-  var driver = at_home(Rules { ..samples.manufacturer, airtime_percent: percent })
+  var driver = at_home(Rules { ..samples.manufacturer, airtime_percent: percent }, at: 47s)
   end = send_frame(edit driver, 950)
   expect driver.next_send() == end + pause
 }
@@ -117,7 +95,7 @@ test "there's no pause at 100 percent, or on a channel that isn't shared" {
 }
 
 test "radar during a pause is found by a send, and announced without touching the pause" {
-  var driver = at_home()
+  var driver = at_home(at: 47s)
   earlier = Chip.announce.calls.size
   end = send_frame(edit driver, 19_950)
   burst = Rhythm { span: channel_56, width_ns: 5000, interval: 200us, pulses: 30 }
@@ -132,7 +110,7 @@ test "radar during a pause is found by a send, and announced without touching th
 }
 
 test "a retune doesn't wait for a pause, and only the main receiver's ends it" {
-  var driver = at_home(Rules { ..samples.manufacturer, airtime_percent: 1 })
+  var driver = at_home(Rules { ..samples.manufacturer, airtime_percent: 1 }, at: 47s)
   run_until(edit driver, 100s)
   (spare, is_on_main) = (driver.spare(), each(true, false))
   end = send_frame(edit driver, 19_950)
@@ -181,7 +159,7 @@ test "whatever the host sends, a frame waits for the last one's pause, and no lo
       World.add(:rhythm(Rhythm { span, width_ns: 5000, interval: 200us, pulses: 30 }), 1us)
     }
 
-    run_until(edit driver, Chip.now() + rng.below([1, 300, 3000, 30_000][rng.below(4)]) * 1us)
+    run_for(edit driver, rng.below([1, 300, 3000, 30_000][rng.below(4)]) * 1us)
     (asked_at, channel, tunings) = (Chip.now(), driver.channel(), main_tunings())
     was_rested = last.map(sent => sent.has_rested(airtime_percent, asked_at)) else true
     expect was_rested == (driver.next_send() <= asked_at)

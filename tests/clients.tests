@@ -1,27 +1,16 @@
 // A client does as the last announcement that it heard says, and only hears its own channel.
 
 import random
+import ./helpers/channels { home }
+import ./helpers/host { run_for }
 import ./referee { first_foul }
 import ../band
-import ../band { Channel }
 import ../hardware { Chip, Logbook, Notice, Nvram }
 import ../radar { Driver }
-import ../rules { Rules }
 import ../samples
 import ../simulator { Board, Event, Rhythm, World }
 
-const home = Channel { first: 4, width: :mhz80 }
-
 with Chip, Nvram, Logbook, World = Board.new(1)
-
-fn run(edit driver: Driver, duration: Duration) {
-  end = Chip.now() + duration
-  driver.poll()
-  while Chip.now() < end {
-    World.sleep_until(min(end, driver.next_poll()))
-    driver.poll()
-  }
-}
 
 // Expects a client that starts at home to be with the radio at each thing that the radio does, and
 // at the end.
@@ -50,7 +39,7 @@ fn expect_clients_follow(seed: u64) {
   allowed = band.channels.filter(it => rules.allows(it))
 
   var driver = Driver.start(rules, home)
-  run(edit driver, 5s)
+  run_for(edit driver, 5s)
   start = Chip.events.size
   for _ in 0..40 {
     // README.md's limits leave out a change that's too late to announce. A storm takes 8 ms to
@@ -58,7 +47,7 @@ fn expect_clients_follow(seed: u64) {
     is_storm = rng.chance(0.3)
     notice_time = if is_storm { 35ms } else { 10us }
     while driver.state() is :moving(notice) and notice.at < Chip.now() + notice_time {
-      run(edit driver, 1ms)
+      run_for(edit driver, 1ms)
     }
 
     going_to = if driver.state() is :moving(notice) { notice.to } else { driver.channel() }
@@ -69,16 +58,17 @@ fn expect_clients_follow(seed: u64) {
         :rhythm(Rhythm { span: pick.span(), width_ns: 1000, interval: 1ms, pulses: 8 }),
         1ms,
       )
-      run(edit driver, 35ms)
+      run_for(edit driver, 35ms)
     } else {
       driver.set_home(pick)
+      driver.poll()
     }
 
-    run(edit driver, rng.below([100, 400, 2100][rng.below(3)]) * 1ms)
+    run_for(edit driver, rng.below([100, 400, 2100][rng.below(3)]) * 1ms)
     _ = driver.send("hello")
   }
 
-  run(edit driver, 20s)
+  run_for(edit driver, 20s)
   expect driver.channel() == driver.home() and driver.send("hello")
   expect_together(Chip.events[start..])
   expect first_foul(rules, Chip.events) is none

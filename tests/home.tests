@@ -1,50 +1,27 @@
 // The owner changes the home channel while the driver runs.
 
 import random
+import ./helpers/channels { allowing, channel, home, only }
+import ./helpers/host { at_home, is_on, poll_by, run_for, run_until }
 import ./referee { first_foul }
 import ../band
 import ../band { Channel, Span, Width }
 import ../hardware { Chip, Logbook, Nvram }
 import ../radar { Driver }
-import ../rules { Allowance, Rules }
+import ../rules { Rules }
 import ../samples
 import ../simulator { Board, Rhythm, World }
 
-fn channel(number: Int, width: Width) -> Channel {
-  Channel.numbered(number, width) else panic("no such channel")
-}
-
-const first_home: Channel = channel(52, :mhz80)
 const checked: Channel = channel(100, :mhz80)
 const slow: Channel = channel(116, :mhz80)
 const channel_56 = Span { low_mhz: 5276, high_mhz: 5284 }
 
 with Chip, Nvram, Logbook, World = Board.new(1)
 
-// Rules that allow only these channels, each with 45 s of listening.
-fn only(channels: [Channel]) -> Rules {
-  Rules {
-    ..samples.manufacturer,
-    allowed: channels.map(it => Allowance { channel: it, listening: 45s }),
-  }
-}
-
-fn run_until(edit driver: Driver, end: Duration) {
-  while Chip.now() < end {
-    World.sleep_until(min(end, driver.next_poll()))
-    driver.poll()
-  }
-}
-
-fn is_on(driver: Driver, expected: Channel) -> Bool {
-  driver.channel() == expected and driver.state() == :on_air
-}
-
 // Runs until `end`, and expects the radio to be on the air on this channel after every poll.
 fn stay_until(edit driver: Driver, expected: Channel, end: Duration) {
   while Chip.now() < end {
-    World.sleep_until(min(end, driver.next_poll()))
-    driver.poll()
+    poll_by(edit driver, end)
     expect is_on(driver, expected)
   }
 }
@@ -56,13 +33,6 @@ fn send_until(edit driver: Driver, end: Duration) {
     expect driver.send("hello")
     run_until(edit driver, min(end, Chip.now() + 10ms))
   }
-}
-
-fn at_100s(rules: Rules = samples.manufacturer) -> Driver {
-  var driver = Driver.start(rules, first_home)
-  run_until(edit driver, 100s)
-  expect is_on(driver, first_home)
-  driver
 }
 
 // The eighth pulse completes a detection, 7 ms after the first.
@@ -83,13 +53,13 @@ fn story(from: Duration = 100s) -> List<Text> {
 }
 
 test "a home that the spare has checked is announced and used at once, and data flows meanwhile" {
-  var driver = at_100s()
-  expect driver.home() == first_home and driver.spare() == checked
+  var driver = at_home()
+  expect driver.home() == home and driver.spare() == checked
   driver.set_home(checked)
   expect driver.home() == checked and driver.next_poll() <= Chip.now()
 
   send_until(edit driver, 100400ms)
-  expect is_on(driver, checked) and driver.spare() == first_home
+  expect is_on(driver, checked) and driver.spare() == home
   expect story() == [
     "100.00 announced 100/80",
     "100.10 announced 100/80",
@@ -100,33 +70,33 @@ test "a home that the spare has checked is announced and used at once, and data 
 }
 
 test "a home that isn't ready is checked by the spare, while the radio stays on the air" {
-  var driver = at_100s()
+  var driver = at_home()
   driver.set_home(slow)
-  stay_until(edit driver, first_home, 100100ms)
+  stay_until(edit driver, home, 100100ms)
   expect driver.spare() == slow
 
-  stay_until(edit driver, first_home, 580s)
+  stay_until(edit driver, home, 580s)
   expect story() == ["100.00 spare to 116/80"]
   run_until(edit driver, 582s)
   expect is_on(driver, slow)
 }
 
 test "a home that isn't allowed is refused, and neither that nor the present one changes anything" {
-  var driver = at_100s()
+  var driver = at_home()
   next_poll = driver.next_poll()
   for refused in [channel(149, :mhz20), channel(36, :mhz40)] {
     expect driver.set_home(refused) fails :not_allowed(named) and named == refused
-    expect driver.home() == first_home
+    expect driver.home() == home
   }
 
-  driver.set_home(first_home)
+  driver.set_home(home)
   expect driver.next_poll() == next_poll
-  stay_until(edit driver, first_home, 200s)
+  stay_until(edit driver, home, 200s)
   expect story() == []
 }
 
 test "a home that's locked out waits for its lockout, which no choice changes or writes" {
-  var driver = Driver.start(samples.manufacturer, first_home)
+  var driver = Driver.start(samples.manufacturer, home)
   add_storm(channel_56, at: 100s)
   run_until(edit driver, 600s)
   expect is_on(driver, checked) and driver.lockout_end(channel(56, :mhz20)) == 1_302_007ms
@@ -137,21 +107,21 @@ test "a home that's locked out waits for its lockout, which no choice changes or
   stay_until(edit driver, slow, 700s)
   expect driver.lockout_end(channel(56, :mhz20)) == 1_302_007ms
 
-  driver.set_home(first_home)
+  driver.set_home(home)
   stay_until(edit driver, slow, 1302s)
   expect Nvram.memory.writes == writes
   stay_until(edit driver, slow, 1347s)
   run_until(edit driver, 1350s)
-  expect is_on(driver, first_home) and driver.lockout_end(channel(56, :mhz20)) == 1_302_007ms
+  expect is_on(driver, home) and driver.lockout_end(channel(56, :mhz20)) == 1_302_007ms
 }
 
 test "a choice that's made while the radio is waiting neither shortens nor restarts the wait" {
-  var driver = Driver.start(only([first_home, checked]), first_home)
+  var driver = Driver.start(only([home, checked]), home)
   run_until(edit driver, 10s)
   driver.set_home(checked)
   while Chip.now() < 44990ms {
     expect not driver.send("hello")
-    run_until(edit driver, Chip.now() + 10ms)
+    run_for(edit driver, 10ms)
   }
 
   run_until(edit driver, 45s)
@@ -161,16 +131,16 @@ test "a choice that's made while the radio is waiting neither shortens nor resta
 }
 
 test "a reset forgets the choice" {
-  var driver = at_100s()
+  var driver = at_home()
   driver.set_home(checked)
   run_until(edit driver, 101s)
   World.reset()
-  driver = at_100s()
-  expect driver.home() == first_home and Nvram.write never called
+  driver = at_home()
+  expect driver.home() == home and Nvram.write never called
 }
 
 test "a radio that's wider than its new home narrows without waiting for the home" {
-  var driver = at_100s()
+  var driver = at_home()
   driver.set_home(channel(116, :mhz40))
   send_until(edit driver, 100400ms)
   stay_until(edit driver, channel(52, :mhz40), 580s)
@@ -187,19 +157,19 @@ test "a radio that's wider than its new home narrows without waiting for the hom
 }
 
 test "narrowing to a new home costs no wait, and widening again needs a listening period" {
-  var driver = at_100s()
+  var driver = at_home()
   driver.set_home(channel(60, :mhz20))
   run_until(edit driver, 100400ms)
   stay_until(edit driver, channel(60, :mhz20), 110s)
 
-  driver.set_home(first_home)
+  driver.set_home(home)
   stay_until(edit driver, channel(60, :mhz20), 155s)
   run_until(edit driver, 157s)
-  expect is_on(driver, first_home)
+  expect is_on(driver, home)
 }
 
 test "a waiting radio narrows without a word, and keeps the listening that it has done" {
-  var driver = Driver.start(only([first_home, checked, slow]), first_home)
+  var driver = Driver.start(only([home, checked, slow]), home)
   run_until(edit driver, 10s)
   width = each(Width.mhz20, Width.mhz40)
   driver.set_home(channel(116, width))
@@ -213,7 +183,7 @@ test "a home that's wider than the first one opens up the wider channels" {
   run_until(edit driver, 10s)
   driver.set_home(channel(100, :mhz160))
   run_until(edit driver, 57s)
-  expect is_on(driver, first_home) and driver.spare() == channel(100, :mhz160)
+  expect is_on(driver, home) and driver.spare() == channel(100, :mhz160)
   run_until(edit driver, 59s + 8m)
   expect is_on(driver, channel(100, :mhz160))
 }
@@ -221,29 +191,25 @@ test "a home that's wider than the first one opens up the wider channels" {
 test "the spare narrows with the home, so radar costs no more than if it had started there" {
   Chip.can_locate_pulses = false
   unshared = channel(36, :mhz80)
-  var rules = only([first_home])
-  rules.allowed.push(Allowance { channel: unshared, listening: 0s })
+  rules = allowing([(home, 45s), (unshared, 0s)])
   var driver = Driver.start(rules, channel(36, :mhz160))
   run_until(edit driver, 100s)
-  driver.set_home(first_home)
+  driver.set_home(home)
   run_until(edit driver, 102s)
-  expect driver.spare().width.slots <= first_home.width.slots
+  expect driver.spare().width.slots <= home.width.slots
 
   is_on_home = each(true, false)
   add_storm(if is_on_home { channel_56 } else { Span { low_mhz: 5196, high_mhz: 5204 } }, at: 200s)
   run_until(edit driver, 201s)
-  expect is_on(driver, if is_on_home { unshared } else { first_home }) and driver.send("hello")
+  expect is_on(driver, if is_on_home { unshared } else { home }) and driver.send("hello")
   expect driver.lockout_end(unshared) == 0s and Logbook.radar.calls.is_empty() != is_on_home
 }
 
 test "the spare narrows as a move ends, even if the next one begins at once" {
   var driver = Driver.start(only([channel(36, :mhz160)]), channel(36, :mhz160))
   run_until(edit driver, 100s)
-  driver.set_home(first_home)
-  while driver.channel() != first_home {
-    World.sleep_until(driver.next_poll())
-    driver.poll()
-  }
+  driver.set_home(home)
+  while driver.channel() != home { poll_by(edit driver, driver.next_poll()) }
 
   driver.set_home(channel(60, :mhz40))
   driver.poll()
@@ -252,7 +218,7 @@ test "the spare narrows as a move ends, even if the next one begins at once" {
 
 // The radio has announced 100/80 twice, and the next announcement is due at 100.2 s.
 fn halfway_through_a_move() -> Driver {
-  var driver = at_100s()
+  var driver = at_home()
   driver.set_home(checked)
   send_until(edit driver, 100150ms)
   expect story() == ["100.00 announced 100/80", "100.10 announced 100/80"]
@@ -261,10 +227,10 @@ fn halfway_through_a_move() -> Driver {
 
 test "picking the channel that the radio is on calls off its move, with no retune" {
   var driver = halfway_through_a_move()
-  driver.set_home(first_home)
+  driver.set_home(home)
   send_until(edit driver, 100600ms)
-  expect is_on(driver, first_home)
-  stay_until(edit driver, first_home, 200s)
+  expect is_on(driver, home)
+  stay_until(edit driver, home, 200s)
   expect story(from: 100150ms)
     == ["100.20 announced 52/80", "100.30 announced 52/80", "100.40 announced 52/80"]
 }
@@ -273,7 +239,7 @@ test "so does picking one that isn't ready, if the radio is best off where it is
   var driver = halfway_through_a_move()
   if each(false, true) {
     // A move that's been called off stays that way through another choice.
-    driver.set_home(first_home)
+    driver.set_home(home)
     send_until(edit driver, 100250ms)
   }
 
@@ -303,20 +269,20 @@ test "a choice that changes the destination starts the announcements again, afte
 test "a choice after a move's last announcement is announced at once" {
   var driver = halfway_through_a_move()
   send_until(edit driver, 100250ms)
-  driver.set_home(first_home)
+  driver.set_home(home)
   run_until(edit driver, 101s)
-  expect is_on(driver, first_home)
+  expect is_on(driver, home)
   expect story(from: 100250ms)
     == ["100.25 announced 52/80", "100.35 announced 52/80", "100.45 announced 52/80"]
 }
 
 test "with one announcement, so is any choice during the move" {
-  var driver = at_100s(Rules { ..samples.manufacturer, announcements: 1 })
+  var driver = at_home(Rules { ..samples.manufacturer, announcements: 1 })
   driver.set_home(checked)
   run_until(edit driver, 100001ms)
-  driver.set_home(first_home)
+  driver.set_home(home)
   run_until(edit driver, 101s)
-  expect is_on(driver, first_home)
+  expect is_on(driver, home)
   expect story() == ["100.00 announced 100/80", "100.00 announced 52/80"]
 }
 
@@ -324,7 +290,7 @@ test "so is a change that radar on the destination forces" {
   var driver = halfway_through_a_move()
   add_storm(Span { low_mhz: 5510, high_mhz: 5530 }, at: 100243ms)
   run_until(edit driver, 101s)
-  expect is_on(driver, first_home) and story(from: 100243ms)[0] == "100.25 announced 52/80"
+  expect is_on(driver, home) and story(from: 100243ms)[0] == "100.25 announced 52/80"
 }
 
 test "so is a late choice while the radio leaves radar, and it still leaves in time" {
@@ -334,7 +300,7 @@ test "so is a late choice while the radio leaves radar, and it still leaves in t
   )
 
   var driver =
-    Driver.start(Rules { ..samples.manufacturer, announcements: u8(announcements) }, first_home)
+    Driver.start(Rules { ..samples.manufacturer, announcements: u8(announcements) }, home)
   add_storm(channel_56, at: 100s)
   run_until(edit driver, chosen_at)
   driver.set_home(channel(36, :mhz20))
@@ -343,16 +309,16 @@ test "so is a late choice while the radio leaves radar, and it still leaves in t
 }
 
 test "so is a change whose gap would outlast the move time" {
-  var driver = at_100s(Rules { ..samples.manufacturer, move_time: 130ms })
+  var driver = at_home(Rules { ..samples.manufacturer, move_time: 130ms })
   driver.set_home(checked)
-  add_storm(first_home.span().joined(checked.span()), at: 100003ms)
+  add_storm(home.span().joined(checked.span()), at: 100003ms)
   run_until(edit driver, 101s)
   expect story().first_items(3)
     == ["100.00 announced 100/80", "100.03 announced 36/20", "100.04 main to 36/20"]
 }
 
 test "a choice that leaves the destination the same leaves the move as it was" {
-  var driver = at_100s()
+  var driver = at_home()
   driver.set_home(channel(116, :mhz40))
   run_until(edit driver, 100150ms)
   state = driver.state()
@@ -376,7 +342,7 @@ test "a choice still overrides a move if the next poll has a backlog of reports"
 
 test "a late announcement of a move that's called off still has its gap before the next move" {
   var driver = halfway_through_a_move()
-  driver.set_home(first_home)
+  driver.set_home(home)
   run_until(edit driver, 100350ms)
   World.pass(140ms)
   run_until(edit driver, 100520ms)
@@ -393,22 +359,22 @@ test "a late announcement of a move that's called off still has its gap before t
 
 test "calling off a move doesn't cut a frame's pause short" {
   var driver = halfway_through_a_move()
-  driver.set_home(first_home)
+  driver.set_home(home)
   run_until(edit driver, 100490ms)
   expect driver.send([u8(0); 9000])
   pause_end = driver.next_send()
   run_until(edit driver, 100510ms)
-  expect is_on(driver, first_home) and not driver.send("hello")
+  expect is_on(driver, home) and not driver.send("hello")
   expect driver.next_send() == pause_end
 }
 
 test "radar still moves a radio whose move was called off, even if it has nowhere to go" {
-  rules = only([first_home, checked])
-  (span, to) = each((channel_56, checked), (first_home.span().joined(checked.span()), first_home))
-  var driver = at_100s(rules)
+  rules = only([home, checked])
+  (span, to) = each((channel_56, checked), (home.span().joined(checked.span()), home))
+  var driver = at_home(rules)
   driver.set_home(checked)
   run_until(edit driver, 100150ms)
-  driver.set_home(first_home)
+  driver.set_home(home)
   add_storm(span, at: 100250ms)
   run_until(edit driver, 101s)
   expect story().filter(line => line.contains("main")).map(line => copy line[7..])
@@ -420,26 +386,26 @@ test "radar still moves a radio whose move was called off, even if it has nowher
 }
 
 test "picking a channel that has radar doesn't keep the radio there" {
-  var driver = at_100s()
+  var driver = at_home()
   driver.set_home(slow)
   add_storm(channel_56, at: 200s)
   run_until(edit driver, 200150ms)
-  driver.set_home(first_home)
+  driver.set_home(home)
   run_until(edit driver, 200400ms)
   expect is_on(driver, channel(60, :mhz40))
   expect story(from: 200150ms).first_items(2) == ["200.21 announced 60/40", "200.31 main to 60/40"]
 }
 
 test "an owner who keeps choosing can't make the radio late in leaving radar, or too wide" {
-  var driver = at_100s()
+  var driver = at_home()
   add_storm(channel_56, at: 100001ms)
   run_until(edit driver, 100050ms)
   homes = [channel(60, :mhz40), channel(100, :mhz20), checked]
   var turn = each(0..3)
-  while driver.channel() == first_home and Chip.now() < 103s {
+  while driver.channel() == home and Chip.now() < 103s {
     turn += 1
     driver.set_home(homes[turn % 3])
-    run_until(edit driver, Chip.now() + 100ms)
+    run_for(edit driver, 100ms)
   }
 
   expect is_on(driver, driver.home())
@@ -449,7 +415,7 @@ test "an owner who keeps choosing can't make the radio late in leaving radar, or
 
 // Reads the board's record as a client would, and returns the channel where it expects the router.
 fn follow(rules: Rules, from: Duration) -> Channel {
-  var on = first_home, heard = List<Channel>(), quiet_until = 0s, given = 0s
+  var on = home, heard = List<Channel>(), quiet_until = 0s, given = 0s
   for event in Chip.events.filter(it => it.at >= from) {
     match event.happening {
       :announced(notice) => {
@@ -477,7 +443,7 @@ test "however the owner chooses, data flows and no client is left behind" (seed:
   for edit allowance in rules.allowed { allowance.listening = min(allowance.listening, 1s) }
   allowed = band.channels.filter(it => rules.allows(it))
 
-  var driver = Driver.start(rules, first_home)
+  var driver = Driver.start(rules, home)
   run_until(edit driver, 5s)
   for _ in 0..30 {
     picks = [driver.channel(), driver.spare(), allowed[rng.below(allowed.size)]]

@@ -1,6 +1,8 @@
 // Runs the whole driver through random days in a noisy house, and has the referee judge them.
 
 import random
+import ./helpers/channels { home }
+import ./helpers/host { run_for }
 import ./referee { Hang, first_foul }
 import ../band
 import ../band { Channel, Slot, Span }
@@ -10,8 +12,6 @@ import ../rules { Allowance, Rules }
 import ../samples
 import ../simulator { Board, Crackle, Event, Happening, Rhythm, World }
 import ../evidence
-
-const home = Channel { first: 4, width: :mhz80 }
 
 // The waits are short, so that a few steps see lockouts begin and end.
 fn brisk_rules(edit rng: random.Rng) -> Rules {
@@ -61,16 +61,12 @@ fn add_crackle(mean_gap: Duration) {
 }
 
 // Offers a frame, and then rests for `pause`, until the time is up.
-fn run(edit driver: Driver, duration: Duration, bytes: Size = 100, pause: Duration = 20ms) {
+fn serve(edit driver: Driver, duration: Duration, bytes: Size = 100, pause: Duration = 20ms) {
   frame = List.filled(bytes, u8(0))
   end = Chip.now() + duration
   while Chip.now() < end {
     _ = driver.send(frame)
-    rested = Chip.now() + pause
-    while Chip.now() < rested {
-      World.sleep_until(min(rested, driver.next_poll()))
-      driver.poll()
-    }
+    run_for(edit driver, pause)
 
     is_settled = driver.state() is not :moving(_) and driver.next_poll() > Chip.now()
     if is_settled {
@@ -149,7 +145,7 @@ fn expect_fair_day(seed: u64, is_harsh: Bool = false, kinds: Int = 3, has_owner:
           World.add(:rhythm(burst_near(edit rng, driver.channel().span(), kinds)), 1ms)
         :radar_on_spare =>
           World.add(:rhythm(burst_near(edit rng, driver.spare().span(), kinds)), 1ms)
-        :wait => run(edit driver, rng.below(1500) * 1ms)
+        :wait => serve(edit driver, rng.below(1500) * 1ms)
         :hang => hangs.push(hang(World.time, rng.below(500) * 1ms))
         :flood => {
           World.add(
@@ -175,7 +171,7 @@ fn expect_fair_day(seed: u64, is_harsh: Bool = false, kinds: Int = 3, has_owner:
             :rhythm(burst_near(edit rng, second.span(), kinds)),
             rng.between(250, 310) * 1ms,
           )
-          run(edit driver, rng.between(250, 400) * 1ms)
+          serve(edit driver, rng.between(250, 400) * 1ms)
         }
         :long_radars => for channel in [driver.channel(), driver.spare()] {
           if rng.chance(0.3) { continue }
@@ -193,24 +189,24 @@ fn expect_fair_day(seed: u64, is_harsh: Bool = false, kinds: Int = 3, has_owner:
           World.add(:rhythm(burst_near(edit rng, target.span(), kinds)), 1ms)
           delay = rng.between(1, if rng.chance(0.7) { 60_000 } else { 400_000 }) * 1us
           World.cut_power(delay)
-          run(edit driver, delay)
+          serve(edit driver, delay)
           World.reset()
           driver = Driver.start(rules, wanted)
         }
       }
 
-      run(edit driver, rng.below(3) * rng.below(40) * 1ms)
+      serve(edit driver, rng.below(3) * rng.below(40) * 1ms)
 
       // These come close enough together to override each other's moves, and those after radar.
       while has_owner and rng.chance(0.5) {
         choose_home(edit rng, edit driver, rules)
         wanted = driver.home()
-        run(edit driver, rng.below(3) * rng.below(80) * 1ms)
+        serve(edit driver, rng.below(3) * rng.below(80) * 1ms)
       }
     }
 
     Nvram.memory.can_write = true
-    run(edit driver, rules.lockout + 5s)
+    serve(edit driver, rules.lockout + 5s)
     expect driver.channel() == wanted and driver.send("hello")
   }
 
@@ -247,7 +243,7 @@ fn expect_timely_move(seed: u64) {
   var start = 0s, finder = Receiver.main
   with Chip, Nvram, Logbook, World = edit board {
     var driver = Driver.start(rules, home)
-    run(edit driver, 3s)
+    serve(edit driver, 3s)
     expect driver.channel() == home
 
     // A spare that has nowhere else to listen hears the radar first, since it isn't deafened.
@@ -260,7 +256,7 @@ fn expect_timely_move(seed: u64) {
     World.add(:rhythm(radar), 10us)
     World.pass(radar.interval * 5)
     expect driver.send(List.filled(length.micros() / 2, u8(0)))
-    run(edit driver, 1s, pause: 100ms)
+    serve(edit driver, 1s, pause: 100ms)
     expect not driver.channel().span().overlaps(radar.span) or not driver.send("hello")
   }
 
@@ -285,7 +281,7 @@ test "household noise alone doesn't move a busy radio" {
   var board = Board.new(7)
   with Chip, Nvram, Logbook, World = edit board {
     var driver = Driver.start(Rules { ..samples.manufacturer, airtime_percent: 100 }, home)
-    run(edit driver, 47s)
+    serve(edit driver, 47s)
     add_crackle(200us)
 
     // An oven follows the mains, and a phone has a frame every 10 ms.
@@ -297,7 +293,7 @@ test "household noise alone doesn't move a busy radio" {
       :rhythm(Rhythm { span: home.span(), width_ns: 1000, interval: 10ms, pulses: 1000 }),
       2ms,
     )
-    run(edit driver, 10s, bytes: 950, pause: 1ms)
+    serve(edit driver, 10s, bytes: 950, pause: 1ms)
     expect driver.channel() == home
   }
 

@@ -2,24 +2,18 @@
 // hid the other beats could make it pass for one.
 
 import random
-import ../band { Channel, Span }
+import ./helpers/channels { home }
+import ./helpers/host { at_home, run_until }
+import ../band { Span }
 import ../hardware { Chip, Logbook, Nvram }
 import ../radar { Driver }
 import ../rules { Pattern }
 import ../samples
 import ../simulator { Board, Rhythm, World }
 
-const home = Channel { first: 4, width: :mhz80 }
 const channel_56 = Span { low_mhz: 5276, high_mhz: 5284 }
 
 with Chip, Nvram, Logbook, World = Board.new(1)
-
-fn run_until(edit driver: Driver, end: Duration) {
-  while Chip.now() < end {
-    World.sleep_until(min(end, driver.next_poll()))
-    driver.poll()
-  }
-}
 
 // Sends 50-byte frames, each as soon as the pause allows, until one is refused.
 fn send_batch(edit driver: Driver, frames: Int) {
@@ -77,8 +71,7 @@ fn is_found_among_small_frames(pattern: Pattern, edit rng: random.Rng) -> Bool {
 
   var board = Board.new(1)
   with Chip, Nvram, Logbook, World = edit board {
-    var driver = Driver.start(samples.manufacturer, home)
-    run_until(edit driver, 47s)
+    var driver = at_home(at: 47s)
 
     // The burst comes late, when the oldest frames have been forgotten.
     World.add(:rhythm(burst), rng.between(260_000, 270_000) * 1us)

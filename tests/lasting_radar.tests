@@ -1,6 +1,8 @@
 // A weather radar comes back each time that it turns, and the chip can't tell where its pulses are.
 
 import random
+import ./helpers/channels { allowing, channel, middle_of, only }
+import ./helpers/host { run_for, run_until }
 import ./referee { first_foul }
 import ../band
 import ../band { Channel, Span, Width }
@@ -10,26 +12,7 @@ import ../rules { Allowance, Rules }
 import ../samples
 import ../simulator { Board, Event, Rhythm, World }
 
-fn channel(number: Int, width: Width) -> Channel {
-  Channel.numbered(number, width) else panic("no such channel")
-}
-
-// Returns 8 MHz in the middle of a 20 MHz channel.
-fn middle_of(number: Int) -> Span {
-  Span { low_mhz: u16(4996 + 5 * number), high_mhz: u16(5004 + 5 * number) }
-}
-
-// Rules that allow only the 80 MHz channels with these numbers and listening periods.
-fn only(allowed: [(Int, Duration)]) -> Rules {
-  Rules {
-    ..samples.manufacturer,
-    allowed: allowed.map(((number, listening)) => {
-      Allowance { channel: channel(number, :mhz80), listening }
-    }),
-  }
-}
-
-const half_shared: Rules = only([(36, 0s), (52, 45s)])
+const half_shared: Rules = allowing([(channel(36, :mhz80), 0s), (channel(52, :mhz80), 45s)])
 const wide_home: Channel = channel(36, :mhz160)
 
 fn vague_board() -> Board {
@@ -40,19 +23,14 @@ fn vague_board() -> Board {
 
 with Chip, Nvram, Logbook, World = vague_board()
 
-// These helpers go by the board's time, which goes on through a reset.
-fn run_until(edit driver: Driver, end: Duration) {
-  while World.time < end {
-    World.sleep_until(min(Chip.now() + (end - World.time), driver.next_poll()))
-    driver.poll()
-  }
-}
+// Returns what the chip's clock will say at a time of the board's, which goes on through a reset.
+fn chip_time(board_time: Duration) -> Duration { Chip.now() + (board_time - World.time) }
 
 // Expects a frame to be taken on this channel twice a second.
 fn send_until(edit driver: Driver, expected: Channel, end: Duration) {
-  while World.time < end {
+  while Chip.now() < end {
     expect driver.channel() == expected and driver.send("hello")
-    run_until(edit driver, min(end, World.time + 500ms))
+    run_until(edit driver, min(end, Chip.now() + 500ms))
   }
 }
 
@@ -70,9 +48,9 @@ test "after the first lockout the radio uses the clear half, and goes home when 
   add_storms(middle_of(56), period: 30s, last: 3580s)
   run_until(edit driver, 1304s)
   send_until(edit driver, channel(36, :mhz80), 4800s)
-  while World.time < 4900s {
+  while Chip.now() < 4900s {
     expect driver.send("hello")
-    run_until(edit driver, World.time + 500ms)
+    run_for(edit driver, 500ms)
   }
 
   expect driver.channel() == wide_home and driver.state() == :on_air
@@ -86,8 +64,8 @@ test "a reset doesn't lose the clear half, or cost more than starting its lockou
   run_until(edit driver, reset_at)
   World.reset()
   driver = Driver.start(half_shared, wide_home)
-  run_until(edit driver, back_at)
-  send_until(edit driver, channel(36, :mhz80), 4000s)
+  run_until(edit driver, chip_time(back_at))
+  send_until(edit driver, channel(36, :mhz80), chip_time(4000s))
   expect first_foul(half_shared, Chip.events) is none
 }
 
@@ -99,7 +77,7 @@ test "nor does a radar that only comes once in each lockout" {
 }
 
 test "the clear half is used as soon as it has had its own listening period" {
-  rules = only([(100, 45s), (116, 8m)])
+  rules = allowing([(channel(100, :mhz80), 45s), (channel(116, :mhz80), 8m)])
   (radar, clear, ready_at) = each((120, 100, 1349s), (104, 116, 1785s))
   var driver = Driver.start(rules, channel(100, :mhz160))
   add_storms(middle_of(radar), period: 30s, last: 4500s)
@@ -109,14 +87,14 @@ test "the clear half is used as soon as it has had its own listening period" {
 }
 
 test "an 80 MHz home has halves too" {
-  var driver = Driver.start(only([(52, 45s)]), channel(52, :mhz80))
+  var driver = Driver.start(only([channel(52, :mhz80)]), channel(52, :mhz80))
   add_storms(middle_of(56), period: 30s, last: 4000s)
   run_until(edit driver, 1349s)
   send_until(edit driver, channel(60, :mhz40), 4000s)
 }
 
 test "a single burst costs one lockout and one listening period" {
-  var driver = Driver.start(only([(52, 45s)]), channel(52, :mhz80))
+  var driver = Driver.start(only([channel(52, :mhz80)]), channel(52, :mhz80))
   add_storms(middle_of(56), period: 30s, last: 100s)
   run_until(edit driver, 1_347_007ms)
   expect driver.send("hello")
@@ -145,7 +123,7 @@ test "pulses on that half are ignored again once the owner picks it" {
 test "the spare only gives up checking in advance where a lasting radar could cost a wait" {
   (can_locate, refuge, spare) = each((false, 45s, 52), (true, 45s, 116), (false, 0s, 116))
   Chip.can_locate_pulses = can_locate
-  var rules = only([(52, 45s), (100, 45s), (116, 45s)])
+  var rules = only([52, 100, 116].map(number => channel(number, :mhz80)))
   rules.allowed.push(Allowance { channel: channel(36, :mhz20), listening: refuge })
   var driver = Driver.start(rules, channel(52, :mhz80))
   add_storms(middle_of(56), period: 30s, last: 200s)
@@ -178,13 +156,14 @@ fn first_detection(events: [Event]) -> Duration? {
   events.first_where(event => event.happening is :radar(_, _))?.at
 }
 
-// Offers ten frames a second, and returns when the last break of a second or more ended.
+// Offers ten frames a second, and returns when the last break of a second or more ended. Both
+// times are the board's.
 fn serve_until(edit driver: Driver, end: Duration) -> Duration {
   var sent_at = World.time, back_at = 0s
   while World.time < end {
     if World.time - sent_at >= 1s { back_at = World.time }
     if driver.send("hello") { sent_at = World.time }
-    run_until(edit driver, World.time + 100ms)
+    run_for(edit driver, 100ms)
   }
 
   back_at

@@ -1,11 +1,12 @@
 // Tries to make the radio late for its move, with a wide channel, a slow memory and little time.
 
+import ./helpers/channels { only }
+import ./helpers/host { run_for }
 import ./referee { first_foul }
 import ../band { Channel }
 import ../hardware { Chip, Logbook, Nvram, erased }
 import ../radar { Driver }
-import ../rules { Allowance, Rules }
-import ../samples
+import ../rules { Rules }
 import ../simulator { Board, Event, Rhythm, World }
 
 const home = Channel { first: 0, width: :mhz160 }
@@ -13,11 +14,7 @@ const spare = Channel { first: 8, width: :mhz160 }
 
 // There are more announcements than fit, so the radio stays as long as it may.
 const hurried: Rules = Rules {
-  ..samples.manufacturer,
-  allowed: [
-    Allowance { channel: home, listening: 1s },
-    Allowance { channel: spare, listening: 1s },
-  ],
+  ..only([home, spare], listening: 1s),
   move_time: 300ms,
   announcements: 40,
   announcement_gap: 10ms,
@@ -33,17 +30,9 @@ fn slow_board() -> Board {
 
 with Chip, Nvram, Logbook, World = slow_board()
 
-fn run(edit driver: Driver, duration: Duration) {
-  end = Chip.now() + duration
-  while Chip.now() < end {
-    World.sleep_until(min(end, driver.next_poll()))
-    driver.poll()
-  }
-}
-
 fn on_air(rules: Rules) -> Driver {
   var driver = Driver.start(rules, home)
-  run(edit driver, 2s)
+  run_for(edit driver, 2s)
   expect driver.send("hello") and driver.channel() == home and driver.spare() == spare
   driver
 }
@@ -67,7 +56,7 @@ test "radar on the spare doesn't make the radio late, whenever it comes, and is 
   add_radar(home, 50ms)
   delay = each(0..120) * 3ms
   add_radar(spare, delay)
-  run(edit driver, 500ms)
+  run_for(edit driver, 500ms)
   expect time_to_leave(Chip.events) <= 300ms
   expect first_foul(hurried, Chip.events) is none
 
@@ -81,7 +70,7 @@ test "a move time that's too short for the writes is still kept" {
   move_time = each(3..60) * 1ms
   var driver = on_air(Rules { ..hurried, move_time })
   add_radar(home)
-  run(edit driver, 500ms)
+  run_for(edit driver, 500ms)
   expect time_to_leave(Chip.events) <= move_time
   expect Nvram.memory.cells[..8].all(cell => cell != erased)
 }
@@ -94,7 +83,7 @@ test "a flood of reports that never lets up doesn't cancel the deadline" {
   flood = Rhythm { span: spare.span(), width_ns: 100, interval: 1us, pulses: 320_000 }
   delay = each(9ms, 100ms)
   for _ in 0..2 { World.add(:rhythm(flood), delay) }
-  run(edit driver, 310ms)
+  run_for(edit driver, 310ms)
   expect Logbook.reports_lost called
   expect time_to_leave(Chip.events) <= 300ms
 }
@@ -104,23 +93,23 @@ test "a run of writes doesn't keep the radio from finding radar in time" {
   var driver = on_air(Rules { ..hurried, move_time: 20ms })
   Nvram.memory.can_write = false
   add_radar(spare)
-  run(edit driver, 500ms)
+  run_for(edit driver, 500ms)
 
   start = driver.next_poll() - Chip.now()
   add_radar(home, start + each(-10..50) * 1ms)
-  run(edit driver, 1s)
+  run_for(edit driver, 1s)
   expect time_to_leave(Chip.events) <= 20ms
 }
 
 test "erasing old lockouts doesn't overflow the chip's queue in a noisy house" {
   var driver = on_air(Rules { ..hurried, lockout: 1s })
   add_radar(spare)
-  run(edit driver, 900ms)
+  run_for(edit driver, 900ms)
   World.add(
     :rhythm(Rhythm { span: home.span(), width_ns: 100, interval: 100us, pulses: 15_000 }),
     1ms,
   )
-  run(edit driver, 1500ms)
+  run_for(edit driver, 1500ms)
   expect Nvram.memory.cells.all(cell => cell == erased)
   expect Logbook.reports_lost never called
 }
@@ -130,7 +119,7 @@ test "a long radar on the spare and a failing memory don't make the radio late" 
   Nvram.memory.can_write = false
   add_radar(spare, pulses: 200)
   add_radar(home, each(0..20) * 10ms)
-  run(edit driver, 2s)
+  run_for(edit driver, 2s)
   expect time_to_leave(Chip.events) <= 300ms
 }
 
@@ -140,7 +129,7 @@ test "a detection's retries don't add to the time that its first writes take" {
   Nvram.memory.can_write = false
   add_radar(spare, pulses: 200)
   add_radar(home, each(0..120) * 1ms)
-  run(edit driver, 400ms)
+  run_for(edit driver, 400ms)
   expect time_to_leave(Chip.events) <= 50ms
 }
 
@@ -149,6 +138,6 @@ test "nor do they overflow a queue that holds the reports from the first writes"
   Nvram.memory.can_write = false
   span = each(home, spare).span()
   World.add(:rhythm(Rhythm { span, width_ns: 5000, interval: 200us, pulses: 1000 }), 1ms)
-  run(edit driver, 250ms)
+  run_for(edit driver, 250ms)
   expect Logbook.write_failed.calls.size >= 16 and Logbook.reports_lost never called
 }

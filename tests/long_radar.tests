@@ -1,35 +1,26 @@
 // A radar that's close by can be heard without a pause, and is then detected every few pulses.
 
+import ./helpers/channels { home, only }
+import ./helpers/host { run_for }
 import ../band { Channel }
 import ../hardware { Chip, Logbook, Nvram }
 import ../radar { Driver }
-import ../rules { Allowance, Rules }
-import ../samples
+import ../rules { Rules }
 import ../simulator { Board, Rhythm, World }
 
-const home = Channel { first: 4, width: :mhz80 }
 const spare = Channel { first: 8, width: :mhz80 }
 
 const two_channels: Rules = Rules {
-  ..samples.manufacturer,
-  allowed: [home, spare].map(channel => Allowance { channel, listening: 2s }),
+  ..only([home, spare], listening: 2s),
   airtime_percent: 100,  // So all the time that's lost to data is the memory's doing.
 }
 
 with Chip, Nvram, Logbook, World = Board.new(1)
 
-fn run(edit driver: Driver, duration: Duration) {
-  end = Chip.now() + duration
-  while Chip.now() < end {
-    World.sleep_until(min(end, driver.next_poll()))
-    driver.poll()
-  }
-}
-
 // It's on the air after 2 s.
 fn running_for(duration: Duration) -> Driver {
   var driver = Driver.start(two_channels, home)
-  run(edit driver, duration)
+  run_for(edit driver, duration)
   driver
 }
 
@@ -41,7 +32,7 @@ test "with a failing memory, a radio that was listening still gets on the air el
   var driver = running_for(1s)
   Nvram.memory.can_write = false
   add_radar(home)
-  run(edit driver, 1100ms)
+  run_for(edit driver, 1100ms)
   expect driver.send("hello") and driver.channel() == spare
 }
 
@@ -49,7 +40,7 @@ test "with a failing memory, the move is still announced, and the spare takes ov
   var driver = running_for(3s)
   Nvram.memory.can_write = false
   add_radar(home)
-  run(edit driver, 400ms)
+  run_for(edit driver, 400ms)
   expect Chip.announce.calls.size == 3
   expect driver.send("hello") and driver.channel() == spare
 }
@@ -68,7 +59,7 @@ test "with radar on both channels, one move is announced three times" {
   var driver = running_for(3s)
   add_radar(home)
   add_radar(spare, 1100us)
-  run(edit driver, 3s)
+  run_for(edit driver, 3s)
 
   expect Chip.announce.calls.size == 3
   expect Chip.announce.calls.all(call => call.args.notice.to == spare)

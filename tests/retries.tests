@@ -1,15 +1,16 @@
 // A memory that refuses a detection's writes, and may recover.
 
 import random
+import ./helpers/channels { home, only }
+import ./helpers/host { run_for, run_until, sending_at_home }
 import ./referee { first_foul }
 import ../band { Channel, Span }
 import ../hardware { Chip, Logbook, Nvram, erased }
 import ../radar { Driver }
-import ../rules { Allowance, Rules }
+import ../rules { Rules }
 import ../samples
 import ../simulator { Board, Rhythm, World }
 
-const home = Channel { first: 4, width: :mhz80 }
 const channel_56 = Channel { first: 5, width: :mhz20 }
 
 const long_move: Rules = Rules {
@@ -20,20 +21,6 @@ const long_move: Rules = Rules {
 }
 
 with Chip, Nvram, Logbook, World = Board.new(1)
-
-fn run_until(edit driver: Driver, end: Duration) {
-  while Chip.now() < end {
-    World.sleep_until(min(end, driver.next_poll()))
-    driver.poll()
-  }
-}
-
-fn at_home(rules: Rules) -> Driver {
-  var driver = Driver.start(rules, home)
-  run_until(edit driver, 99s)
-  expect driver.send("hello") and driver.channel() == home
-  driver
-}
 
 // Adds a storm radar's burst on channel 56.
 fn add_burst(at: Duration) {
@@ -48,14 +35,14 @@ fn expect_lockout_to_outlive_a_reset(rules: Rules) {
   while Chip.now() < 100s {
     is_on_56 = driver.channel().covers(channel_56)
     expect not (driver.send("hello") and is_on_56)
-    run_until(edit driver, Chip.now() + 100ms)
+    run_for(edit driver, 100ms)
   }
 
   expect driver.lockout_end(channel_56) > Chip.now()
 }
 
 test "a detection is saved during a long move, once the memory works" {
-  var driver = at_home(long_move)
+  var driver = sending_at_home(long_move, at: 99s)
   Nvram.memory.can_write = false
   add_burst(at: 100s)
   run_until(edit driver, 100100ms)
@@ -66,7 +53,7 @@ test "a detection is saved during a long move, once the memory works" {
 }
 
 test "a second detection is saved at once, if the memory has recovered" {
-  var driver = at_home(samples.manufacturer)
+  var driver = sending_at_home(samples.manufacturer, at: 99s)
   Nvram.memory.can_write = false
   for at in [100s, 100150ms] { add_burst(at) }
   run_until(edit driver, 100100ms)
@@ -77,7 +64,7 @@ test "a second detection is saved at once, if the memory has recovered" {
 
 test "a move puts off the erasing of a cell, but not the retry of one that failed" {
   (move_at, is_erased) = each((104s, false), (107s, true))
-  var driver = at_home(Rules { ..long_move, move_time: 5900ms, lockout: 100ms })
+  var driver = sending_at_home(Rules { ..long_move, move_time: 5900ms, lockout: 100ms }, at: 99s)
   spare = driver.spare()
   add_radar(spare, pulses: 8)
   run_until(edit driver, 100s)
@@ -94,9 +81,8 @@ test "a move puts off the erasing of a cell, but not the retry of one that faile
 
 test "a radar that doesn't pause costs few writes, and doesn't spoil the next move" {
   spare = Channel { first: 8, width: :mhz80 }
-  allowed: List<Allowance> = [home, spare].map(channel => Allowance { channel, listening: 45s })
-  rules = Rules { ..samples.manufacturer, allowed }
-  var driver = at_home(rules)
+  rules = only([home, spare])
+  var driver = sending_at_home(rules, at: 99s)
   Nvram.memory.can_write = false
   add_radar(spare, pulses: 10_000)
   run_until(edit driver, 104s)
@@ -120,8 +106,7 @@ fn drawn_rules(edit rng: random.Rng, write_time: Duration) -> Rules {
   announcement_gap = write_time + simulator.tune_time + 100us + slack
   announcements = u8(rng.between(1, 9))
   Rules {
-    ..samples.manufacturer,
-    allowed: [wide_home, wide_spare].map(channel => Allowance { channel, listening: 1s }),
+    ..only([wide_home, wide_spare], listening: 1s),
     announcements,
     announcement_gap,
     move_time: write_time * 9 + announcement_gap * (Int(announcements) + 1),
@@ -149,26 +134,26 @@ test "whenever the memory recovers, it's soon written, and the move suffers noth
   is_on_spare = rng.chance(0.6)
   if is_on_spare {
     add_radar(wide_spare, pulses)
-    run_until(edit driver, Chip.now() + write_time * 9 + rng.between(10, 1500) * 1ms)
+    run_for(edit driver, write_time * 9 + rng.between(10, 1500) * 1ms)
   }
 
   add_radar(wide_home, pulses)
-  run_until(edit driver, Chip.now() + rng.between(10, 2500) * 1ms)
+  run_for(edit driver, rng.between(10, 2500) * 1ms)
   Nvram.memory.can_write = true
   cells = if is_on_spare { 16 } else { 8 }
 
   // A write that wouldn't be over by the next announcement waits for that.
-  run_until(edit driver, Chip.now() + 1s + (write_time * 2 + 3ms) * cells)
+  run_for(edit driver, 1s + (write_time * 2 + 3ms) * cells)
   expect Nvram.memory.cells.count(cell => cell != erased) == cells
 
-  run_until(edit driver, Chip.now() + rules.move_time)
+  run_for(edit driver, rules.move_time)
   expect Chip.announce.calls.size == Int(rules.announcements)
   expect Logbook.reports_lost never called
   expect first_foul(rules, Chip.events) is none
 }
 
 test "reports that come faster than they can be read don't put off the retries" {
-  var driver = at_home(samples.manufacturer)
+  var driver = sending_at_home(samples.manufacturer, at: 99s)
   Nvram.memory.can_write = false
   add_burst(at: 100s)
   run_until(edit driver, 101500ms)

@@ -1,37 +1,20 @@
 // Radar that takes turns among two or three intervals, from the air to the lockout.
 
 import random
-import ../band { Channel, Span, Width }
+import ./helpers/channels { channel, home }
+import ./helpers/host { at_home, download, run_until }
+import ../band { Span }
 import ../hardware { Chip, Logbook, Nvram }
 import ../radar { Driver }
 import ../rules { Rules }
 import ../samples
 import ../simulator { Board, Crackle, Gap, Rhythm, World }
 
-fn channel(number: Int, width: Width) -> Channel {
-  Channel.numbered(number, width) else panic("no such channel")
-}
-
-const home: Channel = channel(52, :mhz80)
 const channel_56 = Span { low_mhz: 5276, high_mhz: 5284 }
 const hail_ns: u32 = 3000
 const rain_ns: u32 = 12_000
 
 with Chip, Nvram, Logbook, World = Board.new(1)
-
-fn run_until(edit driver: Driver, end: Duration) {
-  while Chip.now() < end {
-    World.sleep_until(min(end, driver.next_poll()))
-    driver.poll()
-  }
-}
-
-fn at_home(rules: Rules = samples.manufacturer) -> Driver {
-  var driver = Driver.start(rules, home)
-  run_until(edit driver, 47s)
-  expect driver.state() == :on_air and driver.channel() == home
-  driver
-}
 
 fn burst(width_ns: u32, gaps_us: [Int], pulses: Int, span: Span = channel_56) -> Rhythm {
   gaps = gaps_us.map(us => Gap(us * 1us))
@@ -53,7 +36,7 @@ fn logged() -> List<Text> {
 }
 
 test "hail is found at its tenth pulse, and is left and locked out" {
-  var driver = at_home()
+  var driver = at_home(at: 47s)
   earlier = Chip.announce.calls.size
   expect play(edit driver, burst(hail_ns, [1000, 1130], 10))
     == ["9520 us: main, pattern 3 at 5276-5284 MHz: 10 pulses 1130 and 1000 us apart, 0 missed"]
@@ -69,14 +52,14 @@ test "hail is found at its tenth pulse, and is left and locked out" {
 }
 
 test "hail is found at the ends of its range" {
-  var driver = at_home()
+  var driver = at_home(at: 47s)
   second = each(850, 1500)
   expect play(edit driver, burst(hail_ns, [800, second], 10)).size == 1
   expect Logbook.radar.calls[0].args.detection.intervals_us() == [second, 800]
 }
 
 test "rain is found at its twelfth pulse, in either order" {
-  var driver = at_home()
+  var driver = at_home(at: 47s)
   (gaps, at, words) =
     each(([600, 850, 710], 7930, "710, 600 and 850"), ([600, 710, 850], 7790, "850, 600 and 710"))
 
@@ -85,7 +68,7 @@ test "rain is found at its twelfth pulse, in either order" {
 }
 
 test "rain on the spare locks out its channels, and the radio stays on the air" {
-  var driver = at_home()
+  var driver = at_home(at: 47s)
   expect driver.spare() == channel(100, :mhz80)
   gaps = each([600, 850, 710], [600, 710, 850])
   _ = play(edit driver, burst(rain_ns, gaps, 12, Span { low_mhz: 5526, high_mhz: 5534 }))
@@ -98,7 +81,7 @@ test "rain on the spare locks out its channels, and the radio stays on the air" 
 }
 
 fn is_found(width_ns: u32, gaps_us: [Int], pulses: Int) -> Bool {
-  var driver = at_home()
+  var driver = at_home(at: 47s)
   not play(edit driver, burst(width_ns, gaps_us, pulses)).is_empty()
 }
 
@@ -114,7 +97,7 @@ test is_found {
 // Plays hail from 50 s, with some beats silent and others under a 50-byte frame. They're numbered
 // from 1.
 fn play_hail(beats: Int, silent: [Int] = [], hidden: [Int] = []) -> List<Text> {
-  var driver = at_home()
+  var driver = at_home(at: 47s)
   for beat in 1..=beats {
     due = 50s + (beat - 1) / 2 * 2130us + (beat - 1) % 2 * 1000us
     run_until(edit driver, due - 50us)
@@ -152,7 +135,7 @@ test "a place that's heard twice is enough" {
 
 test "hail from before a retune doesn't count toward hail after it" {
   allowed = samples.manufacturer.allowed.filter(it => it.channel.number() is 52 | 116)
-  var driver = at_home(Rules { ..samples.manufacturer, allowed })
+  var driver = at_home(Rules { ..samples.manufacturer, allowed }, at: 47s)
   run_until(edit driver, 100s)
   expect driver.spare() == channel(116, :mhz80)
   World.add(:rhythm(burst(1000, [1000], 8)), 1ms)
@@ -179,11 +162,7 @@ test "hail from before a retune doesn't count toward hail after it" {
 fn download_in_noise(edit driver: Driver, duration: Duration) {
   noise = Crackle { span: home.span(), min_width_ns: 100, max_width_ns: 40_000, mean_gap: 1ms }
   World.add(:crackle(noise), 1us)
-  end = Chip.now() + duration
-  while Chip.now() < end {
-    is_sent = driver.send([u8(0); 1500])
-    run_until(edit driver, if is_sent { driver.next_send() } else { Chip.now() + 1ms })
-  }
+  download(edit driver, duration)
 }
 
 fn is_found_during_download(number: Size, edit rng: random.Rng) -> Bool {
@@ -197,7 +176,7 @@ fn is_found_during_download(number: Size, edit rng: random.Rng) -> Bool {
   width_ns = u32(rng.between(pattern.min_width_ns, pattern.max_width_ns))
   var board = Board.new(rng.next())
   with Chip, Nvram, Logbook, World = edit board {
-    var driver = at_home()
+    var driver = at_home(at: 47s)
     World.add(:rhythm(burst(width_ns, gaps, pattern.burst)), rng.between(50_000, 60_000) * 1us)
     download_in_noise(edit driver, 110ms)
   }
@@ -220,7 +199,7 @@ test "ten minutes of that download and noise give no detection" {
   set_time_limit(120s)
   var board = Board.new(1)
   with Chip, Nvram, Logbook, World = edit board {
-    var driver = at_home()
+    var driver = at_home(at: 47s)
     download_in_noise(edit driver, 10m)
   }
 
