@@ -1,5 +1,6 @@
 import ./tests/helpers/channels { channel, home, only }
 import ./tests/helpers/host { run_for, sending_at_home, sends_on }
+import ./tests/helpers/radars { add_storm }
 import ./band { Span }
 import ./hardware { Logbook, Nvram, Receiver }
 import ./rules { Pattern }
@@ -8,11 +9,9 @@ import ./simulator { Board, Event, Rhythm, World }
 
 with Chip, Nvram, Logbook, World = Board.new(1)
 
-// The eighth pulse comes 8 ms from now.
-fn add_radar(low_mhz: u16, high_mhz: u16) {
-  span = Span { low_mhz, high_mhz }
-  World.add(:rhythm(Rhythm { span, width_ns: 1000, interval: 1ms, pulses: 8 }), 1ms)
-}
+// These lie in the first and the last 20 MHz of home.
+const low_end = Span { low_mhz: 5255, high_mhz: 5265 }
+const high_end = Span { low_mhz: 5315, high_mhz: 5325 }
 
 fn destinations() -> List<Text> { Chip.announce.calls.map(call => "{call.args.notice.to}") }
 
@@ -45,7 +44,7 @@ test "the radio goes on the air as its listening period ends" {
 test "radar at one end of the channel is recorded, and the radio announces and narrows" {
   var driver = sending_at_home(only([home]))
   heard_at = Chip.now() + 8ms
-  add_radar(5315, 5325)
+  add_storm(high_end)
   run_for(edit driver, 100ms)
   expect driver.state() is :moving(_) and not driver.send("hello")
 
@@ -81,15 +80,7 @@ test "a pulse that completes one pattern's train still counts toward the next pa
     Pattern { ..samples.storm_radar, needed: each(8, 12), max_lost: 0 },
   ]
   var driver = sending_at_home(Rules { ..only([home, other]), patterns })
-  World.add(
-    :rhythm(Rhythm {
-      span: other.span(),
-      width_ns: 1000,
-      interval: 1ms,
-      pulses: patterns[1].needed,
-    }),
-    1ms,
-  )
+  add_storm(other.span(), pulses: patterns[1].needed)
   World.pass(20ms)
   driver.poll()
   expect Logbook.radar.calls.map(call => call.args.detection.pattern) == [0, 1]
@@ -98,14 +89,14 @@ test "a pulse that completes one pattern's train still counts toward the next pa
 test "radar that the chip can't place costs the whole channel" {
   Chip.can_locate_pulses = false
   var driver = sending_at_home(only([home, channel(100, :mhz20)]))
-  add_radar(5315, 5325)
+  add_storm(high_end)
   run_for(edit driver, 46s)
   expect sends_on(edit driver, channel(100, :mhz20))
 }
 
 test "with nowhere to go, the radio is silent for the lockout and then listens again" {
   var driver = sending_at_home(only([home]))
-  add_radar(5250, 5330)
+  add_storm(home.span())
   run_for(edit driver, 2s + 20m + 45s)
   expect not driver.send("hello")
 
@@ -116,9 +107,9 @@ test "with nowhere to go, the radio is silent for the lockout and then listens a
 
 test "radar on the destination changes it" {
   var driver = sending_at_home(only([home]))
-  add_radar(5315, 5325)
+  add_storm(high_end)
   run_for(edit driver, 50ms)
-  add_radar(5255, 5265)
+  add_storm(low_end)
   run_for(edit driver, 1s)
   expect destinations() == ["52/40", "56/20", "56/20", "56/20"]
   expect sends_on(edit driver, channel(56, :mhz20))
@@ -127,7 +118,7 @@ test "radar on the destination changes it" {
 test "announcements that don't fit in the move time are left out" {
   var driver = sending_at_home(Rules { ..only([home]), announcements: 255 })
   deadline = Chip.time + 8ms + 2s
-  add_radar(5315, 5325)
+  add_storm(high_end)
   run_for(edit driver, 3s)
   expect destinations().size == 19
   expect last_main_tuning(Chip.events) is some(at) and deadline - 100ms < at <= deadline
@@ -135,7 +126,7 @@ test "announcements that don't fit in the move time are left out" {
 
 test "a driver that's polled too late leaves without a word" {
   var driver = sending_at_home(only([home]))
-  add_radar(5315, 5325)
+  add_storm(high_end)
   World.pass(3s)
   expect not driver.send("hello")
   expect driver.channel() == channel(52, :mhz40)
@@ -145,7 +136,7 @@ test "a driver that's polled too late leaves without a word" {
 test "radar during the listening period isn't announced" {
   var driver = Driver.start(only([home]), home)
   run_for(edit driver, 30s)
-  add_radar(5315, 5325)
+  add_storm(high_end)
   run_for(edit driver, 15s)
   expect sends_on(edit driver, channel(52, :mhz40))
   expect Chip.announce never called
@@ -153,7 +144,7 @@ test "radar during the listening period isn't announced" {
 
 test "after a reset, the radio keeps off the blocked slots" {
   var driver = sending_at_home(only([home]))
-  add_radar(5315, 5325)
+  add_storm(high_end)
   run_for(edit driver, 20ms)
   World.reset()
   driver = Driver.start(only([home]), home)
@@ -165,7 +156,7 @@ test "a reset starts a lockout again in full, however long it is and however lit
   lockout = each(1s, 30m, 3h)
   rules = Rules { ..only([home]), lockout }
   var driver = sending_at_home(rules)
-  add_radar(5250, 5330)
+  add_storm(home.span())
   run_for(edit driver, each(20ms, 2s + lockout))
   World.reset()
   driver = Driver.start(rules, home)
@@ -181,7 +172,7 @@ test "a failed write is tried again within a second, whether the radio is on the
   (low_mhz, is_on_air, after_reset) = each((5315, true, 1), (5250, false, 4))
   var driver = sending_at_home(only([home]))
   Nvram.memory.can_write = false
-  add_radar(u16(low_mhz), 5330)
+  add_storm(Span { low_mhz: u16(low_mhz), high_mhz: 5330 })
   run_for(edit driver, each(5s, 10m))
   expect (driver.state() == :on_air) == is_on_air and Logbook.write_failed called
 
@@ -195,7 +186,7 @@ test "a failed write is tried again within a second, whether the radio is on the
 
 test "a saved lockout outlives a start at which the memory couldn't be read" {
   var driver = sending_at_home(only([home]))
-  add_radar(5250, 5330)
+  add_storm(home.span())
   run_for(edit driver, 1s)
 
   // As in a brownout, a write would fail too, and leave its cell erased.
@@ -217,7 +208,7 @@ const other: Channel = channel(100, :mhz80)
 test "a spare that was checked in advance takes over without a wait" {
   var driver = sending_at_home(only([home, other]))
   expect driver.spare() == other
-  add_radar(5315, 5325)
+  add_storm(high_end)
   run_for(edit driver, 400ms)
   expect destinations() == ["100/80", "100/80", "100/80"]
   expect sends_on(edit driver, other)
@@ -226,12 +217,12 @@ test "a spare that was checked in advance takes over without a wait" {
 
 test "radar on the spare moves only the spare, and the next one needs its own listening period" {
   var driver = sending_at_home(only([home, other, channel(132, :mhz80)]))
-  add_radar(5495, 5505)
+  add_storm(Span { low_mhz: 5495, high_mhz: 5505 })
   run_for(edit driver, 44s)
   expect sends_on(edit driver, home) and driver.spare() == channel(132, :mhz80)
   expect Chip.announce never called
 
-  add_radar(5315, 5325)
+  add_storm(high_end)
   run_for(edit driver, 400ms)
   expect sends_on(edit driver, channel(52, :mhz40))
   run_for(edit driver, 2s)
@@ -255,7 +246,7 @@ test "the radio starts on an unshared channel, and goes home without a break in 
 
 test "the radio goes home once the lockout is over and the spare has checked it" {
   var driver = sending_at_home(only([home, other]))
-  add_radar(5315, 5325)
+  add_storm(high_end)
   run_for(edit driver, 2s + 20m + 44s)
   expect sends_on(edit driver, other) and driver.spare() == home
   run_for(edit driver, 4s)
@@ -264,10 +255,10 @@ test "the radio goes home once the lockout is over and the spare has checked it"
 
 test "a move that was only planned is called off by radar on its destination" {
   var driver = Driver.start(only([home, other]), home)
-  add_radar(5250, 5330)
+  add_storm(home.span())
   run_for(edit driver, 20m)
   while driver.state() == :on_air { run_for(edit driver, 10ms) }
-  add_radar(5250, 5330)
+  add_storm(home.span())
   run_for(edit driver, 1s)
   expect destinations() == ["52/80", "100/80", "100/80", "100/80"]
   expect sends_on(edit driver, other)
@@ -286,7 +277,7 @@ test "a quiet hour changes nothing" {
 
 test "a backlog of reports delays a move, but not past its deadline" {
   var driver = sending_at_home(only([home, other]))
-  add_radar(5315, 5325)
+  add_storm(high_end)
   run_for(edit driver, 50ms)
   (delay, expected) = each((1s, home), (1900ms, other))
   World.add(:rhythm(Rhythm { span: home.span(), width_ns: 100, interval: 1ms, pulses: 200 }), 1ms)

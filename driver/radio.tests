@@ -2,10 +2,11 @@ import random
 import ../band { slot_span }
 import ../samples
 import ../simulator { Board, Rhythm, World }
+import ../tests/helpers/channels { home }
+import ../tests/helpers/radars { add_storm }
 
 with Chip, hardware.Nvram, Logbook, World = Board.new(1)
 
-const home = Channel { first: 4, width: :mhz80 }
 const lower_half = Channel { first: 4, width: :mhz40 }
 const other = Channel { first: 8, width: :mhz80 }
 
@@ -20,12 +21,9 @@ fn on_air() -> Radio {
   radio
 }
 
-// Eight pulses in the next 8 ms are just enough for a storm radar.
-fn radar_passes(slot: Slot) {
-  World.add(
-    :rhythm(Rhythm { span: slot_span(slot), width_ns: 1000, interval: 1ms, pulses: 8 }),
-    1ms,
-  )
+// A whole storm goes by, and its reports are left in the chip's queue.
+fn storm_passes(slot: Slot) {
+  add_storm(slot_span(slot))
   World.pass(8ms)
 }
 
@@ -59,7 +57,7 @@ test "a channel with a slot that isn't allowed is never used" {
 
 test "a channel that isn't shared is used at once, and pulses there are ignored" {
   var radio = started(Channel { first: 0, width: :mhz20 })
-  radar_passes(0)
+  storm_passes(0)
   expect radio.send("hello")
 }
 
@@ -67,7 +65,7 @@ test "radar that's still in the queue when the listening period ends is found fi
   var radio = started()
   World.pass(44s)
   noise_passes(each(1, 100))
-  radar_passes(5)
+  storm_passes(5)
   heard_at = Chip.now()
   World.pass(2s)
   for _ in 0..5 { expect not radio.send("hello") }
@@ -76,7 +74,7 @@ test "radar that's still in the queue when the listening period ends is found fi
 
 test "radar stops data at once, and announcements before the move time is up" {
   var radio = on_air()
-  radar_passes(5)
+  storm_passes(5)
   expect not radio.send("hello")
   World.pass(1850ms)
   for _ in 0..2 {
@@ -89,16 +87,16 @@ test "radar stops data at once, and announcements before the move time is up" {
 
 test "a second detection doesn't put off the deadline" {
   var radio = on_air()
-  radar_passes(5)
+  storm_passes(5)
   deadline = Chip.now() + 2s
   World.pass(1s)
-  radar_passes(6)
+  storm_passes(6)
   expect radio.catch_up() and radio.permit == :closing(deadline)
 }
 
 test "the spare's listening counts, as does a wider channel's" {
   var radio = on_air()
-  radar_passes(7)
+  storm_passes(7)
   radio.retune(:main, each(other, lower_half))
   expect radio.send("hello")
 }
@@ -112,7 +110,7 @@ test "a narrower channel's listening doesn't count" {
 
 test "radar on the spare blocks that, and leaves the main channel open" {
   var radio = on_air()
-  radar_passes(9)
+  storm_passes(9)
   expect radio.send("hello")
   radio.retune(:main, other)
   expect not radio.send("hello")
@@ -121,7 +119,7 @@ test "radar on the spare blocks that, and leaves the main channel open" {
 test "no listening carries over a retune that leaves reports unread" {
   var radio = on_air()
   noise_passes(100)
-  radar_passes(4)
+  storm_passes(4)
   radio.retune(:main, lower_half)
   tuned_at = Chip.now()
   _ = radio.catch_up()
@@ -138,7 +136,7 @@ test "listening starts again after the chip has dropped reports" {
 
 test "a reset starts a lockout again" {
   var radio = on_air()
-  radar_passes(5)
+  storm_passes(5)
   _ = radio.catch_up()
   World.pass(19m)
   World.reset()
@@ -193,7 +191,7 @@ test "listening starts again for just the reports that a sound chip couldn't giv
 
 test "the spare isn't retuned while the main receiver has to leave" {
   var radio = on_air()
-  radar_passes(5)
+  storm_passes(5)
   radio.retune(:spare, lower_half)
   expect radio.spare_channel() == other
 }
@@ -202,7 +200,7 @@ test "a second detection's retry waits until the reports are read, on either rec
   slot = each(5, 9)
   var radio = on_air()
   Chip.memory.can_write = false
-  for _ in 0..2 { radar_passes(Slot(slot)) }
+  for _ in 0..2 { storm_passes(Slot(slot)) }
   expect radio.catch_up() and Chip.memory.writes == 1
 
   Chip.memory.can_write = true
@@ -220,7 +218,7 @@ test "each detection tries its refused cells again, unless one did in the last s
 
     // Two of these are on the main receiver, and two on the spare.
     slot = [5, 6, 9, 10][rng.below(4)]
-    radar_passes(Slot(slot))
+    storm_passes(Slot(slot))
     is_first = not was_tried.has(slot)
     if is_first or retried_at.get(slot).map(at => Chip.now() - at >= 1s) != false {
       expected.push(slot)

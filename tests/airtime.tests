@@ -1,9 +1,10 @@
 // The radio is deaf while it transmits, so a host that sends all it can mustn't hide radar from it.
 
 import random
-import ./helpers/channels { home }
+import ./helpers/channels { channel_56, home }
 import ./helpers/host { at_home, download, run_for, run_until }
-import ../band { Channel, Span }
+import ./helpers/radars { draw_burst }
+import ../band { Channel }
 import ../hardware { Chip, Logbook, Nvram }
 import ../radar { Driver }
 import ../rules { AirtimePercent, Allowance, Pattern, Rules }
@@ -11,18 +12,11 @@ import ../samples
 import ../simulator { Board, Event, Rhythm, World, airtime }
 
 const unshared = Channel { first: 0, width: :mhz20 }
-const channel_56 = Span { low_mhz: 5276, high_mhz: 5284 }
 
 with Chip, Nvram, Logbook, World = Board.new(1)
 
 fn is_found_during_download(pattern: Pattern, edit rng: random.Rng) -> Bool {
-  burst = Rhythm {
-    span: channel_56,
-    width_ns: u32(rng.between(pattern.min_width_ns, pattern.max_width_ns)),
-    interval: rng.between(pattern.min_interval_us, pattern.max_interval_us) * 1us,
-    pulses: pattern.burst,
-  }
-
+  burst = draw_burst(edit rng, pattern)
   var board = Board.new(1)
   with Chip, Nvram, Logbook, World = edit board {
     var driver = at_home(at: 47s)

@@ -3,12 +3,13 @@
 import random
 import ./helpers/channels { home }
 import ./helpers/host { run_for }
+import ./helpers/radars { add_storm }
 import ./referee { first_foul }
 import ../band
 import ../hardware { Chip, Logbook, Notice, Nvram }
 import ../radar { Driver }
 import ../samples
-import ../simulator { Board, Event, Rhythm, World }
+import ../simulator { Board, Event, World }
 
 with Chip, Nvram, Logbook, World = Board.new(1)
 
@@ -54,10 +55,7 @@ fn expect_clients_follow(seed: u64) {
     picks = [driver.channel(), going_to, driver.spare(), allowed[rng.below(allowed.size)]]
     pick = picks[rng.below(picks.size)]
     if is_storm {
-      World.add(
-        :rhythm(Rhythm { span: pick.span(), width_ns: 1000, interval: 1ms, pulses: 8 }),
-        1ms,
-      )
+      add_storm(pick.span())
       run_for(edit driver, 35ms)
     } else {
       driver.set_home(pick)

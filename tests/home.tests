@@ -1,8 +1,9 @@
 // The owner changes the home channel while the driver runs.
 
 import random
-import ./helpers/channels { allowing, channel, home, only }
+import ./helpers/channels { allowing, channel, channel_56, home, only }
 import ./helpers/host { at_home, is_on, poll_by, run_for, run_until }
+import ./helpers/radars { add_storm }
 import ./referee { first_foul }
 import ../band
 import ../band { Channel, Span, Width }
@@ -14,7 +15,6 @@ import ../simulator { Board, Rhythm, World }
 
 const checked: Channel = channel(100, :mhz80)
 const slow: Channel = channel(116, :mhz80)
-const channel_56 = Span { low_mhz: 5276, high_mhz: 5284 }
 
 with Chip, Nvram, Logbook, World = Board.new(1)
 
@@ -33,11 +33,6 @@ fn send_until(edit driver: Driver, end: Duration) {
     expect driver.send("hello")
     run_until(edit driver, min(end, Chip.now() + 10ms))
   }
-}
-
-// The eighth pulse completes a detection, 7 ms after the first.
-fn add_storm(span: Span, at: Duration) {
-  World.add(:rhythm(Rhythm { span, width_ns: 1000, interval: 1ms, pulses: 8 }), at - Chip.now())
 }
 
 // Returns the announcements and the retunes from a time on, each with its time to 10 ms.

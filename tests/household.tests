@@ -3,6 +3,7 @@
 import random
 import ./helpers/channels { home }
 import ./helpers/host { run_for }
+import ./helpers/radars { burst, draw_gaps, draw_width }
 import ./referee { Hang, first_foul }
 import ../band
 import ../band { Channel, Slot, Span }
@@ -37,22 +38,10 @@ fn brisk_rules(edit rng: random.Rng) -> Rules {
 fn burst_near(edit rng: random.Rng, span: Span, kinds: Int = 3) -> Rhythm {
   pattern = samples.manufacturer.patterns[rng.below(kinds)]
   middle = u16(rng.between(span.low_mhz, span.high_mhz))
-  var rhythm = Rhythm {
-    span: Span { low_mhz: middle - 3, high_mhz: middle + 3 },
-    width_ns: u32(rng.between(pattern.min_width_ns, pattern.max_width_ns)),
-    interval: rng.between(pattern.min_interval_us, pattern.max_interval_us) * 1us,
-    pulses: pattern.burst,
-  }
+  around = Span { low_mhz: middle - 3, high_mhz: middle + 3 }
 
-  while rhythm.stagger.size + 1 < pattern.intervals {
-    gap = rng.between(pattern.min_interval_us, pattern.max_interval_us) * 1us
-    taken = rhythm.stagger + [rhythm.interval]
-    if taken.all(it => (it - gap).micros().abs() >= pattern.least_difference_us) {
-      rhythm.stagger.push(gap)
-    }
-  }
-
-  rhythm
+  // The tests with fixed seeds need the width to be drawn first, and `draw_burst` draws it last.
+  burst(draw_width(edit rng, pattern), draw_gaps(edit rng, pattern), pattern.burst, around)
 }
 
 fn add_crackle(mean_gap: Duration) {
@@ -175,8 +164,8 @@ fn expect_fair_day(seed: u64, is_harsh: Bool = false, kinds: Int = 3, has_owner:
         }
         :long_radars => for channel in [driver.channel(), driver.spare()] {
           if rng.chance(0.3) { continue }
-          burst = burst_near(edit rng, channel.span(), kinds)
-          World.add(:rhythm(Rhythm { ..burst, pulses: 400ms / burst.interval }), 1ms)
+          radar = burst_near(edit rng, channel.span(), kinds)
+          World.add(:rhythm(Rhythm { ..radar, pulses: 400ms / radar.interval }), 1ms)
         }
         :memory_fails => {
           Nvram.memory.can_write = false

@@ -2,16 +2,14 @@
 // hid the other beats could make it pass for one.
 
 import random
-import ./helpers/channels { home }
+import ./helpers/channels { channel_56, home }
 import ./helpers/host { at_home, run_until }
-import ../band { Span }
+import ./helpers/radars { draw_burst }
 import ../hardware { Chip, Logbook, Nvram }
 import ../radar { Driver }
 import ../rules { Pattern }
 import ../samples
 import ../simulator { Board, Rhythm, World }
-
-const channel_56 = Span { low_mhz: 5276, high_mhz: 5284 }
 
 with Chip, Nvram, Logbook, World = Board.new(1)
 
@@ -55,20 +53,7 @@ test "nor does a batch each second for a minute" {
 }
 
 fn is_found_among_small_frames(pattern: Pattern, edit rng: random.Rng) -> Bool {
-  var gaps = List<Int>()
-  while gaps.size < pattern.intervals {
-    gap = rng.between(pattern.min_interval_us, pattern.max_interval_us)
-    if gaps.all(it => (it - gap).abs() >= pattern.least_difference_us) { gaps.push(gap) }
-  }
-
-  burst = Rhythm {
-    span: channel_56,
-    width_ns: u32(rng.between(pattern.min_width_ns, pattern.max_width_ns)),
-    interval: gaps[0] * 1us,
-    stagger: gaps[1..].map(gap => gap * 1us),
-    pulses: pattern.burst,
-  }
-
+  burst = draw_burst(edit rng, pattern)
   var board = Board.new(1)
   with Chip, Nvram, Logbook, World = edit board {
     var driver = at_home(at: 47s)

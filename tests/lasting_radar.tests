@@ -1,8 +1,9 @@
 // A weather radar comes back each time that it turns, and the chip can't tell where its pulses are.
 
 import random
-import ./helpers/channels { allowing, channel, middle_of, only }
+import ./helpers/channels { allowing, channel, channel_56, middle_of, only }
 import ./helpers/host { run_for, run_until }
+import ./helpers/radars { add_storm }
 import ./referee { first_foul }
 import ../band
 import ../band { Channel, Span, Width }
@@ -10,7 +11,7 @@ import ../hardware { Chip, Logbook, Nvram }
 import ../radar { Driver }
 import ../rules { Allowance, Rules }
 import ../samples
-import ../simulator { Board, Event, Rhythm, World }
+import ../simulator { Board, Event, World }
 
 const half_shared: Rules = allowing([(channel(36, :mhz80), 0s), (channel(52, :mhz80), 45s)])
 const wide_home: Channel = channel(36, :mhz160)
@@ -34,18 +35,18 @@ fn send_until(edit driver: Driver, expected: Channel, end: Duration) {
   }
 }
 
-// The eighth pulse completes a detection, 7 ms after the first.
-fn add_storms(span: Span, period: Duration, last: Duration, first: Duration = 100s) {
+// Adds a storm for each turn of the radar.
+fn add_lasting_radar(span: Span, period: Duration, last: Duration, first: Duration = 100s) {
   var at = first
   while at <= last {
-    World.add(:rhythm(Rhythm { span, width_ns: 1000, interval: 1ms, pulses: 8 }), at - World.time)
+    add_storm(span, at)
     at += period
   }
 }
 
 test "after the first lockout the radio uses the clear half, and goes home when the radar stops" {
   var driver = Driver.start(half_shared, wide_home)
-  add_storms(middle_of(56), period: 30s, last: 3580s)
+  add_lasting_radar(channel_56, period: 30s, last: 3580s)
   run_until(edit driver, 1304s)
   send_until(edit driver, channel(36, :mhz80), 4800s)
   while Chip.now() < 4900s {
@@ -60,7 +61,7 @@ test "after the first lockout the radio uses the clear half, and goes home when 
 test "a reset doesn't lose the clear half, or cost more than starting its lockout again" {
   (reset_at, back_at) = each((2000s, 2001s), (500s, 1703s))
   var driver = Driver.start(half_shared, wide_home)
-  add_storms(middle_of(56), period: 30s, last: 3580s)
+  add_lasting_radar(channel_56, period: 30s, last: 3580s)
   run_until(edit driver, reset_at)
   World.reset()
   driver = Driver.start(half_shared, wide_home)
@@ -71,7 +72,7 @@ test "a reset doesn't lose the clear half, or cost more than starting its lockou
 
 test "nor does a radar that only comes once in each lockout" {
   var driver = Driver.start(half_shared, wide_home)
-  add_storms(middle_of(56), period: each(900s, 1201990ms), last: 2h)
+  add_lasting_radar(channel_56, period: each(900s, 1201990ms), last: 2h)
   run_until(edit driver, 1304s)
   send_until(edit driver, channel(36, :mhz80), 2h)
 }
@@ -80,7 +81,7 @@ test "the clear half is used as soon as it has had its own listening period" {
   rules = allowing([(channel(100, :mhz80), 45s), (channel(116, :mhz80), 8m)])
   (radar, clear, ready_at) = each((120, 100, 1349s), (104, 116, 1785s))
   var driver = Driver.start(rules, channel(100, :mhz160))
-  add_storms(middle_of(radar), period: 30s, last: 4500s)
+  add_lasting_radar(middle_of(radar), period: 30s, last: 4500s)
   run_until(edit driver, ready_at)
   send_until(edit driver, channel(clear, :mhz80), 4500s)
   expect first_foul(rules, Chip.events) is none
@@ -88,14 +89,14 @@ test "the clear half is used as soon as it has had its own listening period" {
 
 test "an 80 MHz home has halves too" {
   var driver = Driver.start(only([channel(52, :mhz80)]), channel(52, :mhz80))
-  add_storms(middle_of(56), period: 30s, last: 4000s)
+  add_lasting_radar(channel_56, period: 30s, last: 4000s)
   run_until(edit driver, 1349s)
   send_until(edit driver, channel(60, :mhz40), 4000s)
 }
 
 test "a single burst costs one lockout and one listening period" {
   var driver = Driver.start(only([channel(52, :mhz80)]), channel(52, :mhz80))
-  add_storms(middle_of(56), period: 30s, last: 100s)
+  add_storm(channel_56, at: 100s)
   run_until(edit driver, 1_347_007ms)
   expect driver.send("hello")
   run_until(edit driver, 1349s)
@@ -104,7 +105,7 @@ test "a single burst costs one lockout and one listening period" {
 
 test "the radar may be on a half that isn't shared" {
   var driver = Driver.start(half_shared, wide_home)
-  add_storms(middle_of(40), period: 30s, last: 3580s)
+  add_lasting_radar(middle_of(40), period: 30s, last: 3580s)
   run_until(edit driver, 1349s)
   send_until(edit driver, channel(52, :mhz80), 4700s)
   run_until(edit driver, 4900s)
@@ -113,7 +114,7 @@ test "the radar may be on a half that isn't shared" {
 
 test "pulses on that half are ignored again once the owner picks it" {
   var driver = Driver.start(half_shared, wide_home)
-  add_storms(middle_of(40), period: 30s, last: 3000s)
+  add_lasting_radar(middle_of(40), period: 30s, last: 3000s)
   run_until(edit driver, 500s)
   driver.set_home(channel(36, :mhz80))
   run_until(edit driver, 1694s)
@@ -126,7 +127,7 @@ test "the spare only gives up checking in advance where a lasting radar could co
   var rules = only([52, 100, 116].map(number => channel(number, :mhz80)))
   rules.allowed.push(Allowance { channel: channel(36, :mhz20), listening: refuge })
   var driver = Driver.start(rules, channel(52, :mhz80))
-  add_storms(middle_of(56), period: 30s, last: 200s)
+  add_lasting_radar(channel_56, period: 30s, last: 200s)
   run_until(edit driver, 200s)
   expect driver.channel() == channel(100, :mhz80) and driver.spare() == channel(spare, :mhz80)
 }
@@ -178,7 +179,12 @@ fn expect_service(seed: u64) {
   period = rng.between(500, if rng.chance(0.5) { 3000 } else { closed.ms() - 20 }) * 1ms
 
   var driver = Driver.start(rules, home)
-  add_storms(middle_of(radar.number()), period, last: 220s, first: rng.between(10, 70_000) * 1ms)
+  add_lasting_radar(
+    middle_of(radar.number()),
+    period,
+    last: 220s,
+    first: rng.between(10, 70_000) * 1ms,
+  )
   reset_at = if rng.chance(0.3) { rng.between(1, 120_000) * 1ms } else { 0s }
   if reset_at > 0s {
     run_until(edit driver, reset_at)
@@ -212,7 +218,7 @@ test "in any house, a single burst costs no more than the wait for the quickest 
   var driver = Driver.start(rules, home)
   run_until(edit driver, 100s)
   expect driver.channel() == home
-  add_storms(middle_of(home.number()), period: 1s, last: 101s, first: 101s)
+  add_storm(middle_of(home.number()), at: 101s)
 
   // The move and its announcements take under half a second, and a retune takes 2 ms.
   waits = rules.allowed.map(it => {

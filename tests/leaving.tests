@@ -2,6 +2,7 @@
 
 import ./helpers/channels { only }
 import ./helpers/host { run_for }
+import ./helpers/radars { add_storm }
 import ./referee { first_foul }
 import ../band { Channel }
 import ../hardware { Chip, Logbook, Nvram, erased }
@@ -37,12 +38,6 @@ fn on_air(rules: Rules) -> Driver {
   driver
 }
 
-// The eighth pulse completes a detection, 8 ms after the delay.
-fn add_radar(channel: Channel, delay: Duration = 0s, pulses: Int = 8) {
-  rhythm = Rhythm { span: channel.span(), width_ns: 1000, interval: 1ms, pulses }
-  World.add(:rhythm(rhythm), delay + 1ms)
-}
-
 // Returns how long the main receiver stayed where it was after the pulse that showed it radar.
 fn time_to_leave(events: [Event]) -> Duration {
   found = events.find_where(event => event.happening is :radar(:main, _)) else panic("no radar")
@@ -53,9 +48,9 @@ fn time_to_leave(events: [Event]) -> Duration {
 
 test "radar on the spare doesn't make the radio late, whenever it comes, and is still saved" {
   var driver = on_air(hurried)
-  add_radar(home, 50ms)
+  add_storm(home.span(), at: Chip.now() + 51ms)
   delay = each(0..120) * 3ms
-  add_radar(spare, delay)
+  add_storm(spare.span(), at: Chip.now() + delay + 1ms)
   run_for(edit driver, 500ms)
   expect time_to_leave(Chip.events) <= 300ms
   expect first_foul(hurried, Chip.events) is none
@@ -69,7 +64,7 @@ test "radar on the spare doesn't make the radio late, whenever it comes, and is 
 test "a move time that's too short for the writes is still kept" {
   move_time = each(3..60) * 1ms
   var driver = on_air(Rules { ..hurried, move_time })
-  add_radar(home)
+  add_storm(home.span())
   run_for(edit driver, 500ms)
   expect time_to_leave(Chip.events) <= move_time
   expect Nvram.memory.cells[..8].all(cell => cell != erased)
@@ -77,7 +72,7 @@ test "a move time that's too short for the writes is still kept" {
 
 test "a flood of reports that never lets up doesn't cancel the deadline" {
   var driver = on_air(hurried)
-  add_radar(home)
+  add_storm(home.span())
 
   // These fit no pattern, and come faster than they can be read.
   flood = Rhythm { span: spare.span(), width_ns: 100, interval: 1us, pulses: 320_000 }
@@ -92,18 +87,17 @@ test "a flood of reports that never lets up doesn't cancel the deadline" {
 test "a run of writes doesn't keep the radio from finding radar in time" {
   var driver = on_air(Rules { ..hurried, move_time: 20ms })
   Nvram.memory.can_write = false
-  add_radar(spare)
+  add_storm(spare.span())
   run_for(edit driver, 500ms)
 
-  start = driver.next_poll() - Chip.now()
-  add_radar(home, start + each(-10..50) * 1ms)
+  add_storm(home.span(), at: driver.next_poll() + each(-9..=50) * 1ms)
   run_for(edit driver, 1s)
   expect time_to_leave(Chip.events) <= 20ms
 }
 
 test "erasing old lockouts doesn't overflow the chip's queue in a noisy house" {
   var driver = on_air(Rules { ..hurried, lockout: 1s })
-  add_radar(spare)
+  add_storm(spare.span())
   run_for(edit driver, 900ms)
   World.add(
     :rhythm(Rhythm { span: home.span(), width_ns: 100, interval: 100us, pulses: 15_000 }),
@@ -117,8 +111,8 @@ test "erasing old lockouts doesn't overflow the chip's queue in a noisy house" {
 test "a long radar on the spare and a failing memory don't make the radio late" {
   var driver = on_air(hurried)
   Nvram.memory.can_write = false
-  add_radar(spare, pulses: 200)
-  add_radar(home, each(0..20) * 10ms)
+  add_storm(spare.span(), pulses: 200)
+  add_storm(home.span(), at: Chip.now() + 1ms + each(0..20) * 10ms)
   run_for(edit driver, 2s)
   expect time_to_leave(Chip.events) <= 300ms
 }
@@ -127,8 +121,8 @@ test "a long radar on the spare and a failing memory don't make the radio late" 
 test "a detection's retries don't add to the time that its first writes take" {
   var driver = on_air(Rules { ..hurried, move_time: 50ms })
   Nvram.memory.can_write = false
-  add_radar(spare, pulses: 200)
-  add_radar(home, each(0..120) * 1ms)
+  add_storm(spare.span(), pulses: 200)
+  add_storm(home.span(), at: Chip.now() + each(1..=120) * 1ms)
   run_for(edit driver, 400ms)
   expect time_to_leave(Chip.events) <= 50ms
 }

@@ -2,11 +2,12 @@
 
 import ./helpers/channels { home, only }
 import ./helpers/host { run_for }
+import ./helpers/radars { add_storm, burst }
 import ../band { Channel }
 import ../hardware { Chip, Logbook, Nvram }
 import ../radar { Driver }
 import ../rules { Rules }
-import ../simulator { Board, Rhythm, World }
+import ../simulator { Board, World }
 
 const spare = Channel { first: 8, width: :mhz80 }
 
@@ -24,14 +25,13 @@ fn running_for(duration: Duration) -> Driver {
   driver
 }
 
-fn add_radar(channel: Channel, interval: Duration = 1ms) {
-  World.add(:rhythm(Rhythm { span: channel.span(), width_ns: 1000, interval, pulses: 10_000 }), 1ms)
-}
+// A storm with this many pulses lasts for longer than any of these tests.
+const unending = 10_000
 
 test "with a failing memory, a radio that was listening still gets on the air elsewhere" {
   var driver = running_for(1s)
   Nvram.memory.can_write = false
-  add_radar(home)
+  add_storm(home.span(), pulses: unending)
   run_for(edit driver, 1100ms)
   expect driver.send("hello") and driver.channel() == spare
 }
@@ -39,7 +39,7 @@ test "with a failing memory, a radio that was listening still gets on the air el
 test "with a failing memory, the move is still announced, and the spare takes over at once" {
   var driver = running_for(3s)
   Nvram.memory.can_write = false
-  add_radar(home)
+  add_storm(home.span(), pulses: unending)
   run_for(edit driver, 400ms)
   expect Chip.announce.calls.size == 3
   expect driver.send("hello") and driver.channel() == spare
@@ -48,7 +48,7 @@ test "with a failing memory, the move is still announced, and the spare takes ov
 test "with a failing memory, radar on the spare doesn't take the time that's meant for data" {
   var driver = running_for(3s)
   Nvram.memory.can_write = false
-  add_radar(spare)
+  add_storm(spare.span(), pulses: unending)
   while Chip.now() < 5s { expect driver.send([u8(0); 950]) }
 
   // Each frame takes a millisecond, and each try at the four cells takes twelve.
@@ -57,8 +57,8 @@ test "with a failing memory, radar on the spare doesn't take the time that's mea
 
 test "with radar on both channels, one move is announced three times" {
   var driver = running_for(3s)
-  add_radar(home)
-  add_radar(spare, 1100us)
+  add_storm(home.span(), pulses: unending)
+  World.add(:rhythm(burst(1000, [1100], unending, spare.span())), 1ms)
   run_for(edit driver, 3s)
 
   expect Chip.announce.calls.size == 3

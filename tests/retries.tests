@@ -1,17 +1,19 @@
 // A memory that refuses a detection's writes, and may recover.
 
 import random
-import ./helpers/channels { home, only }
+import ./helpers/channels { channel_56, home, only }
 import ./helpers/host { run_for, run_until, sending_at_home }
+import ./helpers/radars { add_storm }
 import ./referee { first_foul }
-import ../band { Channel, Span }
+import ../band { Channel }
 import ../hardware { Chip, Logbook, Nvram, erased }
 import ../radar { Driver }
 import ../rules { Rules }
 import ../samples
 import ../simulator { Board, Rhythm, World }
 
-const channel_56 = Channel { first: 5, width: :mhz20 }
+// A storm on `channel_56` locks this out, and nothing else.
+const blocked = Channel { first: 5, width: :mhz20 }
 
 const long_move: Rules = Rules {
   ..samples.manufacturer,
@@ -22,29 +24,23 @@ const long_move: Rules = Rules {
 
 with Chip, Nvram, Logbook, World = Board.new(1)
 
-// Adds a storm radar's burst on channel 56.
-fn add_burst(at: Duration) {
-  span = Span { low_mhz: 5276, high_mhz: 5284 }
-  World.add(:rhythm(Rhythm { span, width_ns: 1000, interval: 1ms, pulses: 10 }), at - Chip.now())
-}
-
 // Resets the router, and offers it frames for 100 s.
 fn expect_lockout_to_outlive_a_reset(rules: Rules) {
   World.reset()
   var driver = Driver.start(rules, home)
   while Chip.now() < 100s {
-    is_on_56 = driver.channel().covers(channel_56)
+    is_on_56 = driver.channel().covers(blocked)
     expect not (driver.send("hello") and is_on_56)
     run_for(edit driver, 100ms)
   }
 
-  expect driver.lockout_end(channel_56) > Chip.now()
+  expect driver.lockout_end(blocked) > Chip.now()
 }
 
 test "a detection is saved during a long move, once the memory works" {
   var driver = sending_at_home(long_move, at: 99s)
   Nvram.memory.can_write = false
-  add_burst(at: 100s)
+  add_storm(channel_56, at: 100s, pulses: 10)
   run_until(edit driver, 100100ms)
   Nvram.memory.can_write = true
   run_until(edit driver, 102s)
@@ -55,7 +51,7 @@ test "a detection is saved during a long move, once the memory works" {
 test "a second detection is saved at once, if the memory has recovered" {
   var driver = sending_at_home(samples.manufacturer, at: 99s)
   Nvram.memory.can_write = false
-  for at in [100s, 100150ms] { add_burst(at) }
+  for at in [100s, 100150ms] { add_storm(channel_56, at, pulses: 10) }
   run_until(edit driver, 100100ms)
   Nvram.memory.can_write = true
   run_until(edit driver, 100250ms)
@@ -66,12 +62,12 @@ test "a move puts off the erasing of a cell, but not the retry of one that faile
   (move_at, is_erased) = each((104s, false), (107s, true))
   var driver = sending_at_home(Rules { ..long_move, move_time: 5900ms, lockout: 100ms }, at: 99s)
   spare = driver.spare()
-  add_radar(spare, pulses: 8)
+  add_storm(spare.span())
   run_until(edit driver, 100s)
 
   // That lockout ends just after 105 s.
   Nvram.memory.can_write = false
-  add_burst(at: move_at)
+  add_storm(channel_56, at: move_at, pulses: 10)
   run_until(edit driver, 107100ms)
   Nvram.memory.can_write = true
   run_until(edit driver, 108500ms)
@@ -84,15 +80,15 @@ test "a radar that doesn't pause costs few writes, and doesn't spoil the next mo
   rules = only([home, spare])
   var driver = sending_at_home(rules, at: 99s)
   Nvram.memory.can_write = false
-  add_radar(spare, pulses: 10_000)
+  add_storm(spare.span(), pulses: 10_000)
   run_until(edit driver, 104s)
   for cell in spare.first..=spare.last() {
     expect 6 <= Logbook.write_failed.calls.count(call => call.args.cell == cell) <= 13
   }
 
-  add_burst(at: 104001ms)
+  add_storm(channel_56, at: 104001ms, pulses: 10)
   run_until(edit driver, 106008ms)
-  expect Chip.announce.calls.size == 3 and not driver.channel().covers(channel_56)
+  expect Chip.announce.calls.size == 3 and not driver.channel().covers(blocked)
   expect first_foul(rules, Chip.events) is none
 }
 
@@ -113,10 +109,6 @@ fn drawn_rules(edit rng: random.Rng, write_time: Duration) -> Rules {
   }
 }
 
-fn add_radar(channel: Channel, pulses: Int) {
-  World.add(:rhythm(Rhythm { span: channel.span(), width_ns: 1000, interval: 1ms, pulses }), 1ms)
-}
-
 test "whenever the memory recovers, it's soon written, and the move suffers nothing" (seed: u64) {
   set_time_limit(120s)
   var rng = random.new(seed)
@@ -133,11 +125,11 @@ test "whenever the memory recovers, it's soon written, and the move suffers noth
 
   is_on_spare = rng.chance(0.6)
   if is_on_spare {
-    add_radar(wide_spare, pulses)
+    add_storm(wide_spare.span(), pulses: pulses)
     run_for(edit driver, write_time * 9 + rng.between(10, 1500) * 1ms)
   }
 
-  add_radar(wide_home, pulses)
+  add_storm(wide_home.span(), pulses: pulses)
   run_for(edit driver, rng.between(10, 2500) * 1ms)
   Nvram.memory.can_write = true
   cells = if is_on_spare { 16 } else { 8 }
@@ -155,7 +147,7 @@ test "whenever the memory recovers, it's soon written, and the move suffers noth
 test "reports that come faster than they can be read don't put off the retries" {
   var driver = sending_at_home(samples.manufacturer, at: 99s)
   Nvram.memory.can_write = false
-  add_burst(at: 100s)
+  add_storm(channel_56, at: 100s, pulses: 10)
   run_until(edit driver, 101500ms)
 
   // Each poll finds more reports than it can read.
@@ -167,5 +159,5 @@ test "reports that come faster than they can be read don't put off the retries" 
     driver.poll()
   }
 
-  expect Nvram.memory.cells[channel_56.first] != erased
+  expect Nvram.memory.cells[blocked.first] != erased
 }

@@ -1,25 +1,20 @@
 // Radar that takes turns among two or three intervals, from the air to the lockout.
 
 import random
-import ./helpers/channels { channel, home }
+import ./helpers/channels { channel, channel_56, home }
 import ./helpers/host { at_home, download, run_until }
+import ./helpers/radars { add_storm, burst, draw_burst }
 import ../band { Span }
 import ../hardware { Chip, Logbook, Nvram }
 import ../radar { Driver }
 import ../rules { Rules }
 import ../samples
-import ../simulator { Board, Crackle, Gap, Rhythm, World }
+import ../simulator { Board, Crackle, Rhythm, World }
 
-const channel_56 = Span { low_mhz: 5276, high_mhz: 5284 }
 const hail_ns: u32 = 3000
 const rain_ns: u32 = 12_000
 
 with Chip, Nvram, Logbook, World = Board.new(1)
-
-fn burst(width_ns: u32, gaps_us: [Int], pulses: Int, span: Span = channel_56) -> Rhythm {
-  gaps = gaps_us.map(us => Gap(us * 1us))
-  Rhythm { span, width_ns, interval: gaps[0], stagger: gaps[1..], pulses }
-}
 
 // Returns what's logged for a burst whose first pulse comes at 50 s.
 fn play(edit driver: Driver, rhythm: Rhythm) -> List<Text> {
@@ -138,7 +133,7 @@ test "hail from before a retune doesn't count toward hail after it" {
   var driver = at_home(Rules { ..samples.manufacturer, allowed }, at: 47s)
   run_until(edit driver, 100s)
   expect driver.spare() == channel(116, :mhz80)
-  World.add(:rhythm(burst(1000, [1000], 8)), 1ms)
+  add_storm(channel_56)
   run_until(edit driver, 100100ms)
   :moving(notice) = driver.state() else panic("the storm wasn't found")
 
@@ -165,19 +160,12 @@ fn download_in_noise(edit driver: Driver, duration: Duration) {
   download(edit driver, duration)
 }
 
-fn is_found_during_download(number: Size, edit rng: random.Rng) -> Bool {
-  pattern = samples.manufacturer.patterns[number]
-  var gaps = List<Int>()
-  while gaps.size < pattern.intervals {
-    gap = rng.between(pattern.min_interval_us, pattern.max_interval_us)
-    if gaps.all(it => (it - gap).abs() >= pattern.least_difference_us) { gaps.push(gap) }
-  }
-
-  width_ns = u32(rng.between(pattern.min_width_ns, pattern.max_width_ns))
+fn is_found_in_noise(number: Size, edit rng: random.Rng) -> Bool {
+  radar = draw_burst(edit rng, samples.manufacturer.patterns[number])
   var board = Board.new(rng.next())
   with Chip, Nvram, Logbook, World = edit board {
     var driver = at_home(at: 47s)
-    World.add(:rhythm(burst(width_ns, gaps, pattern.burst)), rng.between(50_000, 60_000) * 1us)
+    World.add(:rhythm(radar), rng.between(50_000, 60_000) * 1us)
     download_in_noise(edit driver, 110ms)
   }
 
@@ -189,7 +177,7 @@ test "during a download in noise, at least 95 of 100 bursts of hail and of rain 
   number = each(3, 4)
   var rng = random.new(1), found = 0
   for _ in 0..100 {
-    if is_found_during_download(number, edit rng) { found += 1 }
+    if is_found_in_noise(number, edit rng) { found += 1 }
   }
 
   expect found >= 95

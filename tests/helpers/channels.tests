@@ -15,6 +15,9 @@ pub fn middle_of(number: Int) -> Span {
   Span { low_mhz: u16(4996 + 5 * number), high_mhz: u16(5004 + 5 * number) }
 }
 
+// This is 5276 to 5284 MHz, in the lower half of `home`.
+pub const channel_56: Span = middle_of(56)
+
 // The sample rules, but allowing only these channels, each with its own listening period.
 pub fn allowing(periods: [(Channel, Duration)]) -> Rules {
   Rules {
