@@ -234,7 +234,7 @@ test "the detector agrees with the plain version" (seed: u64) {
   var detector = Detector.new(0, pattern, 0s), earlier = List<Pulse>(), us = 0
   var deafness = Deafness.new(), frames = List<(Duration, Duration)>()
   for _ in 0..100 {
-    if frames.size < 64 and rng.chance(0.2) {
+    if rng.chance(0.2) {
       start = pulse_at(us).at
       us += rng.below(150)
       deafness.add(start, pulse_at(us).at)

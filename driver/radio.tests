@@ -151,7 +151,7 @@ test "listening starts again after a report that makes no sense" {
   radio.expect_silent_until(Chip.now() + 45s)
 }
 
-test "so it does if the chip's stamps go back to zero" {
+test "listening starts again if the chip's stamps go back to zero" {
   var radio = on_air()
   for at in each([44s, 0s], [0s, 1ms]) {
     Chip.next_report.answer_next(:pulse(PulseReport { receiver: :spare, at, width_ns: 1000 }))

@@ -2,7 +2,7 @@
 
 import random
 import ./helpers/channels { channel_56, home }
-import ./helpers/host { at_home, download, run_for, run_until }
+import ./helpers/host { at_home, download, run_for, run_until, send_batch }
 import ./helpers/radars { draw_burst }
 import ../band { Channel }
 import ../hardware { Chip, Logbook, Nvram }
@@ -27,7 +27,7 @@ fn is_found_during_download(pattern: Pattern, edit rng: random.Rng) -> Bool {
   board.events.any(event => event.happening is :radar(:main, _))
 }
 
-test "during a download, at least 95 of 100 bursts of each sample radar are found" {
+test "during a download, at least 95 of 100 bursts of each steady sample radar are found" {
   set_time_limit(120s)
   pattern = samples.manufacturer.patterns[each(0..3)]
   var rng = random.new(1), found = 0
@@ -36,6 +36,34 @@ test "during a download, at least 95 of 100 bursts of each sample radar are foun
   }
 
   expect found >= 95
+}
+
+fn is_found_among_small_frames(pattern: Pattern, edit rng: random.Rng) -> Bool {
+  burst = draw_burst(edit rng, pattern)
+  var board = Board.new(1)
+  with Chip, Nvram, Logbook, World = edit board {
+    var driver = at_home(at: 47s)
+
+    // The burst comes late, when the oldest frames have been forgotten.
+    World.add(:rhythm(burst), rng.between(260_000, 270_000) * 1us)
+    send_batch(edit driver, 1400)
+  }
+
+  board.events.any(event => event.happening is :radar(:main, _))
+}
+
+// Small frames hide more pulses than large ones, so a few bursts are missed. The counts are how
+// many of this seed's bursts are found, for storm, wind, cloud, hail and rain, and they mustn't
+// fall.
+test "during a download of small frames, at least 95 of 100 bursts of each radar are found" {
+  set_time_limit(120s)
+  (number, expected) = each((0, 100), (1, 99), (2, 95), (3, 97), (4, 95))
+  var rng = random.new(1), found = 0
+  for _ in 0..100 {
+    if is_found_among_small_frames(samples.manufacturer.patterns[number], edit rng) { found += 1 }
+  }
+
+  expect found >= expected
 }
 
 test "a download fills its share of the time" {

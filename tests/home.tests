@@ -1,19 +1,16 @@
 // The owner changes the home channel while the driver runs.
 
-import random
 import ./helpers/channels { allowing, channel, channel_56, home, only }
 import ./helpers/host { at_home, is_on, poll_by, run_for, run_until }
+import ./helpers/moves { checked, halfway_through_a_move, send_until, story }
 import ./helpers/radars { add_storm }
 import ./referee { first_foul }
-import ../band
 import ../band { Channel, Span, Width }
 import ../hardware { Chip, Logbook, Nvram }
 import ../radar { Driver }
-import ../rules { Rules }
 import ../samples
 import ../simulator { Board, Rhythm, World }
 
-const checked: Channel = channel(100, :mhz80)
 const slow: Channel = channel(116, :mhz80)
 
 with Chip, Nvram, Logbook, World = Board.new(1)
@@ -24,27 +21,6 @@ fn stay_until(edit driver: Driver, expected: Channel, end: Duration) {
     poll_by(edit driver, end)
     expect is_on(driver, expected)
   }
-}
-
-// Runs until `end`, and expects a frame to be taken every 10 ms, once the last one's pause is over.
-fn send_until(edit driver: Driver, end: Duration) {
-  while Chip.now() < end {
-    run_until(edit driver, driver.next_send())
-    expect driver.send("hello")
-    run_until(edit driver, min(end, Chip.now() + 10ms))
-  }
-}
-
-// Returns the announcements and the retunes from a time on, each with its time to 10 ms.
-fn story(from: Duration = 100s) -> List<Text> {
-  Chip.events.filter(event => event.at >= from).filter_map(event => {
-    at = event.at.float_seconds().to_fixed(2)
-    match event.happening {
-      :announced(notice) => "{at} announced {notice.to}"
-      :tuned(receiver, to) => "{at} {receiver} to {to}"
-      else => none
-    }
-  })
 }
 
 test "a home that the spare has checked is announced and used at once, and data flows meanwhile" {
@@ -211,15 +187,6 @@ test "the spare narrows as a move ends, even if the next one begins at once" {
   expect driver.state() is :moving(_) and driver.spare().width == :mhz80
 }
 
-// The radio has announced 100/80 twice, and the next announcement is due at 100.2 s.
-fn halfway_through_a_move() -> Driver {
-  var driver = at_home()
-  driver.set_home(checked)
-  send_until(edit driver, 100150ms)
-  expect story() == ["100.00 announced 100/80", "100.10 announced 100/80"]
-  driver
-}
-
 test "picking the channel that the radio is on calls off its move, with no retune" {
   var driver = halfway_through_a_move()
   driver.set_home(home)
@@ -230,7 +197,7 @@ test "picking the channel that the radio is on calls off its move, with no retun
     == ["100.20 announced 52/80", "100.30 announced 52/80", "100.40 announced 52/80"]
 }
 
-test "so does picking one that isn't ready, if the radio is best off where it is" {
+test "picking a channel that isn't ready calls off a move, if the radio is best off where it is" {
   var driver = halfway_through_a_move()
   if each(false, true) {
     // A move that's been called off stays that way through another choice.
@@ -261,57 +228,6 @@ test "a choice that changes the destination starts the announcements again, afte
   ]
 }
 
-test "a choice after a move's last announcement is announced at once" {
-  var driver = halfway_through_a_move()
-  send_until(edit driver, 100250ms)
-  driver.set_home(home)
-  run_until(edit driver, 101s)
-  expect is_on(driver, home)
-  expect story(from: 100250ms)
-    == ["100.25 announced 52/80", "100.35 announced 52/80", "100.45 announced 52/80"]
-}
-
-test "with one announcement, so is any choice during the move" {
-  var driver = at_home(Rules { ..samples.manufacturer, announcements: 1 })
-  driver.set_home(checked)
-  run_until(edit driver, 100001ms)
-  driver.set_home(home)
-  run_until(edit driver, 101s)
-  expect is_on(driver, home)
-  expect story() == ["100.00 announced 100/80", "100.00 announced 52/80"]
-}
-
-test "so is a change that radar on the destination forces" {
-  var driver = halfway_through_a_move()
-  add_storm(Span { low_mhz: 5510, high_mhz: 5530 }, at: 100243ms)
-  run_until(edit driver, 101s)
-  expect is_on(driver, home) and story(from: 100243ms)[0] == "100.25 announced 52/80"
-}
-
-test "so is a late choice while the radio leaves radar, and it still leaves in time" {
-  (announcements, chosen_at, expected, there_by) = each(
-    (3, 100250ms, "100.25 announced 36/20", 100600ms),
-    (20, 101850ms, "101.85 announced 36/20", 102007ms),
-  )
-
-  var driver =
-    Driver.start(Rules { ..samples.manufacturer, announcements: u8(announcements) }, home)
-  add_storm(channel_56, at: 100s)
-  run_until(edit driver, chosen_at)
-  driver.set_home(channel(36, :mhz20))
-  run_until(edit driver, there_by)
-  expect is_on(driver, channel(36, :mhz20)) and story(from: chosen_at)[0] == expected
-}
-
-test "so is a change whose gap would outlast the move time" {
-  var driver = at_home(Rules { ..samples.manufacturer, move_time: 130ms })
-  driver.set_home(checked)
-  add_storm(home.span().joined(checked.span()), at: 100003ms)
-  run_until(edit driver, 101s)
-  expect story().first_items(3)
-    == ["100.00 announced 100/80", "100.03 announced 36/20", "100.04 main to 36/20"]
-}
-
 test "a choice that leaves the destination the same leaves the move as it was" {
   var driver = at_home()
   driver.set_home(channel(116, :mhz40))
@@ -333,23 +249,6 @@ test "a choice still overrides a move if the next poll has a backlog of reports"
   run_until(edit driver, 100600ms)
   expect is_on(driver, channel(52, :mhz40))
   expect Chip.tune(:main, checked) never called
-}
-
-test "a late announcement of a move that's called off still has its gap before the next move" {
-  var driver = halfway_through_a_move()
-  driver.set_home(home)
-  run_until(edit driver, 100350ms)
-  World.pass(140ms)
-  run_until(edit driver, 100520ms)
-  driver.set_home(checked)
-  run_until(edit driver, 101s)
-  expect story(from: 100350ms).first_items(5) == [
-    "100.49 announced 52/80",
-    "100.59 announced 100/80",
-    "100.69 announced 100/80",
-    "100.79 announced 100/80",
-    "100.89 main to 100/80",
-  ]
 }
 
 test "calling off a move doesn't cut a frame's pause short" {
@@ -406,47 +305,4 @@ test "an owner who keeps choosing can't make the radio late in leaving radar, or
   expect is_on(driver, driver.home())
   expect story().first_where(line => line.contains("main")) == "101.91 main to {driver.home()}"
   expect first_foul(samples.manufacturer, Chip.events) is none
-}
-
-// Reads the board's record as a client would, and returns the channel where it expects the router.
-fn follow(rules: Rules, from: Duration) -> Channel {
-  var on = home, heard = List<Channel>(), quiet_until = 0s, given = 0s
-  for event in Chip.events.filter(it => it.at >= from) {
-    match event.happening {
-      :announced(notice) => {
-        // The driver counts a gap from just before it reads the reports for the last time.
-        is_urgent = heard.last() != notice.to and event.at <= given <= quiet_until
-        expect is_urgent or event.at >= quiet_until - 10us
-        (quiet_until, given) = (event.at + rules.announcement_gap, notice.at)
-        heard.push(notice.to)
-      }
-      :tuned(:main, to) => {
-        expect to != on and heard.last_items(3) == [to, to, to]
-        (on, heard) = (to, [])
-      }
-      else => {}
-    }
-  }
-
-  expect heard.is_empty() or heard.last_items(3) == [on, on, on]
-  on
-}
-
-test "however the owner chooses, data flows and no client is left behind" (seed: u64) {
-  set_time_limit(120s)
-  var rng = random.new(seed), rules = samples.manufacturer
-  for edit allowance in rules.allowed { allowance.listening = min(allowance.listening, 1s) }
-  allowed = band.channels.filter(it => rules.allows(it))
-
-  var driver = Driver.start(rules, home)
-  run_until(edit driver, 5s)
-  for _ in 0..30 {
-    picks = [driver.channel(), driver.spare(), allowed[rng.below(allowed.size)]]
-    driver.set_home(picks[rng.below(3)])
-    send_until(edit driver, Chip.now() + rng.below(4) * rng.below(200) * 1ms)
-  }
-
-  send_until(edit driver, Chip.now() + 8s)
-  expect is_on(driver, driver.home()) and follow(rules, from: 5s) == driver.home()
-  expect first_foul(rules, Chip.events) is none
 }

@@ -6,13 +6,12 @@ import ./helpers/host { run_for }
 import ./helpers/radars { burst, draw_gaps, draw_width }
 import ./referee { Hang, first_foul }
 import ../band
-import ../band { Channel, Slot, Span }
+import ../band { Channel, Span }
 import ../hardware { Chip, Logbook, Nvram, Receiver, erased }
 import ../radar { Driver }
 import ../rules { Allowance, Rules }
 import ../samples
-import ../simulator { Board, Crackle, Event, Happening, Rhythm, World }
-import ../evidence
+import ../simulator { Board, Crackle, Rhythm, World }
 
 // The waits are short, so that a few steps see lockouts begin and end.
 fn brisk_rules(edit rng: random.Rng) -> Rules {
@@ -208,17 +207,20 @@ test "no rule is broken, and the radio always gets home again" (seed: u64) {
   expect_fair_day(seed)
 }
 
-test "nor is one broken with two radars, a failing memory and power cuts" (seed: u64) {
+test "no rule is broken with two radars, a failing memory and power cuts" (seed: u64) {
   set_time_limit(120s)
   for day in 0..5 { expect_fair_day(seed +% u64(day), is_harsh: true) }
 }
 
-test "nor is one broken when some of the radars are staggered" (seed: u64, is_harsh: Bool) {
+test "no rule is broken when some of the radars are staggered" (seed: u64, is_harsh: Bool) {
   set_time_limit(120s)
   expect_fair_day(seed, is_harsh, kinds: samples.manufacturer.patterns.size)
 }
 
-test "nor when the owner keeps changing the home channel" (seed: u64, is_harsh: Bool) {
+test "no rule is broken when the owner keeps changing the home channel" (
+  seed: u64,
+  is_harsh: Bool,
+) {
   set_time_limit(120s)
   expect_fair_day(seed, is_harsh, has_owner: true)
 }
@@ -287,68 +289,4 @@ test "household noise alone doesn't move a busy radio" {
   }
 
   expect not board.events.any(event => event.happening is :radar(_, _))
-}
-
-fn verdict(happenings: [(Duration, Happening)]) -> Text? {
-  events = happenings.map(((at, happening)) => Event { at, happening })
-  first_foul(samples.manufacturer, events)?.rule
-}
-
-test "the referee sees each kind of foul" {
-  pulse = evidence.Pulse { at: 50s, width_ns: 1000, span: home.span() }
-  found = Happening.radar(:main, evidence.Detection {
-    pattern: 0,
-    at: 50s,
-    span: home.span(),
-    interval_us: 1000,
-    missed: 0,
-    heard: 1,
-    storage: [pulse; rules.max_burst],
-  })
-
-  tuned = Happening.tuned(:main, home)
-  sent = Happening.sent(0s)
-  announced = Happening.announced(hardware.Notice { to: home, at: 0s })
-  expect verdict([(0s, tuned), (45s, sent), (50s, found), (51s, announced)]) is none
-  expect verdict([(0s, tuned), (44s, sent)])
-    == "transmitted before the listening period was complete"
-  expect verdict([(0s, tuned), (50s, found), (52s, announced)]) == "announced too late"
-  expect verdict([(0s, tuned), (50s, announced), (50050ms, announced), (50099ms, announced)])
-    == "announced too often"
-
-  // Only a change that can't wait is let off the gap.
-  for (at, expected) in [(50100ms, true), (50300ms, false)] {
-    there = Happening.announced(hardware.Notice { to: Channel { first: 8, width: :mhz80 }, at })
-    back = Happening.announced(hardware.Notice { to: home, at })
-    expect (verdict([(0s, tuned), (50s, there), (50001ms, back), (50002ms, there)]) is none)
-      == expected
-  }
-
-  expect verdict([(0s, tuned), (50s, found), (51s, :reset), (52s, tuned), (20m, sent)])
-    == "transmitted during a lockout"
-
-  // The lockout would have been over at 21 minutes, but the reset started it again.
-  expect verdict([(0s, tuned), (50s, found), (10m, :reset), (10m, tuned), (30m, sent)])
-    == "transmitted during a lockout"
-
-  // A reset can only lose a lockout while its writes are failing.
-  failures = [4, 5, 6, 7].map(cell => (50s, Happening.write_failed(Slot(cell))))
-  unsaved = [(0s, tuned)] + failures + [(50s, found)]
-  expect verdict(unsaved + [(51s, :reset), (52s, tuned), (2m, sent)]) is none
-  expect verdict(unsaved + [(52s, :reset), (52s, tuned), (2m, sent)])
-    == "transmitted during a lockout"
-
-  failed = Happening.write_failed(4)
-  expect verdict([(50s, failed), (50s, failed), (51s, failed)]) is none
-  expect verdict([(50s, failed), (50s, failed), (50100ms, failed)])
-    == "tried a failing cell too often"
-
-  retried = [(0s, tuned), (50s, failed), (50s, found), (50s, failed), (50s, found), (50s, failed)]
-  expect verdict(retried) is none
-  expect verdict(retried + [(50100ms, found), (50100ms, failed)])
-    == "tried a failing cell too often"
-
-  expect verdict([(0s, tuned), (45s, sent), (50s, found), (52s, tuned)]) is none
-  expect verdict([(0s, tuned), (45s, sent), (50s, found), (52s + 1us, tuned)]) == "left too late"
-  expect verdict([(50s, tuned), (51s, found)]) == "counted a pulse from before a retune"
 }

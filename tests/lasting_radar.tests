@@ -70,7 +70,7 @@ test "a reset doesn't lose the clear half, or cost more than starting its lockou
   expect first_foul(half_shared, Chip.events) is none
 }
 
-test "nor does a radar that only comes once in each lockout" {
+test "a radar that only comes once in each lockout doesn't cost the clear half" {
   var driver = Driver.start(half_shared, wide_home)
   add_lasting_radar(channel_56, period: each(900s, 1201990ms), last: 2h)
   run_until(edit driver, 1304s)
@@ -112,7 +112,7 @@ test "the radar may be on a half that isn't shared" {
   send_until(edit driver, wide_home, 4910s)
 }
 
-test "pulses on that half are ignored again once the owner picks it" {
+test "pulses on an unshared half are ignored again once the owner picks it" {
   var driver = Driver.start(half_shared, wide_home)
   add_lasting_radar(middle_of(40), period: 30s, last: 3000s)
   run_until(edit driver, 500s)

@@ -127,7 +127,7 @@ test "a detection's retries don't add to the time that its first writes take" {
   expect time_to_leave(Chip.events) <= 50ms
 }
 
-test "nor do they overflow a queue that holds the reports from the first writes" {
+test "a detection's retries don't overflow a queue that holds the reports from the first writes" {
   var driver = on_air(hurried)
   Nvram.memory.can_write = false
   span = each(home, spare).span()

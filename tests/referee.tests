@@ -1,13 +1,15 @@
 // Judges a run from the board's record alone. It's written from the rules in NOTES.md, and uses
 // none of the driver's code.
 
+import ./helpers/channels { home }
 import ../band
-import ../band { Channel, Span }
-import ../evidence { Detection }
+import ../band { Channel, Slot, Span }
+import ../evidence { Detection, Pulse }
 import ../hardware { Notice, Receiver }
-import ../rules { Rules }
+import ../rules { Rules, max_burst }
+import ../samples
 import ../simulator
-import ../simulator { Event }
+import ../simulator { Event, Happening }
 
 // What's known of one 20 MHz channel, in the board's time.
 type Strip {
@@ -207,4 +209,68 @@ fn Referee.transmission(self, now: Duration) -> Str? {
   }
 
   none
+}
+
+fn verdict(happenings: [(Duration, Happening)]) -> Text? {
+  events = happenings.map(((at, happening)) => Event { at, happening })
+  first_foul(samples.manufacturer, events)?.rule
+}
+
+test "the referee sees each kind of foul" {
+  pulse = Pulse { at: 50s, width_ns: 1000, span: home.span() }
+  found = Happening.radar(:main, Detection {
+    pattern: 0,
+    at: 50s,
+    span: home.span(),
+    interval_us: 1000,
+    missed: 0,
+    heard: 1,
+    storage: [pulse; max_burst],
+  })
+
+  tuned = Happening.tuned(:main, home)
+  sent = Happening.sent(0s)
+  announced = Happening.announced(Notice { to: home, at: 0s })
+  expect verdict([(0s, tuned), (45s, sent), (50s, found), (51s, announced)]) is none
+  expect verdict([(0s, tuned), (44s, sent)])
+    == "transmitted before the listening period was complete"
+  expect verdict([(0s, tuned), (50s, found), (52s, announced)]) == "announced too late"
+  expect verdict([(0s, tuned), (50s, announced), (50050ms, announced), (50099ms, announced)])
+    == "announced too often"
+
+  // Only a change that can't wait is let off the gap.
+  for (at, expected) in [(50100ms, true), (50300ms, false)] {
+    there = Happening.announced(Notice { to: Channel { first: 8, width: :mhz80 }, at })
+    back = Happening.announced(Notice { to: home, at })
+    expect (verdict([(0s, tuned), (50s, there), (50001ms, back), (50002ms, there)]) is none)
+      == expected
+  }
+
+  expect verdict([(0s, tuned), (50s, found), (51s, :reset), (52s, tuned), (20m, sent)])
+    == "transmitted during a lockout"
+
+  // The lockout would have been over at 21 minutes, but the reset started it again.
+  expect verdict([(0s, tuned), (50s, found), (10m, :reset), (10m, tuned), (30m, sent)])
+    == "transmitted during a lockout"
+
+  // A reset can only lose a lockout while its writes are failing.
+  failures = [4, 5, 6, 7].map(cell => (50s, Happening.write_failed(Slot(cell))))
+  unsaved = [(0s, tuned)] + failures + [(50s, found)]
+  expect verdict(unsaved + [(51s, :reset), (52s, tuned), (2m, sent)]) is none
+  expect verdict(unsaved + [(52s, :reset), (52s, tuned), (2m, sent)])
+    == "transmitted during a lockout"
+
+  failed = Happening.write_failed(4)
+  expect verdict([(50s, failed), (50s, failed), (51s, failed)]) is none
+  expect verdict([(50s, failed), (50s, failed), (50100ms, failed)])
+    == "tried a failing cell too often"
+
+  retried = [(0s, tuned), (50s, failed), (50s, found), (50s, failed), (50s, found), (50s, failed)]
+  expect verdict(retried) is none
+  expect verdict(retried + [(50100ms, found), (50100ms, failed)])
+    == "tried a failing cell too often"
+
+  expect verdict([(0s, tuned), (45s, sent), (50s, found), (52s, tuned)]) is none
+  expect verdict([(0s, tuned), (45s, sent), (50s, found), (52s + 1us, tuned)]) == "left too late"
+  expect verdict([(50s, tuned), (51s, found)]) == "counted a pulse from before a retune"
 }

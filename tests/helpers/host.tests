@@ -31,6 +31,14 @@ pub fn download(edit driver: Driver, duration: Duration) {
   }
 }
 
+// Sends 50-byte frames, each as soon as the pause allows, until one is refused.
+pub fn send_batch(edit driver: Driver, frames: Int) {
+  for _ in 0..frames {
+    if not driver.send([u8(0); 50]) { return }
+    run_until(edit driver, driver.next_send())
+  }
+}
+
 pub fn is_on(driver: Driver, expected: Channel) -> Bool {
   driver.channel() == expected and driver.state() == :on_air
 }
