@@ -1,11 +1,10 @@
 import random
 import ../band { Span }
 import ../samples { storm_radar }
+import ../tests/helpers/radars { steady_samples }
 
 const here = Span { low_mhz: 5255, high_mhz: 5265 }
 const elsewhere = Span { low_mhz: 5295, high_mhz: 5305 }
-
-const steady_samples: List<Pattern> = samples.manufacturer.patterns.filter(it => it.intervals == 1)
 
 fn pulse_at(us: Int, width_ns: u32 = 1000, span: Span = here) -> Pulse {
   Pulse { at: 1s + us * 1us, width_ns, span }

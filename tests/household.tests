@@ -3,13 +3,13 @@
 import random
 import ./helpers/channels { home }
 import ./helpers/host { run_for }
-import ./helpers/radars { burst, draw_gaps, draw_width }
+import ./helpers/radars { burst, draw_gaps, draw_width, steady_samples }
 import ./referee { Hang, first_foul }
 import ../band
 import ../band { Channel, Span }
 import ../hardware { Chip, Logbook, Nvram, Receiver, erased }
 import ../radar { Driver }
-import ../rules { Allowance, Rules }
+import ../rules { Allowance, Pattern, Rules }
 import ../samples
 import ../simulator { Board, Crackle, Rhythm, World }
 
@@ -33,9 +33,9 @@ fn brisk_rules(edit rng: random.Rng) -> Rules {
   }
 }
 
-// Radars are drawn from the first `kinds` sample patterns, of which three are steady.
-fn burst_near(edit rng: random.Rng, span: Span, kinds: Int = 3) -> Rhythm {
-  pattern = samples.manufacturer.patterns[rng.below(kinds)]
+// Returns a whole burst that fits one of these patterns, and is centered within the span.
+fn burst_near(edit rng: random.Rng, span: Span, patterns: [Pattern]) -> Rhythm {
+  pattern = patterns[rng.below(patterns.size)]
   middle = u16(rng.between(span.low_mhz, span.high_mhz))
   around = Span { low_mhz: middle - 3, high_mhz: middle + 3 }
 
@@ -82,11 +82,6 @@ fn choose_home(edit rng: random.Rng, edit driver: Driver, rules: Rules) {
   expect band.channels.map(it => driver.lockout_end(it)) == lockouts
 }
 
-fn hang(start: Duration, duration: Duration) -> Hang {
-  World.pass(duration)
-  Hang { start, end: start + duration }
-}
-
 // Channels are wider, and the radio stays until its last call, which leaves little time to spare.
 fn harsh_rules(edit rng: random.Rng) -> Rules {
   var rules = brisk_rules(edit rng)
@@ -111,95 +106,138 @@ table Step       | mild: F64 | harsh: F64 {
   long_radars    | 0.0       | 1.0
 }
 
-fn expect_fair_day(seed: u64, is_harsh: Bool = false, kinds: Int = 3, has_owner: Bool = false) {
-  var rng = random.new(seed), board = Board.new(seed)
+// What a day has drawn so far, and what the referee has to be told of it.
+type Day {
+  rng: random.Rng,
+  rules: Rules,
+  radars: List<Pattern>,  // The kinds that turn up.
+  wanted: Channel,        // The owner's last choice, which the host keeps through a reset.
+  hangs: List<Hang> = [],
+}
+
+// Draws the rules and the home channel, and sets up the board.
+fn Day.draw(seed: u64, is_harsh: Bool, radars: [Pattern], edit board: Board) -> Day {
+  var rng = random.new(seed)
   rules = if is_harsh { harsh_rules(edit rng) } else { brisk_rules(edit rng) }
   if is_harsh { board.write_time = rng.between(3, 5) * 1ms }
-  weights = Step.all.map(step => if is_harsh { step.harsh } else { step.mild })
-  var wanted = if rules.allows(Channel { first: 0, width: :mhz160 }) and rng.chance(0.5) {
-    Channel { first: 0, width: :mhz160 }
-  } else {
-    home
-  }
-
+  wide = Channel { first: 0, width: :mhz160 }
+  wanted = if rules.allows(wide) and rng.chance(0.5) { wide } else { home }
   board.can_locate_pulses = rng.chance(0.7)
-  var hangs = List<Hang>()
+  Day { rng, rules, radars, wanted }
+}
+
+fn Day.radar_near(edit self, channel: Channel) -> Rhythm {
+  burst_near(edit @rng, channel.span(), @radars)
+}
+
+// The host stops polling. `start` is the board's time.
+fn Day.hang(edit self, start: Duration, duration: Duration) {
+  World.pass(duration)
+  @hangs.push(Hang { start, end: start + duration })
+}
+
+fn Day.flood(edit self, start: Duration) {
+  pulses = @rng.between(1, 300)
+  World.add(:rhythm(Rhythm { span: @wanted.span(), width_ns: 100, interval: 3us, pulses }), 1us)
+  @hang(start, 1ms)
+}
+
+fn Day.reset(self, edit driver: Driver) {
+  World.reset()
+  driver = Driver.start(@rules, @wanted)
+}
+
+// The second comes at about the time when the first one's move is due.
+fn Day.add_two_radars(edit self, edit driver: Driver) {
+  World.add(:rhythm(@radar_near(driver.channel())), 1ms)
+  second = @radar_near(if @rng.chance(0.7) { driver.spare() } else { driver.channel() })
+  World.add(:rhythm(second), @rng.between(250, 310) * 1ms)
+  serve(edit driver, @rng.between(250, 400) * 1ms)
+}
+
+fn Day.add_long_radars(edit self, driver: Driver) {
+  for channel in [driver.channel(), driver.spare()] {
+    if @rng.chance(0.3) { continue }
+    radar = @radar_near(channel)
+    World.add(:rhythm(Rhythm { ..radar, pulses: 400ms / radar.interval }), 1ms)
+  }
+}
+
+// The cut is likely to come while a radar is being saved, or while the radio is moving.
+fn Day.cut_power(edit self, edit driver: Driver) {
+  target = if @rng.chance(0.5) { driver.spare() } else { driver.channel() }
+  World.add(:rhythm(@radar_near(target)), 1ms)
+  delay = @rng.between(1, if @rng.chance(0.7) { 60_000 } else { 400_000 }) * 1us
+  World.cut_power(delay)
+  serve(edit driver, delay)
+  @reset(edit driver)
+}
+
+// Takes a step, and then lets a little time pass.
+fn Day.take_step(edit self, step: Step, edit driver: Driver, edit board: Board) {
   with Chip, Nvram, Logbook, World = edit board {
-    var driver = Driver.start(rules, wanted)
-    add_crackle(20ms)
-    for _ in 0..25 {
-      match Step.all[rng.weighted(weights) else panic("no weights")] {
-        :radar_on_main =>
-          World.add(:rhythm(burst_near(edit rng, driver.channel().span(), kinds)), 1ms)
-        :radar_on_spare =>
-          World.add(:rhythm(burst_near(edit rng, driver.spare().span(), kinds)), 1ms)
-        :wait => serve(edit driver, rng.below(1500) * 1ms)
-        :hang => hangs.push(hang(World.time, rng.below(500) * 1ms))
-        :flood => {
-          World.add(
-            :rhythm(Rhythm {
-              span: wanted.span(),
-              width_ns: 100,
-              interval: 3us,
-              pulses: rng.between(1, 300),
-            }),
-            1us,
-          )
-          hangs.push(hang(World.time, 1ms))
-        }
-        :reset => {
-          World.reset()
-          driver = Driver.start(rules, wanted)
-        }
-        :two_radars => {
-          // The second comes at about the time when the first one's move is due.
-          World.add(:rhythm(burst_near(edit rng, driver.channel().span(), kinds)), 1ms)
-          second = if rng.chance(0.7) { driver.spare() } else { driver.channel() }
-          World.add(
-            :rhythm(burst_near(edit rng, second.span(), kinds)),
-            rng.between(250, 310) * 1ms,
-          )
-          serve(edit driver, rng.between(250, 400) * 1ms)
-        }
-        :long_radars => for channel in [driver.channel(), driver.spare()] {
-          if rng.chance(0.3) { continue }
-          radar = burst_near(edit rng, channel.span(), kinds)
-          World.add(:rhythm(Rhythm { ..radar, pulses: 400ms / radar.interval }), 1ms)
-        }
-        :memory_fails => {
-          Nvram.memory.can_write = false
-          Nvram.memory.rubbish = if rng.chance(0.8) { erased } else { u8(rng.below(256)) }
-        }
-        :memory_heals => Nvram.memory.can_write = true
-        :power_cut => {
-          // It's likely to come while this radar is being saved, or while the radio is moving.
-          target = if rng.chance(0.5) { driver.spare() } else { driver.channel() }
-          World.add(:rhythm(burst_near(edit rng, target.span(), kinds)), 1ms)
-          delay = rng.between(1, if rng.chance(0.7) { 60_000 } else { 400_000 }) * 1us
-          World.cut_power(delay)
-          serve(edit driver, delay)
-          World.reset()
-          driver = Driver.start(rules, wanted)
-        }
+    match step {
+      :radar_on_main => World.add(:rhythm(@radar_near(driver.channel())), 1ms)
+      :radar_on_spare => World.add(:rhythm(@radar_near(driver.spare())), 1ms)
+      :wait => serve(edit driver, @rng.below(1500) * 1ms)
+      :hang => @hang(World.time, @rng.below(500) * 1ms)
+      :flood => @flood(World.time)
+      :reset => @reset(edit driver)
+      :two_radars => @add_two_radars(edit driver)
+      :long_radars => @add_long_radars(driver)
+      :memory_fails => {
+        Nvram.memory.can_write = false
+        Nvram.memory.rubbish = if @rng.chance(0.8) { erased } else { u8(@rng.below(256)) }
       }
-
-      serve(edit driver, rng.below(3) * rng.below(40) * 1ms)
-
-      // These come close enough together to override each other's moves, and those after radar.
-      while has_owner and rng.chance(0.5) {
-        choose_home(edit rng, edit driver, rules)
-        wanted = driver.home()
-        serve(edit driver, rng.below(3) * rng.below(80) * 1ms)
-      }
+      :memory_heals => Nvram.memory.can_write = true
+      :power_cut => @cut_power(edit driver)
     }
 
-    Nvram.memory.can_write = true
-    serve(edit driver, rules.lockout + 5s)
-    expect driver.channel() == wanted and driver.send("hello")
+    serve(edit driver, @rng.below(3) * @rng.below(40) * 1ms)
+  }
+}
+
+// The choices come close enough together to override each other's moves, and those after radar.
+fn Day.let_owner_choose(edit self, edit driver: Driver) {
+  while @rng.chance(0.5) {
+    choose_home(edit @rng, edit driver, @rules)
+    @wanted = driver.home()
+    serve(edit driver, @rng.below(3) * @rng.below(80) * 1ms)
+  }
+}
+
+// With a sound memory and no more radar, the radio gets home and every cell is erased.
+fn Day.expect_recovery(self, edit driver: Driver, edit board: Board) {
+  board.memory.can_write = true
+  with Chip, Nvram, Logbook, World = edit board {
+    serve(edit driver, @rules.lockout + 5s)
+    expect driver.channel() == @wanted and driver.send("hello")
   }
 
   expect board.memory.cells.all(cell => cell == erased)
-  expect first_foul(rules, board.events, hangs) is none
+}
+
+fn expect_fair_day(
+  seed: u64,
+  is_harsh: Bool = false,
+  radars: [Pattern] = steady_samples,
+  has_owner: Bool = false,
+) {
+  var board = Board.new(seed), day = Day.draw(seed, is_harsh, radars, edit board)
+  var driver = with Chip, Nvram = edit board { Driver.start(day.rules, day.wanted) }
+  with World = edit board { add_crackle(20ms) }
+
+  weights = Step.all.map(step => if is_harsh { step.harsh } else { step.mild })
+  for _ in 0..25 {
+    step = Step.all[day.rng.weighted(weights) else panic("no weights")]
+    day.take_step(step, edit driver, edit board)
+    if has_owner {
+      with Chip, Nvram, Logbook, World = edit board { day.let_owner_choose(edit driver) }
+    }
+  }
+
+  day.expect_recovery(edit driver, edit board)
+  expect first_foul(day.rules, board.events, day.hangs) is none
 }
 
 test "no rule is broken, and the radio always gets home again" (seed: u64) {
@@ -214,7 +252,7 @@ test "no rule is broken with two radars, a failing memory and power cuts" (seed:
 
 test "no rule is broken when some of the radars are staggered" (seed: u64, is_harsh: Bool) {
   set_time_limit(120s)
-  expect_fair_day(seed, is_harsh, kinds: samples.manufacturer.patterns.size)
+  expect_fair_day(seed, is_harsh, radars: samples.manufacturer.patterns)
 }
 
 test "no rule is broken when the owner keeps changing the home channel" (
@@ -230,7 +268,7 @@ test "a radio that sat out a lockout without retuning may announce again" { expe
 fn expect_timely_move(seed: u64) {
   var rng = random.new(seed), board = Board.new(seed)
   rules = brisk_rules(edit rng)
-  radar = burst_near(edit rng, home.span())
+  radar = burst_near(edit rng, home.span(), steady_samples)
   var start = 0s, finder = Receiver.main
   with Chip, Nvram, Logbook, World = edit board {
     var driver = Driver.start(rules, home)

@@ -5,7 +5,11 @@ import ./channels { channel_56 }
 import ../../band { Span }
 import ../../hardware { Chip }
 import ../../rules { Pattern }
+import ../../samples
 import ../../simulator { Gap, Rhythm, World }
+
+pub const steady_samples: List<Pattern> =
+  samples.manufacturer.patterns.filter(it => it.intervals == 1)
 
 // Returns one burst, which takes turns among these intervals.
 pub fn burst(width_ns: u32, gaps_us: [Int], pulses: Int, span: Span = channel_56) -> Rhythm {
