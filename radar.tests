@@ -1,6 +1,6 @@
-import ./tests/helpers/channels { channel, home, only }
-import ./tests/helpers/host { run_for, sending_at_home, sends_on }
-import ./tests/helpers/radars { add_storm }
+import ./tests/helpers/channels { channel, channel_56, home, middle_of, only }
+import ./tests/helpers/host { at_home, is_on, run_for, run_until, sending_at_home, sends_on }
+import ./tests/helpers/radars { add_storm, burst }
 import ./band { Span }
 import ./hardware { Logbook, Nvram, Receiver }
 import ./rules { Pattern }
@@ -29,6 +29,13 @@ test "rules with no patterns are refused, unless no channel is shared" {
   expect Driver.start(rules, home) fails :no_patterns
   rules.allowed[0].listening = 0s
   expect Driver.start(rules, home) succeeds
+}
+
+test "a start that's refused says why" {
+  expect Driver.start(samples.manufacturer, channel(36, :mhz40)) fails StartError(error)
+    and "{error}" == "the rules don't allow channel 36/40"
+  expect Driver.start(Rules { ..samples.manufacturer, patterns: [] }, home) fails StartError(error)
+    and "{error}" == "the rules share a channel with radar, but have no pattern to look for"
 }
 
 test "the radio goes on the air as its listening period ends" {
@@ -86,6 +93,28 @@ test "a pulse that completes one pattern's train still counts toward the next pa
   expect Logbook.radar.calls.map(call => call.args.detection.pattern) == [0, 1]
 }
 
+test "a radar that hops is only found by a chip that can't locate pulses" {
+  can_locate = each(true, false)
+  Chip.can_locate_pulses = can_locate
+  var driver = at_home(at: 99s)
+  for turn, number in [52, 56, 60, 64] {
+    World.add(:rhythm(burst(1000, [4000], 6, middle_of(number))), 100s + turn * 1ms - Chip.now())
+  }
+
+  run_until(edit driver, 101s)
+  first = Logbook.radar.calls.first()?.args.detection
+  expect first.map(it => "{it.at} at {it.span}")
+    == if can_locate { none } else { "{100_007ms} at 5250-5330 MHz" }
+}
+
+test "a storm's width every 500 us is taken for a storm at twice that interval" {
+  var driver = at_home(at: 99s)
+  World.add(:rhythm(burst(1000, [500], 100)), 100s - Chip.now())
+  run_until(edit driver, 101s)
+  first = Logbook.radar.calls[0].args.detection
+  expect (first.pattern, first.at, first.interval_us, first.missed) == (0, 100_007ms, 1000, 0)
+}
+
 test "radar that the chip can't place costs the whole channel" {
   Chip.can_locate_pulses = false
   var driver = sending_at_home(only([home, channel(100, :mhz20)]))
@@ -122,6 +151,13 @@ test "announcements that don't fit in the move time are left out" {
   run_for(edit driver, 3s)
   expect destinations().size == 19
   expect last_main_tuning(Chip.events) is some(at) and deadline - 100ms < at <= deadline
+}
+
+test "with no announcements, the radio leaves radar at once" {
+  var driver = at_home(Rules { ..samples.manufacturer, announcements: 0 }, at: 99s)
+  add_storm(channel_56, at: 100s)
+  run_until(edit driver, 100_020ms)
+  expect is_on(driver, other) and Chip.announce never called
 }
 
 test "a driver that's polled too late leaves without a word" {
@@ -201,6 +237,20 @@ test "a saved lockout outlives a start at which the memory couldn't be read" {
   run_for(edit driver, 1m)
   expect not driver.send("hello")
   expect driver.lockout_end(home) == 2s + 20m and driver.lockout_end(channel(100, :mhz80)) == 0s
+}
+
+test "a memory that can't be read at the start closes the whole band for a lockout" {
+  Nvram.memory.can_read = false
+  var driver = Driver.start(samples.manufacturer, home)
+  while Chip.now() < 1202s {
+    expect not driver.send("hello")
+    run_for(edit driver, 100ms)
+  }
+
+  run_until(edit driver, 1203s)
+  expect sends_on(edit driver, channel(36, :mhz20))
+  run_until(edit driver, 1248s)
+  expect is_on(driver, home)
 }
 
 const other: Channel = channel(100, :mhz80)

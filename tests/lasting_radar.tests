@@ -2,8 +2,8 @@
 
 import random
 import ./helpers/channels { allowing, channel, channel_56, middle_of, only }
-import ./helpers/host { run_for, run_until }
-import ./helpers/radars { add_storm }
+import ./helpers/host { at_home, is_on, run_for, run_until, sends_on }
+import ./helpers/radars { add_storm, burst }
 import ./referee { first_foul }
 import ../band
 import ../band { Channel, Span, Width }
@@ -130,6 +130,49 @@ test "the spare only gives up checking in advance where a lasting radar could co
   add_lasting_radar(channel_56, period: 30s, last: 200s)
   run_until(edit driver, 200s)
   expect driver.channel() == channel(100, :mhz80) and driver.spare() == channel(spare, :mhz80)
+}
+
+test "a burst on the unshared half is ignored once that half's lockout is over" {
+  var driver = Driver.start(half_shared, wide_home)
+  add_lasting_radar(channel_56, period: 30s, last: 1500s)
+  add_storm(middle_of(40), at: 1400s)
+  run_until(edit driver, 1304s)
+  send_until(edit driver, channel(36, :mhz80), 1500s)
+  expect not Logbook.radar.calls.any(call => 1400s <= call.args.detection.at < 1401s)
+}
+
+test "a radar that stays away for longer than a lockout costs another whole one" {
+  var driver = Driver.start(half_shared, wide_home)
+  for at in [100s, 1600s] { add_storm(channel_56, at) }
+  run_until(edit driver, 1349s)
+  expect is_on(driver, wide_home)
+
+  run_until(edit driver, 1601s)
+  while Chip.now() < 2802s {
+    expect not driver.send("hello")
+    run_for(edit driver, 100ms)
+  }
+
+  run_until(edit driver, 2803s)
+  expect sends_on(edit driver, channel(36, :mhz80))
+}
+
+test "after a reset, a radar is traced until the chip shows that it can locate pulses" {
+  Chip.can_locate_pulses = true
+  rules = only([52, 100, 116].map(number => channel(number, :mhz80)))
+  var driver = at_home(rules, at: 99s)
+  add_storm(channel_56, at: 100s)
+  run_until(edit driver, 200s)
+  World.reset()
+  driver = Driver.start(rules, channel(52, :mhz80))
+  run_until(edit driver, chip_time(300s))
+  expect is_on(driver, channel(60, :mhz40)) and driver.spare() == channel(52, :mhz40)
+
+  World.add(:rhythm(burst(100, [1], 1, middle_of(60))), 310s - World.time)
+  run_until(edit driver, chip_time(311s))
+  expect driver.spare() == channel(100, :mhz80)
+  run_until(edit driver, chip_time(357s))
+  expect is_on(driver, channel(100, :mhz80))
 }
 
 // A home of any width above 20 MHz, whose parts may have different listening periods, and up to
