@@ -9,6 +9,7 @@ must only panic explicitly
 import ./band { Channel, slot_count }
 import ./driver/lockouts { Lockouts, retry_interval, was_lock_written }
 import ./driver/menu { Menu }
+import ./driver/move { Move, plan }
 import ./driver/radio { Radio }
 import ./hardware { Chip, Notice }
 import ./rules { Rules }
@@ -34,28 +35,22 @@ pub StartError is Shown {
 // `waiting` is for a lockout or a listening period, and holds when it should be over.
 pub type State = waiting(Duration) | on_air | moving(Notice)
 
-type Move {
-  notice: Notice,
-  next_announcement: Duration,
-  is_overridden: Bool = false,  // The home channel has changed since this was planned.
-  is_called_off: Bool = false,  // A new home keeps the radio where it is, and this only says so.
-}
-
 // It's unique because a copy wouldn't know of the radar that the original goes on to find.
 pub unique type Driver {
   radio: Radio,
   menu: Menu,
   move: Move? = none,
-  review_at: Duration = 0s,
-  retry_at: Duration = 0s,  // When the writes that have failed are next queued.
+  has_new_home: Bool = false,  // The owner has chosen one since the last review.
+  review_at: Duration = 0s,    // Each poll works this out, and a new home brings it forward.
+  retry_at: Duration = 0s,     // When the writes that have failed are next queued.
 }
   // A move to a channel that's too wide is planned again before it's carried out.
-  claim if @move is some(move) and not move.is_overridden {
+  claim if @move is some(move) and not @has_new_home {
     move.notice.to.width.slots <= @menu.home.width.slots
   }
 
   // A radio that isn't retuned is already where it said that it would be.
-  claim if @move is some(move) and move.is_called_off { move.notice.to == @radio.channel() }
+  claim if @move is some(move) and move.ending == :stay { move.notice.to == @radio.channel() }
 
 // Takes charge of the chip after a reset. The radio uses `home` whenever it can, and never a wider
 // channel.
@@ -97,7 +92,7 @@ pub fn Driver.set_home(edit self, home: Channel) fails StartError uses nothing {
   if home == @home() { return }
 
   @menu = Menu.of(home, @radio.rules) else fail StartError.not_allowed(home)
-  if edit @move is some(move) { move.is_overridden = true }
+  @has_new_home = true
   @review_at = 0s
 }
 
@@ -143,6 +138,12 @@ pub fn Driver.poll(edit self) uses hardware.Chip, hardware.Logbook, hardware.Nvr
     or Radio.catch_up returned false
     or any Chip.now() returned now { now < (old self).review_at }
 
+  // The host is asked back when the review or the memory needs it, whichever is sooner.
+  claim if last Driver.review returned time { @review_at <= time }
+  claim after Driver.tend_memory(_, _, _) returned some(time) {
+    @review_at <= time or (last Chip.now returned now and @review_at <= now)
+  }
+
   // Neither a move nor unread reports keep it from seeing to the memory.
   claim Driver.tend_memory called
     or (not old @radio.has_news and any Chip.now() returned now { now < (old self).review_at })
@@ -151,15 +152,15 @@ pub fn Driver.poll(edit self) uses hardware.Chip, hardware.Logbook, hardware.Nvr
   now = Chip.now()
   if not is_caught_up or @radio.has_news or now >= @review_at {
     // Choices wait until all the reports are in.
-    if is_caught_up { @review(now) } else { @review_at = now }
-    @tend_memory(now, is_caught_up)
+    @review_at = if is_caught_up { @review(now) } else { now }
+    if @tend_memory(now, is_caught_up) is some(time) { @review_at = min(@review_at, time) }
   }
 
   // Leaving can't wait. This comes last, since the steps above may find radar and spend time saving
   // it.
   if @radio.last_call() is some(time) {
     later = Chip.now()
-    if later >= time { @review(later) }
+    if later >= time { @review_at = @review(later) }
   }
 }
 
@@ -212,8 +213,12 @@ spec fn Driver.announces(self) -> Bool {
   @radio.permit != :silent and @radio.rules.announcements > 0 and @radio.rules.announcement_gap > 0s
 }
 
-fn Driver.review(edit self, now: Duration) {
-  claim if (old @radio).last_call() is some(time) and now >= time { @radio.last_call() is none }
+// Chooses the channels, and takes any step that's due. Returns when to do that again.
+fn Driver.review(edit self, now: Duration) -> Duration {
+  claim if (old @radio).last_call() is some(time) and now >= time {
+    @radio.last_call() is none and result == now
+  }
+
   claim @move is not none or @channel().width.slots <= @home().width.slots
   claim @move is not none or @has_narrowed_spare()
 
@@ -240,115 +245,35 @@ fn Driver.review(edit self, now: Duration) {
     @move is some(move)
       and (move.notice.to == begun.notice.to
         or Radio.announce(notice: move.notice) called
-        or @review_at <= move.next_announcement < (old self).departure(begun))
+        or result <= move.next_announcement < (old self).departure(begun))
   }
 
   @radio.clear_news()
   @radio.set_tracing(@menu.is_tracing(@radio, now))
-  @move = @planned_move(now)
-  move = @move else return @tidy_up(now)
-  @carry_out(move, now)
+  @move = plan(@move, @has_new_home, @menu, @radio, now)
+  @has_new_home = false
 
-  // This can't be left to `tidy_up`, since another move may come first.
-  if @move is none and @menu.is_too_wide(@spare()) { @place_spare(now) }
+  move = @move else return @stay_put(now)
+  @move = move.carry_out(edit @radio, now)
+  if @move is some(rest) { rest.next_step(now) } else { @end_move(now) }
 }
 
-fn Driver.planned_move(self, now: Duration) -> Move? {
-  claim if @radio.last_call() is some(time) { result is some(move) and move.notice.at <= time }
-
-  claim result is not none or @channel().width.slots <= @home().width.slots
-
-  // Only a new home calls a move off.
-  claim if result is some(move) {
-    not move.is_overridden
-      and (not move.is_called_off
-        or (@move is some(begun) and (begun.is_overridden or begun.is_called_off)))
-  }
-
-  best = @menu.best(@radio, now)
-  announcing = @radio.rules.announcement_gap * Int(@radio.rules.announcements)
-  first = @first_announcement(now)
-  var move = Move { notice: Notice { to: best, at: first + announcing }, next_announcement: first }
-
-  if @move is some(begun) and begun.is_overridden {
-    if best == begun.notice.to {
-      move = Move { ..begun, is_overridden: false }
-    } else {
-      move.is_called_off = best == @channel()
-    }
-  } else if @move is some(begun) {
-    // Clients have been told where we're going, so that only changes if it saves them more time
-    // than it takes to tell them again.
-    saving = @radio.ready_if_moved(begun.notice.to, now) - @radio.ready_if_moved(best, now)
-    if saving <= announcing { move = begun }
-  } else if @radio.last_call() is none and not @menu.is_worth_moving(@radio, best, now) {
-    return none
-  }
-
-  if @radio.last_call() is some(time) { move.notice.at = min(move.notice.at, time) }
-  if @radio.permit == :silent { move.notice.at = now }
-  move
+// The spare narrows with the radio, since another move may begin before it's next placed. The next
+// review is due at once, to choose from where the radio now is.
+fn Driver.end_move(edit self, now: Duration) -> Duration {
+  if @menu.is_too_wide(@spare()) { @place_spare(now) }
+  now
 }
 
-// Returns when to first announce a new destination. That's after the last announcement's gap,
-// unless the clients or the radio would have left by then, and haven't yet.
-fn Driver.first_announcement(self, now: Duration) -> Duration {
-  begun = @move else return now
-  leave_at = min(begun.notice.at, @radio.last_call() else begun.notice.at)
-  if now < leave_at <= begun.next_announcement { now } else { max(now, begun.next_announcement) }
-}
-
-fn Driver.carry_out(edit self, move: Move, now: Duration) {
-  proved require @move == move
-
-  // The radio goes where it said that it would.
-  claim before Chip.announce(notice) { notice == move.notice }
-  claim Chip.announce.calls.size <= 1
-
-  // Only a move that's called off is spared the retune, and not if there's radar to leave.
-  spec may_stay = move.is_called_off and (old @radio).last_call() is none
-
-  claim if now >= move.notice.at and not may_stay {
-    Chip.tune(:main, move.notice.to) called and @radio.permit == :silent
-  }
-
-  claim if may_stay { Chip.tune never called }
-  claim @move is not none or @channel() == move.notice.to
-
-  if now >= move.notice.at {
-    // Radar ends in a retune, even if there's nowhere else to go.
-    if not move.is_called_off or @radio.last_call() is not none {
-      @radio.retune(:main, move.notice.to)
-    } else if now < move.next_announcement {
-      // The last announcement was late, and the next move's first has to wait for its gap.
-      @review_at = move.next_announcement
-      return
-    }
-
-    @move = none
-    @review_at = now
-    return
-  }
-
-  var next = move.next_announcement
-  if now >= next {
-    @radio.announce(move.notice)
-    next = now + @radio.rules.announcement_gap
-  }
-
-  @move = Move { ..move, next_announcement: next }
-  @review_at = min(next, move.notice.at)
-}
-
-// This can be slow, so it's never done during a move.
-fn Driver.tidy_up(edit self, now: Duration) {
-  claim @review_at <= now + 1s and @has_narrowed_spare()
+// With no move to make, there's time to retune the spare. Returns when to review again.
+fn Driver.stay_put(edit self, now: Duration) -> Duration {
+  claim result <= now + 1s and @has_narrowed_spare()
   claim @channel() == (old self).channel()
 
   @place_spare(now)
-  @review_at = now + review_interval
-  if @radio.permit != :open { @review_at = min(@review_at, @radio.ready()) }
-  if @menu.next_release(@radio, now) is some(time) { @review_at = min(@review_at, time) }
+  var next = now + review_interval
+  if @radio.permit != :open { next = min(next, @radio.ready()) }
+  min(next, @menu.next_release(@radio, now) else next)
 }
 
 // A spare with nothing to check stays where it is, unless that's too wide. It would lock out more
@@ -362,7 +287,8 @@ fn Driver.place_spare(edit self, now: Duration) {
 }
 
 // Tries failed writes again once a second, and erases old lockouts when there's nothing else to do.
-fn Driver.tend_memory(edit self, now: Duration, is_caught_up: Bool) {
+// Returns when to do that again, or none if no cell needs a write.
+fn Driver.tend_memory(edit self, now: Duration, is_caught_up: Bool) -> Duration? {
   claim @channel() == (old self).channel()
 
   // When the second is up, each cell that has refused its lockout is tried, or is queued to be.
@@ -382,7 +308,7 @@ fn Driver.tend_memory(edit self, now: Duration, is_caught_up: Bool) {
   // While any cell still refuses, the host is asked back within a second for the next round.
   claim @retry_at == old @retry_at or (now >= old @retry_at and @retry_at == now + 1s)
   claim every slot in 0..slot_count {
-    if @radio.lockouts.has_refused(slot) { @review_at <= @retry_at }
+    if @radio.lockouts.has_refused(slot) { result == @retry_at }
   }
 
   // Each detection brings a review, so a long radar would otherwise keep a failing memory busy.
@@ -395,7 +321,7 @@ fn Driver.tend_memory(edit self, now: Duration, is_caught_up: Bool) {
   // During a move, the writes fit in between the announcements and the retune.
   @radio.save_lockouts(now, until: if is_moving { @next_poll() } else { none })
 
-  if not @radio.lockouts.needs_any_write(now) { return }
+  if not @radio.lockouts.needs_any_write(now) { return none }
   if is_due { @retry_at = now + retry_interval }
-  @review_at = min(@review_at, @retry_at)
+  @retry_at
 }
