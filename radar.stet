@@ -8,9 +8,10 @@ must only panic explicitly
 
 import ./band { Channel, slot_count }
 import ./driver/lockouts { Lockouts, retry_interval, was_lock_written }
-import ./driver/menu { Menu }
+import ./driver/menu { Choice, Menu }
 import ./driver/move { Move, plan }
 import ./driver/radio { Radio }
+import ./driver/tracing { Tracing }
 import ./hardware { Chip, Notice }
 import ./rules { Rules }
 
@@ -248,9 +249,8 @@ fn Driver.review(edit self, now: Duration) -> Duration {
         or result <= move.next_announcement < (old self).departure(begun))
   }
 
-  @radio.clear_news()
-  @radio.set_tracing(@menu.is_tracing(@radio, now))
-  @move = plan(@move, @has_new_home, @menu, @radio, now)
+  @radio.begin_review(@tracing(now))
+  @move = plan(@move, @has_new_home, @main_choice(now), @radio, now)
   @has_new_home = false
 
   move = @move else return @stay_put(now)
@@ -273,7 +273,8 @@ fn Driver.stay_put(edit self, now: Duration) -> Duration {
   @place_spare(now)
   var next = now + review_interval
   if @radio.permit != :open { next = min(next, @radio.ready()) }
-  min(next, @menu.next_release(@radio, now) else next)
+  if @tracing(now) is some(tracing) { next = min(next, tracing.next_release(@radio, now)) }
+  next
 }
 
 // A spare with nothing to check stays where it is, unless that's too wide. It would lock out more
@@ -282,8 +283,21 @@ fn Driver.place_spare(edit self, now: Duration) {
   claim @has_narrowed_spare() and @menu == old @menu and @move == old @move
 
   resting = if @menu.is_too_wide(@spare()) { @home() } else { @spare() }
-  best = @menu.best_spare(@radio, now) else resting
+  best = @spare_choice(now) else resting
   if best != @spare() { @radio.retune(:spare, best) }
+}
+
+// Each choice asks afresh, since a retune reads reports, and those can begin or end the tracing.
+fn Driver.tracing(self, now: Duration) -> Tracing? { Tracing.of(@menu, @radio, now) }
+
+fn Driver.main_choice(self, now: Duration) -> Choice {
+  tracing = @tracing(now) else return @menu.main_choice(@radio, now)
+  tracing.main_choice(@menu, @radio, now)
+}
+
+fn Driver.spare_choice(self, now: Duration) -> Channel? {
+  tracing = @tracing(now) else return @menu.spare_choice(@radio, now)
+  tracing.spare_choice(@menu, @radio, now)
 }
 
 // Tries failed writes again once a second, and erases old lockouts when there's nothing else to do.

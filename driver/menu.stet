@@ -1,10 +1,6 @@
 // Picks channels. A poor choice costs time or speed, but can't make the radio transmit when it
-// mustn't, since the radio checks that for itself.
-//
-// If the chip can't locate pulses, a detection locks out all of its receiver's channel. A receiver
-// on the whole of home would then keep both halves closed for as long as a radar came back to
-// either. So while home has a lockout, we *trace* the radar: the receivers take separate parts of
-// home, and only the part that has the radar is locked out again.
+// mustn't, since the radio checks that for itself. While a radar is traced, tracing.stet chooses
+// from this menu in its own way.
 
 must only panic explicitly
 
@@ -16,8 +12,10 @@ import ../rules { Rules }
 // The channel that the owner asked for, and every allowed one that's no wider.
 pub type Menu {
   pub readonly home: Channel,
-  channels: List<Channel>,
-  has_refuge: Bool,  // There's a channel outside home that isn't shared, and so is always ready.
+  pub readonly channels: List<Channel>,
+
+  // There's a channel outside home that isn't shared, and so is always ready.
+  pub readonly has_refuge: Bool,
 }
   claim every channel in @channels { channel.width.slots <= @home.width.slots }
 
@@ -40,113 +38,75 @@ fn Menu.rank(self, channel: Channel) -> Int {
   if channel == @home { 0 } else { 1 + @home.width.slots - channel.width.slots }
 }
 
-// Returns when the tracing of a radar ends or ended, or 0s if there's no call for it.
-fn Menu.tracing_end(self, radio: Radio) -> Duration {
-  if @has_refuge or @home.width == :mhz20 or not radio.is_shared(@home) { return 0s }
+// Where the main receiver is best off, and whether that's reason enough to begin a move.
+pub data Choice { channel: Channel, is_worth_moving: Bool }
 
-  end = radio.lockouts.end_of(@home)
-  match radio.precision {
-    :exact => 0s
-    :vague => end
+pub fn Menu.main_choice(self, radio: Radio, now: Duration) -> Choice {
+  claim not @is_too_wide(result.channel)
+  claim result.is_worth_moving or not @is_too_wide(radio.channel())
 
-    // Nothing has been heard since the reset, so this leaves time to retune to home and lose no
-    // listening there.
-    :unknown => end - radio.rules.announcement_gap
-  }
+  channel = @best(radio, now)
+  Choice { channel, is_worth_moving: @is_worth_moving(radio, channel, now) }
 }
 
-pub fn Menu.is_tracing(self, radio: Radio, now: Duration) -> Bool { now < @tracing_end(radio) }
+// What a channel would cost the main receiver. The first field that differs decides, and `false`
+// comes before `true`.
+type MainCost { is_avoided: Bool, ready: Duration, rank: Int, is_outside_own_channel: Bool }
 
-// Returns when tracing next lets a receiver go elsewhere, or none if we aren't tracing.
-pub fn Menu.next_release(self, radio: Radio, now: Duration) -> Duration? {
-  if not @is_tracing(radio, now) { return none }
-
-  (end, main_end) = (@tracing_end(radio), radio.lockouts.end_of(radio.channel()))
-  if now < main_end { min(main_end, end) } else { end }
-}
+MainCost is Ordered
 
 // Returns the channel that's ready soonest, and the best of those. Narrowing wins a tie.
-pub fn Menu.best(self, radio: Radio, now: Duration) -> Channel {
+pub fn Menu.best(self, radio: Radio, now: Duration, avoiding: Channel? = none) -> Channel {
   claim result.width.slots <= @home.width.slots
 
-  is_tracing = @is_tracing(radio, now)
-  best = @channels.min_by(channel => {
-    (
-      is_tracing and channel == @home,
-      radio.ready_if_moved(channel, now),
-      @rank(channel),
-      not radio.channel().covers(channel),
-    )
+  @channels.min_by(channel => {
+    MainCost {
+      is_avoided: channel == avoiding,
+      ready: radio.ready_if_moved(channel, now),
+      rank: @rank(channel),
+      is_outside_own_channel: not radio.channel().covers(channel),
+    }
   }) else @home
-
-  if is_tracing and radio.permit == :silent { @lookout(radio, best, now) } else { best }
-}
-
-// Returns where to wait for a channel's lockout to end. That takes in the rest of its half of home,
-// if that's locked out for just as long, since the radar may be there.
-fn Menu.lookout(self, radio: Radio, channel: Channel, now: Duration) -> Channel {
-  end = radio.lockouts.end_of(channel)
-  if now >= end or not @home.covers(channel) { return channel }
-
-  around = @channels.filter(it => {
-    it != @home and it.covers(channel) and radio.lockouts.end_of(it) == end
-  })
-
-  around.max_by(it => it.width.slots) else channel
 }
 
 // Says whether the radio would be on the air sooner there, or as soon and on a better channel. Any
-// move is worth it for a radio that's wider than its home, or can trace a radar while it's locked
-// out.
+// move is worth it for a radio that's wider than its home.
 pub fn Menu.is_worth_moving(self, radio: Radio, to: Channel, now: Duration) -> Bool {
   if @is_too_wide(radio.channel()) { return true }
-  if @is_tracing(radio, now) and now < radio.lockouts.end_of(radio.channel()) {
-    return to != radio.channel()
-  }
 
   (radio.ready_if_moved(to, now), @rank(to)) < (max(now, radio.ready()), @rank(radio.channel()))
 }
 
-// Returns where the spare should be, or none if there's nothing to gain.
-pub fn Menu.best_spare(self, radio: Radio, now: Duration) -> Channel? {
-  claim if result is some(channel) { channel.width.slots <= @home.width.slots }
-
-  if @is_tracing(radio, now) {
-    @channel_to_trace(radio, now)
-  } else {
-    @channel_to_check(radio, now)
-  }
+// What a channel would cost the spare, in the same way.
+type SpareCost {
+  is_useless: Bool,
+  free_at: Duration,  // Listening only counts once any lockout is over.
+  is_no_step_up: Bool,
+  step_up_ready: Duration,  // Of the channels that would be a step up, the quickest comes first.
+  rank: Int,
+  ready: Duration,
+  needs_retune: Bool,  // The spare stays put in a tie, so that its listening isn't thrown away.
 }
 
-// Returns the widest part of home that the radar may be on, and that's clear of the main receiver.
-// Each detection blocks the radar's own slot, so no lockout ends later than that one. While the
-// radio is locked out, it may need a half, so the spare doesn't take the whole.
-fn Menu.channel_to_trace(self, radio: Radio, now: Duration) -> Channel? {
-  main = radio.channel()
-  is_locked_out = now < radio.lockouts.end_of(main)
-  parts = @channels.filter(it => {
-    @home.covers(it) and not it.span().overlaps(main.span()) and not (is_locked_out and it == @home)
-  })
-
-  parts.max_by(it => (radio.lockouts.end_of(it), it.width.slots))
-}
+SpareCost is Ordered
 
 // Returns the channel to check in advance, or none if there's nothing to gain. It's either better
-// than the main one, or clear of any radar that turns up there. The spare stays put in a tie, so
-// that its listening isn't thrown away.
-fn Menu.channel_to_check(self, radio: Radio, now: Duration) -> Channel? {
+// than the main one, or clear of any radar that turns up there.
+pub fn Menu.spare_choice(self, radio: Radio, now: Duration) -> Channel? {
+  claim if result is some(channel) { channel.width.slots <= @home.width.slots }
+
   best = try @channels.min_by(channel => {
-    // Of the channels that would be a step up, the quickest to check comes first.
     ready = radio.ready_if_moved(channel, now)
-    step_up = if @rank(channel) < @rank(radio.channel()) { (0, ready) } else { (1, now) }
-    (
-      not @is_useful_spare(radio, channel),
-      max(now, radio.lockouts.end_of(channel)),
-      step_up,
-      @rank(channel),
+    is_step_up = @rank(channel) < @rank(radio.channel())
+    SpareCost {
+      is_useless: not @is_useful_spare(radio, channel),
+      free_at: max(now, radio.lockouts.end_of(channel)),
+      is_no_step_up: not is_step_up,
+      step_up_ready: if is_step_up { ready } else { now },
+      rank: @rank(channel),
       ready,
-      channel != radio.spare_channel(),
-    )
+      needs_retune: channel != radio.spare_channel(),
+    }
   })
 
   if @is_useful_spare(radio, best) { best } else { none }

@@ -5,7 +5,7 @@
 
 must only panic explicitly
 
-import ./menu { Menu }
+import ./menu { Choice }
 import ./radio { Radio }
 import ../band { Channel }
 import ../hardware { Chip, Notice }
@@ -21,20 +21,28 @@ type Stage = announcing | in_gap | retuning | over
 
 // Returns the move to make, or none if the radio is best off where it is. `begun` is the move
 // that's under way, and `has_new_home` says that the owner has chosen since that was planned.
-pub fn plan(begun: Move?, has_new_home: Bool, menu: Menu, radio: Radio, now: Duration) -> Move? {
+pub fn plan(
+  begun: Move?,
+  has_new_home: Bool,
+  choice: Choice,
+  radio: Radio,
+  now: Duration,
+) -> Move? {
   claim if radio.last_call() is some(time) { result is some(move) and move.notice.at <= time }
-  claim result is not none or radio.channel().width.slots <= menu.home.width.slots
+  claim result is not none or not choice.is_worth_moving
+  claim if result is some(move) {
+    move.notice.to == choice.channel or (not has_new_home and move.notice.to == begun?.notice.to)
+  }
 
   // Only a new home calls a move off.
   claim if result is some(move) and move.ending == :stay {
     begun is some(earlier) and (has_new_home or earlier.ending == :stay)
   }
 
-  best = menu.best(radio, now)
   move = if begun is some(earlier) {
-    earlier.revised(best, has_new_home, radio, now)
-  } else if radio.last_call() is not none or menu.is_worth_moving(radio, best, now) {
-    Move.starting(now, best, :retune, radio)
+    earlier.revised(choice.channel, has_new_home, radio, now)
+  } else if radio.last_call() is not none or choice.is_worth_moving {
+    Move.starting(now, choice.channel, :retune, radio)
   } else {
     return none
   }

@@ -5,6 +5,7 @@ must only panic explicitly
 
 import ./listener { Listener }
 import ./lockouts { Lockouts, was_lock_written }
+import ./tracing { Tracing }
 import ../band { Channel, Slot, slot_count, slot_span }
 import ../evidence { Detection }
 import ../hardware { Chip, Logbook, Notice, Nvram, PulseReport, Receiver, erased }
@@ -61,8 +62,8 @@ pub type Radio {
   pub readonly write_time: Wait = 0s,  // How long the last queued write took.
   pub readonly precision: Precision = :unknown,
 
-  // We're looking for a radar that the chip couldn't locate, even where the band isn't shared.
-  is_tracing: Bool = false,
+  // The last review placed the receivers by this, so their reports go by it until the next one.
+  tracing: Tracing? = none,
 
   // Something happened that may change which channels are best, or what to do next.
   pub readonly has_news: Bool = true,
@@ -117,7 +118,7 @@ pub type Radio {
   }
 
   // A write is only added to the queue unasked along with news, which stays until it's cleared.
-  claim every method except [watch, clear_news, queue_writes, save_lockouts, save] {
+  claim every method except [watch, begin_review, queue_writes, save_lockouts, save] {
     @has_news or (not old @has_news and @lockouts.is_queued == old @lockouts.is_queued)
   }
 
@@ -195,9 +196,8 @@ pub fn Radio.channel(self) -> Channel { @main.listener.channel }
 
 pub fn Radio.spare_channel(self) -> Channel { @spare.listener.channel }
 
-pub fn Radio.clear_news(edit self) { @has_news = false }
-
-pub fn Radio.set_tracing(edit self, is_tracing: Bool) { @is_tracing = is_tracing }
+// Clears the news, which the caller is about to act on, and settles whether a radar is traced.
+pub fn Radio.begin_review(edit self, tracing: Tracing?) { (@has_news, @tracing) = (false, tracing) }
 
 // After radar, this is the latest time to start retuning. It leaves one gap to do that in.
 pub fn Radio.last_call(self) -> Duration? {
@@ -323,11 +323,6 @@ fn Radio.watch(self, receiver: Receiver) -> edit Watch {
   if receiver == :main { @main } else { @spare }
 }
 
-// Says whether a pulse may be from the radar that locked a channel out.
-fn Radio.is_traced(self, channel: Channel, report: PulseReport) -> Bool {
-  @is_tracing and report.span is none and report.at < @lockouts.end_of(channel)
-}
-
 fn Radio.hear(edit self, report: PulseReport) {
   spec listener = (old self).watch(report.receiver).listener
 
@@ -352,7 +347,9 @@ fn Radio.hear(edit self, report: PulseReport) {
 
   @precision = if report.span is none or @precision == :vague { :vague } else { :exact }
   channel = @watch(report.receiver).listener.channel
-  if not @is_shared(channel) and not @is_traced(channel, report) { return }
+  matters = @is_shared(channel)
+    or (@tracing is some(tracing) and tracing.suspects(report, channel, @lockouts))
+  if not matters { return }
 
   match @watch(report.receiver).listener.read(report, Chip.now()) {
     :stale => {}
