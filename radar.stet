@@ -123,7 +123,7 @@ pub fn Driver.poll(edit self) uses hardware.Chip, hardware.Logbook, hardware.Nvr
 
   // So has each retry that it queued, unless the host is asked back before another write could end.
   claim every slot in 0..slot_count {
-    if @radio.lockouts.is_queued[slot] and not old @radio.lockouts.is_queued[slot] {
+    if @radio.lockouts.is_queued(slot) and not (old @radio.lockouts).is_queued(slot) {
       @radio.has_news or any Chip.now() returned now { @next_poll() <= now + @radio.write_time }
     }
   }
@@ -315,7 +315,7 @@ fn Driver.tend_memory(edit self, now: Duration, is_caught_up: Bool) -> Duration?
   }
 
   // What's left in the queue waits no longer than a write takes.
-  claim (every slot in 0..slot_count { not @radio.lockouts.is_queued[slot] })
+  claim (every slot in 0..slot_count { not @radio.lockouts.is_queued(slot) })
     or @radio.has_news
     or (last Chip.now returned time and @next_poll() <= time + @radio.write_time)
 

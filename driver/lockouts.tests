@@ -10,12 +10,12 @@ fn Lockouts.locked_at(self, now: Duration) -> List<Int> {
 }
 
 fn Lockouts.block_and_write(edit self, span: Span, end: Duration) {
-  @block(span, end)
+  @block(span, end, now: 0s)
   expect @write_owed()
 }
 
 fn Lockouts.save_all(edit self, now: Duration) {
-  for slot in 0..slot_count { @save(slot, now) }
+  for slot in 0..slot_count { @write_queued(slot, now) }
 }
 
 fn locked_after_reset() -> List<Int> { Lockouts.load(10s).locked_at(0s) }
@@ -96,7 +96,7 @@ test "an erase that was said to fail doesn't lose the next lockout" {
 
 test "writing stops when the time is up, and goes on from there" {
   var lockouts = Lockouts.load(10s)
-  lockouts.block(radar, 30s)
+  lockouts.block(radar, 30s, now: 0s)
   for now in [999ms, 1s] { Chip.now.answer_next(now) }
   expect not lockouts.write_owed(until: 1s)
   expect lockouts.locked_at(1s) == [4, 5] and locked_after_reset() == [4]

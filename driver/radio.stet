@@ -119,13 +119,13 @@ pub type Radio {
 
   // A write is only added to the queue unasked along with news, which stays until it's cleared.
   claim every method except [watch, begin_review, queue_writes, save_lockouts, save] {
-    @has_news or (not old @has_news and @lockouts.is_queued == old @lockouts.is_queued)
+    @has_news or (not old @has_news and @lockouts.has_queue_of(old @lockouts))
   }
 
   // Nothing else takes a write off the queue.
   claim every method except [watch, save_lockouts, save] {
     every slot in 0..slot_count {
-      if old @lockouts.is_queued[slot] { @lockouts.is_queued[slot] }
+      if (old @lockouts).is_queued(slot) { @lockouts.is_queued(slot) }
     }
   }
 
@@ -378,17 +378,18 @@ fn Radio.give_way(edit self, receiver: Receiver, detection: Detection) {
         or @lockouts.owes(slot)
         or @lockouts.awaits_retry(slot)
         or ((old @lockouts).has_refused(slot)
-          and any Chip.now() returned now { now < old @lockouts.retry_from[slot] })
+          and any Chip.now() returned now { now < (old @lockouts).extra_retry_from(slot) })
     }
   }
 
   // It queues a cell no more often than that.
   claim every slot in 0..slot_count {
-    (@lockouts.is_queued[slot] == old @lockouts.is_queued[slot]
-        and @lockouts.retry_from[slot] == old @lockouts.retry_from[slot])
-      or (@lockouts.is_queued[slot]
+    (@lockouts.is_queued(slot) == (old @lockouts).is_queued(slot)
+        and @lockouts.extra_retry_from(slot) == (old @lockouts).extra_retry_from(slot))
+      or (@lockouts.is_queued(slot)
         and any Chip.now() returned now {
-          now >= old @lockouts.retry_from[slot] and @lockouts.retry_from[slot] == now + 1s
+          now >= (old @lockouts).extra_retry_from(slot)
+            and @lockouts.extra_retry_from(slot) == now + 1s
         })
   }
 
@@ -426,9 +427,8 @@ fn Radio.give_way(edit self, receiver: Receiver, detection: Detection) {
   // Retries aren't made here, since the reports that are waiting may hold a radar to leave.
   last_call = @last_call()
   read_at = Chip.now()
-  @lockouts.queue_retries(detection.span, read_at)
   prove any Chip.now() returned now { now == read_at }
-  @lockouts.block(detection.span, deadline + @rules.lockout)
+  @lockouts.block(detection.span, deadline + @rules.lockout, read_at)
   if not @lockouts.write_owed(until: last_call) { @permit = :closed }
   @has_news = true
   Logbook.radar(receiver, detection)
@@ -571,7 +571,7 @@ fn Radio.switch(edit self, receiver: Receiver, channel: Channel, keeps_listening
 }
 
 pub fn Radio.queue_writes(edit self, now: Duration, may_erase: Bool) {
-  @lockouts.queue_writes(now, may_erase)
+  @lockouts.queue_round(now, may_erase)
 }
 
 // Says whether a write that starts now should be over before `until`, and before the last call.
@@ -583,7 +583,7 @@ fn Radio.has_time_to_write(self, now: Duration, until: Duration?) -> Bool {
 // Makes the queued writes that there's time for. They're slow, so it reads the reports before each
 // one, and leaves the rest in the queue if there's something more urgent to do.
 pub fn Radio.save_lockouts(edit self, now: Duration, until: Duration? = none) {
-  claim before Lockouts.save(_, _, time) { time == now }
+  claim before Lockouts.write_queued(_, _, time) { time == now }
   claim before Radio.save(radio, _, _, start) {
     last Chip.now returned time
       and start == time
@@ -595,14 +595,14 @@ pub fn Radio.save_lockouts(edit self, now: Duration, until: Duration? = none) {
   claim @has_news or not old @has_news
   claim @has_news
     or (last Chip.now returned time and not @has_time_to_write(time, until))
-    or every slot in 0..slot_count { not @lockouts.is_queued[slot] }
+    or every slot in 0..slot_count { not @lockouts.is_queued(slot) }
 
   last_call = @last_call()
   for slot in 0..slot_count {
-    invariant @has_news or every each in 0..slot { not @lockouts.is_queued[each] }
+    invariant @has_news or every each in 0..slot { not @lockouts.is_queued(each) }
     invariant every each in 0..slot_count { @lockouts.ends[each] >= old @lockouts.ends[each] }
 
-    if not @lockouts.is_queued[slot] { continue }
+    if not @lockouts.is_queued(slot) { continue }
 
     // Unread reports may hold a radar whose move time is running, unless the radio is silent.
     is_informed = @catch_up() or @permit == :silent
@@ -622,11 +622,11 @@ fn Radio.save(edit self, slot: Slot, now: Duration, start: Duration) {
   claim last Chip.now returned end and @write_time == max(end - start, 0s)
   claim @has_news == old @has_news
   claim every each in 0..slot_count {
-    @lockouts.is_queued[each] == (old @lockouts.is_queued[each] and each != slot)
+    @lockouts.is_queued(each) == ((old @lockouts).is_queued(each) and each != slot)
   }
 
   claim @lockouts.keeps_retries_of(old @lockouts, now)
 
-  @lockouts.save(slot, now)
+  @lockouts.write_queued(slot, now)
   @write_time = max(Chip.now() - start, 0s)
 }
