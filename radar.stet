@@ -7,7 +7,7 @@ pub module
 must only panic explicitly
 
 import ./band { Channel, slot_count }
-import ./driver/lockouts { Lockouts, retry_interval, was_lock_written }
+import ./driver/lockouts { Lockouts }
 import ./driver/menu { Choice, Menu }
 import ./driver/move { Move, plan }
 import ./driver/radio { Radio }
@@ -43,7 +43,6 @@ pub unique type Driver {
   move: Move? = none,
   has_new_home: Bool = false,  // The owner has chosen one since the last review.
   review_at: Duration = 0s,    // Each poll works this out, and a new home brings it forward.
-  retry_at: Duration = 0s,     // When the writes that have failed are next queued.
 }
   // A move to a channel that's too wide is planned again before it's carried out.
   claim if @move is some(move) and not @has_new_home {
@@ -103,7 +102,7 @@ pub fn Driver.poll(edit self) uses hardware.Chip, hardware.Logbook, hardware.Nvr
   // Nothing can retune, take a report or write a cell without the driver's records knowing of it.
   claim never uses Chip.tune except [Radio.retune]
   claim never uses Chip.next_report except [Radio.catch_up]
-  claim never uses hardware.Nvram.write except [Lockouts.write_owed, Radio.save]
+  claim never uses hardware.Nvram.write except [Lockouts.write_owed, Radio.timed_write]
 
   // Neither receiver goes to a channel that's wider than its home, and no move leaves it on one.
   // The spare only waits to narrow if there's new radar to leave.
@@ -114,18 +113,20 @@ pub fn Driver.poll(edit self) uses hardware.Chip, hardware.Logbook, hardware.Nvr
   }
 
   // Lockouts are erased by the chip's clock, and never by a time that's still to come.
-  claim before Radio.save_lockouts(_, time) {
+  claim before Radio.tend_memory(_, time, _, _) {
     any Chip.now() returned now { time == now }
   }
 
   // Every detection has been written, or at least tried, by the time that the host has control.
   claim @radio.lockouts.owes_nothing()
 
-  // So has each retry that it queued, unless the host is asked back before another write could end.
+  // So has each queued write, unless the host is asked back before another write could end. A poll
+  // that has no call to see to the memory adds none.
   claim every slot in 0..slot_count {
-    if @radio.lockouts.is_queued(slot) and not (old @radio.lockouts).is_queued(slot) {
-      @radio.has_news or any Chip.now() returned now { @next_poll() <= now + @radio.write_time }
-    }
+    not @radio.lockouts.is_queued(slot)
+      or ((old @radio.lockouts).is_queued(slot) and Radio.tend_memory never called)
+      or @radio.has_news
+      or any Chip.now() returned now { @next_poll() <= now + @radio.write_time }
   }
 
   // If the radio still has to leave, there's time for that, and the host is asked back before then.
@@ -141,12 +142,12 @@ pub fn Driver.poll(edit self) uses hardware.Chip, hardware.Logbook, hardware.Nvr
 
   // The host is asked back when the review or the memory needs it, whichever is sooner.
   claim if last Driver.review returned time { @review_at <= time }
-  claim after Driver.tend_memory(_, _, _) returned some(time) {
+  claim after Radio.tend_memory(_, _, _, _) returned some(time) {
     @review_at <= time or (last Chip.now returned now and @review_at <= now)
   }
 
   // Neither a move nor unread reports keep it from seeing to the memory.
-  claim Driver.tend_memory called
+  claim Radio.tend_memory called
     or (not old @radio.has_news and any Chip.now() returned now { now < (old self).review_at })
 
   is_caught_up = @radio.catch_up()
@@ -154,7 +155,12 @@ pub fn Driver.poll(edit self) uses hardware.Chip, hardware.Logbook, hardware.Nvr
   if not is_caught_up or @radio.has_news or now >= @review_at {
     // Choices wait until all the reports are in.
     @review_at = if is_caught_up { @review(now) } else { now }
-    if @tend_memory(now, is_caught_up) is some(time) { @review_at = min(@review_at, time) }
+
+    // A move puts off erasures, and its retries fit in between the announcements and the retune.
+    is_moving = @move is not none or @radio.last_call() is not none
+    until = if is_moving { @next_poll() } else { none }
+    round = @radio.tend_memory(now, may_erase: is_caught_up and not is_moving, until: until)
+    @review_at = min(@review_at, round else @review_at)
   }
 
   // Leaving can't wait. This comes last, since the steps above may find radar and spend time saving
@@ -298,44 +304,4 @@ fn Driver.main_choice(self, now: Duration) -> Choice {
 fn Driver.spare_choice(self, now: Duration) -> Channel? {
   tracing = @tracing(now) else return @menu.spare_choice(@radio, now)
   tracing.spare_choice(@menu, @radio, now)
-}
-
-// Tries failed writes again once a second, and erases old lockouts when there's nothing else to do.
-// Returns when to do that again, or none if no cell needs a write.
-fn Driver.tend_memory(edit self, now: Duration, is_caught_up: Bool) -> Duration? {
-  claim @channel() == (old self).channel()
-
-  // When the second is up, each cell that has refused its lockout is tried, or is queued to be.
-  claim every slot in 0..slot_count {
-    if now >= old @retry_at
-        and (old @radio).lockouts.has_refused(slot)
-        and now < old @radio.lockouts.ends[slot] {
-      was_lock_written(slot) or @radio.lockouts.awaits_retry(slot)
-    }
-  }
-
-  // What's left in the queue waits no longer than a write takes.
-  claim (every slot in 0..slot_count { not @radio.lockouts.is_queued(slot) })
-    or @radio.has_news
-    or (last Chip.now returned time and @next_poll() <= time + @radio.write_time)
-
-  // While any cell still refuses, the host is asked back within a second for the next round.
-  claim @retry_at == old @retry_at or (now >= old @retry_at and @retry_at == now + 1s)
-  claim every slot in 0..slot_count {
-    if @radio.lockouts.has_refused(slot) { result == @retry_at }
-  }
-
-  // Each detection brings a review, so a long radar would otherwise keep a failing memory busy.
-  is_due = now >= @retry_at
-  is_moving = @move is not none or @radio.last_call() is not none
-  if is_due {
-    @radio.queue_writes(now, may_erase: is_caught_up and not is_moving)
-  }
-
-  // During a move, the writes fit in between the announcements and the retune.
-  @radio.save_lockouts(now, until: if is_moving { @next_poll() } else { none })
-
-  if not @radio.lockouts.needs_any_write(now) { return none }
-  if is_due { @retry_at = now + retry_interval }
-  @retry_at
 }

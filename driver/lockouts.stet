@@ -8,7 +8,7 @@
 //
 // A detection's first writes are made at once, by `block` and then `write_owed`. Every other write
 // goes through a queue. A cell that has refused its lockout joins that in each *round*, once a
-// second, and a new detection can add an *extra retry*.
+// second, and a new detection can add an *extra retry*. radio/saving.stet decides when.
 
 must only panic explicitly
 

@@ -3,8 +3,10 @@
 
 must only panic explicitly
 
+part radio/saving
+
 import ./listener { Listener }
-import ./lockouts { Lockouts, was_lock_written }
+import ./lockouts { Lockouts, retry_interval, was_lock_written }
 import ./tracing { Tracing }
 import ../band { Channel, Slot, slot_count, slot_span }
 import ../evidence { Detection }
@@ -60,6 +62,7 @@ pub type Radio {
   pub readonly pause_end: Duration = 0s,  // No frame may start before this.
 
   pub readonly write_time: Wait = 0s,  // How long the last queued write took.
+  next_round: Duration = 0s,           // When the writes that have failed are next queued.
   pub readonly precision: Precision = :unknown,
 
   // The last review placed the receivers by this, so their reports go by it until the next one.
@@ -104,12 +107,12 @@ pub type Radio {
 
   claim every method except [watch] { @rules == old @rules }
   claim every method except [watch] { @lockouts.is_marked_only_by_writes(old @lockouts) }
-  claim every method except [watch, save_lockouts, save] {
+  claim every method except [watch, tend_memory, work_through_queue, timed_write] {
     @lockouts.is_saved_only_by_writes(old @lockouts)
   }
 
-  // However often radar is detected, only `save_lockouts` tries a cell that has refused a write.
-  claim every method except [watch, save_lockouts, save] {
+  // However often radar is detected, only the queue tries a cell that has refused a write.
+  claim every method except [watch, tend_memory, work_through_queue, timed_write] {
     every slot in 0..slot_count {
       if (old @lockouts).has_refused(slot) {
         @lockouts.has_refused(slot) and not was_lock_written(slot)
@@ -118,12 +121,12 @@ pub type Radio {
   }
 
   // A write is only added to the queue unasked along with news, which stays until it's cleared.
-  claim every method except [watch, begin_review, queue_writes, save_lockouts, save] {
+  claim every method except [watch, begin_review, tend_memory, work_through_queue, timed_write] {
     @has_news or (not old @has_news and @lockouts.has_queue_of(old @lockouts))
   }
 
   // Nothing else takes a write off the queue.
-  claim every method except [watch, save_lockouts, save] {
+  claim every method except [watch, tend_memory, work_through_queue, timed_write] {
     every slot in 0..slot_count {
       if (old @lockouts).is_queued(slot) { @lockouts.is_queued(slot) }
     }
@@ -568,65 +571,4 @@ fn Radio.switch(edit self, receiver: Receiver, channel: Channel, keeps_listening
     @pause_end = 0s
     _ = @lockouts.write_owed()
   }
-}
-
-pub fn Radio.queue_writes(edit self, now: Duration, may_erase: Bool) {
-  @lockouts.queue_round(now, may_erase)
-}
-
-// Says whether a write that starts now should be over before `until`, and before the last call.
-fn Radio.has_time_to_write(self, now: Duration, until: Duration?) -> Bool {
-  end = now + @write_time
-  not (until is some(limit) and end >= limit) and not (@last_call() is some(time) and end >= time)
-}
-
-// Makes the queued writes that there's time for. They're slow, so it reads the reports before each
-// one, and leaves the rest in the queue if there's something more urgent to do.
-pub fn Radio.save_lockouts(edit self, now: Duration, until: Duration? = none) {
-  claim before Lockouts.write_queued(_, _, time) { time == now }
-  claim before Radio.save(radio, _, _, start) {
-    last Chip.now returned time
-      and start == time
-      and radio.has_time_to_write(start, until)
-      and (radio.permit == :silent or last Chip.next_report returned :empty)
-  }
-
-  claim @lockouts.keeps_retries_of(old @lockouts, now)
-  claim @has_news or not old @has_news
-  claim @has_news
-    or (last Chip.now returned time and not @has_time_to_write(time, until))
-    or every slot in 0..slot_count { not @lockouts.is_queued(slot) }
-
-  last_call = @last_call()
-  for slot in 0..slot_count {
-    invariant @has_news or every each in 0..slot { not @lockouts.is_queued(each) }
-    invariant every each in 0..slot_count { @lockouts.ends[each] >= old @lockouts.ends[each] }
-
-    if not @lockouts.is_queued(slot) { continue }
-
-    // Unread reports may hold a radar whose move time is running, unless the radio is silent.
-    is_informed = @catch_up() or @permit == :silent
-    if not is_informed or @last_call() != last_call {
-      @has_news = true
-      return
-    }
-
-    start = Chip.now()
-    if not @has_time_to_write(start, until) { return }
-    @save(slot, now, start)
-  }
-}
-
-fn Radio.save(edit self, slot: Slot, now: Duration, start: Duration) {
-  proved require not (@last_call() is some(time) and start >= time)
-  claim last Chip.now returned end and @write_time == max(end - start, 0s)
-  claim @has_news == old @has_news
-  claim every each in 0..slot_count {
-    @lockouts.is_queued(each) == ((old @lockouts).is_queued(each) and each != slot)
-  }
-
-  claim @lockouts.keeps_retries_of(old @lockouts, now)
-
-  @lockouts.write_queued(slot, now)
-  @write_time = max(Chip.now() - start, 0s)
 }

@@ -205,7 +205,7 @@ test "a second detection's retry waits until the reports are read, on either rec
 
   Chip.memory.can_write = true
   radio.retune(:main, lower_half)
-  radio.save_lockouts(Chip.now())
+  radio.work_through_queue(Chip.now())
   expect Chip.memory.cells[slot] != hardware.erased
 }
 
@@ -228,7 +228,7 @@ test "each detection tries its refused cells again, unless one did in the last s
     was_tried.add(slot)
     expect radio.catch_up()
     if radio.last_call() is not none { radio.retune(:main, home) }
-    radio.save_lockouts(Chip.now())
+    radio.work_through_queue(Chip.now())
     expect Logbook.write_failed.calls.map(call => Int(call.args.cell)) == expected
   }
 }
