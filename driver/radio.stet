@@ -1,39 +1,23 @@
 // The only code that transmits. It reads the chip's reports, and keeps the radio silent whenever
 // the rules say so, whichever channels its caller picks.
+//
+// This file has the radio's state, the rules that always hold of it, and the tuning of its
+// receivers. Each of its other jobs has a file in radio/.
 
 must only panic explicitly
 
-part radio/saving
+part radio/listening, radio/reports, radio/saving, radio/sending
 
 import ./listener { Listener }
 import ./lockouts { Lockouts, retry_interval, was_lock_written }
+import ./permit { Permit }
 import ./tracing { Tracing }
 import ../band { Channel, Slot, slot_count, slot_span }
 import ../evidence { Detection }
 import ../hardware { Chip, Logbook, Notice, Nvram, PulseReport, Receiver, erased }
 import ../rules { AirtimePercent, Rules, Wait }
 
-// How many reports are read in one go, so that a flood of them can't keep us from moving.
-const batch_size = 64
-
 const end_of_time: Duration = Duration.from_seconds(Int.max_value())
-
-// `closing` follows radar on the open channel. It allows only announcements, and holds the time by
-// which we have to be gone. Once it's `closed`, nothing may come before the retune.
-pub type Permit = silent | open | closing(Duration) | closed
-
-spec fn Permit.is_no_looser_than(self, before: Permit) -> Bool {
-  match before {
-    :silent => self == :silent
-    :open => true
-    :closing(earlier) => self == :closed or (self is :closing(later) and later <= earlier)
-    :closed => self == :closed
-  }
-}
-
-spec fn Permit.keeps_deadline_of(self, before: Permit) -> Bool {
-  before is :silent | :open or @is_no_looser_than(before)
-}
 
 // What the chip has shown of itself since the reset. One pulse without frequencies makes it
 // `vague`.
@@ -137,22 +121,6 @@ pub type Radio {
     every slot in 0..slot_count { @lockouts.ends[slot] >= old @lockouts.ends[slot] }
   }
 
-spec fn Radio.has_listened(self, channel: Channel, since: Duration, now: Duration) -> Bool {
-  every slot in 0..slot_count {
-    if channel.has(slot) { @periods[slot] is some(period) and since + period <= now }
-  }
-}
-
-spec fn Radio.is_past_lockouts(self, channel: Channel, now: Duration) -> Bool {
-  every slot in 0..slot_count {
-    if channel.has(slot) {
-      @lockouts.ends[slot] <= now
-        and @periods[slot] is some(period)
-        and @lockouts.ends[slot] + period <= now
-    }
-  }
-}
-
 // Each slot whose cell didn't read as erased is locked out as if its radar had been heard just now.
 pub spec fn Radio.has_restarted_lockouts(self) -> Bool {
   any Chip.now() returned now {
@@ -211,315 +179,8 @@ pub fn Radio.last_call(self) -> Duration? {
   }
 }
 
-// Returns when a channel that's been listened to from `since` may be used, or none if it never may.
-// Listening during a lockout doesn't count.
-fn Radio.ready_at(self, channel: Channel, since: Duration) -> Duration? {
-  claim if result is some(ready) {
-    @has_listened(channel, since, ready) and @is_past_lockouts(channel, ready)
-  }
-
-  var ready = since
-  for slot in channel.first..channel.last() + 1 {
-    ready = max(ready, max(since, @lockouts.ends[slot]) + try @periods[slot])
-  }
-
-  ready
-}
-
-// Returns when the radio can first transmit, if it stays where it is.
-pub fn Radio.ready(self) -> Duration { @ready_at(@channel(), @main.since) else end_of_time }
-
-// Returns when the radio could first transmit on a channel, if it moved there now.
-pub fn Radio.ready_if_moved(self, channel: Channel, now: Duration) -> Duration {
-  max(now, @ready_at(channel, @heard_since(channel) else now) else end_of_time)
-}
-
-pub fn Radio.is_shared(self, channel: Channel) -> Bool {
-  claim result == not every slot in 0..slot_count {
-    if channel.has(slot) { @rules.listening(slot) == 0s }
-  }
-
-  @periods[channel.first..=channel.last()].any(period => period != 0s)
-}
-
-// Returns the time since which one of the receivers has been listening to all of a channel.
-fn Radio.heard_since(self, channel: Channel) -> Duration? {
-  match (@main.listener.channel.covers(channel), @spare.listener.channel.covers(channel)) {
-    (true, true) => min(@main.since, @spare.since)
-    (true, false) => @main.since
-    (false, true) => @spare.since
-    (false, false) => none
-  }
-}
-
-// Reads a batch of reports, and returns true if that was all of them. Only then can the listening
-// period be complete, since a radar's pulses might be among the rest.
-pub fn Radio.catch_up(edit self) -> Bool {
-  claim Chip.next_report.calls.size <= batch_size and Radio.hear.calls.size <= batch_size
-  claim if result {
-    last Chip.next_report returned :empty
-  } else {
-    Chip.next_report.calls.size == batch_size
-  }
-
-  // Listening is judged by a time from before the queue was found empty.
-  claim before Radio.open_if_ready(_, time) {
-    last Chip.now returned now
-      and time == now
-      and after Chip.now() returned _ { Chip.next_report called }
-  }
-
-  // No report is read and then dropped.
-  claim after Chip.next_report() returned :pulse(pulse) { Radio.hear(report: pulse) called }
-  claim after Chip.next_report() returned :overflow { Radio.listen_again called }
-
-  // Once the queue has been empty, no report can pass for one from before a retune.
-  claim if result {
-    @main.listener.earliest >= @main.listener.tuned_at
-      and @spare.listener.earliest >= @spare.listener.tuned_at
-  }
-
-  claim if old @permit == :silent { @last_call() is none }
-  claim @checked_at == old @checked_at or any Chip.now() returned now { now == @checked_at }
-
-  for _ in 0..batch_size {
-    invariant @permit.is_no_looser_than(old @permit)
-
-    now = Chip.now()
-    match Chip.next_report() {
-      :empty => {
-        @main.listener.was_drained()
-        @spare.listener.was_drained()
-        @open_if_ready(now)
-        return true
-      }
-      :overflow => @listen_again()
-      :pulse(report) => @hear(report)
-    }
-  }
-
-  false
-}
-
-fn Radio.open_if_ready(edit self, now: Duration) {
-  if @permit == :silent and @ready_at(@channel(), @main.since) is some(ready) and ready <= now {
-    @checked_at = now
-    @permit = :open
-  }
-}
-
-// We may have missed a radar, so no listening so far counts. A radio that was leaving can't
-// announce any more, but still has to go.
-fn Radio.listen_again(edit self) {
-  claim @permit == if (old self).last_call() is none { :silent } else { :closed }
-  claim last Chip.now returned now and @main.since == now and @spare.since == now
-
-  now = Chip.now()
-  @permit = if @last_call() is none { :silent } else { :closed }
-  @main.since = now
-  @spare.since = now
-  @has_news = true
-  Logbook.reports_lost()
-}
-
 fn Radio.watch(self, receiver: Receiver) -> edit Watch {
   if receiver == :main { @main } else { @spare }
-}
-
-fn Radio.hear(edit self, report: PulseReport) {
-  spec listener = (old self).watch(report.receiver).listener
-
-  // On a channel that's shared with radar, each fresh pulse is shown to every pattern.
-  claim not (old self).is_shared(listener.channel) or Listener.read(report: report) called
-  claim before Listener.read(reader, _, _) { reader.receiver == report.receiver }
-  claim before Listener.read(_, _, time) { last Chip.now returned now and time == now }
-  claim before Listener.hear(hearer, _, _) { hearer.receiver == report.receiver }
-  claim after Listener.read(_, _, _) returned :impossible { Radio.listen_again called }
-  claim after Listener.read(_, _, _) returned :fresh(fresh) {
-    every number in 0..(old @rules).patterns.size {
-      Listener.hear(pattern: number, pulse: fresh) called
-    }
-  }
-
-  claim Listener.hear.calls.size <= (old @rules).patterns.size
-  claim after Listener.hear(_, _, _) returned some(found) {
-    Radio.give_way(receiver: report.receiver, detection: found) called
-  }
-
-  claim @permit.is_no_looser_than(old @permit)
-
-  @precision = if report.span is none or @precision == :vague { :vague } else { :exact }
-  channel = @watch(report.receiver).listener.channel
-  matters = @is_shared(channel)
-    or (@tracing is some(tracing) and tracing.suspects(report, channel, @lockouts))
-  if not matters { return }
-
-  match @watch(report.receiver).listener.read(report, Chip.now()) {
-    :stale => {}
-    :impossible => @listen_again()
-    :fresh(pulse) => for pattern in 0..@watch(report.receiver).listener.pattern_count() {
-      detection = @watch(report.receiver).listener.hear(pattern, pulse) else continue
-      @give_way(report.receiver, detection)
-    }
-  }
-}
-
-fn Radio.give_way(edit self, receiver: Receiver, detection: Detection) {
-  proved require detection.is_all_after(@watch(receiver).listener.tuned_at)
-  spec move_by = detection.at + (old @rules).move_time
-
-  claim every slot in 0..slot_count {
-    if slot_span(slot).overlaps(detection.span) { @lockouts.ends[slot] >= move_by + @rules.lockout }
-  }
-
-  // Its cells are written, or else the retune is due, and they're written after that. One that
-  // has refused is queued to be tried again, unless a detection did that in the last second.
-  claim every slot in 0..slot_count {
-    if slot_span(slot).overlaps(detection.span) {
-      (old @lockouts).is_marked(slot)
-        or was_lock_written(slot)
-        or @lockouts.owes(slot)
-        or @lockouts.awaits_retry(slot)
-        or ((old @lockouts).has_refused(slot)
-          and any Chip.now() returned now { now < (old @lockouts).extra_retry_from(slot) })
-    }
-  }
-
-  // It queues a cell no more often than that.
-  claim every slot in 0..slot_count {
-    (@lockouts.is_queued(slot) == (old @lockouts).is_queued(slot)
-        and @lockouts.extra_retry_from(slot) == (old @lockouts).extra_retry_from(slot))
-      or (@lockouts.is_queued(slot)
-        and any Chip.now() returned now {
-          now >= (old @lockouts).extra_retry_from(slot)
-            and @lockouts.extra_retry_from(slot) == now + 1s
-        })
-  }
-
-  // Any announcements are over before that lockout begins.
-  claim if @channel().span().overlaps(detection.span) {
-    @permit is :silent | :closed or (@permit is :closing(time) and time <= move_by)
-  }
-
-  // A radio that was on the air has to leave, and no write may start after its last call to do so.
-  spec has_to_leave =
-    old @permit != :silent and (old self).channel().span().overlaps(detection.span)
-  spec leave_at = max(move_by - (old @rules).announcement_gap, 0s)
-
-  claim if has_to_leave { @last_call() is some(time) and time <= leave_at }
-  claim before Nvram.write(_, _) {
-    if has_to_leave { last Chip.now returned now and now < leave_at }
-  }
-
-  claim before Nvram.write(_, _) {
-    if (old self).last_call() is some(time) { last Chip.now returned now and now < max(time, 0s) }
-  }
-
-  claim @permit.is_no_looser_than(old @permit)
-  claim Logbook.radar(receiver, detection) called
-
-  deadline = detection.at + @rules.move_time
-  if @channel().span().overlaps(detection.span) {
-    @permit = match @permit {
-      :silent | :closed => @permit
-      :open => :closing(deadline)
-      :closing(earlier) => :closing(min(earlier, deadline))
-    }
-  }
-
-  // Retries aren't made here, since the reports that are waiting may hold a radar to leave.
-  last_call = @last_call()
-  read_at = Chip.now()
-  prove any Chip.now() returned now { now == read_at }
-  @lockouts.block(detection.span, deadline + @rules.lockout, read_at)
-  if not @lockouts.write_owed(until: last_call) { @permit = :closed }
-  @has_news = true
-  Logbook.radar(receiver, detection)
-}
-
-// Sends a frame and returns true, unless the radio is pausing, has to be silent or has reports left
-// to read.
-pub fn Radio.send(edit self, frame: [u8]) -> Bool {
-  claim before Chip.transmit(_) { last Chip.next_report returned :empty }
-  claim before Chip.transmit(_) {
-    any Chip.now() returned now { now >= old @pause_end }
-  }
-
-  claim result == Chip.transmit called
-  claim result or @pause_end == old @pause_end
-
-  is_pausing = Chip.now() < @pause_end
-  if not @catch_up() or is_pausing or @permit != :open { return false }
-  @transmit(frame)
-  true
-}
-
-fn Radio.transmit(edit self, frame: [u8]) {
-  proved require @has_listened(@channel(), @main.since, @checked_at)
-  proved require @is_past_lockouts(@channel(), @checked_at)
-
-  // The main receiver is told that it was deaf, from the time just before to the time just after.
-  claim before Chip.transmit(_) { Chip.now.calls.size == 1 }
-  claim after Chip.transmit(_) returned _ { Chip.now called }
-  claim Chip.now.calls.first()?.result is some(from)
-    and last Chip.now returned to
-    and @main.listener.deafness.ends_with(from, to)
-
-  // Where there may be radar, it then gets its share of the time to listen.
-  claim Chip.now.calls.first()?.result is some(from)
-    and last Chip.now returned to
-    and @pause_end
-      == if @is_shared(@channel()) {
-        to + pause_after(to - from, @rules.airtime_percent)
-      } else {
-        old @pause_end
-      }
-
-  start = Chip.now()
-  Chip.transmit(frame)
-  end = Chip.now()
-  @main.listener.was_deaf(start, end)
-  if @is_shared(@channel()) {
-    @pause_end = end + pause_after(end - start, @rules.airtime_percent)
-  }
-}
-
-// Returns the shortest pause that keeps a frame to its share of the time.
-fn pause_after(frame: Duration, percent: AirtimePercent) -> Duration {
-  spec with_pause = frame.micros() + result.micros()
-
-  claim if frame >= 0s and result < end_of_time {
-    (with_pause - 1) * percent < frame.micros() * 100 <= with_pause * percent
-  }
-
-  micros = frame.micros().mul_div(100 - percent, percent, :ceiling) else return end_of_time
-  micros * 1us
-}
-
-// Announces a move, if the radio may transmit and would still be gone in time.
-pub fn Radio.announce(edit self, notice: Notice) {
-  claim before Chip.announce(_) { last Chip.next_report returned :empty }
-  claim Chip.announce.calls.size <= 1
-  claim before Radio.transmit_notice(_, _, time) { last Chip.now returned now and time == now }
-
-  if not @catch_up() or @permit is :silent | :closed { return }
-
-  now = Chip.now()
-  if @permit is :closing(deadline) and now + @rules.announcement_gap > deadline { return }
-  @transmit_notice(notice, now)
-}
-
-fn Radio.transmit_notice(edit self, notice: Notice, now: Duration) {
-  proved require @has_listened(@channel(), @main.since, @checked_at)
-  proved require @is_past_lockouts(@channel(), @checked_at)
-    or (@permit is :closing(deadline) and now + @rules.announcement_gap <= deadline)
-
-  // An announcement deafens the main receiver too.
-  claim after Chip.announce(_) returned _ { Chip.now called }
-  claim last Chip.now returned to and @main.listener.deafness.ends_with(now, to)
-
-  Chip.announce(notice)
-  @main.listener.was_deaf(now, Chip.now())
 }
 
 // Listening that either receiver has done on the new channel still counts, unless there are unread
