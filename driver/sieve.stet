@@ -6,10 +6,8 @@
 
 must not panic
 
+import ./train { Age }
 import ../rules { PulseCount }
-
-// How long before the newest pulse another one came, in microseconds, and no longer than a burst.
-pub type Age = Int where 0 <= it < 1 << 38
 
 const bucket_count = 4096
 

@@ -11,51 +11,50 @@
 
 must not panic
 
-import ./candidates { Count, Position, ring_size }
 import ./cycle { Cycle, Ticks, period_range, ticks, ticks_per_us }
 import ./deafness { Deafness }
-import ./sieve { Age }
+import ./train { Age, Count, Position, Train, ring_size }
 import ../rules { IntervalCount, Pattern, PulseCount, max_burst, max_intervals }
 
-// The first `size` of `beats` and `ages` are those of its pulses, newest first. `members` has the
-// position of each among the search's ages, apart from the newest.
-pub data Train {
+// A train, with what shows that it's no guess. The first `size()` of `beats` and `ages` are those
+// of its pulses, starting with the newest.
+pub data Finding {
+  train: Train = Train {},
   radar: Cycle,  // The pattern allows this one, and the pulses fit it.
   beats: [PulseCount; max_burst] = [0; max_burst],
   ages: [Age; max_burst] = [0; max_burst],
-  members: [Position; max_burst] = [0; max_burst],
-  size: PulseCount = 1,
-  intervals_us: [Int; max_intervals] = [0; max_intervals],  // By the places that they lead to.
-} where size >= 1
+}
+
+pub fn Finding.size(self) -> PulseCount { @train.size + 1 }
 
 // It has enough pulses, each on a beat of its own in one burst, and two or more at every place.
 // They're all within twice the tolerance of the beats of a radar that the pattern allows.
-pub spec fn Train.is_no_guess(self, pattern: Pattern) -> Bool {
-  @size >= pattern.needed
+pub spec fn Finding.is_no_guess(self, pattern: Pattern) -> Bool {
+  @size() >= pattern.needed
     and @beats[0] == 0
-    and @beats[@size - 1] < pattern.burst
-    and (every at in 1..@size { @beats[at - 1] < @beats[at] })
+    and @beats[@size() - 1] < pattern.burst
+    and (every at in 1..@size() { @beats[at - 1] < @beats[at] })
     and (every place in 0..pattern.intervals {
-      @beats[..@size].count(beat => beat % pattern.intervals == place) >= 2
+      @beats[..@size()].count(beat => beat % pattern.intervals == place) >= 2
     })
     and @radar.is_allowed_by(pattern)
-    and every at in 0..@size {
+    and every at in 0..@size() {
       (@ages[at] * ticks_per_us - @radar.age_of(@beats[at])).abs()
         <= 2 * pattern.tolerance_us * ticks_per_us
     }
 }
 
 // So one pulse can't be counted twice, or a clump of them pass for a train.
-pub proof fn pulses_are_apart(train: Train, pattern: Pattern, at: Int) {
-  require train.is_no_guess(pattern) and 1 <= at < train.size
-  claim train.ages[at] - train.ages[at - 1]
+pub proof fn pulses_are_apart(found: Finding, pattern: Pattern, at: Int) {
+  require found.is_no_guess(pattern) and 1 <= at < found.size()
+  claim found.ages[at] - found.ages[at - 1]
     >= pattern.min_interval_us - 4 * pattern.tolerance_us
     > 0
 }
 
-pub spec fn Train.is_among(self, ages: [Age]) -> Bool {
-  @ages[0] == 0 and every at in 1..@size {
-    @members[at - 1] < ages.size and ages[@members[at - 1]] == @ages[at]
+pub spec fn Finding.is_among(self, ages: [Age]) -> Bool {
+  @ages[0] == 0 and @train.oldest_beat == @beats[@train.size] and every at in 0..@train.size {
+    @train.members[at] < ages.size and ages[@train.members[at]] == @ages[at + 1]
   }
 }
 
@@ -68,8 +67,8 @@ type Cluster { offset: Ticks = 0, size: Count = 0, beats: Beats? = none }
 
 type Clusters { items: [Cluster; ring_size] = [Cluster {}; ring_size], size: Count = 0 }
 
-// A period, with what's known from place 0: its beats, and how many of those could be in a train.
-type Guess { period: Ticks, anchor: PulseCount, beats: Beats, heard: PulseCount }
+// A period to try, with what place 0 shows: its beats, and how many of those could be in a train.
+type Trial { period: Ticks, anchor: PulseCount, beats: Beats, heard: PulseCount }
 
 // A cycle that's fitted to the pulses, the allowed one near it, and the beats of its train.
 type Fit { fitted: Cycle, radar: Cycle, heard: u32 }
@@ -86,10 +85,10 @@ const max_periods = 960
 const max_choices = 2016
 
 // `ages` are those of the earlier pulses, youngest first, and the newest one came at `end`.
-pub fn find(pattern: Pattern, ages: [Age], end: Duration, deafness: Deafness) -> Train? {
+pub fn find(pattern: Pattern, ages: [Age], end: Duration, deafness: Deafness) -> Finding? {
   require ages.size <= ring_size and pattern.intervals > 1
-  claim Search.fit.calls.size <= max_periods and follow.calls.size <= 1
-  claim if result is some(train) { train.is_no_guess(pattern) and train.is_among(ages) }
+  claim Search.fit.calls.size <= max_periods and pick_pulses.calls.size <= 1
+  claim if result is some(found) { found.is_no_guess(pattern) and found.is_among(ages) }
 
   if ages.size < pattern.needed - 1 { return none }
 
@@ -106,7 +105,7 @@ pub fn find(pattern: Pattern, ages: [Age], end: Duration, deafness: Deafness) ->
       // Jitter can put the period just outside its range, and the real one is then further in.
       period = (age * ticks_per_us / cycles).clamp(shortest * ticks_per_us, longest * ticks_per_us)
       if search.fit(period, cycles * pattern.intervals) is some(fit) {
-        return follow(pattern, ages, fit)
+        return pick_pulses(pattern, ages, fit)
       }
     }
   }
@@ -117,30 +116,30 @@ pub fn find(pattern: Pattern, ages: [Age], end: Duration, deafness: Deafness) ->
 // Looks for a train with this period that goes back at least as far as the beat `anchor`.
 fn Search.fit(self, period: Ticks, anchor: PulseCount) -> Fit? {
   require @pattern.intervals > 1
-  claim Search.gather.calls.size <= 1 and Search.try_clusters.calls.size <= max_choices
+  claim Search.find_clusters.calls.size <= 1 and Search.try_clusters.calls.size <= max_choices
   claim if result is some(fit) { fit.suits(@pattern) }
 
   places = @pattern.intervals
 
   // A place is taken to be heard on every beat until it's known, so a guess can be dropped early.
   hoped = Beats { heard: u32((1 << @pattern.burst) - 1), lost: 0 }
-  first = hoped.with_place(places, 0, @listen(period, 0))
-  reach = try first.train(@pattern, anchor)
+  beats = hoped.with_place(places, 0, @listen(period, 0))
+  reach = try beats.train(@pattern, anchor)
 
-  guess = Guess { period, anchor, beats: first, heard: (reach & first_place(places)).count_ones() }
+  trial = Trial { period, anchor, beats, heard: (reach & first_place(places)).count_ones() }
   var clusters = Clusters {}
-  @gather(period, reach, edit clusters)
+  @find_clusters(period, reach, edit clusters)
   count = clusters.size
   for one in 0..count {
     if places == 2 {
-      if @try_clusters(guess, [one], edit clusters) is some(fit) { return fit }
+      if @try_clusters(trial, [one], edit clusters) is some(fit) { return fit }
       continue
     }
 
     for other in one + 1..count {
       invariant 2 * Search.try_clusters.calls.size <= one * (127 - one) + 2 * (other - one - 1)
 
-      if @try_clusters(guess, [one, other], edit clusters) is some(fit) { return fit }
+      if @try_clusters(trial, [one, other], edit clusters) is some(fit) { return fit }
     }
   }
 
@@ -148,10 +147,10 @@ fn Search.fit(self, period: Ticks, anchor: PulseCount) -> Fit? {
 }
 
 // Tries the chosen clusters as the places after the first. The quickest tests come first.
-inline fn Search.try_clusters(self, guess: Guess, chosen: [Int], edit clusters: Clusters) -> Fit? {
+inline fn Search.try_clusters(self, trial: Trial, chosen: [Int], edit clusters: Clusters) -> Fit? {
   places = IntervalCount(chosen.size + 1)
-  var fitted = Cycle { places, period: guess.period, offsets: [0; max_intervals] }
-  var most_heard = guess.heard
+  var fitted = Cycle { places, period: trial.period, offsets: [0; max_intervals] }
+  var most_heard = trial.heard
   for at, number in chosen {
     fitted.offsets[at + 1] = clusters.items[number].offset
     most_heard += clusters.items[number].size
@@ -159,15 +158,15 @@ inline fn Search.try_clusters(self, guess: Guess, chosen: [Int], edit clusters: 
 
   if most_heard < @pattern.needed or fitted.is_far_from(@pattern) { return none }
 
-  var beats = guess.beats
+  var beats = trial.beats
   for at, number in chosen {
     edit cluster = clusters.items[number]
-    found = cluster.beats else @listen(guess.period, cluster.offset)
+    found = cluster.beats else @listen(trial.period, cluster.offset)
     cluster.beats = found
     beats = beats.with_place(places, at + 1, found)
   }
 
-  heard = try beats.train(@pattern, guess.anchor)
+  heard = try beats.train(@pattern, trial.anchor)
   Fit { fitted, radar: try fitted.allowed_near(@pattern), heard }
 }
 
@@ -227,7 +226,7 @@ fn Search.listen(self, period: Ticks, offset: Ticks) -> Beats {
 }
 
 // Finds the clusters that could be the other places of a train within `reach`, by their offsets.
-fn Search.gather(self, period: Ticks, reach: u32, edit clusters: Clusters) {
+fn Search.find_clusters(self, period: Ticks, reach: u32, edit clusters: Clusters) {
   slack = ticks(@pattern.tolerance_us)
 
   // No other place's pulse is any closer than this to a beat of place 0.
@@ -267,18 +266,18 @@ fn Search.gather(self, period: Ticks, reach: u32, edit clusters: Clusters) {
 }
 
 // Picks a pulse for each beat that the search heard, and checks that they make a train.
-fn follow(pattern: Pattern, ages: [Age], fit: Fit) -> Train? {
+fn pick_pulses(pattern: Pattern, ages: [Age], fit: Fit) -> Finding? {
   require ages.size <= ring_size
   proved require fit.suits(pattern)
-  claim if result is some(train) { train.is_no_guess(pattern) and train.is_among(ages) }
+  claim if result is some(found) { found.is_no_guess(pattern) and found.is_among(ages) }
 
   slack = ticks(pattern.tolerance_us)
-  var train = Train { radar: fit.radar }, at = 0
+  var found = Finding { radar: fit.radar }, at = 0
   for beat in 1..pattern.burst {
-    invariant train.beats[0] == 0 and train.beats[train.size - 1] < beat
-    invariant every each in 1..train.size { train.beats[each - 1] < train.beats[each] }
-    invariant every each in 0..train.size {
-      (train.ages[each] * ticks_per_us - fit.radar.age_of(train.beats[each])).abs() <= 2 * slack
+    invariant found.beats[0] == 0 and found.beats[found.train.size] < beat
+    invariant every each in 1..found.size() { found.beats[each - 1] < found.beats[each] }
+    invariant every each in 0..found.size() {
+      (found.ages[each] * ticks_per_us - fit.radar.age_of(found.beats[each])).abs() <= 2 * slack
     }
 
     if ((fit.heard >> beat) & 1) == 0 { continue }
@@ -287,34 +286,35 @@ fn follow(pattern: Pattern, ages: [Age], fit: Fit) -> Train? {
     while at < ages.size and ages[at] * ticks_per_us < due - slack { at += 1 }
     if at == ages.size or ages[at] * ticks_per_us > due + slack { return none }
 
-    train.beats[train.size] = beat
-    train.ages[train.size] = ages[at]
-    train.members[train.size - 1] = Position(at)
-    train.size += 1
+    found.beats[found.size()] = beat
+    found.ages[found.size()] = ages[at]
+    found.train.members[found.train.size] = Position(at)
+    found.train.oldest_beat = beat
+    found.train.size += 1
   }
 
-  if train.size < pattern.needed { return none }
+  if found.size() < pattern.needed { return none }
   for place in 0..pattern.intervals {
-    if train.beats[..train.size].count(beat => beat % pattern.intervals == place) < 2 {
+    if found.beats[..found.size()].count(beat => beat % pattern.intervals == place) < 2 {
       return none
     }
 
-    train.intervals_us[place] = try train.measure(place)
+    found.train.intervals_us[place] = try found.measure(place)
   }
 
-  train
+  found
 }
 
 // Returns the interval that leads to a place, in microseconds. That's the mean gap between
 // neighbouring pulses, which an error in the period can't spoil. If the place has none, it goes by
 // the pulses that are the fewest cycles from being neighbours.
-fn Train.measure(self, place: Int) -> Int? {
+fn Finding.measure(self, place: Int) -> Int? {
   places = @radar.places
   var fewest = max_burst, total: i128 = 0, count = 0
-  for later in 0..@size {
+  for later in 0..@size() {
     if @beats[later] % places != place { continue }
 
-    for earlier in 0..@size {
+    for earlier in 0..@size() {
       extra_beats = @beats[earlier] - @beats[later] - 1
       cycles = extra_beats / places
       if extra_beats % places != 0 or cycles.abs() > fewest { continue }

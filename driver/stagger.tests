@@ -269,7 +269,7 @@ test "the search stays within its bounds in dense noise" (seed: u64) {
     ages: List<Age> = earlier.last_items(ring_size).reversed().map(us => Age(now - us))
     earlier.push(now)
 
-    train = find(pattern, ages, time_of(now), deafness) else {
+    found = find(pattern, ages, time_of(now), deafness) else {
       for gaps in cycles {
         beats = burst(gaps, pattern.burst)
         heard = List
@@ -285,13 +285,13 @@ test "the search stays within its bounds in dense noise" (seed: u64) {
       continue
     }
 
-    radar = train.radar
+    radar = found.radar
     gaps = List.filled_by(radar.places, place => radar.interval(place))
     expect allows(pattern, gaps, ticks_per_us)
 
     dues = burst(gaps, pattern.burst).map(age => age + radar.offsets[0])
-    heard = train.beats[..train.size].map(beat => Int(beat))
-    for at, age in [0] + train.members[..train.size - 1].map(member => Int(ages[member])) {
+    heard = found.beats[..found.size()].map(beat => Int(beat))
+    for at, age in [0] + found.train.members[..found.train.size].map(member => Int(ages[member])) {
       expect (age * ticks_per_us - dues[heard[at]]).abs() <= 2 * tolerance * ticks_per_us
       expect at == 0 or heard[at] > heard[at - 1]
     }
