@@ -77,6 +77,10 @@ pub fn Cycle.is_far_from(self, pattern: Pattern) -> Bool {
   false
 }
 
+// This sorts three things, if each step puts the one at that position in order with the one before
+// it. The first two steps carry the greatest to the end, and the last puts the others in order.
+const sorting_steps = [1, 2, 1]
+
 // Returns a radar that the pattern allows, with the same period and with each beat within the
 // tolerance of this cycle's, if there is one. Jitter can push a fitted cycle over a limit.
 pub fn Cycle.allowed_near(self, pattern: Pattern) -> Cycle? {
@@ -89,8 +93,8 @@ pub fn Cycle.allowed_near(self, pattern: Pattern) -> Cycle? {
   difference = ticks(pattern.least_difference_us)
 
   // The least difference is far more than the intervals can move, so they keep their order of size.
-  var by_size = [0, 1, 2]
-  for at in [1, 2, 1] {
+  var by_size: [Int; max_intervals] = [0, 1, 2]
+  for at in sorting_steps {
     if at < @places and @interval(by_size[at]) < @interval(by_size[at - 1]) {
       by_size.swap(at - 1, at)
     }

@@ -6,7 +6,12 @@ import ../rules { Pattern }
 
 // This has to hold every transmission within one burst. The longest sample burst is 67 ms, which
 // has room for about 530 of the simulator's shortest frames and their pauses.
-const capacity = 1024
+const capacity_bits = 10
+const capacity = 1 << capacity_bits
+
+// Unless frames are small, a burst's transmissions are among this many of the newest.
+const recent_bits = 5
+const recent = 1 << recent_bits
 
 type Window { start: Duration = 0s, end: Duration = 0s }
 
@@ -43,18 +48,18 @@ pub fn Deafness.add(edit self, start: Duration, end: Duration) {
 pub fn Deafness.touches(self, start: Duration, end: Duration) -> Bool {
   if @forgotten_until is some(until) and start <= until { return true }
 
-  // Count the windows that ended before `start`, by halves. Only the next one can matter. Unless
-  // frames are small, it's among the newest 32.
-  var passed = max(@size - 32, 0)
+  // Count the windows that ended before `start`, one bit at a time. Only the next one can matter.
+  // If that's a recent one, the high bits can be skipped.
+  var passed = max(@size - recent, 0)
   if not @have_ended(passed, start) {
     passed = 0
-    for step in [512, 256, 128, 64, 32] {
-      if @have_ended(passed + step, start) { passed += step }
+    for bit in reverse recent_bits..capacity_bits {
+      if @have_ended(passed + (1 << bit), start) { passed += 1 << bit }
     }
   }
 
-  for step in [16, 8, 4, 2, 1] {
-    if @have_ended(passed + step, start) { passed += step }
+  for bit in reverse 0..recent_bits {
+    if @have_ended(passed + (1 << bit), start) { passed += 1 << bit }
   }
 
   passed < @size and @window(passed).end >= start and @window(passed).start <= end

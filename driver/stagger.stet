@@ -80,7 +80,12 @@ spec fn Fit.suits(self, pattern: Pattern) -> Bool {
 type Search { pattern: Pattern, ages: [Age], end: Duration, deafness: read Deafness }
   where ages.size <= ring_size
 
-// These aren't worked out from the ring's size, so that a larger ring can't raise them unnoticed.
+// A cycle has two or more beats, so a burst has room for no more whole cycles than this.
+const max_cycles = (max_burst - 1) / 2
+
+// Each of the ring's 64 pulses gives up to `max_cycles` periods, and any two of 64 clusters are a
+// choice. These aren't worked out from the ring's size, so that a larger ring can't raise them
+// unnoticed.
 const max_periods = 960
 const max_choices = 2016
 
@@ -97,7 +102,7 @@ pub fn find(pattern: Pattern, ages: [Age], end: Duration, deafness: Deafness) ->
 
   // The oldest pulse comes first, since it gives the most exact period.
   for at, age in reverse ages {
-    invariant Search.fit.calls.size <= (ages.size - at) * 15
+    invariant Search.fit.calls.size <= (ages.size - at) * max_cycles
 
     fewest = max(1, (age - pattern.tolerance_us).ceil_div(longest))
     most = min((pattern.burst - 1) / pattern.intervals, (age + pattern.tolerance_us) / shortest)
@@ -137,7 +142,10 @@ fn Search.fit(self, period: Ticks, anchor: PulseCount) -> Fit? {
     }
 
     for other in one + 1..count {
-      invariant 2 * Search.try_clusters.calls.size <= one * (127 - one) + 2 * (other - one - 1)
+      // The first cluster has up to `ring_size - 1` partners, and each later one has one fewer.
+      // This is twice the sum of those that are done.
+      invariant 2 * Search.try_clusters.calls.size
+        <= one * (2 * ring_size - 1 - one) + 2 * (other - one - 1)
 
       if @try_clusters(trial, [one, other], edit clusters) is some(fit) { return fit }
     }
