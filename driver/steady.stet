@@ -15,9 +15,6 @@ import ../rules { Pattern, PulseCount, max_burst }
 type Guess { oldest: Count, intervals: PulseCount }
   where oldest < ring_size, 0 < intervals < max_burst
 
-// The train that a guess would make, and a bit for each of its beats that has no pulse.
-type Walk { train: Train, silent: u32 }
-
 // This isn't worked out from the ring's size, so that a larger ring can't raise it unnoticed.
 pub const max_guesses = 2048
 
@@ -48,8 +45,9 @@ pub fn find(pattern: Pattern, ages: [Age], end: Duration, deafness: Deafness) ->
       invariant is_search_within(oldest * max_burst + intervals - fewest)
 
       if sieve.most_heard(age, intervals) < pattern.needed { continue }
-      walk = follow(pattern, ages, Guess { oldest, intervals }) else continue
-      if is_silence_explained(pattern, walk, age, end, deafness) { return walk.train }
+      if follow(pattern, ages, Guess { oldest, intervals }, end, deafness) is some(train) {
+        return train
+      }
     }
   }
 
@@ -58,9 +56,15 @@ pub fn find(pattern: Pattern, ages: [Age], end: Duration, deafness: Deafness) ->
 
 // Walks back through the beats and the pulses together, and gives up as soon as too few of either
 // are left. Times are multiplied by the number of intervals, so that nothing is divided.
-fn follow(pattern: Pattern, ages: [Age], guess: Guess) -> Walk? {
+fn follow(
+  pattern: Pattern,
+  ages: [Age],
+  guess: Guess,
+  end: Duration,
+  deafness: Deafness,
+) -> Train? {
   require guess.oldest < ages.size
-  claim if result is some(walk) { walk.train.is_among(guess.oldest + 1) }
+  claim if result is some(train) { train.is_among(guess.oldest + 1) }
 
   whole = ages[guess.oldest]
   slack = Int(pattern.tolerance_us) * guess.intervals
@@ -83,27 +87,30 @@ fn follow(pattern: Pattern, ages: [Age], guess: Guess) -> Walk? {
     if beat - size > max_silent or at - size > max_unused { return none }
   }
 
+  if not is_silence_explained(pattern, silent, whole, guess.intervals, end, deafness) {
+    return none
+  }
+
   members[size] = Position(guess.oldest)
   intervals_us = [whole / guess.intervals, 0, 0]
-  train = Train { members, size: size + 1, oldest_beat: guess.intervals, intervals_us }
-  Walk { train, silent }
+  Train { members, size: size + 1, oldest_beat: guess.intervals, intervals_us }
 }
 
 // A silent beat only counts against a train if we'd have heard a pulse there. So a busy radio still
 // finds radar, and a quiet one isn't fooled by a slower rhythm that lands on every other beat.
 fn is_silence_explained(
   pattern: Pattern,
-  walk: Walk,
+  silent: u32,  // A bit for each beat that has no pulse.
   whole: Age,
+  intervals: PulseCount,
   end: Duration,
   deafness: Deafness,
 ) -> Bool {
   claim Deafness.touches.calls.size <= 32
 
-  intervals = walk.train.oldest_beat
   var lost = 0
   for beat in 1..intervals {
-    if ((walk.silent >> beat) & 1) == 0 { continue }
+    if ((silent >> beat) & 1) == 0 { continue }
     due = end - whole * beat / intervals * 1us
     if not deafness.excuses(pattern, due) { lost += 1 }
     if lost > pattern.max_lost { return false }
