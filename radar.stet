@@ -140,11 +140,14 @@ pub fn Driver.poll(edit self) uses hardware.Chip, hardware.Logbook, hardware.Nvr
     or Radio.catch_up returned false
     or any Chip.now() returned now { now < (old self).review_at }
 
-  // The host is asked back when the review or the memory needs it, whichever is sooner.
+  // The host is asked back in time for the next review.
   claim if last Driver.review returned time { @review_at <= time }
-  claim after Radio.tend_memory(_, _, _, _) returned some(time) {
-    @review_at <= time or (last Chip.now returned now and @review_at <= now)
-  }
+
+  // While a cell refuses its lockout, it's asked back for the next round too, or else at once.
+  claim Radio.tend_memory never called
+    or (every slot in 0..slot_count { not @radio.lockouts.has_refused(slot) })
+    or @review_at <= @radio.next_round
+    or any Chip.now() returned now { @review_at == now }
 
   // Neither a move nor unread reports keep it from seeing to the memory.
   claim Radio.tend_memory called
@@ -267,6 +270,8 @@ fn Driver.review(edit self, now: Duration) -> Duration {
 // The spare narrows with the radio, since another move may begin before it's next placed. The next
 // review is due at once, to choose from where the radio now is.
 fn Driver.end_move(edit self, now: Duration) -> Duration {
+  claim result == now and @has_narrowed_spare()
+
   if @menu.is_too_wide(@spare()) { @place_spare(now) }
   now
 }

@@ -152,6 +152,7 @@ fn Detector.gather(self, newest: Pulse, edit candidates: Candidates) {
 
 fn Detector.evidence(self, newest: Pulse, candidates: Candidates, train: Train) -> Detection {
   claim result.at == newest.at and result.pattern == @number
+  claim result.intervals == @pattern.intervals
   claim result.span.covers(newest.span) and result.spans_its_pulses()
   claim result.heard == train.size + 1 and result.missed == train.oldest_beat - train.size
   claim result.storage[0] == newest and every at in 0..train.size {

@@ -45,8 +45,8 @@ pub type Radio {
   checked_at: Duration,                   // Every pulse up to this time has been dealt with.
   pub readonly pause_end: Duration = 0s,  // No frame may start before this.
 
-  pub readonly write_time: Wait = 0s,  // How long the last queued write took.
-  next_round: Duration = 0s,           // When the writes that have failed are next queued.
+  pub readonly write_time: Wait = 0s,      // How long the last queued write took.
+  pub readonly next_round: Duration = 0s,  // When the writes that have failed are next queued.
   pub readonly precision: Precision = :unknown,
 
   // The last review placed the receivers by this, so their reports go by it until the next one.
