@@ -42,8 +42,8 @@ fn Menu.rank(self, channel: Channel) -> Int {
 pub data Choice { channel: Channel, is_worth_moving: Bool }
 
 pub fn Menu.main_choice(self, radio: Radio, now: Duration) -> Choice {
-  claim not @is_too_wide(result.channel)
-  claim result.is_worth_moving or not @is_too_wide(radio.channel())
+  claim result.channel.width.slots <= @home.width.slots
+  claim result.is_worth_moving or radio.channel().width.slots <= @home.width.slots
 
   channel = @best(radio, now)
   Choice { channel, is_worth_moving: @is_worth_moving(radio, channel, now) }

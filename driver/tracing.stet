@@ -43,8 +43,8 @@ pub fn Tracing.suspects(self, report: PulseReport, channel: Channel, lockouts: L
 // The radio takes the best channel but the whole of home, and watches for the radar if it has to
 // wait. It has nothing to lose by moving while it's locked out.
 pub fn Tracing.main_choice(self, menu: Menu, radio: Radio, now: Duration) -> Choice {
-  claim not menu.is_too_wide(result.channel)
-  claim result.is_worth_moving or not menu.is_too_wide(radio.channel())
+  claim result.channel.width.slots <= menu.home.width.slots
+  claim result.is_worth_moving or radio.channel().width.slots <= menu.home.width.slots
 
   best = menu.best(radio, now, avoiding: @home)
   channel = if radio.permit == :silent { @lookout(best, menu, radio, now) } else { best }
@@ -74,7 +74,7 @@ fn Tracing.lookout(self, channel: Channel, menu: Menu, radio: Radio, now: Durati
 // receiver. Each detection blocks the radar's own slot, so no lockout ends later than that one.
 // While the radio is locked out, it may need a half, so the spare doesn't take the whole.
 pub fn Tracing.spare_choice(self, menu: Menu, radio: Radio, now: Duration) -> Channel? {
-  claim if result is some(channel) { not menu.is_too_wide(channel) }
+  claim if result is some(channel) { channel.width.slots <= menu.home.width.slots }
 
   main = radio.channel()
   is_locked_out = now < radio.lockouts.end_of(main)
