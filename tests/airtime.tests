@@ -52,9 +52,8 @@ fn is_found_among_small_frames(pattern: Pattern, edit rng: random.Rng) -> Bool {
   board.events.any(event => event.happening is :radar(:main, _))
 }
 
-// Small frames hide more pulses than large ones, so a few bursts are missed. The counts are how
-// many of this seed's bursts are found, for storm, wind, cloud, hail and rain, and they mustn't
-// fall.
+// The frames hide enough of a few bursts for them to be missed. The counts are how many of this
+// seed's bursts are found, for storm, wind, cloud, hail and rain, and they mustn't fall.
 test "during a download of small frames, at least 95 of 100 bursts of each radar are found" {
   set_time_limit(120s)
   (number, expected) = each((0, 100), (1, 99), (2, 95), (3, 97), (4, 95))
